@@ -1,0 +1,17 @@
+# Notes
+
+## Open questions
+SPEC.md is a short brief, so these were decided here. The owner may want them otherwise.
+
+- **Whose extra units are split?** Those of the promoted brands, in all their pack sizes, in the weeks that have an offer. So a move from a brand's small pack to its large one isn't brand switching, and isn't extra.
+- **Is a rival's lost sale in a later week switching or stockpiling?** Stockpiling. Switching is only what rivals lose in the weeks that have an offer.
+- **What about extra stock that's left when the calendar ends?** It counts as stockpiling, and is also shown by itself, since some of it might yet be wasted.
+- **How do shoppers behave?** The brief gives no formulas. The rules here are plausible, but haven't been fitted to real sales.
+
+## Rules that must always hold
+1. No unit appears or vanishes. For each household, opening stock plus purchases equals use, waste and closing stock, exactly.
+2. Shoppers decide from prices that they have seen, never from the future calendar.
+3. With no promotion, the two runs match exactly.
+4. Brand switching, stockpiling, extra use and waste add up to the extra units, exactly.
+5. A cupboard never holds more than fits, and nothing is used after it has spoiled.
+6. No shopper pays more for a pack than it's worth to them.

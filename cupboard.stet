@@ -1,0 +1,1 @@
+// Simulates shoppers with and without a promotion, to show where its extra sales came from.
