@@ -1,0 +1,10 @@
+// The kinds of number that a study is made of.
+
+// No amount is larger than this, so that the product of any two fits in an Int.
+pub const max_amount = 1_000_000_000
+
+// An amount of goods, in one measure for the whole study, such as grams or washes.
+pub type Units = Int where 0 <= it <= max_amount
+
+// The number of weeks in which goods can still be used, counting the current one.
+pub type Lifetime = Int where 1 <= it <= max_amount
