@@ -8,3 +8,10 @@ pub type Units = Int where 0 <= it <= max_amount
 
 // The number of weeks in which goods can still be used, counting the current one.
 pub type Lifetime = Int where 1 <= it <= max_amount
+
+pub type PackUnits = Int where 1 <= it <= max_amount
+
+// The price of one pack, in the currency's smallest coin.
+pub type Price = Int where 0 <= it <= max_amount
+
+pub type Weeks = Int where 0 <= it <= max_amount

@@ -1,0 +1,28 @@
+// An invented household, as the caller describes it. None of this changes during a run.
+
+import ./amounts { Price, Units, Weeks }
+
+// What a household thinks of one product.
+pub data Taste {
+  // The most that it would pay for a pack. With 0, it never takes one.
+  worth: Price,
+}
+
+pub data Household {
+  cupboard_units: Units,
+
+  // Each week it needs an amount in this range.
+  min_need: Units,
+  max_need: Units,
+
+  // How many weeks' supply it likes to have after a trip, counting the week of the trip.
+  cover_weeks: Weeks,
+
+  // One for each product.
+  tastes: List<Taste>,
+}
+
+// Returns what it expects to need over some weeks, rounded up.
+pub fn Household.supply_for(self, weeks: Weeks) -> Int {
+  ((@min_need + @max_need) * weeks).ceil_div(2)
+}

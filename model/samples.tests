@@ -1,0 +1,19 @@
+// Products and households that several modules' tests share.
+
+import ./household { Household, Taste }
+import ./product { Product }
+
+pub fn product(brand: Str, pack_units: Int, shelf_life_weeks: Int = 100) -> Product {
+  Product { brand, pack_units, shelf_life_weeks }
+}
+
+// Needs 10 units a week, and keeps one week's supply.
+pub fn steady_household(worths: [Int]) -> Household {
+  Household {
+    cupboard_units: 100,
+    min_need: 10,
+    max_need: 10,
+    cover_weeks: 1,
+    tastes: worths.map(worth => Taste { worth }),
+  }
+}
