@@ -15,3 +15,5 @@ pub type PackUnits = Int where 1 <= it <= max_amount
 pub type Price = Int where 0 <= it <= max_amount
 
 pub type Weeks = Int where 0 <= it <= max_amount
+
+pub type Percent = Int where 0 <= it <= 100

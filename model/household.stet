@@ -1,6 +1,7 @@
 // An invented household, as the caller describes it. None of this changes during a run.
 
-import ./amounts { Price, Units, Weeks }
+import ./amounts { Percent, Price, Units, Weeks }
+import ./stock { Lot }
 
 // What a household thinks of one product.
 pub data Taste {
@@ -9,11 +10,18 @@ pub data Taste {
 }
 
 pub data Household {
+  // Decides its trips and its needs. Give each household a different one.
+  seed: Int,
+
   cupboard_units: Units,
+  opening_stock: List<Lot>,
 
   // Each week it needs an amount in this range.
   min_need: Units,
   max_need: Units,
+
+  // The chance that it goes to the shop in any one week.
+  trip_percent: Percent,
 
   // How many weeks' supply it likes to have after a trip, counting the week of the trip.
   cover_weeks: Weeks,

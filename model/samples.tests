@@ -7,12 +7,15 @@ pub fn product(brand: Str, pack_units: Int, shelf_life_weeks: Int = 100) -> Prod
   Product { brand, pack_units, shelf_life_weeks }
 }
 
-// Needs 10 units a week, and keeps one week's supply.
+// Needs 10 units a week, shops every week, and keeps one week's supply.
 pub fn steady_household(worths: [Int]) -> Household {
   Household {
+    seed: 0,
     cupboard_units: 100,
+    opening_stock: [],
     min_need: 10,
     max_need: 10,
+    trip_percent: 100,
     cover_weeks: 1,
     tastes: worths.map(worth => Taste { worth }),
   }

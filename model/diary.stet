@@ -1,0 +1,84 @@
+// Steps one household through a calendar, and records what happened.
+
+import ./amounts { Price, Units }
+import ./household { Household }
+import ./luck { Luck }
+import ./product { Product }
+import ./shopping { Purchase }
+import ./stock { Stock }
+
+// What a household did in one week, and the stock that it had at the end.
+pub data Entry { purchase: Purchase?, used: Units, wasted: Units, stock: Units }
+
+pub fn Entry.bought(self) -> Units { @purchase?.units else 0 }
+
+pub type Diary {
+  pub readonly opening_stock: Units,
+  pub readonly entries: List<Entry>,
+  pub readonly closing_stock: Units,
+}
+  // No unit appears or vanishes.
+  claim @opening_stock + @entries.sum(entry => entry.bought())
+    == @entries.sum(entry => entry.used) + @entries.sum(entry => entry.wasted) + @closing_stock
+
+// All that a household carries from one week to the next.
+type Shopper { stock: Stock }
+
+fn Shopper.new(household: Household) -> Shopper {
+  claim result.stock.units == household.opening_stock.sum(lot => lot.units)
+  claim result.stock.capacity == household.cupboard_units
+
+  var stock = Stock(household.cupboard_units)
+  for lot in household.opening_stock { stock.add(lot) }
+  Shopper { stock }
+}
+
+// Goes to the shop, which is the only place where it sees prices.
+fn Shopper.shop(
+  edit self,
+  household: Household,
+  products: [Product],
+  prices: [Price],
+) -> Purchase? {
+  purchase = try shopping.decide(household, products, prices, @stock)
+  weeks_left = products[purchase.product].shelf_life_weeks
+  @stock.add(stock.Lot { units: purchase.units, weeks_left })
+  purchase
+}
+
+// It shops, then uses what it needs, and then throws out what has spoiled.
+fn Shopper.live_week(
+  edit self,
+  household: Household,
+  products: [Product],
+  prices: [Price],
+  luck: Luck,
+) -> Entry {
+  claim result.stock == @stock.units and @stock.capacity == old @stock.capacity
+  claim old @stock.units + result.bought() == result.used + result.wasted + result.stock
+
+  purchase = if luck.goes_shopping { @shop(household, products, prices) } else { none }
+  used = @stock.use_up(luck.need)
+  wasted = @stock.end_week()
+  Entry { purchase, used, wasted, stock: @stock.units }
+}
+
+// `calendar` has a row of prices for each week.
+pub fn live(
+  household: Household,
+  products: [Product],
+  calendar: [List<Price>],
+  luck: [Luck],
+) -> Diary {
+  require luck.size == calendar.size
+  claim result.entries.size == calendar.size
+  claim result.opening_stock == household.opening_stock.sum(lot => lot.units)
+
+  var shopper = Shopper(household), entries = List<Entry>()
+  opening_stock = shopper.stock.units
+  for week, prices in calendar {
+    entries.push(shopper.live_week(household, products, prices, luck[week]))
+  }
+
+  Diary { opening_stock, entries, closing_stock: shopper.stock.units }
+}

@@ -1,0 +1,34 @@
+import ./samples { product, steady_household }
+import ./stock { Lot }
+
+// Runs a household that has one product to choose from. It stays at home when there's no price.
+fn diary_of(household: Household, only: Product, prices: [Int?]) -> Diary {
+  calendar: List<List<Price>> = prices.map(price => [price else 0])
+  luck = prices.map(price => Luck { goes_shopping: price is not none, need: household.min_need })
+  live(household, [only], calendar, luck)
+}
+
+fn Diary.purchases(self) -> List<Int> { @entries.map(entry => Int(entry.bought())) }
+
+test "a large pack lasts for several weeks" {
+  diary = diary_of(steady_household([200]), product("plain", 25), [100, 100, 100, 100, 100, 100])
+  expect diary.purchases() == [25, 0, 25, 0, 0, 25]
+  expect diary.entries.map(entry => entry.stock) == [15, 5, 20, 10, 0, 15]
+  expect diary.closing_stock == 15
+}
+
+test "what isn't used in time is wasted" {
+  diary = diary_of(steady_household([200]), product("plain", 25, 2), [100, 100, 100])
+  expect diary.purchases() == [25, 0, 25]
+  expect diary.entries.map(entry => entry.wasted) == [0, 5, 0]
+}
+
+test "a household that stays at home lives on its stock, and doesn't make up for what it missed" {
+  opening_stock = [Lot { units: 4, weeks_left: 9 }, Lot { units: 12, weeks_left: 1 }]
+  household = Household { ..steady_household([200]), opening_stock }
+  diary = diary_of(household, product("plain", 10), [none, none, none, 100])
+  expect diary.opening_stock == 16
+  expect diary.purchases() == [0, 0, 0, 10]
+  expect diary.entries.map(entry => entry.used) == [10, 4, 0, 10]
+  expect diary.entries.map(entry => entry.wasted) == [2, 0, 0, 0]
+}
