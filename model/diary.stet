@@ -21,6 +21,25 @@ pub type Diary {
   claim @opening_stock + @entries.sum(entry => entry.bought())
     == @entries.sum(entry => entry.used) + @entries.sum(entry => entry.wasted) + @closing_stock
 
+// A household's totals for a whole run, in units.
+pub data Ledger { opening_stock: Int, bought: Int, used: Int, wasted: Int, closing_stock: Int }
+
+pub spec fn Ledger.balances(self) -> Bool {
+  @opening_stock + @bought == @used + @wasted + @closing_stock
+}
+
+pub fn Diary.ledger(self) -> Ledger {
+  claim result.balances()
+
+  Ledger {
+    opening_stock: @opening_stock,
+    bought: @entries.sum(entry => entry.bought()),
+    used: @entries.sum(entry => entry.used),
+    wasted: @entries.sum(entry => entry.wasted),
+    closing_stock: @closing_stock,
+  }
+}
+
 // All that a household carries from one week to the next.
 type Shopper { stock: Stock }
 
