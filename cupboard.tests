@@ -1,0 +1,49 @@
+import ./model/calendar { Offer }
+import ./model/household { Household }
+import ./model/report { WeekTotals }
+import ./model/samples { product, steady_household }
+import ./model/split { Split }
+
+// One household takes the large fancy pack when it's on offer, and the other never does.
+fn two_households() -> Study {
+  Study {
+    products: [product("plain", 10), product("fancy", 25, 2)],
+    prices: [[100, 300], [100, 300], [100, 300], [100, 300]],
+    promotion: [Offer { product: 1, first_week: 1, last_week: 1, price: 150 }],
+    households: [steady_household([200, 500]), steady_household([200, 0])],
+  }
+}
+
+test "the report adds up the households, week by week" {
+  report = compare(two_households())
+  split = Split { extra_units: 25, switching: 10, stockpiling: 10, waste: 5 }
+  expect report.split == split
+  expect report.households.map(home => home.split) == [split, Split {}]
+  expect report.households[0].with_promotion.bought == 45
+  expect report.households[0].without_promotion.bought == 40
+
+  usual = WeekTotals { sold: [20, 0], used: 20 }
+  expect report.weeks_without_promotion == [usual, usual, usual, usual]
+  expect report.weeks_with_promotion == [
+    usual,
+    WeekTotals { sold: [10, 25], used: 20, stock: 15 },
+    WeekTotals { sold: [10, 0], used: 20, wasted: 5 },
+    usual,
+  ]
+}
+
+test "a study is checked before it's run" {
+  households = [Household { ..steady_household([1, 1]), min_need: 11 }]
+  expect compare(Study { ..two_households(), households }) fails :backward_need(0)
+  expect describe(:backward_need(0)) == "household 0 has a minimum need above its maximum"
+}
+
+test "a study with no weeks, products or households has nothing extra" {
+  study = Study { ..two_households(), promotion: [] }
+  empty = each(
+    Study { ..study, prices: [] },
+    Study { ..study, households: [] },
+    Study { ..study, products: [], prices: [[]], households: [steady_household([])] },
+  )
+  expect compare(empty).split == Split {}
+}

@@ -1,0 +1,89 @@
+// What a study returns. All amounts are in units.
+
+import ./diary { Diary, Entry, Ledger }
+import ./split { Reach, Split }
+
+pub data HouseholdReport { split: Split, with_promotion: Ledger, without_promotion: Ledger }
+
+// Whether both runs start from this much stock, and account for every unit.
+pub spec fn HouseholdReport.balances_from(self, opening_stock: Int) -> Bool {
+  @with_promotion.opening_stock == opening_stock
+    and @with_promotion.balances()
+    and @without_promotion.opening_stock == opening_stock
+    and @without_promotion.balances()
+}
+
+// One week of one run, added up over the households.
+pub data WeekTotals {
+  // One for each product.
+  sold: List<Int>,
+
+  used: Int = 0,
+  wasted: Int = 0,
+
+  // What's in the cupboards when the week ends.
+  stock: Int = 0,
+}
+
+pub data Report {
+  // The sum of the households' splits.
+  split: Split,
+
+  // In the study's order.
+  households: List<HouseholdReport>,
+
+  weeks_with_promotion: List<WeekTotals>,
+  weeks_without_promotion: List<WeekTotals>,
+}
+
+// Whether nothing in the report tells the two runs apart.
+pub spec fn Report.runs_match(self) -> Bool {
+  @weeks_with_promotion == @weeks_without_promotion
+    and @split == Split {}
+    and every home in @households {
+      home.with_promotion == home.without_promotion and home.split == Split {}
+    }
+}
+
+pub spec fn Report.adds_up(self) -> Bool {
+  @split.adds_up() and every home in @households { home.split.adds_up() }
+}
+
+pub fn Report.empty(weeks: Size, products: Size) -> Report {
+  quiet = List.filled(weeks, WeekTotals { sold: List.filled(products, 0) })
+  Report {
+    split: Split {},
+    households: [],
+    weeks_with_promotion: quiet,
+    weeks_without_promotion: quiet,
+  }
+}
+
+// Adds one household's two runs.
+pub fn Report.add(edit self, reach: Reach, promoted: Diary, regular: Diary) {
+  claim if (old self).adds_up() { @adds_up() }
+  claim if (old self).runs_match() and promoted == regular { @runs_match() }
+
+  split = reach.split(promoted, regular)
+  @split = @split.plus(split)
+  @households.push(HouseholdReport {
+    split,
+    with_promotion: promoted.ledger(),
+    without_promotion: regular.ledger(),
+  })
+
+  @weeks_with_promotion = with_entries(@weeks_with_promotion, promoted.entries)
+  @weeks_without_promotion = with_entries(@weeks_without_promotion, regular.entries)
+}
+
+fn with_entries(take totals: List<WeekTotals>, entries: [Entry]) -> List<WeekTotals> {
+  for week, entry in entries {
+    edit total = totals[week]
+    if entry.purchase is some(purchase) { total.sold[purchase.product] += purchase.units }
+    total.used += entry.used
+    total.wasted += entry.wasted
+    total.stock += entry.stock
+  }
+
+  totals
+}
