@@ -1,6 +1,7 @@
 // Steps one household through a calendar, and records what happened.
 
 import ./amounts { Price, Units }
+import ./belief { Belief }
 import ./household { Household }
 import ./luck { Luck }
 import ./product { Product }
@@ -41,7 +42,7 @@ pub fn Diary.ledger(self) -> Ledger {
 }
 
 // All that a household carries from one week to the next.
-type Shopper { stock: Stock }
+type Shopper { stock: Stock, beliefs: List<Belief> }
 
 fn Shopper.new(household: Household) -> Shopper {
   claim result.stock.units == household.opening_stock.sum(lot => lot.units)
@@ -49,7 +50,7 @@ fn Shopper.new(household: Household) -> Shopper {
 
   var stock = Stock(household.cupboard_units)
   for lot in household.opening_stock { stock.add(lot) }
-  Shopper { stock }
+  Shopper { stock, beliefs: household.tastes.map(taste => Belief(taste.normal_price)) }
 }
 
 // Goes to the shop, which is the only place where it sees prices.
@@ -59,9 +60,17 @@ fn Shopper.shop(
   products: [Product],
   prices: [Price],
 ) -> Purchase? {
-  purchase = try shopping.decide(household, products, prices, @stock)
-  weeks_left = products[purchase.product].shelf_life_weeks
-  @stock.add(stock.Lot { units: purchase.units, weeks_left })
+  purchase = shopping.decide(household, products, prices, @beliefs, @stock)
+  if purchase is some(bought) {
+    weeks_left = products[bought.product].shelf_life_weeks
+    @stock.add(stock.Lot { units: bought.units, weeks_left })
+  }
+
+  // This comes last, so that today's prices are judged by what was normal before them.
+  for at, edit belief in @beliefs {
+    belief.adjust_normal_price(prices[at], household.learning_percent)
+  }
+
   purchase
 }
 

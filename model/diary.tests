@@ -32,3 +32,15 @@ test "a household that stays at home lives on its stock, and doesn't make up for
   expect diary.entries.map(entry => entry.used) == [10, 4, 0, 10]
   expect diary.entries.map(entry => entry.wasted) == [2, 0, 0, 0]
 }
+
+test "a sale is followed by a dip" {
+  household = Household { ..steady_household([200]), stock_up_weeks: 1, learning_percent: 100 }
+  diary = diary_of(household, product("plain", 10), [100, 70, 100, 100, 100, 100])
+  expect diary.purchases() == [10, 40, 0, 0, 0, 10]
+}
+
+test "a price that it has grown used to is no reason to stock up" {
+  household = Household { ..steady_household([200]), stock_up_weeks: 1, learning_percent: 50 }
+  diary = diary_of(household, product("plain", 10), [70, 70, 70, 70, 70, 70])
+  expect diary.purchases() == [40, 0, 0, 0, 10, 10]
+}

@@ -7,6 +7,9 @@ import ./stock { Lot }
 pub data Taste {
   // The most that it would pay for a pack. With 0, it never takes one.
   worth: Price,
+
+  // Its idea of a normal price, from before the first week.
+  normal_price: Price,
 }
 
 pub data Household {
@@ -25,6 +28,12 @@ pub data Household {
 
   // How many weeks' supply it likes to have after a trip, counting the week of the trip.
   cover_weeks: Weeks,
+
+  // How many more weeks' supply it buys for each 10% that it saves.
+  stock_up_weeks: Weeks,
+
+  // How far its beliefs move toward what it sees on a trip. With 0, it never learns.
+  learning_percent: Percent,
 
   // One for each product.
   tastes: List<Taste>,

@@ -7,7 +7,8 @@ pub fn product(brand: Str, pack_units: Int, shelf_life_weeks: Int = 100) -> Prod
   Product { brand, pack_units, shelf_life_weeks }
 }
 
-// Needs 10 units a week, shops every week, and keeps one week's supply.
+// Needs 10 units a week, shops every week, and keeps one week's supply. It thinks that 100 is
+// a normal price.
 pub fn steady_household(worths: [Int]) -> Household {
   Household {
     seed: 0,
@@ -17,6 +18,8 @@ pub fn steady_household(worths: [Int]) -> Household {
     max_need: 10,
     trip_percent: 100,
     cover_weeks: 1,
-    tastes: worths.map(worth => Taste { worth }),
+    stock_up_weeks: 0,
+    learning_percent: 0,
+    tastes: worths.map(worth => Taste { worth, normal_price: 100 }),
   }
 }

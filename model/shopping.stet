@@ -1,6 +1,7 @@
 // What a household buys on one trip.
 
 import ./amounts { Price, Units }
+import ./belief { Belief }
 import ./household { Household, Taste }
 import ./product { Product }
 import ./stock { Stock }
@@ -8,18 +9,30 @@ import ./stock { Stock }
 // Whole packs of the product at this position.
 pub data Purchase { product: Size, units: Units }
 
-// The cost of a pack whose price is all that it's worth.
-const full_cost = 1_000_000
+// A price as a share of what the pack is worth, which makes brands and pack sizes comparable. It's
+// kept as a fraction, since rounding could turn a cut of exactly 10% into a little less.
+data Cost { price: Price, worth: Price }
 
-// Returns a price in millionths of the pack's worth, which makes brands and pack sizes comparable.
-// Returns none if the household wouldn't pay it.
-fn cost(taste: Taste, price: Price) -> Int? {
+// Going without is as good as paying all that a pack is worth.
+const going_without = Cost { price: 1, worth: 1 }
+
+// Returns none if the household wouldn't pay the price.
+fn cost(taste: Taste, price: Price) -> Cost? {
   if taste.worth == 0 or price > taste.worth { return none }
-  price * full_cost / taste.worth
+  Cost { price, worth: taste.worth }
+}
+
+fn Cost.is_below(self, other: Cost) -> Bool { @price * other.worth < other.price * @worth }
+
+// Returns the whole percent that's saved by paying this and not `other`, or none if nothing is.
+fn Cost.saving_on(self, other: Cost) -> Int? {
+  if not @is_below(other) { return none }
+  higher = i128(other.price * @worth)
+  Int((higher - @price * other.worth) * 100 / higher)
 }
 
 // A product that the household would buy at some price.
-data Deal { product: Size, cost: Int }
+data Deal { product: Size, cost: Cost }
 
 // Returns the best value among the packs that fit in `room`. A tie goes to the earlier product.
 fn best_deal(tastes: [Taste], products: [Product], prices: [Price], room: Units) -> Deal? {
@@ -31,11 +44,30 @@ fn best_deal(tastes: [Taste], products: [Product], prices: [Price], room: Units)
   for at, product in products {
     if product.pack_units > room { continue }
     offered = cost(tastes[at], prices[at]) else continue
-    if best is some(deal) and deal.cost <= offered { continue }
+    if best is some(deal) and not offered.is_below(deal.cost) { continue }
     best = Deal { product: at, cost: offered }
   }
 
   best
+}
+
+// Returns the cost of what it would choose at normal prices.
+fn usual_cost(household: Household, products: [Product], beliefs: [Belief]) -> Cost {
+  var lowest = going_without
+  for at, product in products {
+    if product.pack_units > household.cupboard_units { continue }
+    normal = cost(household.tastes[at], beliefs[at].normal_price) else continue
+    if normal.is_below(lowest) { lowest = normal }
+  }
+
+  lowest
+}
+
+// Returns the extra weeks' supply that a deal is worth. It has to beat the household's usual
+// choice, and not just its own normal price.
+fn stock_up_weeks(household: Household, usual: Cost, deal: Deal) -> Int {
+  saving_percent = deal.cost.saving_on(usual) else return 0
+  saving_percent * household.stock_up_weeks / 10
 }
 
 // Returns what the household buys at today's prices, or none if it leaves with nothing.
@@ -43,6 +75,7 @@ pub fn decide(
   household: Household,
   products: [Product],
   prices: [Price],
+  beliefs: [Belief],
   stock: Stock,
 ) -> Purchase? {
   claim if result is some(purchase) {
@@ -54,7 +87,9 @@ pub fn decide(
 
   deal = try best_deal(household.tastes, products, prices, stock.room())
   product = products[deal.product]
-  weeks = min(household.cover_weeks, product.shelf_life_weeks)
+  usual = usual_cost(household, products, beliefs)
+  wanted_weeks = household.cover_weeks + stock_up_weeks(household, usual, deal)
+  weeks = min(wanted_weeks, product.shelf_life_weeks)
   lacking = household.supply_for(weeks) - stock.units
   if lacking <= 0 { return none }
 

@@ -5,7 +5,8 @@ import ./stock { Lot }
 fn buys(household: Household, products: [Product], prices: [Price], held: Int = 0) -> (Int, Int)? {
   var stock = Stock(household.cupboard_units)
   stock.add(Lot { units: held, weeks_left: 100 })
-  purchase = try decide(household, products, prices, stock)
+  beliefs = household.tastes.map(taste => Belief(taste.normal_price))
+  purchase = try decide(household, products, prices, beliefs, stock)
   (purchase.product, purchase.units)
 }
 
@@ -49,4 +50,28 @@ test "it only buys what fits in the cupboard" {
   expect buys(household, products, [100, 100], held: 5) == (0, 40)
   expect buys(household, products, [100, 100], held: 6) == (1, 30)
   expect buys(household, products, [100, 100], held: 36) is none
+}
+
+test "a deeper cut buys more weeks' supply" {
+  household = Household { ..steady_household([200]), stock_up_weeks: 2 }
+  for (price, units) in [(120, 10), (100, 10), (96, 10), (95, 20), (70, 70), (0, 100)] {
+    expect buys(household, [product("plain", 10)], [price]) == (0, units)
+  }
+
+  expect buys(household, [product("plain", 10, 3)], [70]) == (0, 30)
+}
+
+test "a rival's sale is measured against what it usually buys" {
+  household = Household { ..steady_household([200, 100]), stock_up_weeks: 1 }
+  products = [product("favorite", 10), product("rival", 10)]
+  expect buys(household, products, [100, 49]) == (1, 10)
+  expect buys(household, products, [100, 40]) == (1, 30)
+
+  // A pack that could never fit isn't what it usually buys.
+  expect buys(household, [product("favorite", 101), products[1]], [100, 40]) == (1, 70)
+}
+
+test "a cut of exactly 10% counts in full, whatever the pack is worth" {
+  household = Household { ..steady_household([each(100..400)]), stock_up_weeks: 1 }
+  expect buys(household, [product("plain", 10)], [90]) == (0, 20)
 }
