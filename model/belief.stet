@@ -1,10 +1,72 @@
 // What a household has made of the prices that it has seen for one product.
 
 import ./amounts { Percent, Price }
+import ./household { Household }
 
-pub type Belief { pub readonly normal_price: Price }
+// The latest sale that it knows of.
+data Sale {
+  start_week: Int,
+  price: Price,
+
+  // Its idea of the weeks from one sale's start to the next. It takes two sales to form one.
+  gap: Int?,
+}
+
+pub type Belief {
+  pub readonly normal_price: Price,
+  last_sale: Sale? = none,
+  last_trip: Int = 0,
+  was_on_sale: Bool = false,
+}
 
 pub fn Belief.new(normal_price: Price) -> Belief { Belief { normal_price } }
+
+pub data ExpectedSale { week: Int, price: Price }
+
+// Returns the sale that it expects after its last trip. If it was in the shop when a sale was due
+// and there was none, it expects nothing until it sees another.
+pub fn Belief.next_sale(self) -> ExpectedSale? {
+  sale = try @last_sale
+  week = sale.start_week + try sale.gap
+  if week <= @last_trip { return none }
+  ExpectedSale { week, price: sale.price }
+}
+
+// Takes note of a price that it sees on a trip, and of whether that's a sale.
+pub fn Belief.watch_for_sale(edit self, household: Household, week: Int, price: Price) {
+  if household.learning_percent == 0 { return }
+  cut = @normal_price - price
+  is_on_sale = cut > 0 and cut * 100 >= @normal_price * household.sale_percent
+
+  if not is_on_sale {
+    @assume_missed_sales(week)
+  } else if @was_on_sale and edit @last_sale is some(sale) {
+    sale.price = price
+  } else {
+    gap = @last_sale.map(sale => sale.gap_after(week, household.learning_percent))
+    @last_sale = Sale { start_week: week, price, gap }
+  }
+
+  @last_trip = week
+  @was_on_sale = is_on_sale
+}
+
+// Returns the gap that it believes in, once it has seen the next sale start in this week.
+fn Sale.gap_after(self, week: Int, learning_percent: Percent) -> Int {
+  seen = week - @start_week
+  move_toward(@gap else seen, seen, learning_percent)
+}
+
+// If it was away when sales were due, it supposes that they took place. Otherwise one week at home
+// would teach it that sales are half as frequent.
+fn Belief.assume_missed_sales(edit self, week: Int) {
+  due = @next_sale() else return
+  if due.week >= week { return }
+  if edit @last_sale is some(sale) {
+    gap = due.week - sale.start_week
+    sale.start_week += (week - 1 - sale.start_week) / gap * gap
+  }
+}
 
 // Sale prices count too, so frequent sales wear down the idea of a normal price.
 pub fn Belief.adjust_normal_price(edit self, seen: Price, learning_percent: Percent) {

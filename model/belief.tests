@@ -1,3 +1,5 @@
+import ./samples { steady_household }
+
 test "the normal price moves part of the way to each price that's seen" {
   var belief = Belief(200)
   belief.adjust_normal_price(100, 25)
@@ -15,4 +17,50 @@ test "a lasting price becomes the normal one, unless the household never learns"
   }
 
   expect slow.normal_price == price and fixed.normal_price == 200
+}
+
+// Returns what a household expects after some weeks. In each, `S` is a sale, `.` is the normal
+// price, `-` is a cut that's too small to be a sale, and `_` is a week at home.
+fn expected_week(weeks: Str, learning_percent: Int = 50) -> Int? {
+  household = Household { ..steady_household([200]), learning_percent }
+  var belief = Belief(100)
+  for week, mark in weeks.bytes {
+    price = match mark {
+      'S' => 90
+      '-' => 91
+      '.' => 100
+      else => continue
+    }
+
+    belief.watch_for_sale(household, week, price)
+  }
+
+  belief.next_sale()?.week
+}
+
+test "it takes two sales to expect a third" {
+  expect expected_week(".S....") is none
+  expect expected_week(".S...S") == 9
+  expect expected_week(".S...-") is none
+  expect expected_week(".S...S", learning_percent: 0) is none
+}
+
+test "a sale of several weeks is one sale" { expect expected_week("SSS...SS_S.") == 12 }
+
+test "the gap moves toward the latest one" {
+  expect expected_week("S...S.......S") == 18
+  expect expected_week("S...S.......S", learning_percent: 100) == 20
+}
+
+test "it stops expecting a sale that didn't come" {
+  expect expected_week("S...S...") == 8
+  expect expected_week("S...S....") is none
+  expect expected_week("S...S...._.") is none
+}
+
+test "it supposes that the sales that it missed took place" {
+  expect expected_week("S...S..._.") == 12
+  expect expected_week("S...S...______.") == 16
+  expect expected_week("S...S..._...S") == 16
+  expect expected_week("S...S...____.") is none
 }

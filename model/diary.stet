@@ -58,9 +58,12 @@ fn Shopper.shop(
   edit self,
   household: Household,
   products: [Product],
+  week: Int,
   prices: [Price],
 ) -> Purchase? {
-  purchase = shopping.decide(household, products, prices, @beliefs, @stock)
+  for at, edit belief in @beliefs { belief.watch_for_sale(household, week, prices[at]) }
+
+  purchase = shopping.decide(household, products, week, prices, @beliefs, @stock)
   if purchase is some(bought) {
     weeks_left = products[bought.product].shelf_life_weeks
     @stock.add(stock.Lot { units: bought.units, weeks_left })
@@ -79,13 +82,14 @@ fn Shopper.live_week(
   edit self,
   household: Household,
   products: [Product],
+  week: Int,
   prices: [Price],
   luck: Luck,
 ) -> Entry {
   claim result.stock == @stock.units and @stock.capacity == old @stock.capacity
   claim old @stock.units + result.bought() == result.used + result.wasted + result.stock
 
-  purchase = if luck.goes_shopping { @shop(household, products, prices) } else { none }
+  purchase = if luck.goes_shopping { @shop(household, products, week, prices) } else { none }
   used = @stock.use_up(luck.need)
   wasted = @stock.end_week()
   Entry { purchase, used, wasted, stock: @stock.units }
@@ -105,7 +109,7 @@ pub fn live(
   var shopper = Shopper(household), entries = List<Entry>()
   opening_stock = shopper.stock.units
   for week, prices in calendar {
-    entries.push(shopper.live_week(household, products, prices, luck[week]))
+    entries.push(shopper.live_week(household, products, week, prices, luck[week]))
   }
 
   Diary { opening_stock, entries, closing_stock: shopper.stock.units }

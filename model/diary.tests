@@ -44,3 +44,32 @@ test "a price that it has grown used to is no reason to stock up" {
   diary = diary_of(household, product("plain", 10), [70, 70, 70, 70, 70, 70])
   expect diary.purchases() == [40, 0, 0, 0, 10, 10]
 }
+
+// Returns what a household that keeps three weeks' supply buys in the weeks after a second sale.
+fn purchases_after_two_sales(patience_weeks: Int, later: [Int?]) -> List<Int> {
+  household = Household {
+    ..steady_household([200]),
+    cover_weeks: 3,
+    patience_weeks,
+    learning_percent: 10,
+  }
+
+  earlier: List<Int?> = [70, 100, 100, 100, 100, 70]
+  copy diary_of(household, product("plain", 10), earlier + later).purchases()[6..]
+}
+
+test "it runs its stock down before a sale that it expects" {
+  expect purchases_after_two_sales(0, [100, 100, 100, 100, 70]) == [10, 10, 0, 0, 30]
+}
+
+test "a patient household goes without" {
+  expect purchases_after_two_sales(1, [100, 100, 100, 100, 70]) == [10, 0, 0, 0, 30]
+}
+
+test "it waits just the same for a sale that never comes, and then gives up" {
+  expect purchases_after_two_sales(0, [100, 100, 100, 100, 100, 100]) == [10, 10, 0, 0, 30, 10]
+}
+
+test "it doesn't wait for a sale that's no better than today's" {
+  expect purchases_after_two_sales(9, [70, 70, 70, 70]) == [10, 10, 10, 10]
+}

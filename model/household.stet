@@ -32,6 +32,12 @@ pub data Household {
   // How many more weeks' supply it buys for each 10% that it saves.
   stock_up_weeks: Weeks,
 
+  // The smallest saving that it thinks of as a sale.
+  sale_percent: Percent,
+
+  // How many weeks it will go without, to hold out for a sale that it expects.
+  patience_weeks: Weeks,
+
   // How far its beliefs move toward what it sees on a trip. With 0, it never learns.
   learning_percent: Percent,
 

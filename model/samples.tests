@@ -19,6 +19,8 @@ pub fn steady_household(worths: [Int]) -> Household {
     trip_percent: 100,
     cover_weeks: 1,
     stock_up_weeks: 0,
+    sale_percent: 10,
+    patience_weeks: 0,
     learning_percent: 0,
     tastes: worths.map(worth => Taste { worth, normal_price: 100 }),
   }

@@ -1,6 +1,6 @@
 // What a household buys on one trip.
 
-import ./amounts { Price, Units }
+import ./amounts { Price, Units, Weeks }
 import ./belief { Belief }
 import ./household { Household, Taste }
 import ./product { Product }
@@ -70,10 +70,41 @@ fn stock_up_weeks(household: Household, usual: Cost, deal: Deal) -> Int {
   saving_percent * household.stock_up_weeks / 10
 }
 
+// Returns the first week in which it expects a sale that would be worth waiting for.
+fn awaited_week(household: Household, products: [Product], beliefs: [Belief], deal: Deal) -> Int? {
+  var first: Int? = none
+  for at, product in products {
+    if product.pack_units > household.cupboard_units { continue }
+    sale = beliefs[at].next_sale() else continue
+    saving_percent = cost(household.tastes[at], sale.price)?.saving_on(deal.cost) else continue
+    if saving_percent >= household.sale_percent { first = min(first else sale.week, sale.week) }
+  }
+
+  first
+}
+
+// Returns how many weeks' supply it wants to go home with.
+fn weeks_to_cover(
+  household: Household,
+  products: [Product],
+  beliefs: [Belief],
+  week: Int,
+  deal: Deal,
+) -> Weeks {
+  usual = usual_cost(household, products, beliefs)
+  wanted = household.cover_weeks + stock_up_weeks(household, usual, deal)
+  usable = min(wanted, products[deal.product].shelf_life_weeks)
+
+  // With a better sale coming, it only buys for the weeks until then that it won't go without.
+  sale_week = awaited_week(household, products, beliefs, deal) else return usable
+  min(usable, max(sale_week - week - household.patience_weeks, 0))
+}
+
 // Returns what the household buys at today's prices, or none if it leaves with nothing.
 pub fn decide(
   household: Household,
   products: [Product],
+  week: Int,
   prices: [Price],
   beliefs: [Belief],
   stock: Stock,
@@ -87,9 +118,7 @@ pub fn decide(
 
   deal = try best_deal(household.tastes, products, prices, stock.room())
   product = products[deal.product]
-  usual = usual_cost(household, products, beliefs)
-  wanted_weeks = household.cover_weeks + stock_up_weeks(household, usual, deal)
-  weeks = min(wanted_weeks, product.shelf_life_weeks)
+  weeks = weeks_to_cover(household, products, beliefs, week, deal)
   lacking = household.supply_for(weeks) - stock.units
   if lacking <= 0 { return none }
 
