@@ -17,3 +17,4 @@ pub type Price = Int where 0 <= it <= max_amount
 pub type Weeks = Int where 0 <= it <= max_amount
 
 pub type Percent = Int where 0 <= it <= 100
+pub type Hundredths = Int where 0 <= it < 100

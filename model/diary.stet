@@ -90,7 +90,7 @@ fn Shopper.live_week(
   claim old @stock.units + result.bought() == result.used + result.wasted + result.stock
 
   purchase = if luck.goes_shopping { @shop(household, products, week, prices) } else { none }
-  used = @stock.use_up(luck.need)
+  used = @stock.use_up(household.appetite(luck.need, @stock.units, luck.rounding))
   wasted = @stock.end_week()
   Entry { purchase, used, wasted, stock: @stock.units }
 }

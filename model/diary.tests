@@ -4,7 +4,7 @@ import ./stock { Lot }
 // Runs a household that has one product to choose from. It stays at home when there's no price.
 fn diary_of(household: Household, only: Product, prices: [Int?]) -> Diary {
   calendar: List<List<Price>> = prices.map(price => [price else 0])
-  luck = prices.map(price => Luck { goes_shopping: price is not none, need: household.min_need })
+  luck = prices.map(price => Luck { goes_shopping: price is not none, need: 10, rounding: 0 })
   live(household, [only], calendar, luck)
 }
 
@@ -72,4 +72,11 @@ test "it waits just the same for a sale that never comes, and then gives up" {
 
 test "it doesn't wait for a sale that's no better than today's" {
   expect purchases_after_two_sales(9, [70, 70, 70, 70]) == [10, 10, 10, 10]
+}
+
+test "a full cupboard is used up faster" {
+  household = Household { ..steady_household([200]), stock_up_weeks: 1, extra_use_percent: 40 }
+  diary = diary_of(household, product("plain", 10), [100, 70, 100, 100, 100])
+  expect diary.purchases() == [10, 40, 0, 0, 10]
+  expect diary.entries.map(entry => entry.used) == [10, 14, 14, 12, 10]
 }

@@ -1,6 +1,6 @@
 // An invented household, as the caller describes it. None of this changes during a run.
 
-import ./amounts { Percent, Price, Units, Weeks }
+import ./amounts { Hundredths, Percent, Price, Units, Weeks }
 import ./stock { Lot }
 
 // What a household thinks of one product.
@@ -22,6 +22,9 @@ pub data Household {
   // Each week it needs an amount in this range.
   min_need: Units,
   max_need: Units,
+
+  // How much more than its need it will use, out of stock that's beyond its usual cover.
+  extra_use_percent: Percent,
 
   // The chance that it goes to the shop in any one week.
   trip_percent: Percent,
@@ -48,4 +51,13 @@ pub data Household {
 // Returns what it expects to need over some weeks, rounded up.
 pub fn Household.supply_for(self, weeks: Weeks) -> Int {
   ((@min_need + @max_need) * weeks).ceil_div(2)
+}
+
+// Returns how much it would use in a week, with this much in the cupboard. Adding `rounding` makes
+// the extra use right on average, even where it's less than one unit a week.
+pub fn Household.appetite(self, need: Units, stock: Units, rounding: Hundredths) -> Int {
+  claim result >= need
+
+  surplus = max(stock - @supply_for(@cover_weeks), 0)
+  need + min((need * @extra_use_percent + rounding) / 100, surplus)
 }

@@ -2,11 +2,11 @@
 // get the same ones, so the promotion is the only difference between the runs.
 
 import random
-import ./amounts { Units }
+import ./amounts { Hundredths, Units }
 import ./household { Household }
 
 // What chance brings in one week.
-pub data Luck { goes_shopping: Bool, need: Units }
+pub data Luck { goes_shopping: Bool, need: Units, rounding: Hundredths }
 
 // Returns the luck of each week. More weeks don't change the earlier ones.
 pub fn draw(household: Household, weeks: Size) -> List<Luck> {
@@ -16,7 +16,7 @@ pub fn draw(household: Household, weeks: Size) -> List<Luck> {
   for _ in 0..weeks {
     goes_shopping = rng.below(100) < household.trip_percent
     need = rng.between(household.min_need, household.max_need)
-    drawn.push(Luck { goes_shopping, need })
+    drawn.push(Luck { goes_shopping, need, rounding: rng.below(100) })
   }
 
   drawn

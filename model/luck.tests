@@ -7,6 +7,7 @@ fn erratic(seed: Int, trip_percent: Int = 70) -> Household {
 test "trips and needs come as often as the household says" {
   weeks = draw(erratic(1), 9_000)
   expect 6_100 <= weeks.count(week => week.goes_shopping) <= 6_500
+  expect 4_300 <= weeks.count(week => week.rounding >= 50) <= 4_700
   expect weeks.all(week => 3 <= week.need <= 5)
   for need in 3..=5 {
     expect 2_800 <= weeks.count(week => week.need == need) <= 3_200

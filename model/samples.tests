@@ -16,6 +16,7 @@ pub fn steady_household(worths: [Int]) -> Household {
     opening_stock: [],
     min_need: 10,
     max_need: 10,
+    extra_use_percent: 0,
     trip_percent: 100,
     cover_weeks: 1,
     stock_up_weeks: 0,

@@ -8,7 +8,7 @@ fn split_of(products: [Product], offer: Offer, weeks: Size, worth: Int = 300) ->
   household = steady_household(products.map(_ => worth))
   prices: List<Price> = [200, 250]
   regular = List.filled(weeks, prices)
-  luck = List.filled(weeks, Luck { goes_shopping: true, need: 10 })
+  luck = List.filled(weeks, Luck { goes_shopping: true, need: 10, rounding: 0 })
   promoted = diary.live(household, products, calendar.promoted(regular, [offer]), luck)
   Reach([offer], products, weeks).split(promoted, diary.live(household, products, regular, luck))
 }
