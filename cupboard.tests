@@ -1,3 +1,4 @@
+import ./model/belief { Outlook }
 import ./model/calendar { Offer }
 import ./model/household { Household }
 import ./model/report { WeekTotals }
@@ -19,8 +20,8 @@ test "the report adds up the households, week by week" {
   split = Split { extra_units: 25, switching: 10, stockpiling: 10, waste: 5 }
   expect report.split == split
   expect report.households.map(home => home.split) == [split, Split {}]
-  expect report.households[0].with_promotion.bought == 45
-  expect report.households[0].without_promotion.bought == 40
+  expect report.households[0].with_promotion.ledger.bought == 45
+  expect report.households[0].without_promotion.ledger.bought == 40
 
   usual = WeekTotals { sold: [20, 0], used: 20 }
   expect report.weeks_without_promotion == [usual, usual, usual, usual]
@@ -30,6 +31,25 @@ test "the report adds up the households, week by week" {
     WeekTotals { sold: [10, 0], used: 20, wasted: 5 },
     usual,
   ]
+}
+
+test "the report shows what the promotion has taught each household" {
+  report = compare(Study {
+    products: [product("plain", 10)],
+    prices: [[100], [100], [100], [100], [100]],
+    promotion: [0, 3].map(week => Offer {
+      product: 0,
+      first_week: week,
+      last_week: week,
+      price: 60,
+    }),
+    households: [Household { ..steady_household([200]), learning_percent: 25 }],
+  })
+
+  // The normal price goes from 100 to 90, 93, 95, 86 and 90.
+  home = report.households[0]
+  expect home.with_promotion.outlooks == [Outlook { normal_price: 90, next_sale_week: 6 }]
+  expect home.without_promotion.outlooks == [Outlook { normal_price: 100, next_sale_week: none }]
 }
 
 test "a study is checked before it's run" {

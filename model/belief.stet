@@ -32,6 +32,13 @@ pub fn Belief.next_sale(self) -> ExpectedSale? {
   ExpectedSale { week, price: sale.price }
 }
 
+// What a household thinks of one product's price, as of its last trip.
+pub data Outlook { normal_price: Price, next_sale_week: Int? }
+
+pub fn Belief.outlook(self) -> Outlook {
+  Outlook { normal_price: @normal_price, next_sale_week: @next_sale()?.week }
+}
+
 // Takes note of a price that it sees on a trip, and of whether that's a sale.
 pub fn Belief.watch_for_sale(edit self, household: Household, week: Int, price: Price) {
   if household.learning_percent == 0 { return }

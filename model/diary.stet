@@ -1,7 +1,7 @@
 // Steps one household through a calendar, and records what happened.
 
 import ./amounts { Price, Units }
-import ./belief { Belief }
+import ./belief { Belief, Outlook }
 import ./household { Household }
 import ./luck { Luck }
 import ./product { Product }
@@ -17,6 +17,7 @@ pub type Diary {
   pub readonly opening_stock: Units,
   pub readonly entries: List<Entry>,
   pub readonly closing_stock: Units,
+  pub readonly outlooks: List<Outlook>,
 }
   // No unit appears or vanishes.
   claim @opening_stock + @entries.sum(entry => entry.bought())
@@ -112,5 +113,6 @@ pub fn live(
     entries.push(shopper.live_week(household, products, week, prices, luck[week]))
   }
 
-  Diary { opening_stock, entries, closing_stock: shopper.stock.units }
+  outlooks = shopper.beliefs.map(belief => belief.outlook())
+  Diary { opening_stock, entries, closing_stock: shopper.stock.units, outlooks }
 }

@@ -1,16 +1,22 @@
 // What a study returns. All amounts are in units.
 
+import ./belief { Outlook }
 import ./diary { Diary, Entry, Ledger }
 import ./split { Reach, Split }
 
-pub data HouseholdReport { split: Split, with_promotion: Ledger, without_promotion: Ledger }
+// How one run ended for a household. There's an outlook for each product.
+pub data Outcome { ledger: Ledger, outlooks: List<Outlook> }
+
+fn outcome(diary: Diary) -> Outcome { Outcome { ledger: diary.ledger(), outlooks: diary.outlooks } }
+
+pub data HouseholdReport { split: Split, with_promotion: Outcome, without_promotion: Outcome }
 
 // Whether both runs start from this much stock, and account for every unit.
 pub spec fn HouseholdReport.balances_from(self, opening_stock: Int) -> Bool {
-  @with_promotion.opening_stock == opening_stock
-    and @with_promotion.balances()
-    and @without_promotion.opening_stock == opening_stock
-    and @without_promotion.balances()
+  @with_promotion.ledger.opening_stock == opening_stock
+    and @with_promotion.ledger.balances()
+    and @without_promotion.ledger.opening_stock == opening_stock
+    and @without_promotion.ledger.balances()
 }
 
 // One week of one run, added up over the households.
@@ -68,8 +74,8 @@ pub fn Report.add(edit self, reach: Reach, promoted: Diary, regular: Diary) {
   @split = @split.plus(split)
   @households.push(HouseholdReport {
     split,
-    with_promotion: promoted.ledger(),
-    without_promotion: regular.ledger(),
+    with_promotion: outcome(promoted),
+    without_promotion: outcome(regular),
   })
 
   @weeks_with_promotion = with_entries(@weeks_with_promotion, promoted.entries)
