@@ -1,5 +1,7 @@
 // Steps one household through a calendar, and records what happened.
 
+part proofs/replay
+
 import ./amounts { Price, Units }
 import ./belief { Belief, Outlook }
 import ./household { Household }
@@ -107,12 +109,54 @@ pub fn live(
   claim result.entries.size == calendar.size
   claim result.opening_stock == household.opening_stock.sum(lot => lot.units)
 
+  claim every week in 0..calendar.size {
+    identical(replay(household, products, calendar, luck, week + 1)?.entry, result.entries[week])
+  }
+
   var shopper = Shopper(household), entries = List<Entry>()
   opening_stock = shopper.stock.units
   for week, prices in calendar {
+    invariant entries.size == week
+    invariant replay(household, products, calendar, luck, week) is some(moment)
+      and identical(moment.shopper, shopper)
+    invariant every done in 0..week {
+      identical(replay(household, products, calendar, luck, done + 1)?.entry, entries[done])
+    }
+
     entries.push(shopper.live_week(household, products, week, prices, luck[week]))
   }
 
   outlooks = shopper.beliefs.map(belief => belief.outlook())
   Diary { opening_stock, entries, closing_stock: shopper.stock.units, outlooks }
+}
+
+// Shoppers decide from prices that they have seen. If two calendars show a household the same
+// prices on its trips up to some week, it does the same until then, whatever else is in them.
+pub proof fn only_seen_prices_matter(
+  household: Household,
+  products: [Product],
+  one: [List<Price>],
+  other: [List<Price>],
+  luck: [Luck],
+  weeks: Size,
+) {
+  require weeks <= luck.size, one.size == luck.size, other.size == luck.size
+  require every week in 0..weeks {
+    if luck[week].goes_shopping { one[week] == other[week] }
+  }
+
+  claim if live(household, products, one, luck) returns first {
+    if live(household, products, other, luck) returns second {
+      every week in 0..weeks { first.entries[week] == second.entries[week] }
+    }
+  }
+
+  prove every week in 0..weeks {
+    identical(
+      replay(household, products, one, luck, week + 1),
+      replay(household, products, other, luck, week + 1),
+    )
+  } by {
+    replays_agree(household, products, one, other, luck, week + 1)
+  }
 }
