@@ -9,6 +9,8 @@ import ./model/study { Problem, Study }
 
 // Runs each household through the calendar with the promotion, and again without it.
 export fn compare(study: Study) -> Report fails Problem {
+  claim succeeds == study.is_valid()
+
   // Every household is reported, and its stock balances in both runs.
   claim if succeeds {
     result.households.size == study.households.size and every at, home in result.households {

@@ -109,6 +109,19 @@ pub fn live(
   claim result.entries.size == calendar.size
   claim result.opening_stock == household.opening_stock.sum(lot => lot.units)
 
+  // The cupboard is never overfull, even just after a trip.
+  claim every entry in result.entries {
+    entry.used + entry.wasted + entry.stock <= household.cupboard_units
+  }
+
+  // It only buys on a trip, and never pays more than a pack is worth to it.
+  claim every week, entry in result.entries {
+    if entry.purchase is some(purchase) {
+      luck[week].goes_shopping and purchase.is_acceptable(household, products, calendar[week])
+    }
+  }
+
+  // Each entry comes from the weeks up to it. `only_seen_prices_matter` builds on this.
   claim every week in 0..calendar.size {
     identical(replay(household, products, calendar, luck, week + 1)?.entry, result.entries[week])
   }

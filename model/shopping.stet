@@ -9,6 +9,18 @@ import ./stock { Stock }
 // Whole packs of the product at this position.
 pub data Purchase { product: Size, units: Units }
 
+// Whether it's whole packs, at a price that the household is willing to pay.
+pub spec fn Purchase.is_acceptable(
+  self,
+  household: Household,
+  products: [Product],
+  prices: [Price],
+) -> Bool {
+  @product < min(products.size, min(prices.size, household.tastes.size))
+    and @units % products[@product].pack_units == 0
+    and prices[@product] <= household.tastes[@product].worth
+}
+
 // A price as a share of what the pack is worth, which makes brands and pack sizes comparable. It's
 // kept as a fraction, since rounding could turn a cut of exactly 10% into a little less.
 data Cost { price: Price, worth: Price }
@@ -110,10 +122,8 @@ pub fn decide(
   stock: Stock,
 ) -> Purchase? {
   claim if result is some(purchase) {
-    purchase.product < products.size
-      and prices[purchase.product] <= household.tastes[purchase.product].worth
+    purchase.is_acceptable(household, products, prices)
       and 0 < purchase.units <= stock.capacity - stock.units
-      and purchase.units % products[purchase.product].pack_units == 0
   }
 
   deal = try best_deal(household.tastes, products, prices, stock.room())

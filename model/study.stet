@@ -38,7 +38,21 @@ Problem is Shown {
   }
 }
 
+pub spec fn Study.is_valid(self) -> Bool {
+  @prices.all(prices => prices.size == @products.size)
+    and @promotion.all(
+      offer => offer.product < @products.size and offer.first_week <= offer.last_week < @prices.size
+    )
+    and every household in @households {
+      household.tastes.size == @products.size
+        and household.min_need <= household.max_need
+        and household.opening_stock.sum(lot => lot.units) <= household.cupboard_units
+    }
+}
+
 pub fn Study.check(self) fails Problem {
+  claim succeeds == @is_valid()
+
   for week, prices in @prices {
     if prices.size != @products.size { fail :wrong_price_count(week) }
   }
