@@ -1,0 +1,172 @@
+package cupboard
+
+import (
+	"reflect"
+	"slices"
+	"strings"
+	"sync"
+	"testing"
+)
+
+// oneProduct has a household that needs 10 units a week, and sales of 30% in weeks 0 and 4.
+func oneProduct() Study {
+	return Study{
+		Products:  []Product{{Brand: "Plain", PackUnits: 10, ShelfLifeWeeks: 50}},
+		Prices:    slices.Repeat([][]int64{{100}}, 8),
+		Promotion: []Offer{{Price: 70}, {FirstWeek: 4, LastWeek: 4, Price: 70}},
+		Households: []Household{{
+			CupboardUnits: 200, MinNeed: 10, MaxNeed: 10, TripPercent: 100, CoverWeeks: 1,
+			Tastes: []Taste{{Worth: 300, NormalPrice: 100}},
+		}},
+	}
+}
+
+func mustCompare(t *testing.T, study Study) Report {
+	t.Helper()
+	report, err := Compare(study)
+	if err != nil {
+		t.Fatal(err)
+	}
+	return report
+}
+
+func expectEqual[T any](t *testing.T, got, want T) {
+	t.Helper()
+	if !reflect.DeepEqual(got, want) {
+		t.Errorf("got  %+v\nwant %+v", got, want)
+	}
+}
+
+func TestWholeReport(t *testing.T) {
+	// The household takes the pack of 47 that is on offer. It uses 15 in each of the next
+	// two weeks, and the other 17 spoil. Then it goes back to its usual pack.
+	report := mustCompare(t, Study{
+		Products:  []Product{{"Plain", 12, 50}, {"Fancy", 47, 2}},
+		Prices:    slices.Repeat([][]int64{{100, 400}}, 4),
+		Promotion: []Offer{{Product: 1, FirstWeek: 1, LastWeek: 1, Price: 200}},
+		Households: []Household{{
+			CupboardUnits: 60, OpeningStock: []Lot{{Units: 3, WeeksLeft: 2}},
+			MinNeed: 10, MaxNeed: 10, ExtraUsePercent: 50, TripPercent: 100, CoverWeeks: 1,
+			Tastes: []Taste{{Worth: 150, NormalPrice: 101}, {Worth: 500, NormalPrice: 402}},
+		}},
+	})
+
+	split := Split{ExtraUnits: 47, Switching: 12, Stockpiling: 12, ExtraUse: 6, Waste: 17}
+	outlooks := []Outlook{{NormalPrice: 101}, {NormalPrice: 402}}
+	expectEqual(t, report, Report{
+		Split: split,
+		Households: []HouseholdReport{{
+			Split:            split,
+			WithPromotion:    Outcome{Ledger{OpeningStock: 3, Bought: 71, Used: 57, Wasted: 17}, outlooks},
+			WithoutPromotion: Outcome{Ledger{OpeningStock: 3, Bought: 48, Used: 51}, outlooks},
+		}},
+		WeeksWithPromotion: []WeekTotals{
+			{Sold: []int64{12, 0}, Used: 15},
+			{Sold: []int64{0, 47}, Used: 15, Stock: 32},
+			{Sold: []int64{0, 0}, Used: 15, Wasted: 17},
+			{Sold: []int64{12, 0}, Used: 12},
+		},
+		WeeksWithoutPromotion: []WeekTotals{
+			{Sold: []int64{12, 0}, Used: 15},
+			{Sold: []int64{12, 0}, Used: 12},
+			{Sold: []int64{12, 0}, Used: 12},
+			{Sold: []int64{12, 0}, Used: 12},
+		},
+	})
+}
+
+func TestEachHabitReachesTheLibrary(t *testing.T) {
+	for name, test := range map[string]struct {
+		change func(*Household)
+		sold   []int64
+	}{
+		"none":          {func(h *Household) {}, []int64{10, 10, 10, 10, 10, 10, 10, 10}},
+		"stays home":    {func(h *Household) { h.TripPercent = 0 }, []int64{0, 0, 0, 0, 0, 0, 0, 0}},
+		"more cover":    {func(h *Household) { h.CoverWeeks = 3 }, []int64{30, 10, 10, 10, 10, 10, 10, 10}},
+		"stocks up":     {func(h *Household) { h.StockUpWeeks = 1 }, []int64{40, 0, 0, 0, 40, 0, 0, 0}},
+		"little room":   {func(h *Household) { h.StockUpWeeks, h.CupboardUnits = 1, 25 }, []int64{20, 0, 10, 10, 20, 0, 10, 10}},
+		"old stock":     {func(h *Household) { h.OpeningStock = []Lot{{50, 2}} }, []int64{0, 0, 10, 10, 10, 10, 10, 10}},
+		"only on sale":  {func(h *Household) { h.Tastes[0].Worth = 99 }, []int64{10, 0, 0, 0, 10, 0, 0, 0}},
+		"waits":         {func(h *Household) { h.LearningPercent, h.PatienceWeeks = 1, 2 }, []int64{10, 10, 10, 10, 10, 10, 0, 0}},
+		"sees no sales": {func(h *Household) { h.LearningPercent, h.PatienceWeeks, h.SalePercent = 1, 2, 31 }, []int64{10, 10, 10, 10, 10, 10, 10, 10}},
+	} {
+		t.Run(name, func(t *testing.T) {
+			study := oneProduct()
+			test.change(&study.Households[0])
+			var sold []int64
+			for _, week := range mustCompare(t, study).WeeksWithPromotion {
+				sold = append(sold, week.Sold[0])
+			}
+			expectEqual(t, sold, test.sold)
+		})
+	}
+}
+
+func TestOutlooksAndStockLeftOver(t *testing.T) {
+	study := oneProduct()
+	study.Prices = study.Prices[:5]
+	study.Households[0].LearningPercent, study.Households[0].StockUpWeeks = 100, 1
+	report := mustCompare(t, study)
+	expectEqual(t, report.Split, Split{ExtraUnits: 60, Stockpiling: 60, StillStored: 30})
+	expectEqual(t, report.Households[0].WithPromotion, Outcome{
+		Ledger:   Ledger{Bought: 80, Used: 50, ClosingStock: 30},
+		Outlooks: []Outlook{{NormalPrice: 70, ExpectsSale: true, NextSaleWeek: 8}},
+	})
+}
+
+func TestBadStudiesAreRefused(t *testing.T) {
+	for message, spoil := range map[string]func(*Study){
+		"week 2 needs one price":       func(s *Study) { s.Prices[2] = nil },
+		"offer 1 is for a product":     func(s *Study) { s.Promotion[1].Product = 1 },
+		"offer 0 ends before":          func(s *Study) { s.Promotion[0].LastWeek = 8 },
+		"household 0 needs one taste":  func(s *Study) { s.Households[0].Tastes = nil },
+		"household 0 has a minimum":    func(s *Study) { s.Households[0].MinNeed = 11 },
+		"household 0 has more opening": func(s *Study) { s.Households[0].OpeningStock = []Lot{{201, 1}} },
+		"isn't a valid PackUnits":      func(s *Study) { s.Products[0].PackUnits = 0 },
+		"isn't a valid Lifetime":       func(s *Study) { s.Products[0].ShelfLifeWeeks = 0 },
+		"isn't a valid Price":          func(s *Study) { s.Prices[7] = []int64{-1} },
+		"isn't a valid Weeks":          func(s *Study) { s.Promotion[0].FirstWeek = -1 },
+		"isn't a valid Units":          func(s *Study) { s.Households[0].MaxNeed = 1_000_000_001 },
+		"isn't a valid Percent":        func(s *Study) { s.Households[0].TripPercent = 101 },
+	} {
+		study := oneProduct()
+		spoil(&study)
+		if _, err := Compare(study); err == nil || !strings.Contains(err.Error(), message) {
+			t.Errorf("got %v, want an error with %q", err, message)
+		}
+	}
+}
+
+func TestEmptyStudy(t *testing.T) {
+	expectEqual(t, mustCompare(t, Study{}).Split, Split{})
+}
+
+func TestCallsAtTheSameTime(t *testing.T) {
+	seeded := func(seed int64) Study {
+		study := oneProduct()
+		h := &study.Households[0]
+		h.Seed, h.MaxNeed, h.TripPercent, h.StockUpWeeks = seed, 40, 70, 1
+		return study
+	}
+	want := []Report{mustCompare(t, seeded(0)), mustCompare(t, seeded(1))}
+	if reflect.DeepEqual(want[0], want[1]) {
+		t.Fatal("the seed made no difference")
+	}
+
+	var callers sync.WaitGroup
+	for caller := range 8 {
+		callers.Add(1)
+		go func() {
+			defer callers.Done()
+			for range 200 {
+				// A call that's stopped mustn't disturb the others, or this caller's next one.
+				_, err := Compare(Study{Prices: [][]int64{{-1}}})
+				expectEqual(t, err != nil && strings.Contains(err.Error(), "valid Price"), true)
+				report, err := Compare(seeded(int64(caller % 2)))
+				expectEqual(t, err, nil)
+				expectEqual(t, report, want[caller%2])
+			}
+		}()
+	}
+	callers.Wait()
+}

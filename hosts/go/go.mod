@@ -1,0 +1,3 @@
+module cupboard
+
+go 1.24

@@ -1,0 +1,113 @@
+// Package cupboard simulates shoppers with and without a promotion, to show where its extra sales
+// came from.
+//
+// Goods are counted in units, which are one measure for the whole study, such as grams or washes.
+// Prices are for one pack, in the currency's smallest coin. Weeks and products count from 0.
+// Percentages are from 0 to 100, and every other number but a seed is from 0 to a billion.
+package cupboard
+
+// A Study covers one category of goods, whose products are all substitutes for each other.
+type Study struct {
+	Products   []Product
+	Prices     [][]int64 // The calendar without the promotion, as Prices[week][product].
+	Promotion  []Offer
+	Households []Household
+}
+
+// A Product is one pack size of one brand.
+type Product struct {
+	Brand          string // Compared exactly, so "Acme" and "acme" are two brands.
+	PackUnits      int64  // At least 1.
+	ShelfLifeWeeks int64  // At least 1, which means that it only keeps for the week it's bought in.
+}
+
+// An Offer is a price for one product, from FirstWeek to LastWeek, including both.
+// Where several prices apply, the lowest wins.
+type Offer struct {
+	Product             int
+	FirstWeek, LastWeek int
+	Price               int64
+}
+
+// A Household is an invented shopper with a cupboard.
+type Household struct {
+	Seed             int64 // Decides its trips and its needs. Give each household a different one.
+	CupboardUnits    int64
+	OpeningStock     []Lot
+	MinNeed, MaxNeed int64   // Each week it needs an amount in this range.
+	ExtraUsePercent  int64   // How much more it uses, out of stock that's beyond its usual cover.
+	TripPercent      int64   // The chance that it goes to the shop in any one week.
+	CoverWeeks       int64   // The supply that it likes to have after a trip, counting that week.
+	StockUpWeeks     int64   // How many more weeks' supply it buys for each 10% that it saves.
+	SalePercent      int64   // The smallest saving that it thinks of as a sale.
+	PatienceWeeks    int64   // How long it will go without, to hold out for a sale that it expects.
+	LearningPercent  int64   // How far its beliefs move toward what it sees. With 0, it never learns.
+	Tastes           []Taste // One for each product.
+}
+
+// A Lot is goods that spoil in the same week.
+type Lot struct {
+	Units     int64
+	WeeksLeft int64 // At least 1, which means that they only keep for week 0.
+}
+
+// A Taste is what a household thinks of one product.
+type Taste struct {
+	Worth       int64 // The most that it would pay for a pack. With 0, it never takes one.
+	NormalPrice int64 // Its idea of a normal price, from before week 0.
+}
+
+// A Report compares the two runs. All of its amounts are in units.
+type Report struct {
+	Split                 Split             // The sum of the households' splits.
+	Households            []HouseholdReport // In the study's order.
+	WeeksWithPromotion    []WeekTotals
+	WeeksWithoutPromotion []WeekTotals
+}
+
+// A Split says where a promotion's extra units came from:
+//
+//	ExtraUnits == Switching + Stockpiling + ExtraUse + Waste
+//
+// Each is a difference between the two runs, so any of them can be negative.
+type Split struct {
+	ExtraUnits  int64 // What the promoted brands gained in the weeks that have an offer.
+	Switching   int64 // What the other brands lost in those weeks.
+	Stockpiling int64 // What all brands lost in the other weeks, plus StillStored.
+	ExtraUse    int64
+	Waste       int64
+	StillStored int64 // The part of Stockpiling that's in the cupboard when the calendar ends.
+}
+
+// A HouseholdReport compares one household's two runs.
+type HouseholdReport struct {
+	Split                           Split
+	WithPromotion, WithoutPromotion Outcome
+}
+
+// An Outcome is how one run ended for a household.
+type Outcome struct {
+	Ledger   Ledger
+	Outlooks []Outlook // One for each product.
+}
+
+// A Ledger has a household's totals for one run:
+//
+//	OpeningStock + Bought == Used + Wasted + ClosingStock
+type Ledger struct {
+	OpeningStock, Bought, Used, Wasted, ClosingStock int64
+}
+
+// An Outlook is what a household thinks of one product's price, as of its last trip.
+type Outlook struct {
+	NormalPrice  int64
+	ExpectsSale  bool
+	NextSaleWeek int // Only set if ExpectsSale is.
+}
+
+// WeekTotals is one week of one run, added up over the households.
+type WeekTotals struct {
+	Sold         []int64 // One for each product.
+	Used, Wasted int64
+	Stock        int64 // What's in the cupboards when the week ends.
+}
