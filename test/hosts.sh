@@ -8,3 +8,4 @@ go vet ./...
 
 # This makes Go check every pointer that's passed to the library.
 GOEXPERIMENT=cgocheck2 go test -count=1 ./...
+go run ./cmd/coffee | grep "^Extra cups in sale weeks"
