@@ -6,10 +6,12 @@ import /model/amounts { Price, max_amount }
 import /model/calendar { Offer }
 import /model/household { Household, Taste }
 import /model/product { Product }
+import /model/report { WeekTotals }
 import /model/samples
 import /model/split { Split }
 import /model/stock { Lot }
 import /model/study { Study }
+import ./plain { plain_life }
 
 const weeks = 30
 
@@ -90,15 +92,53 @@ test "the run without the promotion is the one that a study with none gets" (see
   expect compare(study).weeks_without_promotion == plain.weeks_with_promotion
 }
 
-test "the run with the promotion is the one that those prices would get anyway" (seed: Int) {
-  study = invented_study(seed)
-  var plain = Study { ..study, promotion: [] }
+// No two of an invented study's offers overlap, and all are below the regular price.
+fn prices_with_offers(study: Study) -> List<List<Price>> {
+  var prices = study.prices
   for offer in study.promotion {
-    for week in offer.first_week..=offer.last_week {
-      plain.prices[week][offer.product] = offer.price
+    for week in offer.first_week..=offer.last_week { prices[week][offer.product] = offer.price }
+  }
+
+  prices
+}
+
+test "a household lives and is split as the plain version says" (seed: Int) {
+  study = invented_study(seed)
+  household = study.households[0]
+  report = compare(Study { ..study, households: [household] })
+  promoted = plain_life(household, study.products, prices_with_offers(study))
+  regular = plain_life(household, study.products, study.prices)
+
+  var split = Split {}
+  for (sign, life, totals) in [
+    (1, promoted, report.weeks_with_promotion),
+    (-1, regular, report.weeks_without_promotion),
+  ] {
+    for week, plain in life {
+      sold = List.filled_by(3, at => if at == plain.product { plain.bought } else { 0 })
+      expect totals[week]
+        == WeekTotals { sold, used: plain.used, wasted: plain.wasted, stock: plain.stock }
+
+      if study.promotion.any(offer => offer.first_week <= week <= offer.last_week) {
+        split.extra_units += sign * (sold[1] + sold[2])
+        split.switching -= sign * sold[0]
+      } else {
+        split.stockpiling -= sign * plain.bought
+      }
+
+      split.extra_use += sign * plain.used
+      split.waste += sign * plain.wasted
     }
   }
 
+  split.still_stored = promoted[weeks - 1].stock - regular[weeks - 1].stock
+  split.stockpiling += split.still_stored
+  expect report.split == split
+}
+
+test "the run with the promotion is the one that those prices would get anyway" (seed: Int) {
+  study = invented_study(seed)
+  plain = Study { ..study, prices: prices_with_offers(study), promotion: [] }
   expect compare(study).weeks_with_promotion == compare(plain).weeks_without_promotion
 }
 

@@ -1,0 +1,134 @@
+// A slow, plain version of a household's life, written from README.md. It shares only the drawn
+// luck with the library. It keeps each unit by itself, and works out its beliefs afresh on every
+// trip.
+
+import /model/amounts { Price }
+import /model/household { Household }
+import /model/luck
+import /model/product { Product }
+
+pub data PlainWeek {
+  product: Int = 0,
+  bought: Int = 0,
+  used: Int = 0,
+  wasted: Int = 0,
+  stock: Int = 0,
+}
+
+data Trip { week: Int, prices: List<Price> }
+data View { normal: Int, sale_week: Int?, sale_price: Int }
+
+fn learn(believed: Int, seen: Int, percent: Int) -> Int {
+  var step = 0
+  while step * 100 < (seen - believed).abs() * percent { step += 1 }
+  believed + step * (seen - believed).sign()
+}
+
+// Returns what it thinks of a product while it's on the last of these trips.
+fn view(home: Household, product: Int, trips: [Trip]) -> View {
+  var normal: Int = home.tastes[product].normal_price
+  var start: Int? = none, gap: Int? = none, due: Int? = none, sale_price = 0, was_sale = false
+  for at, trip in trips {
+    if at > 0 {
+      normal = learn(normal, trips[at - 1].prices[product], home.learning_percent)
+    }
+
+    price = trip.prices[product]
+    is_sale = price < normal and price * 100 <= normal * (100 - home.sale_percent)
+    if is_sale {
+      sale_price = price
+      if not was_sale {
+        if start is some(before) {
+          gap = learn(gap else (trip.week - before), trip.week - before, home.learning_percent)
+        }
+
+        start = trip.week
+        due = gap.map(weeks => trip.week + weeks)
+      }
+    } else if gap is some(weeks) {
+      while due is some(missed) and missed < trip.week {
+        start = missed
+        due = missed + weeks
+      }
+    }
+
+    if due is some(week) and week <= trip.week { due = none }
+    was_sale = is_sale
+  }
+
+  View { normal, sale_week: if home.learning_percent > 0 { due } else { none }, sale_price }
+}
+
+// Returns the largest whole percent by which one price beats another, for what their packs are
+// worth.
+fn saving(price: Int, worth: Int, other_price: Int, other_worth: Int) -> Int? {
+  if price * other_worth >= other_price * worth { return none }
+  var percent = 100
+  while price * other_worth * 100 > other_price * worth * (100 - percent) { percent -= 1 }
+  percent
+}
+
+// Returns the product that it picks on the last of these trips, and the weeks that it buys for.
+fn plan(home: Household, products: [Product], trips: [Trip], room: Int) -> (Int, Int)? {
+  Trip { week, prices } = trips[trips.size - 1]
+  worths = home.tastes.map(taste => Int(taste.worth))
+  liked = List.filled_by(products.size, at => at).filter(at => {
+    worths[at] > 0 and products[at].pack_units <= home.cupboard_units
+  })
+
+  choices = liked.filter(at => products[at].pack_units <= room and prices[at] <= worths[at])
+  pick = try choices.min_by(at => F64(prices[at]) / F64(worths[at]))
+
+  var saved = saving(prices[pick], worths[pick], 1, 1) else 0
+  var weeks: Int = products[pick].shelf_life_weeks
+  for at in liked {
+    seen = view(home, at, trips)
+    saved = min(saved, saving(prices[pick], worths[pick], seen.normal, worths[at]) else 0)
+    sale_week = seen.sale_week else continue
+    better = saving(seen.sale_price, worths[at], prices[pick], worths[pick]) else continue
+    if better >= home.sale_percent { weeks = min(weeks, sale_week - week - home.patience_weeks) }
+  }
+
+  (pick, min(weeks, home.cover_weeks + saved * home.stock_up_weeks / 10))
+}
+
+pub fn plain_life(
+  home: Household,
+  products: [Product],
+  calendar: [List<Price>],
+) -> List<PlainWeek> {
+  twice_the_need = home.min_need + home.max_need
+  var last_weeks = List<Int>(), trips = List<Trip>(), life = List<PlainWeek>()
+  for lot in home.opening_stock { last_weeks.grow_by(lot.units, lot.weeks_left - 1) }
+
+  for week, chance in luck.draw(home, calendar.size) {
+    var record = PlainWeek {}
+    if chance.goes_shopping {
+      trips.push(Trip { week, prices: calendar[week] })
+      if plan(home, products, trips, home.cupboard_units - last_weeks.size) is some((pick, weeks)) {
+        pack = products[pick]
+        record.product = pick
+        while last_weeks.size * 2 < twice_the_need * weeks
+            and last_weeks.size + pack.pack_units <= home.cupboard_units {
+          last_weeks.grow_by(pack.pack_units, week + pack.shelf_life_weeks - 1)
+          record.bought += pack.pack_units
+        }
+      }
+    }
+
+    var appetite: Int = chance.need
+    for extra in 1..=(chance.need * home.extra_use_percent + chance.rounding) / 100 {
+      if (last_weeks.size - extra) * 2 >= twice_the_need * home.cover_weeks { appetite += 1 }
+    }
+
+    last_weeks.sort()
+    record.used = min(appetite, last_weeks.size)
+    last_weeks.remove_range(0, record.used)
+    record.wasted = last_weeks.count(last => last == week)
+    last_weeks.retain(last => last > week)
+    record.stock = last_weeks.size
+    life.push(record)
+  }
+
+  life
+}
