@@ -1,6 +1,6 @@
 // What a household buys on one trip.
 
-import ./amounts { Price, Units, Weeks }
+import ./amounts { PackUnits, Price, Units, Weeks }
 import ./belief { Belief }
 import ./household { Household, Taste }
 import ./product { Product }
@@ -49,7 +49,9 @@ data Deal { product: Size, cost: Cost }
 // Returns the best value among the packs that fit in `room`. A tie goes to the earlier product.
 fn best_deal(tastes: [Taste], products: [Product], prices: [Price], room: Units) -> Deal? {
   claim if result is some(deal) {
-    deal.product < products.size and prices[deal.product] <= tastes[deal.product].worth
+    deal.product < min(products.size, min(prices.size, tastes.size))
+      and products[deal.product].pack_units <= room
+      and prices[deal.product] <= tastes[deal.product].worth
   }
 
   var best: Deal? = none
@@ -112,6 +114,14 @@ fn weeks_to_cover(
   min(usable, max(sale_week - week - household.patience_weeks, 0))
 }
 
+// Rounds up to whole packs, but only to as many as fit.
+fn whole_packs(units: Int, pack_units: PackUnits, room: Units) -> Units {
+  require units > 0, pack_units <= room
+  claim 0 < result <= room and result % pack_units == 0
+
+  min(units.ceil_div(pack_units), room / pack_units) * pack_units
+}
+
 // Returns what the household buys at today's prices, or none if it leaves with nothing.
 pub fn decide(
   household: Household,
@@ -127,11 +137,10 @@ pub fn decide(
   }
 
   deal = try best_deal(household.tastes, products, prices, stock.room())
-  product = products[deal.product]
   weeks = weeks_to_cover(household, products, beliefs, week, deal)
   lacking = household.supply_for(weeks) - stock.units
   if lacking <= 0 { return none }
 
-  packs = min(lacking.ceil_div(product.pack_units), stock.room() / product.pack_units)
-  Purchase { product: deal.product, units: packs * product.pack_units }
+  units = whole_packs(lacking, products[deal.product].pack_units, stock.room())
+  Purchase { product: deal.product, units }
 }
