@@ -64,3 +64,10 @@ test "it supposes that the sales that it missed took place" {
   expect expected_week("S...S..._...S") == 16
   expect expected_week("S...S...____.") is none
 }
+
+test "it expects the sale price that it saw last" {
+  household = Household { ..steady_household([200]), learning_percent: 50 }
+  var belief = Belief(100)
+  for week, price in [50, 100, 60, 80] { belief.watch_for_sale(household, week, price) }
+  expect belief.next_sale() == ExpectedSale { week: 4, price: 80 }
+}
