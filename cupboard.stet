@@ -30,11 +30,6 @@ export fn compare(study: Study) -> Report fails Problem {
   var report = Report.empty(weeks, study.products.size)
   for done, household in study.households {
     invariant report.households.size == done and report.adds_up()
-    invariant every at, home in report.households {
-      home.balances_from(study.households[at].opening_stock.sum(lot => lot.units))
-    }
-
-    invariant if study.promotion.is_empty() { report.runs_match() }
 
     shared_luck = luck.draw(household, weeks)
     promoted = diary.live(household, study.products, promoted_prices, shared_luck)

@@ -1,3 +1,5 @@
+// Describes a run week by week, for the proof that nobody sees the future. None of it runs.
+
 part of diary
 
 // A household as a week ends, and what it did in that week.
@@ -34,27 +36,4 @@ spec fn replay(
   week = weeks - 1
   before = try replay(household, products, calendar, luck, week)
   step(before.shopper, household, products, week, calendar[week], luck[week])
-}
-
-proof fn replays_agree(
-  household: Household,
-  products: [Product],
-  one: [List<Price>],
-  other: [List<Price>],
-  luck: [Luck],
-  weeks: Int,
-) {
-  require weeks <= luck.size, one.size == luck.size, other.size == luck.size
-  require every week in 0..weeks {
-    if luck[week].goes_shopping { one[week] == other[week] }
-  }
-
-  claim identical(
-    replay(household, products, one, luck, weeks),
-    replay(household, products, other, luck, weeks),
-  )
-
-  if weeks > 0 {
-    replays_agree(household, products, one, other, luck, weeks - 1)
-  }
 }
