@@ -15,3 +15,16 @@ SPEC.md is a short brief, so these were decided here. The owner may want them ot
 4. Brand switching, stockpiling, extra use and waste add up to the extra units, exactly.
 5. A cupboard never holds more than fits, and nothing is used after it has spoiled.
 6. No shopper pays more for a pack than it's worth to them.
+
+## Other rules
+- Of two equally good products, a household takes the one that's listed first.
+- If its best pack doesn't fit just now, it takes the best one that does, even from another brand.
+- When it tops up, it counts all of its stock, even what's about to spoil.
+- A need that goes unmet is lost, and isn't made up later.
+- Steps of learning are rounded up, to a whole coin or week. Savings are rounded down to a whole percent, and stocking up to whole weeks.
+- Extra use is rounded up or down by chance, so that it's right on average.
+- Sale prices on successive trips count as one sale, and it expects the next at the price that it saw last.
+- If it's in the shop when a sale is due and there's none, it stops waiting until it sees another. If it was at home, it supposes that the sale took place.
+- A week counts as having an offer even if that offer is no lower than the regular price, which then applies.
+- Sales that are in the regular calendar happen in both runs, and households learn from those too.
+- Amounts are limited to a billion, so that the arithmetic is exact. The error for a number that's out of range names its kind, such as Percent, but not the household or the field.

@@ -1,3 +1,88 @@
 # The Cupboard After the Sale
 
-A library for Go that simulates shoppers, to separate a promotion's new sales from purchases that it borrowed from later weeks.
+A library for Go that simulates shoppers who stock up, use up and learn to wait for discounts. It runs the same households with and without a promotion, and splits the extra units into brand switching, stockpiling, extra use and waste.
+
+## Build it and try it
+You need Stet, Go 1.24 or later, and a C compiler for cgo.
+
+```sh
+stet release cupboard.stet --lib c -o hosts/go/lib
+cd hosts/go
+go run ./cmd/coffee -cut 25 -every 7
+```
+
+That charts four coffee sales. Sales jump and then sag, and by the third sale they also dip beforehand, as shoppers wait for it. With `-households 100000 -every 31`, which is two years, it takes about a second and 120 MB.
+
+To use the package from your own module, run `go mod edit -require cupboard@v0.0.0 -replace cupboard=PATH/hosts/go`, and import `"cupboard"`.
+
+```go
+report, err := cupboard.Compare(cupboard.Study{
+	Products: []cupboard.Product{
+		{Brand: "Store", PackUnits: 10, ShelfLifeWeeks: 3},
+		{Brand: "Harbor", PackUnits: 20, ShelfLifeWeeks: 3},
+	},
+	Prices:    [][]int64{{200, 500}, {200, 500}, {200, 500}, {200, 500}, {200, 500}},
+	Promotion: []cupboard.Offer{{Product: 1, FirstWeek: 1, LastWeek: 1, Price: 300}},
+	Households: []cupboard.Household{{
+		Seed: 1, CupboardUnits: 60, MinNeed: 10, MaxNeed: 10, ExtraUsePercent: 20,
+		TripPercent: 100, CoverWeeks: 1, StockUpWeeks: 1, SalePercent: 10, LearningPercent: 20,
+		Tastes: []cupboard.Taste{{Worth: 300, NormalPrice: 200}, {Worth: 650, NormalPrice: 500}},
+	}},
+})
+if err != nil {
+	log.Fatal(err)
+}
+fmt.Printf("%+v\n", report.Split)
+// {ExtraUnits:40 Switching:10 Stockpiling:20 ExtraUse:6 Waste:4 StillStored:0}
+```
+
+Of the 40 units that the sale sold, 10 were taken from the other brand that week and 20 were borrowed from later weeks. Only 10 were new sales for the shop, and 4 of those were thrown away.
+
+A study covers one category, in one measure, such as grams or cups. [types.go](hosts/go/types.go) describes each field. The report also has weekly totals for charts, and each household's split, stock ledger and final beliefs. Households don't affect each other, so run one alone to see its weeks.
+
+## The split
+Each figure is a difference between the two runs, and can be negative. Extra use is, for example, if households go without while they wait.
+
+| Figure | What it is |
+|-|-|
+| `ExtraUnits` | What the promoted brands gained in the weeks that have an offer. The next four add up to it. |
+| `Switching` | What the other brands lost in those weeks |
+| `Stockpiling` | What all brands lost in the other weeks, plus `StillStored` |
+| `ExtraUse` | How much more was used, over the whole calendar |
+| `Waste` | How much more spoiled, over the whole calendar |
+| `StillStored` | How much more is in the cupboards at the end. If it's large, add quiet weeks to the calendar. |
+
+## A household's week
+Its seed decides whether it shops and how much it needs, and both runs get the same draws.
+
+1. **It looks at the prices,** if it shops. One that's at least `SalePercent` below its idea of normal is a sale. Once it has seen two sales of a product start, it expects another after the same gap, and later sales move that gap by `LearningPercent`.
+2. **It picks one product:** the lowest price for what the pack is `Worth` to it, among the packs that fit. It never pays more than that worth.
+3. **It tops up, in whole packs,** to `CoverWeeks` of its average need. It adds `StockUpWeeks` for each 10% saved on its best choice at normal prices, but doesn't plan beyond the shelf life. If it expects a sale that beats today's pick by `SalePercent`, it only buys for the weeks until then, less `PatienceWeeks`.
+4. **Its normal prices move** toward those that it saw, by `LearningPercent`. So frequent sales stop looking like bargains.
+5. **It uses what it needs,** starting with what spoils first, and up to `ExtraUsePercent` more out of stock beyond its usual cover.
+6. **It throws out** what won't keep for another week.
+
+These rules haven't been fitted to real sales. [NOTES.md](NOTES.md) has the finer points and the open questions.
+
+## What's proved
+These hold for every call that returns a report:
+
+- For each household, in both runs, the opening stock that you gave plus purchases equals use, waste and closing stock, exactly.
+- The four parts add up to the extra units, for each household and in total.
+- With no promotion, the two runs have the same weekly totals, ledgers and beliefs, and every split is zero.
+
+These hold for every household's run through a calendar:
+
+- If two calendars show it the same prices on its trips up to some week, and its draws are the same, then it buys, uses and wastes the same until then. So neither future prices nor those that it missed can affect it.
+- Its cupboard never holds more than fits.
+- It only buys on a trip, in whole packs, at no more than they're worth to it.
+
+It's also proved that a study with its numbers in range is refused exactly when its parts don't fit together, as when a price is missing or the opening stock is too large.
+
+## What's only tested, or checked at run time
+- The shopping and learning rules, spoilage dates, the weekly totals, and which part of the split each unit goes in are tested, with worked examples and against a separate plain version.
+- Drawing trips and needs, and putting offers into the calendar, are tested. So is the rule that later prices, or a longer calendar, don't change a report's earlier weeks.
+- The Go package, which copies studies in and reports out, is tested, including calls at the same time.
+- Each number's range is checked as it comes in. Overflow and indexes are checked at run time, and `Compare` returns an error if a check fails.
+
+The library is cupboard.stet and model/. test/hosts.sh runs the Go tests.
