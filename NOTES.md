@@ -28,3 +28,4 @@ SPEC.md is a short brief, so these were decided here. The owner may want them ot
 - A week counts as having an offer even if that offer is no lower than the regular price, which then applies.
 - Sales that are in the regular calendar happen in both runs, and households learn from those too.
 - Amounts are limited to a billion, so that the arithmetic is exact. The error for a number that's out of range names its kind, such as Percent, but not the household or the field.
+- A brand's name has to be valid UTF-8.

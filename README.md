@@ -41,7 +41,7 @@ Of the 40 units that the sale sold, 10 were taken from the other brand that week
 A study covers one category, in one measure, such as grams or cups. [types.go](hosts/go/types.go) describes each field. The report also has weekly totals for charts, and each household's split, stock ledger and final beliefs. Households don't affect each other, so run one alone to see its weeks.
 
 ## The split
-Each figure is a difference between the two runs, and can be negative. Extra use is, for example, if households go without while they wait.
+Each figure is a difference between the two runs, and can be negative. For example, use can fall when households go without while they wait for a sale.
 
 | Figure | What it is |
 |-|-|
