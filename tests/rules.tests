@@ -14,11 +14,12 @@ import /model/study { Study }
 import ./plain { plain_life }
 
 const weeks = 30
+const product_count = 4
 
 fn invented_household(edit rng: random.Rng) -> Household {
   min_need = rng.between(0, 8)
   var tastes = List<Taste>()
-  for _ in 0..3 {
+  for _ in 0..product_count {
     tastes.push(Taste { worth: rng.between(60, 200), normal_price: 100 })
   }
 
@@ -39,7 +40,8 @@ fn invented_household(edit rng: random.Rng) -> Household {
   }
 }
 
-// A study that's busy enough for households to switch, stock up, wait and waste.
+// A study that's busy enough for households to switch, stock up, wait and waste. Its brands take
+// turns on offer. Some offers overlap, and some lower no price.
 fn invented_study(seed: Int) -> Study {
   var rng = random.new(seed)
   var study = Study {
@@ -47,6 +49,7 @@ fn invented_study(seed: Int) -> Study {
       samples.product("plain", 6, 3),
       samples.product("fancy", 5, 9),
       samples.product("fancy", 14, 2),
+      samples.product("store", 8, 5),
     ],
     prices: [],
     promotion: [],
@@ -54,11 +57,13 @@ fn invented_study(seed: Int) -> Study {
   }
 
   for week in 0..weeks {
-    study.prices.push([if rng.below(6) == 0 { 75 } else { 100 }, 100, rng.between(95, 105)])
-    if week % 5 == 2 {
-      price = rng.between(30, 90)
-      last_week = week + rng.below(2)
-      study.promotion.push(Offer { product: rng.between(1, 2), first_week: week, last_week, price })
+    study.prices.push([if rng.below(6) == 0 { 75 } else { 100 }, 100, rng.between(95, 105), 100])
+    if week % 5 != 2 { continue }
+    for _ in 0..rng.between(1, 2) {
+      product = rng.below(product_count)
+      first_week = week + rng.below(2)
+      last_week = first_week + rng.below(2)
+      study.promotion.push(Offer { product, first_week, last_week, price: rng.between(30, 105) })
     }
   }
 
@@ -78,7 +83,7 @@ test "the weeks so far are the same whatever comes later, or if nothing does" (
     .map(offer => { Offer { ..offer, last_week: min(offer.last_week, now - 1) } })
 
   var other = Study { ..study, prices: copy study.prices[..now], promotion: past }
-  if each(true, false) { other.prices.grow_to(weeks, [1, 500, 40]) }
+  if each(true, false) { other.prices.grow_to(weeks, [1, 500, 40, 90]) }
 
   report = compare(study)
   other_report = compare(other)
@@ -92,11 +97,12 @@ test "the run without the promotion is the one that a study with none gets" (see
   expect compare(study).weeks_without_promotion == plain.weeks_with_promotion
 }
 
-// No two of an invented study's offers overlap, and all are below the regular price.
 fn prices_with_offers(study: Study) -> List<List<Price>> {
   var prices = study.prices
   for offer in study.promotion {
-    for week in offer.first_week..=offer.last_week { prices[week][offer.product] = offer.price }
+    for week in offer.first_week..=offer.last_week {
+      prices[week][offer.product] = min(prices[week][offer.product], offer.price)
+    }
   }
 
   prices
@@ -115,15 +121,18 @@ test "a household lives and is split as the plain version says" (seed: Int) {
     (-1, regular, report.weeks_without_promotion),
   ] {
     for week, plain in life {
-      sold = List.filled_by(3, at => if at == plain.product { plain.bought } else { 0 })
+      sold = List.filled_by(product_count, at => if at == plain.product { plain.bought } else { 0 })
       expect totals[week]
         == WeekTotals { sold, used: plain.used, wasted: plain.wasted, stock: plain.stock }
 
-      if study.promotion.any(offer => offer.first_week <= week <= offer.last_week) {
-        split.extra_units += sign * (sold[1] + sold[2])
-        split.switching -= sign * sold[0]
-      } else {
+      offers = study.promotion.filter(offer => offer.first_week <= week <= offer.last_week)
+      brand = study.products[plain.product].brand
+      if offers.is_empty() {
         split.stockpiling -= sign * plain.bought
+      } else if offers.any(offer => study.products[offer.product].brand == brand) {
+        split.extra_units += sign * plain.bought
+      } else {
+        split.switching -= sign * plain.bought
       }
 
       split.extra_use += sign * plain.used
@@ -134,6 +143,44 @@ test "a household lives and is split as the plain version says" (seed: Int) {
   split.still_stored = promoted[weeks - 1].stock - regular[weeks - 1].stock
   split.stockpiling += split.still_stored
   expect report.split == split
+}
+
+type ProductIndex = Int where 0 <= it < product_count
+
+test "an offer that changes nobody's shopping changes no other week's split" (
+  seed: Int,
+  product: ProductIndex,
+) {
+  var study = invented_study(seed)
+  study.promotion.retain(offer => offer.product != product)
+  report = compare(study)
+
+  // The other offers start later, so both runs buy the same in this week.
+  study.promotion.push(Offer { product, first_week: 0, last_week: 0, price: max_amount })
+  expect compare(study) == report
+}
+
+test "brands that are always on offer together are split as one group" (
+  seed: Int,
+  chosen: [ProductIndex; 2],
+) {
+  var study = invented_study(seed)
+  study.promotion =
+    study.promotion.flat_map(offer => chosen.map(product => Offer { ..offer, product }))
+  brands = chosen.map(at => study.products[at].brand)
+  report = compare(study)
+
+  var extra_units = 0, switching = 0
+  for week in 0..weeks {
+    if not study.promotion.any(offer => offer.first_week <= week <= offer.last_week) { continue }
+    for at, product in study.products {
+      gain =
+        report.weeks_with_promotion[week].sold[at] - report.weeks_without_promotion[week].sold[at]
+      if brands.has(product.brand) { extra_units += gain } else { switching -= gain }
+    }
+  }
+
+  expect (report.split.extra_units, report.split.switching) == (extra_units, switching)
 }
 
 test "the run with the promotion is the one that those prices would get anyway" (seed: Int) {
