@@ -19,6 +19,10 @@ export fn compare(study: Study) -> Report fails Problem {
   }
 
   claim if succeeds { result.adds_up() }
+  claim if succeeds {
+    result.is_split_by(split.standings(study.promotion, study.products, study.prices.size))
+  }
+
   claim if succeeds and study.promotion.is_empty() { result.runs_match() }
 
   study.check()

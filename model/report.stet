@@ -2,7 +2,7 @@
 
 import ./belief { Outlook }
 import ./diary { Diary, Entry, Ledger }
-import ./split { Reach, Split }
+import ./split { Reach, Split, Standing }
 
 // How one run ended for a household. There's an outlook for each product.
 pub data Outcome { ledger: Ledger, outlooks: List<Outlook> }
@@ -53,6 +53,29 @@ pub spec fn Report.runs_match(self) -> Bool {
 
 pub spec fn Report.adds_up(self) -> Bool {
   @split.adds_up() and every home in @households { home.split.adds_up() }
+}
+
+// Whether the extra units are what each week's promoted brands gained in that week, and switching
+// is what that week's rivals lost in it.
+pub spec fn Report.is_split_by(self, standings: [List<Standing>]) -> Bool {
+  @split.extra_units == @gain(:promoted, standings)
+    and @split.switching == -@gain(:rival, standings)
+}
+
+spec fn Report.gain(self, standing: Standing, standings: [List<Standing>]) -> Int {
+  sold_as(standing, standings, @weeks_with_promotion)
+    - sold_as(standing, standings, @weeks_without_promotion)
+}
+
+// Adds up each product's sales in the weeks when it has this standing.
+spec fn sold_as(standing: Standing, standings: [List<Standing>], totals: [WeekTotals]) -> Int {
+  range_list(0, min(standings.size, totals.size))
+    .sum(week => sold_in_week(standing, standings[week], totals[week].sold))
+}
+
+spec fn sold_in_week(standing: Standing, standings: [Standing], sold: [Int]) -> Int {
+  range_list(0, min(standings.size, sold.size))
+    .sum(at => if standings[at] == standing { sold[at] } else { 0 })
 }
 
 pub fn Report.empty(weeks: Size, products: Size) -> Report {

@@ -38,6 +38,27 @@ pub fn Split.plus(self, other: Split) -> Split {
   }
 }
 
+// How a product stands to the promotion in one week.
+pub type Standing = promoted | rival | no_offer
+
+// The rule, with a row for each week and a standing for each product. A brand is promoted in a week
+// when an offer for any of its products covers that week, and then every other brand is a rival.
+pub spec fn standings(promotion: [Offer], products: [Product], weeks: Int) -> List<List<Standing>> {
+  range_list(0, weeks)
+    .map(week => products.map(product => standing_of(product.brand, week, promotion, products)))
+}
+
+spec fn standing_of(brand: Str, week: Int, promotion: [Offer], products: [Product]) -> Standing {
+  if not promotion.any(offer => offer.first_week <= week <= offer.last_week) { return :no_offer }
+  is_on_offer = any offer in promotion {
+    offer.first_week <= week <= offer.last_week
+      and products.get(offer.product) is some(product)
+      and product.brand == brand
+  }
+
+  if is_on_offer { :promoted } else { :rival }
+}
+
 // Whether a promotion covers each week, and each product's brand.
 pub type Reach { weeks: List<Bool>, products: List<Bool> }
 
