@@ -34,6 +34,7 @@ export fn compare(study: Study) -> Report fails Problem {
   var report = Report.empty(weeks, study.products.size)
   for done, household in study.households {
     invariant report.households.size == done and report.adds_up()
+    invariant report.is_split_by(reach.standings)
 
     shared_luck = luck.draw(household, weeks)
     promoted = diary.live(household, study.products, promoted_prices, shared_luck)

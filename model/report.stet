@@ -1,8 +1,10 @@
 // What a study returns. All amounts are in units.
 
+part proofs/totals
+
 import ./belief { Outlook }
 import ./diary { Diary, Entry, Ledger }
-import ./split { Reach, Split, Standing }
+import ./split { Reach, Split, Standing, bought_as, bought_in_week }
 
 // How one run ended for a household. There's an outlook for each product.
 pub data Outcome { ledger: Ledger, outlooks: List<Outlook> }
@@ -91,6 +93,7 @@ pub fn Report.empty(weeks: Size, products: Size) -> Report {
 // Adds one household's two runs.
 pub fn Report.add(edit self, reach: Reach, promoted: Diary, regular: Diary) {
   claim if (old self).adds_up() { @adds_up() }
+  claim if (old self).is_split_by(reach.standings) { @is_split_by(reach.standings) }
   claim if (old self).runs_match() and promoted == regular { @runs_match() }
 
   split = reach.split(promoted, regular)
@@ -101,11 +104,21 @@ pub fn Report.add(edit self, reach: Reach, promoted: Diary, regular: Diary) {
     without_promotion: outcome(regular),
   })
 
+  spec before = self
   @weeks_with_promotion = with_entries(@weeks_with_promotion, promoted.entries)
   @weeks_without_promotion = with_entries(@weeks_without_promotion, regular.entries)
+  proof totals_grow(
+    reach.standings, before.weeks_with_promotion, promoted.entries, @weeks_with_promotion,
+  )
+  proof totals_grow(
+    reach.standings, before.weeks_without_promotion, regular.entries, @weeks_without_promotion,
+  )
 }
 
 fn with_entries(take totals: List<WeekTotals>, entries: [Entry]) -> List<WeekTotals> {
+  require totals.size == entries.size
+  claim adds_purchases(old totals, entries, result)
+
   for week, entry in entries {
     edit total = totals[week]
     if entry.purchase is some(purchase) { total.sold[purchase.product] += purchase.units }

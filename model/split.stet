@@ -7,13 +7,13 @@ import ./product { Product }
 // Where a promotion's extra units came from. Each is the run with the promotion less the run
 // without it, so any of them can be negative.
 pub data Split {
-  // What the promoted brands gained in the weeks that have an offer. The next four add up to this.
+  // What each week's promoted brands gained in that week. The next four add up to this.
   extra_units: Int = 0,
 
-  // What the other brands lost in those weeks.
+  // What each week's rivals lost in that week.
   switching: Int = 0,
 
-  // What all brands lost in the other weeks, plus `still_stored`.
+  // What all brands lost in the weeks with no offer, plus `still_stored`.
   stockpiling: Int = 0,
 
   extra_use: Int = 0,
@@ -59,15 +59,33 @@ spec fn standing_of(brand: Str, week: Int, promotion: [Offer], products: [Produc
   if is_on_offer { :promoted } else { :rival }
 }
 
-// Whether a promotion covers each week, and each product's brand.
-pub type Reach { weeks: List<Bool>, products: List<Bool> }
+// How each product stands in each week, worked out once for all the households.
+pub type Reach { pub readonly standings: List<List<Standing>> }
 
 pub fn Reach.new(promotion: [Offer], products: [Product], weeks: Size) -> Reach {
-  brands = Set.of(promotion.map(offer => products[offer.product].brand))
-  Reach {
-    weeks: List.filled_by(weeks, week => promotion.any(offer => offer.covers(week))),
-    products: products.map(product => brands.has(product.brand)),
-  }
+  claim result.standings == standings(promotion, products, weeks)
+
+  Reach { standings: List.filled_by(weeks, week => standings_in(week, promotion, products)) }
+}
+
+fn standings_in(week: Int, promotion: [Offer], products: [Product]) -> List<Standing> {
+  claim result == products.map(product => standing_of(product.brand, week, promotion, products))
+
+  offers = promotion.filter(offer => offer.covers(week))
+  if offers.is_empty() { return List.filled(products.size, Standing.no_offer) }
+  brands = Set.of(offers.map(offer => products[offer.product].brand))
+  products.map(product => if brands.has(product.brand) { Standing.promoted } else { :rival })
+}
+
+// Adds up a household's purchases of products that had this standing when it bought them.
+pub spec fn bought_as(standing: Standing, standings: [List<Standing>], entries: [Entry]) -> Int {
+  range_list(0, min(standings.size, entries.size))
+    .sum(week => bought_in_week(standing, standings[week], entries[week]))
+}
+
+pub spec fn bought_in_week(standing: Standing, standings: [Standing], entry: Entry) -> Int {
+  purchase = entry.purchase else return 0
+  if standings.get(purchase.product) == standing { purchase.units } else { 0 }
 }
 
 // A household's purchases, by how they stand to the promotion.
@@ -75,16 +93,16 @@ data Sales { promoted: Int = 0, rival: Int = 0, other_weeks: Int = 0 }
 
 fn Reach.sales(self, entries: [Entry]) -> Sales {
   claim result.promoted + result.rival + result.other_weeks == entries.sum(entry => entry.bought())
+  claim result.promoted == bought_as(:promoted, @standings, entries)
+  claim result.rival == bought_as(:rival, @standings, entries)
 
   var sales = Sales {}
   for week, entry in entries {
     purchase = entry.purchase else continue
-    if not @weeks[week] {
-      sales.other_weeks += purchase.units
-    } else if @products[purchase.product] {
-      sales.promoted += purchase.units
-    } else {
-      sales.rival += purchase.units
+    match @standings[week][purchase.product] {
+      :promoted => sales.promoted += purchase.units
+      :rival => sales.rival += purchase.units
+      :no_offer => sales.other_weeks += purchase.units
     }
   }
 
@@ -96,6 +114,12 @@ pub fn Reach.split(self, promoted: Diary, regular: Diary) -> Split {
   require promoted.opening_stock == regular.opening_stock
   claim result.adds_up()
   claim if promoted == regular { result == Split {} }
+  claim result.extra_units
+    == bought_as(:promoted, @standings, promoted.entries)
+      - bought_as(:promoted, @standings, regular.entries)
+  claim result.switching
+    == bought_as(:rival, @standings, regular.entries)
+      - bought_as(:rival, @standings, promoted.entries)
 
   sales = @sales(promoted.entries)
   regular_sales = @sales(regular.entries)

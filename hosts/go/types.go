@@ -70,10 +70,13 @@ type Report struct {
 //	ExtraUnits == Switching + Stockpiling + ExtraUse + Waste
 //
 // Each is a difference between the two runs, so any of them can be negative.
+//
+// A brand is promoted in a week when an offer for any of its products covers that week. In that
+// week, every other brand is a rival, whatever offers it has in other weeks.
 type Split struct {
-	ExtraUnits  int64 // What the promoted brands gained in the weeks that have an offer.
-	Switching   int64 // What the other brands lost in those weeks.
-	Stockpiling int64 // What all brands lost in the other weeks, plus StillStored.
+	ExtraUnits  int64 // What each week's promoted brands gained in that week.
+	Switching   int64 // What each week's rivals lost in that week.
+	Stockpiling int64 // What all brands lost in the weeks with no offer, plus StillStored.
 	ExtraUse    int64
 	Waste       int64
 	StillStored int64 // The part of Stockpiling that's in the cupboard when the calendar ends.
