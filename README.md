@@ -43,14 +43,18 @@ A study covers one category, in one measure, such as grams or cups. [types.go](h
 ## The split
 Each figure is a difference between the two runs, and can be negative. For example, use can fall when households go without while they wait for a sale.
 
+A brand is promoted in a week when an offer for any of its products covers that week. In that week, every other brand is a rival, whatever offers it has in other weeks.
+
 | Figure | What it is |
 |-|-|
-| `ExtraUnits` | What the promoted brands gained in the weeks that have an offer. The next four add up to it. |
-| `Switching` | What the other brands lost in those weeks |
-| `Stockpiling` | What all brands lost in the other weeks, plus `StillStored` |
+| `ExtraUnits` | What each week's promoted brands gained in that week. The next four add up to it. |
+| `Switching` | What each week's rivals lost in that week |
+| `Stockpiling` | What all brands lost in the weeks with no offer, plus `StillStored` |
 | `ExtraUse` | How much more was used, over the whole calendar |
 | `Waste` | How much more spoiled, over the whole calendar |
 | `StillStored` | How much more is in the cupboards at the end. If it's large, add quiet weeks to the calendar. |
+
+When one sale closely follows another, a rival's sag from its own earlier sale counts as switching. To judge one sale by itself, put the others in the regular calendar (`Prices`), and leave just that one in `Promotion`. The others then happen in both runs.
 
 ## A household's week
 Its seed decides whether it shops and how much it needs, and both runs get the same draws.
@@ -62,13 +66,14 @@ Its seed decides whether it shops and how much it needs, and both runs get the s
 5. **It uses what it needs,** starting with what spoils first, and up to `ExtraUsePercent` more out of stock beyond its usual cover.
 6. **It throws out** what won't keep for another week.
 
-These rules haven't been fitted to real sales. [NOTES.md](NOTES.md) has the finer points and the open questions.
+These rules haven't been fitted to real sales. [NOTES.md](NOTES.md) has the finer points.
 
 ## What's proved
 These hold for every call that returns a report:
 
 - For each household, in both runs, the opening stock that you gave plus purchases equals use, waste and closing stock, exactly.
 - The four parts add up to the extra units, for each household and in total.
+- The total extra units are what each week's promoted brands gained in that week, and the total switching is what that week's rivals lost in it, going by the report's weekly sales. So a week's share of either depends only on that week's offers and what was bought in it in the two runs.
 - With no promotion, the two runs have the same weekly totals, ledgers and beliefs, and every split is zero.
 
 These hold for every household's run through a calendar:
@@ -80,7 +85,7 @@ These hold for every household's run through a calendar:
 It's also proved that a study with its numbers in range is refused exactly when its parts don't fit together, as when a price is missing or the opening stock is too large.
 
 ## What's only tested, or checked at run time
-- The shopping and learning rules, spoilage dates, the weekly totals, and which part of the split each unit goes in are tested, with worked examples and against a separate plain version.
+- The shopping and learning rules, spoilage dates, the weekly totals, and how the rest of the extra units divide into stockpiling, extra use and waste are tested, with worked examples and against a separate plain version. So is the rule that a household gets the same split in company as alone.
 - Drawing trips and needs, and putting offers into the calendar, are tested. So is the rule that later prices, or a longer calendar, don't change a report's earlier weeks.
 - The Go package, which copies studies in and reports out, is tested, including calls at the same time.
 - Each number's range is checked as it comes in. Overflow and indexes are checked at run time, and `Compare` returns an error if a check fails.

@@ -68,3 +68,9 @@ test "a rival's sag from its own sale counts as switching in the next brand's sa
   study = study_of([offer(alder, 160, 1), offer(birch, 210, 2)], stock_up_weeks: 1)
   expect compare(study).split == Split { extra_units: 20, switching: 10, stockpiling: 10 }
 }
+
+test "one sale is judged by itself when the other is in the regular calendar" {
+  var study = study_of([offer(birch, 210, 2)], stock_up_weeks: 1)
+  study.prices[1][alder] = 160
+  expect compare(study).split == Split {}
+}
