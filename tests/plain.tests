@@ -1,20 +1,19 @@
-// A slow, plain version of a household's life, written from README.md. It shares only the drawn
-// luck with the library. It keeps each unit by itself, and works out its beliefs afresh on every
-// trip.
+// A slow, plain version of a study, written from README.md. It shares only the drawn luck with the
+// library. It keeps each unit by itself, and works out a household's beliefs afresh on every trip.
 
 import /model/amounts { Price }
+import /model/belief { Outlook }
+import /model/diary { Ledger }
 import /model/household { Household }
 import /model/luck
 import /model/product { Product }
+import /model/report { HouseholdReport, Outcome, Report, WeekTotals }
+import /model/split { Split }
+import /model/study { Study }
 
-pub data PlainWeek {
-  product: Int = 0,
-  bought: Int = 0,
-  used: Int = 0,
-  wasted: Int = 0,
-  stock: Int = 0,
-}
+data PlainWeek { product: Int = 0, bought: Int = 0, used: Int = 0, wasted: Int = 0, stock: Int = 0 }
 
+data PlainLife { weeks: List<PlainWeek>, outcome: Outcome }
 data Trip { week: Int, prices: List<Price> }
 data View { normal: Int, sale_week: Int?, sale_price: Int }
 
@@ -59,6 +58,16 @@ fn view(home: Household, product: Int, trips: [Trip]) -> View {
   View { normal, sale_week: if home.learning_percent > 0 { due } else { none }, sale_price }
 }
 
+// Returns what it thinks of a product once it's home from the last of these trips.
+fn outlook(home: Household, product: Int, trips: [Trip]) -> Outlook {
+  seen = view(home, product, trips)
+  price = trips.last()?.prices[product] else seen.normal
+  Outlook {
+    normal_price: learn(seen.normal, price, home.learning_percent),
+    next_sale_week: seen.sale_week,
+  }
+}
+
 // Returns the largest whole percent by which one price beats another, for what their packs are
 // worth.
 fn saving(price: Int, worth: Int, other_price: Int, other_worth: Int) -> Int? {
@@ -92,14 +101,11 @@ fn plan(home: Household, products: [Product], trips: [Trip], room: Int) -> (Int,
   (pick, min(weeks, home.cover_weeks + saved * home.stock_up_weeks / 10))
 }
 
-pub fn plain_life(
-  home: Household,
-  products: [Product],
-  calendar: [List<Price>],
-) -> List<PlainWeek> {
+fn plain_life(home: Household, products: [Product], calendar: [List<Price>]) -> PlainLife {
   twice_the_need = home.min_need + home.max_need
   var last_weeks = List<Int>(), trips = List<Trip>(), life = List<PlainWeek>()
   for lot in home.opening_stock { last_weeks.grow_by(lot.units, lot.weeks_left - 1) }
+  opening_stock = last_weeks.size
 
   for week, chance in luck.draw(home, calendar.size) {
     var record = PlainWeek {}
@@ -130,5 +136,83 @@ pub fn plain_life(
     life.push(record)
   }
 
-  life
+  ledger = Ledger {
+    opening_stock,
+    bought: life.sum(week => week.bought),
+    used: life.sum(week => week.used),
+    wasted: life.sum(week => week.wasted),
+    closing_stock: last_weeks.size,
+  }
+
+  outlooks = List.filled_by(products.size, at => outlook(home, at, trips))
+  PlainLife { weeks: life, outcome: Outcome { ledger, outlooks } }
+}
+
+pub fn prices_with_offers(study: Study) -> List<List<Price>> {
+  var prices = study.prices
+  for offer in study.promotion {
+    for week in offer.first_week..=offer.last_week {
+      prices[week][offer.product] = min(prices[week][offer.product], offer.price)
+    }
+  }
+
+  prices
+}
+
+// Counts a life toward a split. `sign` is 1 with the promotion, and -1 without it.
+fn count_life(edit split: Split, study: Study, life: PlainLife, sign: Int) {
+  for week, plain in life.weeks {
+    split.extra_use += sign * plain.used
+    split.waste += sign * plain.wasted
+    if plain.bought == 0 { continue }
+
+    offers = study.promotion.filter(offer => offer.first_week <= week <= offer.last_week)
+    brand = study.products[plain.product].brand
+    if offers.is_empty() {
+      split.stockpiling -= sign * plain.bought
+    } else if offers.any(offer => study.products[offer.product].brand == brand) {
+      split.extra_units += sign * plain.bought
+    } else {
+      split.switching -= sign * plain.bought
+    }
+  }
+
+  split.still_stored += sign * life.outcome.ledger.closing_stock
+  split.stockpiling += sign * life.outcome.ledger.closing_stock
+}
+
+fn plain_split(study: Study, promoted: [PlainLife], regular: [PlainLife]) -> Split {
+  var split = Split {}
+  for life in promoted { count_life(edit split, study, life, 1) }
+  for life in regular { count_life(edit split, study, life, -1) }
+  split
+}
+
+fn week_totals(study: Study, lives: [PlainLife], week: Int) -> WeekTotals {
+  records = lives.map(life => life.weeks[week])
+  WeekTotals {
+    sold: List.filled_by(study.products.size, at => {
+      records.filter(record => record.product == at).sum(record => record.bought)
+    }),
+    used: records.sum(record => record.used),
+    wasted: records.sum(record => record.wasted),
+    stock: records.sum(record => record.stock),
+  }
+}
+
+pub fn plain_report(study: Study) -> Report {
+  promoted_prices = prices_with_offers(study)
+  promoted = study.households.map(home => plain_life(home, study.products, promoted_prices))
+  regular = study.households.map(home => plain_life(home, study.products, study.prices))
+  weeks = study.prices.size
+  Report {
+    split: plain_split(study, promoted, regular),
+    households: List.filled_by(study.households.size, at => HouseholdReport {
+      split: plain_split(study, promoted[at..=at], regular[at..=at]),
+      with_promotion: promoted[at].outcome,
+      without_promotion: regular[at].outcome,
+    }),
+    weeks_with_promotion: List.filled_by(weeks, week => week_totals(study, promoted, week)),
+    weeks_without_promotion: List.filled_by(weeks, week => week_totals(study, regular, week)),
+  }
 }

@@ -6,12 +6,11 @@ import /model/amounts { Price, max_amount }
 import /model/calendar { Offer }
 import /model/household { Household, Taste }
 import /model/product { Product }
-import /model/report { WeekTotals }
 import /model/samples
 import /model/split { Split }
 import /model/stock { Lot }
 import /model/study { Study }
-import ./plain { plain_life }
+import ./plain { plain_report, prices_with_offers }
 
 const weeks = 30
 const product_count = 4
@@ -97,52 +96,9 @@ test "the run without the promotion is the one that a study with none gets" (see
   expect compare(study).weeks_without_promotion == plain.weeks_with_promotion
 }
 
-fn prices_with_offers(study: Study) -> List<List<Price>> {
-  var prices = study.prices
-  for offer in study.promotion {
-    for week in offer.first_week..=offer.last_week {
-      prices[week][offer.product] = min(prices[week][offer.product], offer.price)
-    }
-  }
-
-  prices
-}
-
-test "a household lives and is split as the plain version says" (seed: Int) {
+test "the whole report is the one that the plain version makes" (seed: Int) {
   study = invented_study(seed)
-  household = study.households[0]
-  report = compare(Study { ..study, households: [household] })
-  promoted = plain_life(household, study.products, prices_with_offers(study))
-  regular = plain_life(household, study.products, study.prices)
-
-  var split = Split {}
-  for (sign, life, totals) in [
-    (1, promoted, report.weeks_with_promotion),
-    (-1, regular, report.weeks_without_promotion),
-  ] {
-    for week, plain in life {
-      sold = List.filled_by(product_count, at => if at == plain.product { plain.bought } else { 0 })
-      expect totals[week]
-        == WeekTotals { sold, used: plain.used, wasted: plain.wasted, stock: plain.stock }
-
-      offers = study.promotion.filter(offer => offer.first_week <= week <= offer.last_week)
-      brand = study.products[plain.product].brand
-      if offers.is_empty() {
-        split.stockpiling -= sign * plain.bought
-      } else if offers.any(offer => study.products[offer.product].brand == brand) {
-        split.extra_units += sign * plain.bought
-      } else {
-        split.switching -= sign * plain.bought
-      }
-
-      split.extra_use += sign * plain.used
-      split.waste += sign * plain.wasted
-    }
-  }
-
-  split.still_stored = promoted[weeks - 1].stock - regular[weeks - 1].stock
-  split.stockpiling += split.still_stored
-  expect report.split == split
+  expect compare(study) == plain_report(study)
 }
 
 type ProductIndex = Int where 0 <= it < product_count
