@@ -1,6 +1,5 @@
 // Tries the rules on whole studies, through the function that callers use.
 
-import random
 import /cupboard { compare }
 import /model/amounts { Price, max_amount }
 import /model/calendar { Offer }
@@ -8,67 +7,9 @@ import /model/household { Household, Taste }
 import /model/product { Product }
 import /model/samples
 import /model/split { Split }
-import /model/stock { Lot }
 import /model/study { Study }
 import ./plain { plain_report, prices_with_offers }
-
-const weeks = 30
-const product_count = 4
-
-fn invented_household(edit rng: random.Rng) -> Household {
-  min_need = rng.between(0, 8)
-  var tastes = List<Taste>()
-  for _ in 0..product_count {
-    tastes.push(Taste { worth: rng.between(60, 200), normal_price: 100 })
-  }
-
-  Household {
-    seed: rng.below(1_000_000),
-    cupboard_units: rng.between(10, 80),
-    opening_stock: [Lot { units: rng.between(0, 10), weeks_left: rng.between(1, 4) }],
-    min_need,
-    max_need: min_need + rng.between(0, 4),
-    extra_use_percent: rng.between(0, 50),
-    trip_percent: rng.between(40, 100),
-    cover_weeks: rng.between(0, 4),
-    stock_up_weeks: rng.between(0, 3),
-    sale_percent: rng.between(0, 20),
-    patience_weeks: rng.between(0, 2),
-    learning_percent: rng.between(0, 60),
-    tastes,
-  }
-}
-
-// A study that's busy enough for households to switch, stock up, wait and waste. Its brands take
-// turns on offer. Some offers overlap, and some lower no price.
-fn invented_study(seed: Int) -> Study {
-  var rng = random.new(seed)
-  var study = Study {
-    products: [
-      samples.product("plain", 6, 3),
-      samples.product("fancy", 5, 9),
-      samples.product("fancy", 14, 2),
-      samples.product("store", 8, 5),
-    ],
-    prices: [],
-    promotion: [],
-    households: [],
-  }
-
-  for week in 0..weeks {
-    study.prices.push([if rng.below(6) == 0 { 75 } else { 100 }, 100, rng.between(95, 105), 100])
-    if week % 5 != 2 { continue }
-    for _ in 0..rng.between(1, 2) {
-      product = rng.below(product_count)
-      first_week = week + rng.below(2)
-      last_week = first_week + rng.below(2)
-      study.promotion.push(Offer { product, first_week, last_week, price: rng.between(30, 105) })
-    }
-  }
-
-  for _ in 0..4 { study.households.push(invented_household(edit rng)) }
-  study
-}
+import ./studies { invented_study, product_count, varied_study, weeks }
 
 type Week = Int where 0 <= it <= weeks
 
@@ -91,14 +32,30 @@ test "the weeks so far are the same whatever comes later, or if nothing does" (
 }
 
 test "the run without the promotion is the one that a study with none gets" (seed: Int) {
-  study = invented_study(seed)
+  study = each(invented_study(seed), varied_study(seed))
   plain = compare(Study { ..study, promotion: [] })
   expect compare(study).weeks_without_promotion == plain.weeks_with_promotion
 }
 
 test "the whole report is the one that the plain version makes" (seed: Int) {
-  study = invented_study(seed)
+  study = each(invented_study(seed), varied_study(seed))
   expect compare(study) == plain_report(study)
+}
+
+// If the studies were all quiet, the test above would pass without trying much.
+test "the varied studies reach every part of a report" {
+  studies = List.filled_by(200, seed => varied_study(seed))
+  homes = studies.flat_map(study => compare(study).households)
+  expect homes.count(home => home.split.switching != 0) >= 40
+  expect homes.count(home => home.split.stockpiling != 0) >= 40
+  expect homes.count(home => home.split.extra_use != 0) >= 40
+  expect homes.count(home => home.split.waste != 0) >= 40
+  expect homes.count(home => home.split.still_stored != 0) >= 40
+  expect homes.count(home => home.with_promotion.outlooks.any(it => it.next_sale_week is not none))
+    >= 40
+
+  expect studies.any(study => study.prices.is_empty() and not study.households.is_empty())
+  expect studies.any(study => study.products.is_empty() and not study.households.is_empty())
 }
 
 type ProductIndex = Int where 0 <= it < product_count
@@ -140,13 +97,13 @@ test "brands that are always on offer together are split as one group" (
 }
 
 test "the run with the promotion is the one that those prices would get anyway" (seed: Int) {
-  study = invented_study(seed)
+  study = each(invented_study(seed), varied_study(seed))
   plain = Study { ..study, prices: prices_with_offers(study), promotion: [] }
   expect compare(study).weeks_with_promotion == compare(plain).weeks_without_promotion
 }
 
 test "a household does the same alone as in company" (seed: Int) {
-  study = invented_study(seed)
+  study = each(invented_study(seed), varied_study(seed))
   report = compare(study)
   var total = Split {}
   for at, household in study.households {

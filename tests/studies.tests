@@ -1,0 +1,164 @@
+// Makes studies from seeds, for the tests that try whole studies.
+
+import random
+import /model/amounts { Price }
+import /model/calendar { Offer }
+import /model/household { Household, Taste }
+import /model/product { Product }
+import /model/samples
+import /model/stock { Lot }
+import /model/study { Study }
+
+pub const weeks = 30
+pub const product_count = 4
+
+fn invented_household(edit rng: random.Rng) -> Household {
+  min_need = rng.between(0, 8)
+  var tastes = List<Taste>()
+  for _ in 0..product_count {
+    tastes.push(Taste { worth: rng.between(60, 200), normal_price: 100 })
+  }
+
+  Household {
+    seed: rng.below(1_000_000),
+    cupboard_units: rng.between(10, 80),
+    opening_stock: [Lot { units: rng.between(0, 10), weeks_left: rng.between(1, 4) }],
+    min_need,
+    max_need: min_need + rng.between(0, 4),
+    extra_use_percent: rng.between(0, 50),
+    trip_percent: rng.between(40, 100),
+    cover_weeks: rng.between(0, 4),
+    stock_up_weeks: rng.between(0, 3),
+    sale_percent: rng.between(0, 20),
+    patience_weeks: rng.between(0, 2),
+    learning_percent: rng.between(0, 60),
+    tastes,
+  }
+}
+
+// A study that's busy enough for households to switch, stock up, wait and waste. Its brands take
+// turns on offer. Some offers overlap, and some lower no price.
+pub fn invented_study(seed: Int) -> Study {
+  var rng = random.new(seed)
+  var study = Study {
+    products: [
+      samples.product("plain", 6, 3),
+      samples.product("fancy", 5, 9),
+      samples.product("fancy", 14, 2),
+      samples.product("store", 8, 5),
+    ],
+    prices: [],
+    promotion: [],
+    households: [],
+  }
+
+  for week in 0..weeks {
+    study.prices.push([if rng.below(6) == 0 { 75 } else { 100 }, 100, rng.between(95, 105), 100])
+    if week % 5 != 2 { continue }
+    for _ in 0..rng.between(1, 2) {
+      product = rng.below(product_count)
+      first_week = week + rng.below(2)
+      last_week = first_week + rng.below(2)
+      study.promotion.push(Offer { product, first_week, last_week, price: rng.between(30, 105) })
+    }
+  }
+
+  for _ in 0..4 { study.households.push(invented_household(edit rng)) }
+  study
+}
+
+// Returns a number in a range. The two ends come up often, since that's where rules have corners.
+fn edgy(edit rng: random.Rng, low: Int, high: Int) -> Int {
+  match rng.below(10) {
+    0 => low
+    1 => high
+    else => rng.between(low, high)
+  }
+}
+
+// Returns a price that's between two percentages of another.
+fn price_near(edit rng: random.Rng, price: Int, low: Int, high: Int) -> Price {
+  price * edgy(edit rng, low, high) / 100
+}
+
+fn varied_household(edit rng: random.Rng, list_prices: [Price]) -> Household {
+  var tastes = List<Taste>(), opening_stock = List<Lot>()
+  for price in list_prices {
+    worth = if rng.below(10) == 0 { 0 } else { price_near(edit rng, price, 80, 200) }
+    tastes.push(Taste { worth, normal_price: price_near(edit rng, price, 0, 200) })
+  }
+
+  for _ in 0..rng.between(0, 4) {
+    opening_stock.push(Lot { units: edgy(edit rng, 0, 15), weeks_left: edgy(edit rng, 1, 8) })
+  }
+
+  min_need = edgy(edit rng, 0, 8)
+  Household {
+    seed: Int.wrap(rng.next()),
+    cupboard_units: opening_stock.sum(lot => lot.units) + edgy(edit rng, 0, 60),
+    opening_stock,
+    min_need,
+    max_need: min_need + edgy(edit rng, 0, 6),
+    extra_use_percent: edgy(edit rng, 0, 100),
+    trip_percent: edgy(edit rng, 0, 100),
+    cover_weeks: edgy(edit rng, 0, 5),
+    stock_up_weeks: edgy(edit rng, 0, 4),
+    sale_percent: if rng.below(20) == 0 { 100 } else { edgy(edit rng, 0, 40) },
+    patience_weeks: edgy(edit rng, 0, 3),
+    learning_percent: edgy(edit rng, 0, 100),
+    tastes,
+  }
+}
+
+// Returns a run of offers for one product, which come at a steady pace and may overlap.
+fn varied_offers(edit rng: random.Rng, list_prices: [Price], week_count: Int) -> List<Offer> {
+  product = rng.below(list_prices.size)
+  gap = rng.between(1, 9)
+  var offers = List<Offer>(), first_week = rng.below(week_count)
+  while first_week < week_count and rng.below(8) > 0 {
+    last_week = min(first_week + rng.below(3), week_count - 1)
+    price = price_near(edit rng, list_prices[product], 0, 110)
+    offers.push(Offer { product, first_week, last_week, price })
+    first_week += gap
+  }
+
+  offers
+}
+
+// A study of any shape. It may have no weeks, products, offers or households. Its offers and its
+// opening lots are in no order, and some of its prices are so low that they often tie.
+pub fn varied_study(seed: Int) -> Study {
+  var rng = random.new(seed), list_prices = List<Price>()
+  var study = Study { products: [], prices: [], promotion: [], households: [] }
+  top_price = [8, 100, 600][rng.below(3)]
+  for _ in 0..edgy(edit rng, 0, 6) {
+    list_prices.push(rng.between(1, top_price))
+    study.products.push(Product {
+      brand: ["plain", "Plain", "fancy", ""][rng.below(4)],
+      pack_units: edgy(edit rng, 1, 25),
+      shelf_life_weeks: edgy(edit rng, 1, 12),
+    })
+  }
+
+  for _ in 0..edgy(edit rng, 0, 45) {
+    var prices = list_prices
+    for edit price in prices {
+      if rng.below(8) == 0 { price = price_near(edit rng, price, 50, 150) }
+    }
+
+    study.prices.push(prices)
+  }
+
+  if list_prices.size > 0 and study.prices.size > 0 {
+    for _ in 0..edgy(edit rng, 0, 6) {
+      study.promotion.append(varied_offers(edit rng, list_prices, study.prices.size))
+    }
+  }
+
+  rng.shuffle(edit study.promotion)
+  for _ in 0..edgy(edit rng, 0, 4) {
+    study.households.push(varied_household(edit rng, list_prices))
+  }
+
+  study
+}
