@@ -7,9 +7,39 @@ pub data Offer { product: Size, first_week: Weeks, last_week: Weeks, price: Pric
 
 pub fn Offer.covers(self, week: Int) -> Bool { @first_week <= week <= @last_week }
 
+spec fn Offer.applies_to(self, week: Int, product: Int) -> Bool {
+  @product == product and @first_week <= week <= @last_week
+}
+
+// The rule for one price: it's the lowest of the regular price and the offers that apply.
+spec fn lowest_price(regular: Price, week: Int, product: Int, promotion: [Offer]) -> Price {
+  claim result <= regular
+  claim every offer in promotion {
+    if offer.applies_to(week, product) { result <= offer.price }
+  }
+
+  claim result == regular
+    or any offer in promotion { offer.applies_to(week, product) and result == offer.price }
+
+  offer = promotion.last() else return regular
+  lowest = lowest_price(regular, week, product, promotion[..promotion.size - 1])
+  if offer.applies_to(week, product) { min(lowest, offer.price) } else { lowest }
+}
+
+spec fn lowest_prices(regular: [Price], week: Int, promotion: [Offer]) -> List<Price> {
+  range_list(0, regular.size)
+    .map(product => lowest_price(regular[product], week, product, promotion))
+}
+
+// The rule for a whole calendar.
+pub spec fn with_offers(regular: [List<Price>], promotion: [Offer]) -> List<List<Price>> {
+  range_list(0, regular.size).map(week => lowest_prices(regular[week], week, promotion))
+}
+
 // Returns the calendar with the offers in it. Where several prices apply, the lowest wins.
 pub fn promoted(regular: [List<Price>], promotion: [Offer]) -> List<List<Price>> {
   claim result.size == regular.size
+  claim result == with_offers(regular, promotion)
 
   // A week that has no offer keeps its prices.
   claim every week in 0..regular.size {
@@ -22,6 +52,7 @@ pub fn promoted(regular: [List<Price>], promotion: [Offer]) -> List<List<Price>>
 }
 
 fn prices_in(week: Int, regular: [Price], promotion: [Offer]) -> List<Price> {
+  claim result == lowest_prices(regular, week, promotion)
   claim promotion.any(offer => offer.covers(week)) or result == regular
 
   var prices = copy regular
