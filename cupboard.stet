@@ -19,6 +19,8 @@ export fn compare(study: Study) -> Report fails Problem {
   }
 
   claim if succeeds { result.adds_up() }
+  claim if succeeds { result.splits_match_ledgers() }
+  claim if succeeds { result.sums_splits() }
   claim if succeeds {
     result.is_split_by(split.standings(study.promotion, study.products, study.prices.size))
   }
@@ -34,6 +36,7 @@ export fn compare(study: Study) -> Report fails Problem {
   var report = Report.empty(weeks, study.products.size)
   for done, household in study.households {
     invariant report.households.size == done and report.adds_up()
+    invariant report.splits_match_ledgers() and report.sums_splits()
     invariant report.is_split_by(reach.standings)
 
     shared_luck = luck.draw(household, weeks)

@@ -21,6 +21,15 @@ pub spec fn HouseholdReport.balances_from(self, opening_stock: Int) -> Bool {
     and @without_promotion.ledger.balances()
 }
 
+// Whether its extra use, waste and stock left over are the differences between its two ledgers.
+spec fn HouseholdReport.split_matches_ledgers(self) -> Bool {
+  promoted = @with_promotion.ledger
+  regular = @without_promotion.ledger
+  @split.extra_use == promoted.used - regular.used
+    and @split.waste == promoted.wasted - regular.wasted
+    and @split.still_stored == promoted.closing_stock - regular.closing_stock
+}
+
 // One week of one run, added up over the households.
 pub data WeekTotals {
   // One for each product.
@@ -57,11 +66,27 @@ pub spec fn Report.adds_up(self) -> Bool {
   @split.adds_up() and every home in @households { home.split.adds_up() }
 }
 
-// Whether the extra units are what each week's promoted brands gained in that week, and switching
-// is what that week's rivals lost in it.
+pub spec fn Report.splits_match_ledgers(self) -> Bool {
+  every home in @households { home.split_matches_ledgers() }
+}
+
+// Whether each figure of the total split is the sum of the households' own.
+pub spec fn Report.sums_splits(self) -> Bool {
+  @split.extra_units == @households.sum(home => home.split.extra_units)
+    and @split.switching == @households.sum(home => home.split.switching)
+    and @split.stockpiling == @households.sum(home => home.split.stockpiling)
+    and @split.extra_use == @households.sum(home => home.split.extra_use)
+    and @split.waste == @households.sum(home => home.split.waste)
+    and @split.still_stored == @households.sum(home => home.split.still_stored)
+}
+
+// Whether the extra units are what each week's promoted brands gained in that week, switching is
+// what that week's rivals lost in it, and stockpiling is what was lost in the weeks with no offer,
+// plus what's still stored.
 pub spec fn Report.is_split_by(self, standings: [List<Standing>]) -> Bool {
   @split.extra_units == @gain(:promoted, standings)
     and @split.switching == -@gain(:rival, standings)
+    and @split.stockpiling == @split.still_stored - @gain(:no_offer, standings)
 }
 
 spec fn Report.gain(self, standing: Standing, standings: [List<Standing>]) -> Int {
@@ -93,6 +118,8 @@ pub fn Report.empty(weeks: Size, products: Size) -> Report {
 // Adds one household's two runs.
 pub fn Report.add(edit self, reach: Reach, promoted: Diary, regular: Diary) {
   claim if (old self).adds_up() { @adds_up() }
+  claim if (old self).splits_match_ledgers() { @splits_match_ledgers() }
+  claim if (old self).sums_splits() { @sums_splits() }
   claim if (old self).is_split_by(reach.standings) { @is_split_by(reach.standings) }
   claim if (old self).runs_match() and promoted == regular { @runs_match() }
 

@@ -88,6 +88,32 @@ pub spec fn bought_in_week(standing: Standing, standings: [Standing], entry: Ent
   if standings.get(purchase.product) == standing { purchase.units } else { 0 }
 }
 
+// Whether each part is the difference between two diaries that README.md says it is.
+pub spec fn Split.explains(
+  self,
+  promoted: Diary,
+  regular: Diary,
+  standings: [List<Standing>],
+) -> Bool {
+  @extra_units == gain(:promoted, standings, promoted, regular)
+    and @switching == -gain(:rival, standings, promoted, regular)
+    and @stockpiling == @still_stored - gain(:no_offer, standings, promoted, regular)
+    and @extra_use
+      == promoted.entries.sum(entry => entry.used) - regular.entries.sum(entry => entry.used)
+    and @waste
+      == promoted.entries.sum(entry => entry.wasted) - regular.entries.sum(entry => entry.wasted)
+    and @still_stored == promoted.closing_stock - regular.closing_stock
+}
+
+spec fn gain(
+  standing: Standing,
+  standings: [List<Standing>],
+  promoted: Diary,
+  regular: Diary,
+) -> Int {
+  bought_as(standing, standings, promoted.entries) - bought_as(standing, standings, regular.entries)
+}
+
 // A household's purchases, by how they stand to the promotion.
 data Sales { promoted: Int = 0, rival: Int = 0, other_weeks: Int = 0 }
 
@@ -95,9 +121,14 @@ fn Reach.sales(self, entries: [Entry]) -> Sales {
   claim result.promoted + result.rival + result.other_weeks == entries.sum(entry => entry.bought())
   claim result.promoted == bought_as(:promoted, @standings, entries)
   claim result.rival == bought_as(:rival, @standings, entries)
+  claim result.other_weeks == bought_as(:no_offer, @standings, entries)
 
   var sales = Sales {}
   for week, entry in entries {
+    invariant sales.promoted == bought_as(:promoted, @standings, entries[..week])
+    invariant sales.rival == bought_as(:rival, @standings, entries[..week])
+    invariant sales.other_weeks == bought_as(:no_offer, @standings, entries[..week])
+
     purchase = entry.purchase else continue
     match @standings[week][purchase.product] {
       :promoted => sales.promoted += purchase.units
@@ -114,12 +145,7 @@ pub fn Reach.split(self, promoted: Diary, regular: Diary) -> Split {
   require promoted.opening_stock == regular.opening_stock
   claim result.adds_up()
   claim if promoted == regular { result == Split {} }
-  claim result.extra_units
-    == bought_as(:promoted, @standings, promoted.entries)
-      - bought_as(:promoted, @standings, regular.entries)
-  claim result.switching
-    == bought_as(:rival, @standings, regular.entries)
-      - bought_as(:rival, @standings, promoted.entries)
+  claim result.explains(promoted, regular, @standings)
 
   sales = @sales(promoted.entries)
   regular_sales = @sales(regular.entries)
