@@ -3,7 +3,7 @@
 import ./model/calendar
 import ./model/diary
 import ./model/luck
-import ./model/report { Report }
+import ./model/report { Report, Run }
 import ./model/split { Reach }
 import ./model/study { Problem, Study }
 
@@ -16,6 +16,10 @@ export fn compare(study: Study) -> Report fails Problem {
     result.households.size == study.households.size and every at, home in result.households {
       home.balances_from(study.households[at].opening_stock.sum(lot => lot.units))
     }
+  }
+
+  claim if succeeds {
+    every run: Run { result.weeks_match_ledgers(run) }
   }
 
   claim if succeeds { result.adds_up() }
@@ -37,6 +41,7 @@ export fn compare(study: Study) -> Report fails Problem {
   for done, household in study.households {
     invariant report.households.size == done and report.adds_up()
     invariant report.splits_match_ledgers() and report.sums_splits()
+    invariant every run: Run { report.weeks_match_ledgers(run) }
     invariant report.is_split_by(reach.standings)
 
     shared_luck = luck.draw(household, weeks)

@@ -24,6 +24,17 @@ pub type Diary {
   // No unit appears or vanishes.
   claim @opening_stock + @entries.sum(entry => entry.bought())
     == @entries.sum(entry => entry.used) + @entries.sum(entry => entry.wasted) + @closing_stock
+  // Nor does one in any single week.
+  claim every week, entry in @entries {
+    stock_before(week, @opening_stock, @entries) + entry.bought()
+      == entry.used + entry.wasted + entry.stock
+  }
+  claim @closing_stock == stock_before(@entries.size, @opening_stock, @entries)
+
+// The stock that a household carries into a week.
+pub spec fn stock_before(week: Int, opening_stock: Int, entries: [Entry]) -> Int {
+  entries.get(week - 1)?.stock else opening_stock
+}
 
 // A household's totals for a whole run, in units.
 pub data Ledger { opening_stock: Int, bought: Int, used: Int, wasted: Int, closing_stock: Int }

@@ -53,6 +53,34 @@ pub data Report {
   weeks_without_promotion: List<WeekTotals>,
 }
 
+// Lets a claim be about either run.
+pub type Run = with_promotion | without_promotion
+
+pub spec fn HouseholdReport.outcome(self, run: Run) -> Outcome {
+  if run is :with_promotion { @with_promotion } else { @without_promotion }
+}
+
+pub spec fn Report.weeks(self, run: Run) -> List<WeekTotals> {
+  if run is :with_promotion { @weeks_with_promotion } else { @weeks_without_promotion }
+}
+
+// Whether a run's weeks add up to its households' ledgers, and no unit appears or vanishes in any.
+pub spec fn Report.weeks_match_ledgers(self, run: Run) -> Bool {
+  weeks_match(@weeks(run), @households.map(home => home.outcome(run).ledger))
+}
+
+spec fn weeks_match(weeks: [WeekTotals], ledgers: [Ledger]) -> Bool {
+  opening_stock = ledgers.sum(ledger => ledger.opening_stock)
+  weeks.sum(week => week.sold.sum()) == ledgers.sum(ledger => ledger.bought)
+    and weeks.sum(week => week.used) == ledgers.sum(ledger => ledger.used)
+    and weeks.sum(week => week.wasted) == ledgers.sum(ledger => ledger.wasted)
+    and (weeks.last()?.stock else opening_stock) == ledgers.sum(ledger => ledger.closing_stock)
+    and every at, week in weeks {
+      (weeks.get(at - 1)?.stock else opening_stock) + week.sold.sum()
+        == week.used + week.wasted + week.stock
+    }
+}
+
 // Whether nothing in the report tells the two runs apart.
 pub spec fn Report.runs_match(self) -> Bool {
   @weeks_with_promotion == @weeks_without_promotion
@@ -120,9 +148,14 @@ pub fn Report.add(edit self, reach: Reach, promoted: Diary, regular: Diary) {
   claim if (old self).adds_up() { @adds_up() }
   claim if (old self).splits_match_ledgers() { @splits_match_ledgers() }
   claim if (old self).sums_splits() { @sums_splits() }
+  claim every run: Run {
+    if (old self).weeks_match_ledgers(run) { @weeks_match_ledgers(run) }
+  }
+
   claim if (old self).is_split_by(reach.standings) { @is_split_by(reach.standings) }
   claim if (old self).runs_match() and promoted == regular { @runs_match() }
 
+  spec before = self
   split = reach.split(promoted, regular)
   @split = @split.plus(split)
   @households.push(HouseholdReport {
@@ -131,7 +164,6 @@ pub fn Report.add(edit self, reach: Reach, promoted: Diary, regular: Diary) {
     without_promotion: outcome(regular),
   })
 
-  spec before = self
   @weeks_with_promotion = with_entries(@weeks_with_promotion, promoted.entries)
   @weeks_without_promotion = with_entries(@weeks_without_promotion, regular.entries)
   proof totals_grow(
@@ -140,11 +172,13 @@ pub fn Report.add(edit self, reach: Reach, promoted: Diary, regular: Diary) {
   proof totals_grow(
     reach.standings, before.weeks_without_promotion, regular.entries, @weeks_without_promotion,
   )
+  proof ledgers_grow(before, self, :with_promotion, promoted)
+  proof ledgers_grow(before, self, :without_promotion, regular)
 }
 
 fn with_entries(take totals: List<WeekTotals>, entries: [Entry]) -> List<WeekTotals> {
   require totals.size == entries.size
-  claim adds_purchases(old totals, entries, result)
+  claim adds_entries(old totals, entries, result)
 
   for week, entry in entries {
     edit total = totals[week]

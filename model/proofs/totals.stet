@@ -1,4 +1,5 @@
-// Shows that the weekly totals count the same purchases as the split does. None of it runs.
+// Shows that the weekly totals count the same units as the split and the ledgers do. None of it
+// runs.
 
 part of report
 
@@ -9,10 +10,17 @@ spec fn adds_purchase(before: [Int], entry: Entry, after: [Int]) -> Bool {
     and after == before.with_item_at(purchase.product, before[purchase.product] + purchase.units)
 }
 
-spec fn adds_purchases(before: [WeekTotals], entries: [Entry], after: [WeekTotals]) -> Bool {
+spec fn adds_entry(before: WeekTotals, entry: Entry, after: WeekTotals) -> Bool {
+  adds_purchase(before.sold, entry, after.sold)
+    and after.used == before.used + entry.used
+    and after.wasted == before.wasted + entry.wasted
+    and after.stock == before.stock + entry.stock
+}
+
+spec fn adds_entries(before: [WeekTotals], entries: [Entry], after: [WeekTotals]) -> Bool {
   before.size == entries.size
     and after.size == entries.size
-    and every week, entry in entries { adds_purchase(before[week].sold, entry, after[week].sold) }
+    and every week, entry in entries { adds_entry(before[week], entry, after[week]) }
 }
 
 proof fn week_grows(standings: [Standing], before: [Int], entry: Entry, after: [Int]) {
@@ -29,7 +37,7 @@ proof fn totals_grow(
   entries: [Entry],
   after: [WeekTotals],
 ) {
-  require adds_purchases(before, entries, after)
+  require adds_entries(before, entries, after)
   claim every standing: Standing {
     sold_as(standing, standings, after)
       == sold_as(standing, standings, before) + bought_as(standing, standings, entries)
@@ -44,4 +52,28 @@ proof fn totals_grow(
   } by {
     week_grows(standings[week], before[week].sold, entries[week], after[week].sold)
   }
+}
+
+proof fn weeks_grow(before: [WeekTotals], entries: [Entry], after: [WeekTotals]) {
+  require adds_entries(before, entries, after)
+  claim every week, entry in entries {
+    after[week].sold.sum() == before[week].sold.sum() + entry.bought()
+  }
+
+  claim after.sum(week => week.sold.sum())
+    == before.sum(week => week.sold.sum()) + entries.sum(entry => entry.bought())
+  claim after.sum(week => week.used)
+    == before.sum(week => week.used) + entries.sum(entry => entry.used)
+  claim after.sum(week => week.wasted)
+    == before.sum(week => week.wasted) + entries.sum(entry => entry.wasted)
+}
+
+proof fn ledgers_grow(before: Report, after: Report, run: Run, diary: Diary) {
+  require adds_entries(before.weeks(run), diary.entries, after.weeks(run))
+  require after.households.last() is some(home)
+    and after.households == before.households + [home]
+    and home.outcome(run).ledger == diary.ledger()
+  claim if before.weeks_match_ledgers(run) { after.weeks_match_ledgers(run) }
+
+  weeks_grow(before.weeks(run), diary.entries, after.weeks(run))
 }
