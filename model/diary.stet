@@ -1,6 +1,6 @@
 // Steps one household through a calendar, and records what happened.
 
-part proofs/replay
+part proofs/dates, proofs/replay
 
 import ./amounts { Price, Units }
 import ./belief { Belief, Outlook }
@@ -8,7 +8,7 @@ import ./household { Household }
 import ./luck { Luck }
 import ./product { Product }
 import ./shopping { Purchase }
-import ./stock { Stock }
+import ./stock { Stock, units_keeping }
 
 // What a household did in one week, and the stock that it had at the end.
 pub data Entry { purchase: Purchase?, used: Units, wasted: Units, stock: Units }
@@ -55,12 +55,46 @@ pub fn Diary.ledger(self) -> Ledger {
   }
 }
 
+// Adds up the goods that are still in date in a week, out of the opening stock and these weeks'
+// purchases, as if none had been used.
+spec fn in_date(week: Int, household: Household, products: [Product], entries: [Entry]) -> Int {
+  household.opening_stock.sum(lot => if week < lot.weeks_left { lot.units } else { 0 })
+    + range_list(0, entries.size)
+      .sum(bought_in => entries[bought_in].keeping(week - bought_in, products))
+}
+
+// How much of its purchase is still in date, this many weeks later.
+spec fn Entry.keeping(self, weeks: Int, products: [Product]) -> Int {
+  purchase = @purchase else return 0
+  product = products.get(purchase.product) else return 0
+  if weeks < product.shelf_life_weeks { purchase.units } else { 0 }
+}
+
+// Whether a week's goods were all in date, only goods whose last week it was were thrown out, and
+// only goods that would keep for another week were kept.
+pub spec fn keeps_dates(
+  week: Int,
+  household: Household,
+  products: [Product],
+  entries: [Entry],
+) -> Bool {
+  entry = entries.get(week) else return false
+  now = in_date(week, household, products, entries[..week + 1])
+  next = in_date(week + 1, household, products, entries[..week + 1])
+  entry.used + entry.wasted + entry.stock <= now
+    and entry.wasted <= now - next
+    and entry.stock <= next
+}
+
 // All that a household carries from one week to the next.
 type Shopper { stock: Stock, beliefs: List<Belief> }
 
 fn Shopper.new(household: Household) -> Shopper {
   claim result.stock.units == household.opening_stock.sum(lot => lot.units)
   claim result.stock.capacity == household.cupboard_units
+  claim every weeks: Size {
+    result.stock.keeping(weeks) == units_keeping(household.opening_stock, weeks)
+  }
 
   var stock = Stock(household.cupboard_units)
   for lot in household.opening_stock { stock.add(lot) }
@@ -102,6 +136,7 @@ fn Shopper.live_week(
 ) -> Entry {
   claim result.stock == @stock.units and @stock.capacity == old @stock.capacity
   claim old @stock.units + result.bought() == result.used + result.wasted + result.stock
+  claim ages(old @stock, result, products, @stock)
 
   purchase = if luck.goes_shopping { @shop(household, products, week, prices) } else { none }
   used = @stock.use_up(household.appetite(luck.need, @stock.units, luck.rounding))
@@ -125,6 +160,9 @@ pub fn live(
     entry.used + entry.wasted + entry.stock <= household.cupboard_units
   }
 
+  // Nothing is used after it has spoiled, or thrown out before.
+  claim every week in 0..calendar.size { keeps_dates(week, household, products, result.entries) }
+
   // It only buys on a trip, and never pays more than a pack is worth to it.
   claim every week, entry in result.entries {
     if entry.purchase is some(purchase) {
@@ -143,8 +181,12 @@ pub fn live(
     invariant entries.size == week
     invariant replay(household, products, calendar, luck, week) is some(moment)
       and identical(moment.shopper, shopper)
+    invariant has_true_dates(shopper.stock, household, products, entries, calendar.size)
+    invariant every earlier in 0..week { keeps_dates(earlier, household, products, entries) }
 
+    spec stock_was = shopper.stock
     entries.push(shopper.live_week(household, products, week, prices, luck[week]))
+    proof dates_stay_true(stock_was, shopper.stock, household, products, entries, calendar.size)
   }
 
   outlooks = shopper.beliefs.map(belief => belief.outlook())
