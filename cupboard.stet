@@ -1,15 +1,53 @@
 // Simulates shoppers with and without a promotion, to show where its extra sales came from.
 
+import ./model/amounts { Price }
 import ./model/calendar
-import ./model/diary
+import ./model/diary { Diary }
 import ./model/luck
-import ./model/report { Report, Run }
+import ./model/report { HouseholdReport, Report, Run, records_grow }
 import ./model/split { Reach }
 import ./model/study { Problem, Study }
+
+// The prices in one of a study's two runs.
+pub spec fn prices_of(study: Study, run: Run) -> List<List<Price>> {
+  claim result.size == study.prices.size
+  claim every week, prices in result { prices.size == study.prices[week].size }
+
+  if run is :with_promotion {
+    calendar.with_offers(study.prices, study.promotion)
+  } else {
+    study.prices
+  }
+}
+
+// Each household's diary in a run. It lives by itself, with its own luck.
+pub spec fn diaries_of(study: Study, run: Run) -> List<Diary?> {
+  claim result.size == study.households.size
+
+  study.households.map(household => diary.life(household, study.products, prices_of(study, run)))
+}
+
+// Whether each household's split is the difference between its own two diaries.
+pub spec fn splits_diaries(study: Study, homes: [HouseholdReport]) -> Bool {
+  standings = split.standings(study.promotion, study.products, study.prices.size)
+  every at, home in homes {
+    diaries_of(study, :with_promotion).get(at) is some(some(promoted))
+      and diaries_of(study, :without_promotion).get(at) is some(some(regular))
+      and home.split.explains(promoted, regular, standings)
+  }
+}
 
 // Runs each household through the calendar with the promotion, and again without it.
 export fn compare(study: Study) -> Report fails Problem {
   claim succeeds == study.is_valid()
+
+  // The report comes from the households' diaries, so the claims on `diary.live` hold of it.
+  claim if succeeds {
+    result.spans(study.prices.size, study.products.size)
+      and every run: Run { result.records(run, diaries_of(study, run)) }
+  }
+
+  claim if succeeds { splits_diaries(study, result.households) }
 
   // Every household is reported, and its stock balances in both runs.
   claim if succeeds {
@@ -43,11 +81,27 @@ export fn compare(study: Study) -> Report fails Problem {
     invariant report.splits_match_ledgers() and report.sums_splits()
     invariant every run: Run { report.weeks_match_ledgers(run) }
     invariant report.is_split_by(reach.standings)
+    invariant splits_diaries(study, report.households)
+    invariant report.spans(weeks, study.products.size)
+    invariant report.records(:with_promotion, diaries_of(study, :with_promotion)[..done])
+    invariant report.records(:without_promotion, diaries_of(study, :without_promotion)[..done])
 
     shared_luck = luck.draw(household, weeks)
     promoted = diary.live(household, study.products, promoted_prices, shared_luck)
     regular = diary.live(household, study.products, study.prices, shared_luck)
+    prove identical(diaries_of(study, :with_promotion)[done], promoted)
+    prove identical(diaries_of(study, :without_promotion)[done], regular)
+
+    spec before = report
     report.add(reach, promoted, regular)
+    proof records_grow(before, :with_promotion, diaries_of(study, :with_promotion), done, report)
+    proof records_grow(
+      before,
+      :without_promotion,
+      diaries_of(study, :without_promotion),
+      done,
+      report,
+    )
   }
 
   report

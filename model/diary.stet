@@ -193,6 +193,12 @@ pub fn live(
   Diary { opening_stock, entries, closing_stock: shopper.stock.units, outlooks }
 }
 
+// A household's diary, with its own luck. It's only for claims, and is optional because a proof
+// takes that to be none if a call doesn't return.
+pub fn life(household: Household, products: [Product], calendar: [List<Price>]) -> Diary? {
+  live(household, products, calendar, luck.draw(household, calendar.size))
+}
+
 // Shoppers decide from prices that they have seen. If two calendars show a household the same
 // prices on its trips up to some week, it does the same until then, whatever else is in them.
 pub proof fn only_seen_prices_matter(

@@ -81,6 +81,47 @@ spec fn weeks_match(weeks: [WeekTotals], ledgers: [Ledger]) -> Bool {
     }
 }
 
+// Whether a run's outcomes and weekly totals are those of these diaries, one for each household.
+pub spec fn Report.records(self, run: Run, diaries: [Diary?]) -> Bool {
+  @households.size == diaries.size
+    and (every at, home in @households {
+      diaries[at] is some(diary) and home.outcome(run).ends(diary)
+    })
+    and every week, totals in @weeks(run) { totals.sums(week, diaries) }
+}
+
+pub spec fn Outcome.ends(self, diary: Diary) -> Bool {
+  @ledger.opening_stock == diary.opening_stock
+    and @ledger.bought == diary.entries.sum(entry => entry.bought())
+    and @ledger.used == diary.entries.sum(entry => entry.used)
+    and @ledger.wasted == diary.entries.sum(entry => entry.wasted)
+    and @ledger.closing_stock == diary.closing_stock
+    and @outlooks == diary.outlooks
+}
+
+pub spec fn WeekTotals.sums(self, week: Int, diaries: [Diary?]) -> Bool {
+  entries = diaries.map(diary => entry_in(week, diary))
+  @used == entries.sum(entry => entry.used)
+    and @wasted == entries.sum(entry => entry.wasted)
+    and @stock == entries.sum(entry => entry.stock)
+    and every product, sold in @sold { sold == entries.sum(entry => bought_of(product, entry)) }
+}
+
+pub spec fn entry_in(week: Int, diary: Diary?) -> Entry {
+  diary?.entries.get(week) else Entry { purchase: none, used: 0, wasted: 0, stock: 0 }
+}
+
+spec fn bought_of(product: Int, entry: Entry) -> Int {
+  if entry.purchase is some(purchase) and purchase.product == product { purchase.units } else { 0 }
+}
+
+// Whether both runs have totals for this many weeks and products.
+pub spec fn Report.spans(self, weeks: Int, products: Int) -> Bool {
+  every run: Run {
+    @weeks(run).size == weeks and every totals in @weeks(run) { totals.sold.size == products }
+  }
+}
+
 // Whether nothing in the report tells the two runs apart.
 pub spec fn Report.runs_match(self) -> Bool {
   @weeks_with_promotion == @weeks_without_promotion
@@ -145,6 +186,9 @@ pub fn Report.empty(weeks: Size, products: Size) -> Report {
 
 // Adds one household's two runs.
 pub fn Report.add(edit self, reach: Reach, promoted: Diary, regular: Diary) {
+  claim adds_diary(old self, :with_promotion, promoted, self)
+  claim adds_diary(old self, :without_promotion, regular, self)
+  claim @households.last() is some(home) and home.split.explains(promoted, regular, reach.standings)
   claim if (old self).adds_up() { @adds_up() }
   claim if (old self).splits_match_ledgers() { @splits_match_ledgers() }
   claim if (old self).sums_splits() { @sums_splits() }
@@ -172,8 +216,8 @@ pub fn Report.add(edit self, reach: Reach, promoted: Diary, regular: Diary) {
   proof totals_grow(
     reach.standings, before.weeks_without_promotion, regular.entries, @weeks_without_promotion,
   )
-  proof ledgers_grow(before, self, :with_promotion, promoted)
-  proof ledgers_grow(before, self, :without_promotion, regular)
+  proof ledgers_grow(before, :with_promotion, promoted, self)
+  proof ledgers_grow(before, :without_promotion, regular, self)
 }
 
 fn with_entries(take totals: List<WeekTotals>, entries: [Entry]) -> List<WeekTotals> {

@@ -68,12 +68,28 @@ proof fn weeks_grow(before: [WeekTotals], entries: [Entry], after: [WeekTotals])
     == before.sum(week => week.wasted) + entries.sum(entry => entry.wasted)
 }
 
-proof fn ledgers_grow(before: Report, after: Report, run: Run, diary: Diary) {
-  require adds_entries(before.weeks(run), diary.entries, after.weeks(run))
-  require after.households.last() is some(home)
-    and after.households == before.households + [home]
-    and home.outcome(run).ledger == diary.ledger()
+// Whether `after` is a report with one more household, which kept this diary in a run.
+pub spec fn adds_diary(before: Report, run: Run, diary: Diary, after: Report) -> Bool {
+  home = after.households.last() else return false
+  after.households == before.households + [home]
+    and home.outcome(run).ends(diary)
+    and adds_entries(before.weeks(run), diary.entries, after.weeks(run))
+}
+
+proof fn ledgers_grow(before: Report, run: Run, diary: Diary, after: Report) {
+  require adds_diary(before, run, diary, after)
   claim if before.weeks_match_ledgers(run) { after.weeks_match_ledgers(run) }
 
   weeks_grow(before.weeks(run), diary.entries, after.weeks(run))
+}
+
+pub proof fn records_grow(before: Report, run: Run, diaries: [Diary?], done: Int, after: Report) {
+  require 0 <= done < diaries.size and before.records(run, diaries[..done])
+  require diaries[done] is some(diary) and adds_diary(before, run, diary, after)
+  claim after.records(run, diaries[..done + 1])
+
+  prove every week, totals in after.weeks(run) { totals.sums(week, diaries[..done + 1]) } by {
+    prove before.weeks(run)[week].sums(week, diaries[..done])
+    prove adds_entry(before.weeks(run)[week], entry_in(week, diaries[done]), totals)
+  }
 }
