@@ -144,6 +144,8 @@ fn Shopper.live_week(
   Entry { purchase, used, wasted, stock: @stock.units }
 }
 
+fn Shopper.outlooks(self) -> List<Outlook> { @beliefs.map(belief => belief.outlook()) }
+
 // `calendar` has a row of prices for each week.
 pub fn live(
   household: Household,
@@ -175,6 +177,10 @@ pub fn live(
     identical(replay(household, products, calendar, luck, week + 1)?.entry, result.entries[week])
   }
 
+  // Its final beliefs come from those weeks too.
+  claim replay(household, products, calendar, luck, calendar.size) is some(last)
+    and last.shopper.outlooks() == result.outlooks
+
   var shopper = Shopper(household), entries = List<Entry>()
   opening_stock = shopper.stock.units
   for week, prices in calendar {
@@ -189,7 +195,7 @@ pub fn live(
     proof dates_stay_true(stock_was, shopper.stock, household, products, entries, calendar.size)
   }
 
-  outlooks = shopper.beliefs.map(belief => belief.outlook())
+  outlooks = shopper.outlooks()
   Diary { opening_stock, entries, closing_stock: shopper.stock.units, outlooks }
 }
 
@@ -200,31 +206,75 @@ pub fn life(household: Household, products: [Product], calendar: [List<Price>]) 
 }
 
 // Shoppers decide from prices that they have seen. If two calendars show a household the same
-// prices on its trips up to some week, it does the same until then, whatever else is in them.
+// prices on its trips up to some week, it does the same until then, whatever else is in them. If
+// both calendars end there, it ends with the same beliefs too.
 pub proof fn only_seen_prices_matter(
   household: Household,
   products: [Product],
   one: [List<Price>],
   other: [List<Price>],
   luck: [Luck],
+  other_luck: [Luck],
   weeks: Size,
 ) {
-  require weeks <= luck.size, one.size == luck.size, other.size == luck.size
+  require weeks <= one.size == luck.size, weeks <= other.size == other_luck.size
   require every week in 0..weeks {
-    if luck[week].goes_shopping { one[week] == other[week] }
+    luck[week] == other_luck[week] and if luck[week].goes_shopping { one[week] == other[week] }
   }
 
   claim if live(household, products, one, luck) returns first {
-    if live(household, products, other, luck) returns second {
-      every week in 0..weeks { first.entries[week] == second.entries[week] }
+    if live(household, products, other, other_luck) returns second {
+      (every week in 0..weeks { first.entries[week] == second.entries[week] })
+        and if one.size == weeks and other.size == weeks { first == second }
     }
   }
 
   // By induction on the weeks, the household is in the same state under both calendars.
-  prove every week in 0..weeks {
+  prove every done in 0..=weeks {
     identical(
-      replay(household, products, one, luck, week + 1),
-      replay(household, products, other, luck, week + 1),
+      replay(household, products, one, luck, done),
+      replay(household, products, other, other_luck, done),
+    )
+  }
+}
+
+// Whether two calendars have the same prices in each of the first weeks that the household shops
+// in.
+pub spec fn look_alike(
+  household: Household,
+  one: [List<Price>],
+  other: [List<Price>],
+  weeks: Int,
+) -> Bool {
+  weeks <= min(one.size, other.size) and every week in 0..weeks {
+    if luck.luck_in(household, week)?.goes_shopping else false { one[week] == other[week] }
+  }
+}
+
+// The same rule, with the household's own draws.
+pub proof fn lives_alike(
+  household: Household,
+  products: [Product],
+  one: [List<Price>],
+  other: [List<Price>],
+  weeks: Size,
+) {
+  require look_alike(household, one, other, weeks)
+  claim if life(household, products, one) is some(first)
+      and life(household, products, other) is some(second) {
+    (every week in 0..weeks { first.entries[week] == second.entries[week] })
+      and if one.size == weeks and other.size == weeks { first == second }
+  }
+
+  if life(household, products, one) is not none and life(household, products, other) is not none {
+    only_seen_prices_matter(
+      household,
+      products,
+      one,
+      other,
+      luck.draw(household, one.size),
+      luck.draw(household, other.size),
+      weeks,
     )
   }
 }

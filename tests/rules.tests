@@ -4,6 +4,7 @@ import /cupboard { compare }
 import /model/amounts { Price, max_amount }
 import /model/calendar { Offer }
 import /model/household { Household, Taste }
+import /model/luck
 import /model/product { Product }
 import /model/samples
 import /model/split { Split }
@@ -29,6 +30,21 @@ test "the weeks so far are the same whatever comes later, or if nothing does" (
   other_report = compare(other)
   expect report.weeks_with_promotion[..now] == other_report.weeks_with_promotion[..now]
   expect report.weeks_without_promotion[..now] == other_report.weeks_without_promotion[..now]
+}
+
+test "the prices in a week at home change nothing in the report" (seed: Int, missed_price: Price) {
+  var study = each(invented_study(seed), varied_study(seed))
+  study.households.truncate(1)
+  report = compare(study)
+  for household in study.households {
+    for week, chance in luck.draw(household, study.prices.size) {
+      if not chance.goes_shopping {
+        study.prices[week] = List.filled(study.products.size, missed_price)
+      }
+    }
+  }
+
+  expect compare(study) == report
 }
 
 test "the run without the promotion is the one that a study with none gets" (seed: Int) {
