@@ -128,6 +128,8 @@ func TestBadStudiesAreRefused(t *testing.T) {
 		"isn't a valid Weeks":          func(s *Study) { s.Promotion[0].FirstWeek = -1 },
 		"isn't a valid Units":          func(s *Study) { s.Households[0].MaxNeed = 1_000_000_001 },
 		"isn't a valid Percent":        func(s *Study) { s.Households[0].TripPercent = 101 },
+		"isn't a valid Size":           func(s *Study) { s.Promotion[0].Product = -1 },
+		"isn't of its type":            func(s *Study) { s.Products[0].Brand = "caf\xe9" },
 	} {
 		study := oneProduct()
 		spoil(&study)
@@ -139,6 +141,84 @@ func TestBadStudiesAreRefused(t *testing.T) {
 
 func TestEmptyStudy(t *testing.T) {
 	expectEqual(t, mustCompare(t, Study{}).Split, Split{})
+}
+
+// The proofs end where the report is copied into Go, so this looks at a large one from that side.
+func TestLargeReportAddsUp(t *testing.T) {
+	study := Study{
+		Products: []Product{{"Plain", 12, 6}, {"Fancy", 30, 2}},
+		Prices:   slices.Repeat([][]int64{{100, 300}}, 104),
+	}
+	for week := 5; week < len(study.Prices); week += 7 {
+		product := week % 2
+		price := study.Prices[week][product] * 6 / 10
+		study.Promotion = append(study.Promotion, Offer{product, week, week, price})
+	}
+	for i := range int64(100_000) {
+		study.Households = append(study.Households, Household{
+			Seed: i, CupboardUnits: 90, OpeningStock: []Lot{{i % 41, 5}, {i % 7, 1}},
+			MinNeed: 4, MaxNeed: 12, ExtraUsePercent: 30, TripPercent: 70, CoverWeeks: 2,
+			StockUpWeeks: i % 3, SalePercent: 10, PatienceWeeks: i % 2, LearningPercent: 20,
+			Tastes: []Taste{{150, 100}, {300 + i%200, 300}},
+		})
+	}
+	report := mustCompare(t, study)
+	expectEqual(t, len(report.Households), len(study.Households))
+
+	var split Split
+	var with, without Ledger
+	for i, home := range report.Households {
+		opening := study.Households[i].OpeningStock
+		for _, l := range []Ledger{home.WithPromotion.Ledger, home.WithoutPromotion.Ledger} {
+			if l.OpeningStock != opening[0].Units+opening[1].Units ||
+				l.OpeningStock+l.Bought != l.Used+l.Wasted+l.ClosingStock {
+				t.Fatalf("household %d opened with %v, and its ledger is %+v", i, opening, l)
+			}
+		}
+		split = addSplits(split, home.Split)
+		with = addFlows(with, home.WithPromotion.Ledger)
+		without = addFlows(without, home.WithoutPromotion.Ledger)
+	}
+	expectEqual(t, report.Split, split)
+	expectEqual(t, flowsOf(report.WeeksWithPromotion), with)
+	expectEqual(t, flowsOf(report.WeeksWithoutPromotion), without)
+	expectEqual(t, split.ExtraUnits, split.Switching+split.Stockpiling+split.ExtraUse+split.Waste)
+	if slices.Contains([]int64{split.Switching, split.Stockpiling, split.ExtraUse, split.Waste, split.StillStored}, 0) {
+		t.Errorf("the study is too quiet to try every figure: %+v", split)
+	}
+}
+
+func addSplits(a, b Split) Split {
+	return Split{
+		ExtraUnits:  a.ExtraUnits + b.ExtraUnits,
+		Switching:   a.Switching + b.Switching,
+		Stockpiling: a.Stockpiling + b.Stockpiling,
+		ExtraUse:    a.ExtraUse + b.ExtraUse,
+		Waste:       a.Waste + b.Waste,
+		StillStored: a.StillStored + b.StillStored,
+	}
+}
+
+// addFlows adds up all but the opening stock, which the weekly totals don't show.
+func addFlows(a, b Ledger) Ledger {
+	return Ledger{
+		Bought:       a.Bought + b.Bought,
+		Used:         a.Used + b.Used,
+		Wasted:       a.Wasted + b.Wasted,
+		ClosingStock: a.ClosingStock + b.ClosingStock,
+	}
+}
+
+func flowsOf(weeks []WeekTotals) (flows Ledger) {
+	for _, week := range weeks {
+		for _, units := range week.Sold {
+			flows.Bought += units
+		}
+		flows.Used += week.Used
+		flows.Wasted += week.Wasted
+		flows.ClosingStock = week.Stock
+	}
+	return flows
 }
 
 func TestCallsAtTheSameTime(t *testing.T) {
