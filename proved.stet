@@ -101,6 +101,7 @@ pub proof fn runs_match_until_the_first_offer(study: Study, weeks: Size) {
     report.weeks_with_promotion[..weeks] == report.weeks_without_promotion[..weeks]
   }
 
+  // Until then the two calendars are the same.
   prove every week in 0..weeks {
     prices_of(study, :with_promotion)[week] == study.prices[week]
   }

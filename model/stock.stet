@@ -83,22 +83,6 @@ pub fn Stock.end_week(edit self) -> Units {
   }
 
   for edit lot in @lots { lot.weeks_left -= 1 }
-  prove every weeks: Size {
-    units_keeping(@lots, weeks) == units_keeping(kept, weeks + 1)
-  } by {
-    aging(kept, @lots, weeks)
-  }
-
   @units -= wasted
   wasted
-}
-
-// Taking a week off each lot is the same as looking a week further ahead.
-proof fn aging(before: [Lot], after: [Lot], weeks: Int) {
-  require after.size == before.size
-  require every at, lot in before {
-    after[at].units == lot.units and after[at].weeks_left == lot.weeks_left - 1
-  }
-
-  claim units_keeping(after, weeks) == units_keeping(before, weeks + 1)
 }

@@ -75,15 +75,8 @@ proof fn dates_stay_true(
   prove every later in entries.size..=last_week {
     has_true_date(after, household, products, entries, later)
   } by {
-    prove has_true_date(before, household, products, entries[..week], later)
     one_more_week(later, household, products, entries)
-    one_more_week(later + 1, household, products, entries)
-    keeps_less_for_longer(before, later - week)
   }
 
-  prove has_true_date(before, household, products, entries[..week], week)
-  prove has_true_date(before, household, products, entries[..week], week + 1)
-  one_more_week(week, household, products, entries)
-  one_more_week(week + 1, household, products, entries)
   keeps_less_for_longer(before, 0)
 }

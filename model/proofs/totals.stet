@@ -87,9 +87,4 @@ pub proof fn records_grow(before: Report, run: Run, diaries: [Diary?], done: Int
   require 0 <= done < diaries.size and before.records(run, diaries[..done])
   require diaries[done] is some(diary) and adds_diary(before, run, diary, after)
   claim after.records(run, diaries[..done + 1])
-
-  prove every week, totals in after.weeks(run) { totals.sums(week, diaries[..done + 1]) } by {
-    prove before.weeks(run)[week].sums(week, diaries[..done])
-    prove adds_entry(before.weeks(run)[week], entry_in(week, diaries[done]), totals)
-  }
 }
