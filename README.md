@@ -69,25 +69,35 @@ Its seed decides whether it shops and how much it needs, and both runs get the s
 These rules haven't been fitted to real sales. [NOTES.md](NOTES.md) has the finer points.
 
 ## What's proved
-These hold for every call that returns a report:
+These hold for every call that returns a report, in both of its runs.
 
-- For each household, in both runs, the opening stock that you gave plus purchases equals use, waste and closing stock, exactly.
-- The four parts add up to the extra units, for each household and in total.
-- The total extra units are what each week's promoted brands gained in that week, and the total switching is what that week's rivals lost in it, going by the report's weekly sales. So a week's share of either depends only on that week's offers and what was bought in it in the two runs.
+**Stock**
+- For each household, the opening stock that you gave plus purchases equals use, waste and closing stock, exactly. Each week balances by itself too.
+- The weekly totals are the sums of the households' own weeks. Their sales, use and waste add up to the ledgers', and the last week's stock is the ledgers' closing stock.
+- A cupboard never holds more than fits.
+- Nothing is used after it has spoiled: a household never uses or keeps more than it has had that's still in date, going by the lifetimes that you gave. It uses what spoils first, and only throws out goods in their last week.
+
+**Prices**
+- Each price with the promotion is the lowest of the regular price and the offers for that product and week.
+- A household only buys on a trip, in whole packs, at no more than they're worth to it.
+- Shoppers decide from prices that they have seen. If two runs have the same products and households, and show each household the same prices on its trips up to some week, their weekly totals are the same until then. So neither future prices, missed prices nor the calendar's length can affect those weeks, and the two runs of a study match until its first offer.
+- If two runs have the same products and length, and show a household the same prices on all of its trips, it ends with the same ledger and beliefs, whoever else is in the study.
 - With no promotion, the two runs have the same weekly totals, ledgers and beliefs, and every split is zero.
 
-These hold for every household's run through a calendar:
-
-- If two calendars show it the same prices on its trips up to some week, and its draws are the same, then it buys, uses and wastes the same until then. So neither future prices nor those that it missed can affect it.
-- Its cupboard never holds more than fits.
-- It only buys on a trip, in whole packs, at no more than they're worth to it.
+**The split**
+- Each figure of a household's split is what the table above says, going by that household's own two runs. The total split is the sum of the households'.
+- The four parts add up to the extra units, for each household and in total.
+- The total extra units, switching and stockpiling are what the report's weekly sales give under each week's own offers, with `StillStored` added to stockpiling. So a week's share of the extra units or of switching depends only on that week's offers and what was bought in it in the two runs.
 
 It's also proved that a study with its numbers in range is refused exactly when its parts don't fit together, as when a price is missing or the opening stock is too large.
 
+The claims are on `compare` in cupboard.stet and `live` in model/diary.stet, and those that compare two runs are in proved.stet.
+
 ## What's only tested, or checked at run time
-- The shopping and learning rules, spoilage dates, the weekly totals, and how the rest of the extra units divide into stockpiling, extra use and waste are tested, with worked examples and against a separate plain version. So is the rule that a household gets the same split in company as alone.
-- Drawing trips and needs, and putting offers into the calendar, are tested. So is the rule that later prices, or a longer calendar, don't change a report's earlier weeks.
-- The Go package, which copies studies in and reports out, is tested, including calls at the same time.
-- Each number's range is checked as it comes in. Overflow and indexes are checked at run time, and `Compare` returns an error if a check fails.
+- The proofs limit what a household may do, and one that never bought or used anything would meet them. Which product it picks, how much it buys and uses, and what it learns are tested, with worked examples and against a separate plain version. That's compared with the whole report, final beliefs included, on generated studies of up to 6 products, 45 weeks and 4 households.
+- The proofs take a household's trips to be the ones that its seed draws. That trips and needs come as often as it says is tested. The plain version uses the same draws.
+- Which fault a refusal names, and its wording, are tested.
+- The proofs end where Go takes over. The Go package, which copies studies in and reports out, is tested, including calls at the same time and a study of 100,000 households.
+- Each number's range, and each brand's UTF-8, is checked as it comes in. Overflow and indexes are checked at run time, and `Compare` returns an error if a check fails. That none fails for a valid study is only tested, with amounts up to the largest.
 
 The library is cupboard.stet and model/. test/hosts.sh runs the Go tests.

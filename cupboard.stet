@@ -56,10 +56,12 @@ export fn compare(study: Study) -> Report fails Problem {
     }
   }
 
+  // The weekly totals count the same units as the ledgers do.
   claim if succeeds {
     every run: Run { result.weeks_match_ledgers(run) }
   }
 
+  // Each figure of the split agrees with the rest of the report.
   claim if succeeds { result.adds_up() }
   claim if succeeds { result.splits_match_ledgers() }
   claim if succeeds { result.sums_splits() }
