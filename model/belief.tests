@@ -65,6 +65,17 @@ test "it supposes that the sales that it missed took place" {
   expect expected_week("S...S...____.") is none
 }
 
+test "it supposes so too when its first trip back finds a sale" {
+  expect expected_week("S...S...____S") == 16
+  expect expected_week("S...S...________S") == 20
+  expect expected_week("S...S...___S", learning_percent: 100) == 14
+}
+
+test "a sale soon after one that it missed is that one, come late" {
+  expect expected_week("S...S..._S", learning_percent: 100) == 14
+  expect expected_week("S...S...__S", learning_percent: 100) == 16
+}
+
 test "it expects the sale price that it saw last" {
   household = Household { ..steady_household([200]), learning_percent: 50 }
   var belief = Belief(100)
