@@ -3,19 +3,21 @@
 import ./amounts { Percent, Price }
 import ./household { Household }
 
+type Gap = Int where it >= 1
+
 // The latest sale that it knows of.
 data Sale {
   start_week: Int,
   price: Price,
 
   // Its idea of the weeks from one sale's start to the next. It takes two sales to form one.
-  gap: Int?,
+  gap: Gap?,
 }
 
 pub type Belief {
   pub readonly normal_price: Price,
   last_sale: Sale? = none,
-  last_trip: Int = 0,
+  last_trip: Int = -1,
   was_on_sale: Bool = false,
 }
 
@@ -32,6 +34,18 @@ pub fn Belief.next_sale(self) -> ExpectedSale? {
   ExpectedSale { week, price: sale.price }
 }
 
+// The weeks between the sales that it expects, or none if it expects none.
+spec fn Belief.pace(self) -> Gap? {
+  if @next_sale() is none { none } else { @last_sale?.gap }
+}
+
+// Whether it expects a sale in this week, be that the next one or a later one.
+spec fn Belief.is_due(self, week: Int) -> Bool {
+  next = @next_sale() else return false
+  gap = @pace() else return false
+  week >= next.week and (week - next.week) % gap == 0
+}
+
 // What a household thinks of one product's price, as of its last trip.
 pub data Outlook { normal_price: Price, next_sale_week: Int? }
 
@@ -41,6 +55,13 @@ pub fn Belief.outlook(self) -> Outlook {
 
 // Takes note of a price that it sees on a trip, and of whether that's a sale.
 pub fn Belief.watch_for_sale(edit self, household: Household, week: Int, price: Price) {
+  require week > @last_trip
+
+  // However long it has been at home, a sale that's on time doesn't change its idea of the gap, and
+  // no trip stretches that by more than half.
+  claim if (old self).is_due(week) { @last_sale?.gap == (old self).pace() }
+  claim if (old self).pace() is some(was) and @pace() is some(gap) { gap * 2 <= was * 3 }
+
   if household.learning_percent == 0 { return }
   cut = @normal_price - price
   is_on_sale = cut > 0 and cut * 100 >= @normal_price * household.sale_percent
@@ -59,7 +80,7 @@ pub fn Belief.watch_for_sale(edit self, household: Household, week: Int, price: 
 }
 
 // Returns the gap that it believes in, once it has seen the next sale start in this week.
-fn Sale.gap_after(self, week: Int, learning_percent: Percent) -> Int {
+fn Sale.gap_after(self, week: Int, learning_percent: Percent) -> Gap {
   seen = week - @start_week
   move_toward(@gap else seen, seen, learning_percent)
 }
