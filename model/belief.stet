@@ -71,6 +71,8 @@ pub fn Belief.watch_for_sale(edit self, household: Household, week: Int, price: 
   } else if @was_on_sale and edit @last_sale is some(sale) {
     sale.price = price
   } else {
+    // A sale that was due within the last half gap is taken to be this one, come late.
+    @assume_missed_sales(week - (@last_sale?.gap else 0) / 2)
     gap = @last_sale.map(sale => sale.gap_after(week, household.learning_percent))
     @last_sale = Sale { start_week: week, price, gap }
   }
@@ -85,8 +87,8 @@ fn Sale.gap_after(self, week: Int, learning_percent: Percent) -> Gap {
   move_toward(@gap else seen, seen, learning_percent)
 }
 
-// If it was away when sales were due, it supposes that they took place. Otherwise one week at home
-// would teach it that sales are half as frequent.
+// Supposes that the sales took place that were due after its last trip and before this week.
+// Otherwise one week at home would teach it that sales are half as frequent.
 fn Belief.assume_missed_sales(edit self, week: Int) {
   due = @next_sale() else return
   if due.week >= week { return }

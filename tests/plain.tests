@@ -34,6 +34,13 @@ fn view(home: Household, product: Int, trips: [Trip]) -> View {
 
     price = trip.prices[product]
     is_sale = price < normal and price * 100 <= normal * (100 - home.sale_percent)
+    while gap is some(weeks) and due is some(missed) and missed < trip.week {
+      is_late = is_sale and (trip.week - missed) * 2 <= weeks
+      if is_late or (is_sale and was_sale) { break }
+      start = missed
+      due = missed + weeks
+    }
+
     if is_sale {
       sale_price = price
       if not was_sale {
@@ -43,11 +50,6 @@ fn view(home: Household, product: Int, trips: [Trip]) -> View {
 
         start = trip.week
         due = gap.map(weeks => trip.week + weeks)
-      }
-    } else if gap is some(weeks) {
-      while due is some(missed) and missed < trip.week {
-        start = missed
-        due = missed + weeks
       }
     }
 
