@@ -76,6 +76,14 @@ test "a sale soon after one that it missed is that one, come late" {
   expect expected_week("S...S...__S", learning_percent: 100) == 16
 }
 
+test "it goes on expecting sales when two trips in a row find one" {
+  expect expected_week("S...S___S") == 12
+  expect expected_week("S...S___S...S") == 16
+  expect expected_week("S...S_______S.") == 16
+  expect expected_week("S...S_____S") == 12
+  expect expected_week("S...SSSSS") == 12
+}
+
 test "it expects the sale price that it saw last" {
   household = Household { ..steady_household([200]), learning_percent: 50 }
   var belief = Belief(100)
