@@ -62,6 +62,11 @@ pub fn Belief.watch_for_sale(edit self, household: Household, week: Int, price: 
   claim if (old self).is_due(week) { @last_sale?.gap == (old self).pace() }
   claim if (old self).pace() is some(was) and @pace() is some(gap) { gap * 2 <= was * 3 }
 
+  // It stops waiting if it's in the shop when a sale is due and there's none, and only then.
+  claim if household.learning_percent > 0 and (old self).next_sale() is not none {
+    (@next_sale() is none) == ((old self).is_due(week) and not @was_on_sale)
+  }
+
   if household.learning_percent == 0 { return }
   cut = @normal_price - price
   is_on_sale = cut > 0 and cut * 100 >= @normal_price * household.sale_percent

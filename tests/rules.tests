@@ -74,6 +74,35 @@ test "the varied studies reach every part of a report" {
   expect studies.any(study => study.products.is_empty() and not study.households.is_empty())
 }
 
+test "a household that has learned steady sales expects the next, whichever trips it misses" (
+  seed: Int,
+) {
+  household = Household {
+    ..samples.steady_household([200]),
+    seed,
+    trip_percent: each(20, 50, 80),
+    learning_percent: each(1, 10),
+  }
+
+  chances = luck.draw(household, 60)
+  trips = List.filled_by(60, week => week).filter(week => chances[week].goes_shopping)
+
+  // The sales start on its first trip and come again on its third, so it sees both start.
+  [first, _, third, ..] = trips else return
+  sale_weeks = List.filled_by(70, at => first + at * (third - first))
+  report = compare(Study {
+    products: [samples.product("plain", 10)],
+    prices: List.filled(60, [Price(100)]),
+    promotion: sale_weeks
+      .filter(week => week < 60)
+      .map(week => Offer { product: 0, first_week: week, last_week: week, price: 0 }),
+    households: [household],
+  })
+
+  expect report.households[0].with_promotion.outlooks[0].next_sale_week
+    == sale_weeks.first_where(week => week > trips[trips.size - 1])
+}
+
 type ProductIndex = Int where 0 <= it < product_count
 
 test "an offer that changes nobody's shopping changes no other week's split" (
