@@ -21,8 +21,9 @@ None.
 - A need that goes unmet is lost, and isn't made up later.
 - Steps of learning are rounded up, to a whole coin or week. Savings are rounded down to a whole percent, and stocking up to whole weeks.
 - Extra use is rounded up or down by chance, so that it's right on average.
-- Sale prices on successive trips count as one sale, and it expects the next at the price that it saw last.
-- If it's in the shop when a sale is due and there's none, it stops waiting until it sees another. If it was at home, it supposes that the sale took place.
+- Sale prices on successive trips count as one sale, so it learns no gap from them. It expects the next at the price that it saw last.
+- If it's in the shop when a sale is due and there's none, it stops waiting until it sees another. Nothing else makes it stop.
+- If it was at home when a sale was due, it supposes that the sale took place. But if its next trip finds a new sale within half a gap of that week, it takes that to be the same one, come late.
 - An offer promotes its brand even if it's no lower than the regular price, which then applies.
 - Sales that are in the regular calendar happen in both runs, and households learn from those too.
 - Amounts are limited to a billion, so that the arithmetic is exact. The error for a number that's out of range names its kind, such as Percent, but not the household or the field.

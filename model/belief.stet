@@ -3,11 +3,11 @@
 import ./amounts { Percent, Price }
 import ./household { Household }
 
-type Gap = Int where it >= 1
+type Gap = Size where it >= 1
 
 // The latest sale that it knows of.
 data Sale {
-  start_week: Int,
+  start_week: Size,
   price: Price,
 
   // Its idea of the weeks from one sale's start to the next. It takes two sales to form one.
@@ -72,12 +72,14 @@ pub fn Belief.watch_for_sale(edit self, household: Household, week: Int, price: 
   is_on_sale = cut > 0 and cut * 100 >= @normal_price * household.sale_percent
 
   if not is_on_sale {
-    @assume_missed_sales(week)
-  } else if @was_on_sale and edit @last_sale is some(sale) {
-    sale.price = price
+    @assume_sales_before(week)
+  } else if @was_on_sale {
+    // This may be the sale of its last trip, so it learns no gap. But no due sale has let it down.
+    @assume_sales_before(week + 1)
+    if edit @last_sale is some(sale) { sale.price = price }
   } else {
     // A sale that was due within the last half gap is taken to be this one, come late.
-    @assume_missed_sales(week - (@last_sale?.gap else 0) / 2)
+    @assume_sales_before(week - (@last_sale?.gap else 0) / 2)
     gap = @last_sale.map(sale => sale.gap_after(week, household.learning_percent))
     @last_sale = Sale { start_week: week, price, gap }
   }
@@ -94,7 +96,7 @@ fn Sale.gap_after(self, week: Int, learning_percent: Percent) -> Gap {
 
 // Supposes that the sales took place that were due after its last trip and before this week.
 // Otherwise one week at home would teach it that sales are half as frequent.
-fn Belief.assume_missed_sales(edit self, week: Int) {
+fn Belief.assume_sales_before(edit self, week: Int) {
   due = @next_sale() else return
   if due.week >= week { return }
   if edit @last_sale is some(sale) {

@@ -34,9 +34,10 @@ fn view(home: Household, product: Int, trips: [Trip]) -> View {
 
     price = trip.prices[product]
     is_sale = price < normal and price * 100 <= normal * (100 - home.sale_percent)
-    while gap is some(weeks) and due is some(missed) and missed < trip.week {
-      is_late = is_sale and (trip.week - missed) * 2 <= weeks
-      if is_late or (is_sale and was_sale) { break }
+    while gap is some(weeks) and due is some(missed) and missed <= trip.week {
+      is_new_sale = is_sale and not was_sale
+      if is_new_sale and (trip.week - missed) * 2 <= weeks { break }
+      if not is_sale and missed == trip.week { break }
       start = missed
       due = missed + weeks
     }
