@@ -129,7 +129,7 @@ func TestBadStudiesAreRefused(t *testing.T) {
 		"isn't a valid Units":          func(s *Study) { s.Households[0].MaxNeed = 1_000_000_001 },
 		"isn't a valid Percent":        func(s *Study) { s.Households[0].TripPercent = 101 },
 		"isn't a valid Size":           func(s *Study) { s.Promotion[0].Product = -1 },
-		"isn't of its type":            func(s *Study) { s.Products[0].Brand = "caf\xe9" },
+		"product 0 has a brand":        func(s *Study) { s.Products[0].Brand = "caf\xe9" },
 	} {
 		study := oneProduct()
 		spoil(&study)
