@@ -9,6 +9,7 @@ import (
 	_ "embed"
 	"fmt"
 	"runtime"
+	"unicode/utf8"
 	"unsafe"
 )
 
@@ -18,10 +19,18 @@ import (
 var _ string
 
 // Compare runs each household through the calendar with the promotion, and again without it.
-// It returns an error if a number is out of range, or the study's parts don't fit together.
+// It returns an error if a number is out of range, a brand isn't valid UTF-8, or the study's parts
+// don't fit together.
 //
 // It neither changes the study nor keeps it, and any number of goroutines may call it at once.
 func Compare(study Study) (Report, error) {
+	// The library would refuse this too, but couldn't say which value it was.
+	for at, product := range study.Products {
+		if !utf8.ValidString(product.Brand) {
+			return Report{}, fmt.Errorf("cupboard: product %d has a brand that isn't valid UTF-8", at)
+		}
+	}
+
 	// The reason for a stopped call is kept by the thread that made it.
 	runtime.LockOSThread()
 	defer runtime.UnlockOSThread()
