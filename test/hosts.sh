@@ -9,3 +9,22 @@ go vet ./...
 # This makes Go check every pointer that's passed to the library.
 GOEXPERIMENT=cgocheck2 go test -count=1 ./...
 go run ./cmd/coffee | grep "^Extra cups in sale weeks"
+
+mkdir -p ../../tmp
+go build -o ../../tmp/coffee ./cmd/coffee
+
+# Runs the small caller with some flags, and expects this exit code and these words in its error.
+expect_failure() {
+  want=$1 words=$2 status=0
+  shift 2
+  ../../tmp/coffee -households 1 "$@" 2>../../tmp/coffee.log || status=$?
+  if [ "$status" != "$want" ] || ! grep -q "$words" ../../tmp/coffee.log; then
+    echo "coffee $* exited with $status, and should exit with $want and say '$words'" >&2
+    exit 1
+  fi
+}
+
+# With these gaps, the number of weeks would overflow.
+for every in 6148914691236517206 3074457345618258603 9223372036854775807; do
+  expect_failure 2 "^coffee takes" -every $every
+done
