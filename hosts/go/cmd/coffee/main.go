@@ -29,6 +29,9 @@ const (
 	firstSale     = 3
 	saleCount     = 4
 	quietWeeks    = 8 // These follow the last sale, so that its stockpile is used up or wasted.
+
+	// The library takes no offer after week 1,000,000,000.
+	maxEvery = (1_000_000_000 - firstSale) / (saleCount - 1)
 )
 
 func main() {
@@ -36,8 +39,8 @@ func main() {
 	cut := flag.Int64("cut", 25, "the percentage off")
 	every := flag.Int("every", 7, "the weeks from one sale to the next")
 	flag.Parse()
-	if flag.NArg() > 0 || *households < 1 || *cut < 0 || *cut > 100 || *every < 1 {
-		fmt.Fprintln(os.Stderr, "coffee takes -households and -every of at least 1, and -cut from 0 to 100")
+	if flag.NArg() > 0 || *households < 1 || *cut < 0 || *cut > 100 || *every < 1 || *every > maxEvery {
+		fmt.Fprintln(os.Stderr, "coffee takes -households of at least 1, -cut from 0 to 100, and -every from 1 to", maxEvery)
 		os.Exit(2)
 	}
 
