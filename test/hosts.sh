@@ -28,3 +28,6 @@ expect_failure() {
 for every in 6148914691236517206 3074457345618258603 9223372036854775807; do
   expect_failure 2 "^coffee takes" -every $every
 done
+
+# Its output is open only for reading here, so each write fails, as on a full disk.
+expect_failure 1 "write" 1</dev/null
