@@ -2,6 +2,7 @@
 package main
 
 import (
+	"bufio"
 	"flag"
 	"fmt"
 	"io"
@@ -44,14 +45,23 @@ func main() {
 		os.Exit(2)
 	}
 
-	study := coffeeStudy(*households, *cut, *every)
-	report, err := cupboard.Compare(study)
-	if err != nil {
+	if err := run(coffeeStudy(*households, *cut, *every)); err != nil {
 		fmt.Fprintln(os.Stderr, err)
 		os.Exit(1)
 	}
-	printChart(os.Stdout, study, report)
-	printSplit(os.Stdout, report.Split)
+}
+
+func run(study cupboard.Study) error {
+	report, err := cupboard.Compare(study)
+	if err != nil {
+		return err
+	}
+
+	// Flush returns the first error from any write.
+	out := bufio.NewWriter(os.Stdout)
+	printChart(out, study, report)
+	printSplit(out, report.Split)
+	return out.Flush()
 }
 
 func coffeeStudy(households int, cut int64, every int) cupboard.Study {
