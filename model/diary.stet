@@ -15,6 +15,12 @@ pub data Entry { purchase: Purchase?, used: Units, wasted: Units, stock: Units }
 
 pub fn Entry.bought(self) -> Units { @purchase?.units else 0 }
 
+// Whether it used its need, or else all that it had, and no more than its extra use, rounded up.
+spec fn Entry.meets(self, need: Int, household: Household) -> Bool {
+  (@used >= need or @wasted + @stock == 0)
+    and @used <= need + (need * household.extra_use_percent).ceil_div(100)
+}
+
 pub type Diary {
   pub readonly opening_stock: Units,
   pub readonly entries: List<Entry>,
@@ -137,6 +143,7 @@ fn Shopper.live_week(
   claim result.stock == @stock.units and @stock.capacity == old @stock.capacity
   claim old @stock.units + result.bought() == result.used + result.wasted + result.stock
   claim ages(old @stock, result, products, @stock)
+  claim result.meets(luck.need, household)
 
   purchase = if luck.goes_shopping { @shop(household, products, week, prices) } else { none }
   used = @stock.use_up(household.appetite(luck.need, @stock.units, luck.rounding))
@@ -171,6 +178,9 @@ pub fn live(
       luck[week].goes_shopping and purchase.is_acceptable(household, products, calendar[week])
     }
   }
+
+  // It never goes without while it has stock, and its extra use stays within its percentage.
+  claim every week, entry in result.entries { entry.meets(luck[week].need, household) }
 
   // Each entry comes from the weeks up to it. `only_seen_prices_matter` builds on this.
   claim every week in 0..calendar.size {
