@@ -21,6 +21,20 @@ pub spec fn Purchase.is_acceptable(
     and prices[@product] <= household.tastes[@product].worth
 }
 
+// Whether the household would pay today's price for this product, and has room for a pack.
+spec fn is_buyable(
+  at: Int,
+  tastes: [Taste],
+  products: [Product],
+  prices: [Price],
+  room: Int,
+) -> Bool {
+  0 <= at < min(products.size, min(prices.size, tastes.size))
+    and products[at].pack_units <= room
+    and tastes[at].worth > 0
+    and prices[at] <= tastes[at].worth
+}
+
 // A price as a share of what the pack is worth, which makes brands and pack sizes comparable. It's
 // kept as a fraction, since rounding could turn a cut of exactly 10% into a little less.
 data Cost { price: Price, worth: Price }
@@ -53,6 +67,9 @@ fn best_deal(tastes: [Taste], products: [Product], prices: [Price], room: Units)
       and products[deal.product].pack_units <= room
       and prices[deal.product] <= tastes[deal.product].worth
   }
+
+  claim (result is none)
+    == every at in 0..products.size { not is_buyable(at, tastes, products, prices, room) }
 
   var best: Deal? = none
   for at, product in products {
@@ -134,6 +151,15 @@ pub fn decide(
   claim if result is some(purchase) {
     purchase.is_acceptable(household, products, prices)
       and 0 < purchase.units <= stock.capacity - stock.units
+  }
+
+  // Unless it expects a sale, it doesn't leave empty-handed when it's short for this week.
+  claim if household.cover_weeks > 0
+      and stock.units * 2 < household.min_need + household.max_need
+      and beliefs.all(belief => belief.next_sale() is none) {
+    (result is none) == every at in 0..products.size {
+      not is_buyable(at, household.tastes, products, prices, stock.capacity - stock.units)
+    }
   }
 
   deal = try best_deal(household.tastes, products, prices, stock.room())
