@@ -1,7 +1,9 @@
 # Notes
 
 ## Open questions
-None.
+- **Should the error for a number that's out of range say where it is?** Today it names only the kind, as in "the host's value isn't a valid Units", which is hard to find among 100,000 households. The Go package could name the household and the field, but would then hold a second copy of every limit.
+- **Should two sales that are weeks apart count as two, if the household stayed at home between them?** Today they count as one, so a household whose every trip finds a sale never learns a gap. Counting two would teach it one, but a wrong one if it was all one long sale.
+- **Is a sale just after a missed one late, or still running?** Today it's late: a household that misses the first week of a two-week sale learns a longer gap, and expects the next sale too late. Taking it to be still running would suit long sales, but hide a sale that really has moved.
 
 ## Rules that must always hold
 1. No unit appears or vanishes. For each household, opening stock plus purchases equals use, waste and closing stock, exactly.

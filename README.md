@@ -76,6 +76,7 @@ These hold for every call that returns a report, in both of its runs.
 - The weekly totals are the sums of the households' own weeks. Their sales, use and waste add up to the ledgers', and the last week's stock is the ledgers' closing stock.
 - A cupboard never holds more than fits.
 - Nothing is used after it has spoiled: a household never uses or keeps more than it has had that's still in date, going by the lifetimes that you gave. It uses what spoils first, and only throws out goods in their last week.
+- Each week a household uses at least its need, or else all that it has. It uses no more than its need plus `ExtraUsePercent`, rounded up.
 
 **Prices**
 - Each price with the promotion is the lowest of the regular price and the offers for that product and week.
@@ -91,13 +92,18 @@ These hold for every call that returns a report, in both of its runs.
 
 It's also proved that a study with its numbers in range is refused exactly when its parts don't fit together, as when a price is missing or the opening stock is too large.
 
-The claims are on `compare` in cupboard.stet and `live` in model/diary.stet, and those that compare two runs are in proved.stet.
+The claims are on `compare` in cupboard.stet, and on `live` and `live_week` in model/diary.stet. Those that compare two runs are in proved.stet.
+
+**One trip.** These are proved of the steps in model/belief.stet and model/shopping.stet. That a run takes those steps with the right values is only tested.
+- While a household expects a sale, one that comes on time doesn't change its idea of the gap, however long it has been at home. Nor does any trip stretch that gap by more than half.
+- It stops expecting a sale exactly when it's in the shop in a week when one is due, and sees none. Telling a sale from a normal price is only tested.
+- If it keeps any cover, has less than its average week's need and expects no sale, it buys something, unless no pack that it would pay for fits.
 
 ## What's only tested, or checked at run time
-- The proofs limit what a household may do, and one that never bought or used anything would meet them. Which product it picks, how much it buys and uses, and what it learns are tested, with worked examples and against a separate plain version. That's compared with the whole report, final beliefs included, on generated studies of up to 6 products, 45 weeks and 4 households.
+- The proofs only limit what a household may do. Within those limits, which product it picks, how much it buys, how much extra it uses and what it learns are tested, with worked examples and against a separate plain version. That's compared with the whole report, final beliefs included, on generated studies of up to 6 products, 45 weeks and 4 households.
 - The proofs take a household's trips to be the ones that its seed draws. That trips and needs come as often as it says is tested. The plain version uses the same draws.
 - Which fault a refusal names, and its wording, are tested.
 - The proofs end where Go takes over. The Go package, which copies studies in and reports out, is tested, including calls at the same time and a study of 100,000 households.
-- Each number's range, and each brand's UTF-8, is checked as it comes in. Overflow and indexes are checked at run time, and `Compare` returns an error if a check fails. That none fails for a valid study is only tested, with amounts up to the largest.
+- Each number's range, and each brand's UTF-8, is checked as it comes in. Overflow and indexes are checked at run time, and `Compare` returns an error if a check fails. That none fails for a valid study is only tested, with amounts up to the largest. At those amounts, a total can overflow once households times weeks reaches about nine billion.
 
 The library is cupboard.stet and model/. test/hosts.sh runs the Go tests.
