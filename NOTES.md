@@ -1,9 +1,7 @@
 # Notes
 
 ## Open questions
-- **Should the error for a number that's out of range say where it is?** Today it names only the kind, as in "the host's value isn't a valid Units", which is hard to find among 100,000 households. The Go package could name the household and the field, but would then hold a second copy of every limit.
-- **Should two sales that are weeks apart count as two, if the household stayed at home between them?** Today they count as one, so a household whose every trip finds a sale never learns a gap. Counting two would teach it one, but a wrong one if it was all one long sale.
-- **Is a sale just after a missed one late, or still running?** Today it's late: a household that misses the first week of a two-week sale learns a longer gap, and expects the next sale too late. Taking it to be still running would suit long sales, but hide a sale that really has moved.
+None.
 
 ## Rules that must always hold
 1. No unit appears or vanishes. For each household, opening stock plus purchases equals use, waste and closing stock, exactly.
@@ -14,6 +12,10 @@
 6. No shopper pays more for a pack than it's worth to them.
 7. Extra units and switching in a week depend only on that week's offers and what was bought in it in the two runs.
 8. If a promotion has the same brands on offer in all of its offer weeks, its extra units are what those brands gained in those weeks, and its switching is what the other brands lost in them.
+9. A range error names a number that really is out of range, with its true value and the range that the library really takes.
+10. A call that the library stops returns an error, and disturbs no other call.
+11. Amounts reach Go exactly, however large they are.
+12. A call keeps no memory.
 
 ## Other rules
 - A brand's pack sizes count together, so a move from its small pack to its large one isn't switching. Nor is a move between two brands that are promoted in the same week.
@@ -28,5 +30,7 @@
 - If it was at home when a sale was due, it supposes that the sale took place. But if its next trip finds a new sale within half a gap of that week, it takes that to be the same one, come late.
 - An offer promotes its brand even if it's no lower than the regular price, which then applies.
 - Sales that are in the regular calendar happen in both runs, and households learn from those too.
-- Amounts are limited to a billion, so that the arithmetic is exact. The error for a number that's out of range names its kind, such as Percent, but not the household or the field.
-- A brand's name has to be valid UTF-8.
+- Amounts are limited to a billion, so that the arithmetic is exact.
+- The error for a number that's out of range is exactly `cupboard: PLACE is VALUE, but must be from LOW to HIGH`, in plain digits. PLACE is the path from the Study as Go spells it. If there are several, it names the first, taking fields in the order of types.go and lists from their start.
+- A seed and an offer's product have no range. A product that isn't a position in the study's products, however negative or large, is a part that doesn't fit.
+- A brand's name has to be valid UTF-8. One that isn't is reported first, then a number that's out of range, and then parts that don't fit together.
