@@ -40,9 +40,9 @@ Problem is Shown {
 
 pub spec fn Study.is_valid(self) -> Bool {
   @prices.all(prices => prices.size == @products.size)
-    and @promotion.all(
-      offer => offer.product < @products.size and offer.first_week <= offer.last_week < @prices.size
-    )
+    and every offer in @promotion {
+      0 <= offer.product < @products.size and offer.first_week <= offer.last_week < @prices.size
+    }
     and every household in @households {
       household.tastes.size == @products.size
         and household.min_need <= household.max_need
@@ -58,7 +58,7 @@ pub fn Study.check(self) fails Problem {
   }
 
   for at, offer in @promotion {
-    if offer.product >= @products.size { fail :unknown_product(at) }
+    if not (0 <= offer.product < @products.size) { fail :unknown_product(at) }
     if not (offer.first_week <= offer.last_week < @prices.size) { fail :bad_offer_weeks(at) }
   }
 

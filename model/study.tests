@@ -29,6 +29,9 @@ test "an offer has to be inside the calendar" {
   offer = valid().promotion[0]
   for (bad, problem) in [
     (Offer { ..offer, product: 2 }, Problem.unknown_product(1)),
+    (Offer { ..offer, product: -1 }, Problem.unknown_product(1)),
+    (Offer { ..offer, product: Int.min_value() }, Problem.unknown_product(1)),
+    (Offer { ..offer, product: Int.max_value() }, Problem.unknown_product(1)),
     (Offer { ..offer, last_week: 2 }, Problem.bad_offer_weeks(1)),
     (Offer { ..offer, last_week: 0 }, Problem.bad_offer_weeks(1)),
   ] {

@@ -1,6 +1,7 @@
 package cupboard
 
 import (
+	"math"
 	"reflect"
 	"slices"
 	"strings"
@@ -21,6 +22,22 @@ func oneProduct() Study {
 	}
 }
 
+// threeHouseholds has three such households, and one sale of 30% from week 2 to week 4. None of its
+// lists share memory, so a test can change any number by itself.
+func threeHouseholds() Study {
+	study := Study{
+		Products:  oneProduct().Products,
+		Promotion: []Offer{{FirstWeek: 2, LastWeek: 4, Price: 70}},
+	}
+	for range 8 {
+		study.Prices = append(study.Prices, []int64{100})
+	}
+	for range 3 {
+		study.Households = append(study.Households, oneProduct().Households[0])
+	}
+	return study
+}
+
 func mustCompare(t *testing.T, study Study) Report {
 	t.Helper()
 	report, err := Compare(study)
@@ -34,6 +51,13 @@ func expectEqual[T any](t *testing.T, got, want T) {
 	t.Helper()
 	if !reflect.DeepEqual(got, want) {
 		t.Errorf("got  %+v\nwant %+v", got, want)
+	}
+}
+
+func expectError(t *testing.T, study Study, want string) {
+	t.Helper()
+	if _, err := Compare(study); err == nil || err.Error() != want {
+		t.Errorf("got  %v\nwant %s", err, want)
 	}
 }
 
@@ -128,7 +152,6 @@ func TestBadStudiesAreRefused(t *testing.T) {
 		"isn't a valid Weeks":          func(s *Study) { s.Promotion[0].FirstWeek = -1 },
 		"isn't a valid Units":          func(s *Study) { s.Households[0].MaxNeed = 1_000_000_001 },
 		"isn't a valid Percent":        func(s *Study) { s.Households[0].TripPercent = 101 },
-		"isn't a valid Size":           func(s *Study) { s.Promotion[0].Product = -1 },
 		"product 0 has a brand":        func(s *Study) { s.Products[0].Brand = "caf\xe9" },
 	} {
 		study := oneProduct()
@@ -136,6 +159,18 @@ func TestBadStudiesAreRefused(t *testing.T) {
 		if _, err := Compare(study); err == nil || !strings.Contains(err.Error(), message) {
 			t.Errorf("got %v, want an error with %q", err, message)
 		}
+	}
+}
+
+func TestOfferForAnUnknownProduct(t *testing.T) {
+	for _, product := range []int{math.MinInt, -1, 1, math.MaxInt} {
+		study := threeHouseholds()
+		study.Promotion[0].Product = product
+		expectError(t, study, "cupboard: offer 0 is for a product that isn't in the study")
+
+		// It takes its turn among the parts that don't fit.
+		study.Prices[7] = nil
+		expectError(t, study, "cupboard: week 7 needs one price for each product")
 	}
 }
 
