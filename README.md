@@ -40,6 +40,8 @@ Of the 40 units that the sale sold, 10 were taken from the other brand that week
 
 A study covers one category, in one measure, such as grams or cups. [types.go](hosts/go/types.go) describes each field. The report also has weekly totals for charts, and each household's split, stock ledger and final beliefs. Households don't affect each other, so run one alone to see its weeks.
 
+If a number is out of range, the error says where the first one is: `cupboard: Households[2].TripPercent is 101, but must be from 0 to 100`.
+
 ## The split
 Each figure is a difference between the two runs, and can be negative. For example, use can fall when households go without while they wait for a sale.
 

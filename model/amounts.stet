@@ -1,4 +1,5 @@
-// The kinds of number that a study is made of.
+// The kinds of number that a study is made of. hosts/go/ranges.go repeats their limits, to say
+// which number is out of range.
 
 // No amount is larger than this, so that the product of any two fits in an Int.
 pub const max_amount = 1_000_000_000

@@ -6,6 +6,7 @@ package cupboard
 import "C"
 
 import (
+	"cmp"
 	_ "embed"
 	"fmt"
 	"runtime"
@@ -20,10 +21,18 @@ var _ string
 
 // Compare runs each household through the calendar with the promotion, and again without it.
 // It returns an error if a number is out of range, a brand isn't valid UTF-8, or the study's parts
-// don't fit together.
+// don't fit together. The error says where, as in
+//
+//	cupboard: Households[2].TripPercent is 101, but must be from 0 to 100
 //
 // It neither changes the study nor keeps it, and any number of goroutines may call it at once.
 func Compare(study Study) (Report, error) {
+	return compare(study, checkRanges)
+}
+
+// If the library stops the call, compare asks explain why. If that returns nil, it gives the
+// library's own reason. So a study that's accepted isn't checked twice.
+func compare(study Study, explain func(Study) error) (Report, error) {
 	// The library would refuse this too, but couldn't say which value it was.
 	for at, product := range study.Products {
 		if !utf8.ValidString(product.Brand) {
@@ -46,7 +55,7 @@ func Compare(study Study) (Report, error) {
 
 	var result C.cupboard_ReportOrProblem
 	if C.cupboard_try_compare(heap, &input, &result) != C.cupboard_RETURNED {
-		return Report{}, stopped()
+		return Report{}, cmp.Or(explain(study), stopped())
 	}
 	value := unsafe.Pointer(&result.anon0)
 	if result.kind != C.cupboard_ReportOrProblem_ok {

@@ -47,6 +47,12 @@ func mustCompare(t *testing.T, study Study) Report {
 	return report
 }
 
+// libraryError returns what the library says of a study, with no explanation from Go.
+func libraryError(study Study) error {
+	_, err := compare(study, func(Study) error { return nil })
+	return err
+}
+
 func expectEqual[T any](t *testing.T, got, want T) {
 	t.Helper()
 	if !reflect.DeepEqual(got, want) {
@@ -146,12 +152,12 @@ func TestBadStudiesAreRefused(t *testing.T) {
 		"household 0 needs one taste":  func(s *Study) { s.Households[0].Tastes = nil },
 		"household 0 has a minimum":    func(s *Study) { s.Households[0].MinNeed = 11 },
 		"household 0 has more opening": func(s *Study) { s.Households[0].OpeningStock = []Lot{{201, 1}} },
-		"isn't a valid PackUnits":      func(s *Study) { s.Products[0].PackUnits = 0 },
-		"isn't a valid Lifetime":       func(s *Study) { s.Products[0].ShelfLifeWeeks = 0 },
-		"isn't a valid Price":          func(s *Study) { s.Prices[7] = []int64{-1} },
-		"isn't a valid Weeks":          func(s *Study) { s.Promotion[0].FirstWeek = -1 },
-		"isn't a valid Units":          func(s *Study) { s.Households[0].MaxNeed = 1_000_000_001 },
-		"isn't a valid Percent":        func(s *Study) { s.Households[0].TripPercent = 101 },
+		"PackUnits is 0,":              func(s *Study) { s.Products[0].PackUnits = 0 },
+		"ShelfLifeWeeks is 0,":         func(s *Study) { s.Products[0].ShelfLifeWeeks = 0 },
+		"Prices[7][0] is -1,":          func(s *Study) { s.Prices[7] = []int64{-1} },
+		"FirstWeek is -1,":             func(s *Study) { s.Promotion[0].FirstWeek = -1 },
+		"MaxNeed is 1000000001,":       func(s *Study) { s.Households[0].MaxNeed = 1_000_000_001 },
+		"TripPercent is 101,":          func(s *Study) { s.Households[0].TripPercent = 101 },
 		"product 0 has a brand":        func(s *Study) { s.Products[0].Brand = "caf\xe9" },
 	} {
 		study := oneProduct()
@@ -275,8 +281,10 @@ func TestCallsAtTheSameTime(t *testing.T) {
 			defer callers.Done()
 			for range 200 {
 				// A call that's stopped mustn't disturb the others, or this caller's next one.
-				_, err := Compare(Study{Prices: [][]int64{{-1}}})
+				bad := Study{Prices: [][]int64{{-1}}}
+				err := libraryError(bad)
 				expectEqual(t, err != nil && strings.Contains(err.Error(), "valid Price"), true)
+				expectError(t, bad, "cupboard: Prices[0][0] is -1, but must be from 0 to 1000000000")
 				report, err := Compare(seeded(int64(caller % 2)))
 				expectEqual(t, err, nil)
 				expectEqual(t, report, want[caller%2])
