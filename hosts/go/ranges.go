@@ -6,7 +6,7 @@ import (
 )
 
 // The library decides what's in range, but can't say where a bad number is. So its limits, from
-// model/amounts.stet, are repeated here to find one.
+// model/amounts.stet, are repeated here to find one. ranges_test.go fails if the two differ.
 type limits struct{ low, high int64 }
 
 const maxAmount = 1_000_000_000
