@@ -132,6 +132,36 @@ func TestEachHabitReachesTheLibrary(t *testing.T) {
 	}
 }
 
+// onlyOnSale has three households that each buy and use one pack in each week of the sale, and
+// otherwise go without.
+func onlyOnSale() Study {
+	study := threeHouseholds()
+	for _, h := range study.Households {
+		h.Tastes[0].Worth = 99
+	}
+	return study
+}
+
+func onlyOnSaleReport(pack int64) Report {
+	outlooks := []Outlook{{NormalPrice: 100}}
+	home := HouseholdReport{
+		Split:            Split{ExtraUnits: 3 * pack, ExtraUse: 3 * pack},
+		WithPromotion:    Outcome{Ledger{Bought: 3 * pack, Used: 3 * pack}, outlooks},
+		WithoutPromotion: Outcome{Ledger{}, outlooks},
+	}
+	quiet, sale := WeekTotals{Sold: []int64{0}}, WeekTotals{Sold: []int64{3 * pack}, Used: 3 * pack}
+	return Report{
+		Split:                 Split{ExtraUnits: 9 * pack, ExtraUse: 9 * pack},
+		Households:            []HouseholdReport{home, home, home},
+		WeeksWithPromotion:    []WeekTotals{quiet, quiet, sale, sale, sale, quiet, quiet, quiet},
+		WeeksWithoutPromotion: slices.Repeat([]WeekTotals{quiet}, 8),
+	}
+}
+
+func TestOfferRunsFromFirstWeekToLast(t *testing.T) {
+	expectEqual(t, mustCompare(t, onlyOnSale()), onlyOnSaleReport(10))
+}
+
 func TestOutlooksAndStockLeftOver(t *testing.T) {
 	study := oneProduct()
 	study.Prices = study.Prices[:5]
