@@ -162,6 +162,62 @@ func TestOfferRunsFromFirstWeekToLast(t *testing.T) {
 	expectEqual(t, mustCompare(t, onlyOnSale()), onlyOnSaleReport(10))
 }
 
+func TestLargeAmountsAreExact(t *testing.T) {
+	const billion = 1_000_000_000
+	study := onlyOnSale()
+	study.Products[0].PackUnits = billion
+	for at := range study.Households {
+		h := &study.Households[at]
+		h.CupboardUnits, h.MinNeed, h.MaxNeed = billion, billion, billion
+	}
+	expectEqual(t, mustCompare(t, study), onlyOnSaleReport(billion))
+}
+
+// A test can't name C's types, so these two take them from the code that can.
+func emptyInput[From, To any](func(From) To) (input From) { return input }
+
+func makeOneItem[Item any, Size ~uint32 | ~uint64](data **Item, size *Size) *Item {
+	*data, *size = new(Item), 1
+	return *data
+}
+
+// No study makes every amount large, so this copies a report that's made by hand.
+func TestEveryAmountIsCopiedExactly(t *testing.T) {
+	const big = 1 << 62 // Neither 32 bits nor a float can hold big+1.
+
+	c := emptyInput(reportFromC)
+	split := &c.split
+	split.extra_units, split.switching, split.stockpiling = big+1, -big-2, big+3
+	split.extra_use, split.waste, split.still_stored = -big-4, big+5, -big-6
+
+	home := makeOneItem(&c.households.data, &c.households.size)
+	ledger, outlooks := &home.with_promotion.ledger, &home.with_promotion.outlooks
+	ledger.opening_stock, ledger.bought, ledger.used = big+7, big+8, big+9
+	ledger.wasted, ledger.closing_stock = big+10, big+11
+	outlook := makeOneItem(&outlooks.data, &outlooks.size)
+	outlook.normal_price = big + 12
+	outlook.next_sale_week.is_some, outlook.next_sale_week.value = true, math.MaxInt
+	home.split, home.without_promotion = c.split, home.with_promotion
+
+	week := makeOneItem(&c.weeks_with_promotion.data, &c.weeks_with_promotion.size)
+	*makeOneItem(&week.sold.data, &week.sold.size) = big + 13
+	week.used, week.wasted, week.stock = big+14, big+15, big+16
+	c.weeks_without_promotion = c.weeks_with_promotion
+
+	wantSplit := Split{big + 1, -big - 2, big + 3, -big - 4, big + 5, -big - 6}
+	wantOutcome := Outcome{
+		Ledger{big + 7, big + 8, big + 9, big + 10, big + 11},
+		[]Outlook{{big + 12, true, math.MaxInt}},
+	}
+	wantWeeks := []WeekTotals{{[]int64{big + 13}, big + 14, big + 15, big + 16}}
+	expectEqual(t, reportFromC(c), Report{
+		Split:                 wantSplit,
+		Households:            []HouseholdReport{{wantSplit, wantOutcome, wantOutcome}},
+		WeeksWithPromotion:    wantWeeks,
+		WeeksWithoutPromotion: wantWeeks,
+	})
+}
+
 func TestOutlooksAndStockLeftOver(t *testing.T) {
 	study := oneProduct()
 	study.Prices = study.Prices[:5]
