@@ -68,6 +68,8 @@ Its seed decides whether it shops and how much it needs, and both runs get the s
 5. **It uses what it needs,** starting with what spoils first, and up to `ExtraUsePercent` more out of stock beyond its usual cover.
 6. **It throws out** what won't keep for another week.
 
+Households that miss trips often expect a sale in the wrong week, since they can't know better from what they saw. In one study, after eight one-week sales, six weeks apart, the right week was expected by every household with a `TripPercent` of 100, by 71% with 70, and by 47% with 50. The shares also depend on `LearningPercent`, and on how soon after the last sale the calendar ends.
+
 These rules haven't been fitted to real sales. [NOTES.md](NOTES.md) has the finer points.
 
 ## What's proved
@@ -104,8 +106,8 @@ The claims are on `compare` in cupboard.stet, and on `live` and `live_week` in m
 ## What's only tested, or checked at run time
 - The proofs only limit what a household may do. Within those limits, which product it picks, how much it buys, how much extra it uses and what it learns are tested, with worked examples and against a separate plain version. That's compared with the whole report, final beliefs included, on generated studies of up to 6 products, 45 weeks and 4 households.
 - The proofs take a household's trips to be the ones that its seed draws. That trips and needs come as often as it says is tested. The plain version uses the same draws.
-- Which fault a refusal names, and its wording, are tested.
-- The proofs end where Go takes over. The Go package, which copies studies in and reports out, is tested, including calls at the same time and a study of 100,000 households.
+- Which fault a refusal names, and its wording, are tested. The Go package has a copy of the limits, to say which number is out of range. A test compares it with the library's, for every field and at both ends.
+- The proofs end where Go takes over. The Go package, which copies studies in and reports out, is tested. That includes calls at the same time, calls that the library stops, a study of 100,000 households, and amounts beyond 32 bits in each figure of the report. That a call keeps no memory is tested on Linux.
 - Each number's range, and each brand's UTF-8, is checked as it comes in. Overflow and indexes are checked at run time, and `Compare` returns an error if a check fails. That none fails for a valid study is only tested, with amounts up to the largest. At those amounts, a total can overflow once households times weeks reaches about nine billion.
 
 The library is cupboard.stet and model/. test/hosts.sh runs the Go tests.
