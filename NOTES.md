@@ -7,7 +7,7 @@ None.
 1. No unit appears or vanishes. For each household, opening stock plus purchases equals use, waste and closing stock, exactly.
 2. Shoppers decide from prices that they have seen, never from the future calendar.
 3. With no promotion, the two runs match exactly.
-4. Brand switching, stockpiling, extra use and waste add up to the extra units exactly, for each household and in total.
+4. Brand switching, stockpiling, extra use and waste add up to the extra units exactly, for each household, for each sale and in total.
 5. A cupboard never holds more than fits, and nothing is used after it has spoiled.
 6. No shopper pays more for a pack than it's worth to them.
 7. Extra units and switching in a week depend only on that week's offers and what was bought in it in the two runs.
@@ -16,6 +16,11 @@ None.
 10. A call that the library stops returns an error, and disturbs no other call.
 11. Amounts reach Go exactly, however large they are.
 12. A call keeps no memory.
+13. A sale's Margin is exactly the whole promotion's Margin, less what that would be with the sale dropped.
+14. In every Money, Margin is exactly Gained − Switched − Borrowed − Discount + Funding. The report's Money is the sum of the households', and agrees with the weekly Takings and Margin.
+15. Costs, funding and sale names change nothing in a report but its money and its list of sales.
+16. A money figure is never wrong. If one doesn't fit in a signed 64 bits, the call returns an error.
+17. A study with no costs or names spends next to no time on them. Each sale adds about one run's time, and memory doesn't grow as households times sales.
 
 ## Other rules
 - A brand's pack sizes count together, so a move from its small pack to its large one isn't switching. Nor is a move between two brands that are promoted in the same week.
@@ -33,4 +38,6 @@ None.
 - Amounts are limited to a billion, so that the arithmetic is exact.
 - The error for a number that's out of range is exactly `cupboard: PLACE is VALUE, but must be from LOW to HIGH`, in plain digits. PLACE is the path from the Study as Go spells it. If there are several, it names the first, taking fields in the order of types.go and lists from their start.
 - A seed and an offer's product have no range. A product that isn't a position in the study's products, however negative or large, is a part that doesn't fit.
-- A brand's name has to be valid UTF-8. One that isn't is reported first, then a number that's out of range, and then parts that don't fit together.
+- The names of brands and sales have to be valid UTF-8. A bad brand is reported first, then a bad sale name, then a number that's out of range, then parts that don't fit together, and last money that's too large.
+- Costs that are neither empty nor one for each product are the last of the parts that don't fit. Funding has to be in range even if there are no costs.
+- Money is too large only if a figure that the report gives doesn't fit. A sum on the way to one may be larger, such as all of a run's takings, so the order of the households makes no difference.
