@@ -3,7 +3,15 @@
 import ./amounts { Price, Weeks }
 
 // A price for one product, from `first_week` to `last_week`, including both.
-pub data Offer { product: Int, first_week: Weeks, last_week: Weeks, price: Price }
+pub data Offer {
+  product: Int,
+  first_week: Weeks,
+  last_week: Weeks,
+  price: Price,
+
+  // What the supplier pays the shop for each pack that's sold at this price.
+  funding: Price = 0,
+}
 
 pub fn Offer.covers(self, week: Int) -> Bool { @first_week <= week <= @last_week }
 

@@ -14,6 +14,9 @@ pub data Study {
 
   promotion: List<Offer>,
   households: List<Household>,
+
+  // What the shop pays for a pack of each product. If it's empty, no money is counted.
+  costs: List<Price> = [],
 }
 
 // Why a study was refused, and the position of the part that's at fault.
@@ -24,6 +27,7 @@ pub type Problem =
   | wrong_taste_count(household: Int)
   | backward_need(household: Int)
   | overfull_cupboard(household: Int)
+  | wrong_cost_count
 
 Problem is Shown {
   fn text(self) -> Text {
@@ -34,6 +38,7 @@ Problem is Shown {
       :wrong_taste_count(at) => "household {at} needs one taste for each product"
       :backward_need(at) => "household {at} has a minimum need above its maximum"
       :overfull_cupboard(at) => "household {at} has more opening stock than its cupboard holds"
+      :wrong_cost_count => "the study needs one cost for each product"
     }
   }
 }
@@ -48,6 +53,7 @@ pub spec fn Study.is_valid(self) -> Bool {
         and household.min_need <= household.max_need
         and household.opening_stock.sum(lot => lot.units) <= household.cupboard_units
     }
+    and (@costs.is_empty() or @costs.size == @products.size)
 }
 
 pub fn Study.check(self) fails Problem {
@@ -69,4 +75,6 @@ pub fn Study.check(self) fails Problem {
       fail :overfull_cupboard(at)
     }
   }
+
+  if not @costs.is_empty() and @costs.size != @products.size { fail :wrong_cost_count }
 }

@@ -56,3 +56,11 @@ test "a household's opening stock has to fit" {
   study.households[1].cupboard_units = 99
   expect study.check() fails :overfull_cupboard(1)
 }
+
+test "a study has a cost for each product, or none" {
+  Study { ..valid(), costs: [60, 0] }.check()
+  expect Study {
+    ..valid(),
+    costs: List.filled(each(1, 3), Price(60)),
+  }.check() fails :wrong_cost_count
+}

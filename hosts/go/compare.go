@@ -102,14 +102,19 @@ func studyToC(pins *runtime.Pinner, study Study) (c C.cupboard_Study) {
 	c.products.data, c.products.size = listToC(pins, study.Products, func(p Product) C.cupboard_Product {
 		return productToC(pins, p)
 	})
-	c.prices.data, c.prices.size = listToC(pins, study.Prices, func(week []int64) (row C.cupboard_IntList) {
-		row.data, row.size = listToC(pins, week, func(price int64) C.int64_t { return C.int64_t(price) })
-		return row
+	c.prices.data, c.prices.size = listToC(pins, study.Prices, func(week []int64) C.cupboard_IntList {
+		return pricesToC(pins, week)
 	})
 	c.promotion.data, c.promotion.size = listToC(pins, study.Promotion, offerToC)
 	c.households.data, c.households.size = listToC(pins, study.Households, func(h Household) C.cupboard_Household {
 		return householdToC(pins, h)
 	})
+	c.costs = pricesToC(pins, study.Costs)
+	return c
+}
+
+func pricesToC(pins *runtime.Pinner, prices []int64) (c C.cupboard_IntList) {
+	c.data, c.size = listToC(pins, prices, func(price int64) C.int64_t { return C.int64_t(price) })
 	return c
 }
 
@@ -125,6 +130,7 @@ func offerToC(o Offer) C.cupboard_Offer {
 		first_week: C.int64_t(o.FirstWeek),
 		last_week:  C.int64_t(o.LastWeek),
 		price:      C.int64_t(o.Price),
+		funding:    C.int64_t(o.Funding),
 	}
 }
 

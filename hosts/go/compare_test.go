@@ -279,7 +279,7 @@ func TestLargeReportAddsUp(t *testing.T) {
 	for week := 5; week < len(study.Prices); week += 7 {
 		product := week % 2
 		price := study.Prices[week][product] * 6 / 10
-		study.Promotion = append(study.Promotion, Offer{product, week, week, price})
+		study.Promotion = append(study.Promotion, Offer{Product: product, FirstWeek: week, LastWeek: week, Price: price})
 	}
 	for i := range int64(100_000) {
 		study.Households = append(study.Households, Household{

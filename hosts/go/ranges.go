@@ -31,6 +31,7 @@ func checkRanges(study Study) error {
 		findInList("Prices", study.Prices, findInWeek),
 		findInList("Promotion", study.Promotion, findInOffer),
 		findInList("Households", study.Households, findInHousehold),
+		findInList("Costs", study.Costs, findInPrice),
 	)
 	if bad == nil {
 		return nil
@@ -64,7 +65,11 @@ func findInProduct(p Product) *outOfRange {
 }
 
 func findInWeek(prices []int64) *outOfRange {
-	return findInList("", prices, func(price int64) *outOfRange { return amount.check("", price) })
+	return findInList("", prices, findInPrice)
+}
+
+func findInPrice(price int64) *outOfRange {
+	return amount.check("", price)
 }
 
 // An offer's Product has no range. The library checks that it's one of the study's.
@@ -73,6 +78,7 @@ func findInOffer(o Offer) *outOfRange {
 		amount.check(".FirstWeek", int64(o.FirstWeek)),
 		amount.check(".LastWeek", int64(o.LastWeek)),
 		amount.check(".Price", o.Price),
+		amount.check(".Funding", o.Funding),
 	)
 }
 

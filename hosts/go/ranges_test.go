@@ -52,7 +52,8 @@ func TestBadBrandComesBeforeBadNumber(t *testing.T) {
 func twoOfEach() Study {
 	study := threeHouseholds()
 	study.Products = append(study.Products, Product{"Fancy", 25, 2})
-	study.Promotion = append(study.Promotion, Offer{1, 5, 6, 150})
+	study.Promotion = append(study.Promotion, Offer{Product: 1, FirstWeek: 5, LastWeek: 6, Price: 150})
+	study.Costs = []int64{60, 120}
 	for week := range study.Prices {
 		study.Prices[week] = []int64{100, 200}
 	}

@@ -12,6 +12,7 @@ type Study struct {
 	Prices     [][]int64 // The calendar without the promotion, as Prices[week][product].
 	Promotion  []Offer
 	Households []Household
+	Costs      []int64 // What the shop pays for a pack of each product. If it's empty, all money is 0.
 }
 
 // A Product is one pack size of one brand.
@@ -27,6 +28,7 @@ type Offer struct {
 	Product             int
 	FirstWeek, LastWeek int
 	Price               int64
+	Funding             int64 // What the supplier pays the shop for each pack that's sold at this price.
 }
 
 // A Household is an invented shopper with a cupboard.
