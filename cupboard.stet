@@ -7,6 +7,7 @@ import ./model/luck
 import ./model/report { HouseholdReport, Report, Run, records_grow }
 import ./model/split { Reach }
 import ./model/study { Problem, Study }
+import ./model/till { Books, Till }
 
 // The prices in one of a study's two runs.
 pub spec fn prices_of(study: Study, run: Run) -> List<List<Price>> {
@@ -76,6 +77,10 @@ export fn compare(study: Study) -> Report fails Problem {
   promoted_prices = calendar.promoted(study.prices, study.promotion)
   prove if study.promotion.is_empty() { promoted_prices == study.prices }
   reach = Reach(study.promotion, study.products, weeks)
+  books = Books {
+    promoted: Till(study, study.promotion, promoted_prices),
+    regular: Till(study, [], study.prices),
+  }
 
   var report = Report.empty(weeks, study.products.size)
   for done, household in study.households {
@@ -106,6 +111,7 @@ export fn compare(study: Study) -> Report fails Problem {
     )
   }
 
+  report.count_money(books)
   report
 }
 

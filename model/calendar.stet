@@ -72,3 +72,16 @@ fn prices_in(week: Int, regular: [Price], promotion: [Offer]) -> List<Price> {
 
   prices
 }
+
+// Returns what the supplier pays for a pack of each product, in a week with these prices. Only an
+// offer at exactly the price that's paid counts, and of those the largest funding wins.
+pub fn funding_in(week: Int, prices: [Price], promotion: [Offer]) -> List<Price> {
+  var funding = List.filled(prices.size, Price(0))
+  for offer in promotion {
+    if offer.covers(week) and offer.price == prices[offer.product] {
+      funding[offer.product] = max(funding[offer.product], offer.funding)
+    }
+  }
+
+  funding
+}

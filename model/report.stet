@@ -1,10 +1,13 @@
-// What a study returns. All amounts are in units.
+// What a study returns. Goods are in units, and money is in coins.
 
 part proofs/totals
 
 import ./belief { Outlook }
 import ./diary { Diary, Entry, Ledger }
+import ./money { to_figure }
 import ./split { Reach, Split, Standing, bought_as, bought_in_week }
+import ./study { Problem }
+import ./till { Books, Till }
 
 // How one run ended for a household. There's an outlook for each product.
 pub data Outcome { ledger: Ledger, outlooks: List<Outlook> }
@@ -40,6 +43,10 @@ pub data WeekTotals {
 
   // What's in the cupboards when the week ends.
   stock: Int = 0,
+
+  // What shoppers paid, and the margin on it.
+  takings: Int = 0,
+  margin: Int = 0,
 }
 
 pub data Report {
@@ -230,6 +237,22 @@ fn with_entries(take totals: List<WeekTotals>, entries: [Entry]) -> List<WeekTot
     total.used += entry.used
     total.wasted += entry.wasted
     total.stock += entry.stock
+  }
+
+  totals
+}
+
+// Puts a value on the weekly sales, once all the households have been added.
+pub fn Report.count_money(edit self, books: Books) fails Problem {
+  @weeks_with_promotion = with_money(@weeks_with_promotion, books.promoted)
+  @weeks_without_promotion = with_money(@weeks_without_promotion, books.regular)
+}
+
+fn with_money(take totals: List<WeekTotals>, till: Till) -> List<WeekTotals> fails Problem {
+  for week, edit total in totals {
+    tally = till.tally_week(week, total.sold)
+    total.takings = to_figure(tally.takings)
+    total.margin = to_figure(tally.margin)
   }
 
   totals

@@ -19,7 +19,7 @@ pub data Study {
   costs: List<Price> = [],
 }
 
-// Why a study was refused, and the position of the part that's at fault.
+// Why a study was refused, and the position of any part that's at fault.
 pub type Problem =
   | wrong_price_count(week: Int)
   | unknown_product(offer: Int)
@@ -28,6 +28,7 @@ pub type Problem =
   | backward_need(household: Int)
   | overfull_cupboard(household: Int)
   | wrong_cost_count
+  | too_much_money
 
 Problem is Shown {
   fn text(self) -> Text {
@@ -39,6 +40,7 @@ Problem is Shown {
       :backward_need(at) => "household {at} has a minimum need above its maximum"
       :overfull_cupboard(at) => "household {at} has more opening stock than its cupboard holds"
       :wrong_cost_count => "the study needs one cost for each product"
+      :too_much_money => "the money is too large to count"
     }
   }
 }

@@ -3,6 +3,7 @@
 
 import /model/amounts { Price }
 import /model/belief { Outlook }
+import /model/calendar { Offer }
 import /model/diary { Ledger }
 import /model/household { Household }
 import /model/luck
@@ -191,8 +192,40 @@ fn plain_split(study: Study, promoted: [PlainLife], regular: [PlainLife]) -> Spl
   split
 }
 
-fn week_totals(study: Study, lives: [PlainLife], week: Int) -> WeekTotals {
+// One pack that was bought.
+data PlainPack { product: Int, price: Int, cost: Int, funding: Int }
+
+// Lists the packs that some households bought in a week, one by one. With no costs, none counts.
+fn packs_bought(study: Study, offers: [Offer], lives: [PlainLife], week: Int) -> List<PlainPack> {
+  var packs = List<PlainPack>()
+  for life in lives {
+    PlainWeek { product, bought, .. } = life.weeks[week]
+    if bought == 0 or study.costs.is_empty() { continue }
+
+    price = price_under(study, offers, week, product)
+    at_that_price = offers_for(offers, week, product).filter(offer => offer.price == price)
+    funding = at_that_price.map(offer => Int(offer.funding)).max() else 0
+    for _ in 0..bought by study.products[product].pack_units {
+      packs.push(PlainPack { product, price, cost: study.costs[product], funding })
+    }
+  }
+
+  packs
+}
+
+fn offers_for(offers: [Offer], week: Int, product: Int) -> List<Offer> {
+  offers.filter(offer => offer.product == product and offer.first_week <= week <= offer.last_week)
+}
+
+fn price_under(study: Study, offers: [Offer], week: Int, product: Int) -> Int {
+  var price = study.prices[week][product]
+  for offer in offers_for(offers, week, product) { price = min(price, offer.price) }
+  price
+}
+
+fn week_totals(study: Study, offers: [Offer], lives: [PlainLife], week: Int) -> WeekTotals {
   records = lives.map(life => life.weeks[week])
+  packs = packs_bought(study, offers, lives, week)
   WeekTotals {
     sold: List.filled_by(study.products.size, at => {
       records.filter(record => record.product == at).sum(record => record.bought)
@@ -200,6 +233,8 @@ fn week_totals(study: Study, lives: [PlainLife], week: Int) -> WeekTotals {
     used: records.sum(record => record.used),
     wasted: records.sum(record => record.wasted),
     stock: records.sum(record => record.stock),
+    takings: packs.sum(pack => pack.price),
+    margin: packs.sum(pack => pack.price - pack.cost + pack.funding),
   }
 }
 
@@ -215,7 +250,10 @@ pub fn plain_report(study: Study) -> Report {
       with_promotion: promoted[at].outcome,
       without_promotion: regular[at].outcome,
     }),
-    weeks_with_promotion: List.filled_by(weeks, week => week_totals(study, promoted, week)),
-    weeks_without_promotion: List.filled_by(weeks, week => week_totals(study, regular, week)),
+    weeks_with_promotion: List.filled_by(
+      weeks,
+      week => week_totals(study, study.promotion, promoted, week),
+    ),
+    weeks_without_promotion: List.filled_by(weeks, week => week_totals(study, [], regular, week)),
   }
 }

@@ -162,3 +162,24 @@ pub fn varied_study(seed: Int) -> Study {
 
   study
 }
+
+// Gives a study costs and funding. Some packs sell at a loss. Some offers are repeated with other
+// funding, and some are at the regular price.
+pub fn with_money(take study: Study, seed: Int) -> Study {
+  var rng = random.new(seed)
+  for at in 0..study.products.size {
+    study.costs.push(price_near(edit rng, study.prices.first()?.get(at) else 100, 0, 110))
+  }
+
+  for offer in copy study.promotion {
+    if rng.below(4) == 0 { study.promotion.push(offer) }
+  }
+
+  for edit offer in study.promotion {
+    regular_price = study.prices[offer.first_week][offer.product]
+    offer.funding = price_near(edit rng, regular_price, 0, 60)
+    if rng.below(8) == 0 { offer.price = regular_price }
+  }
+
+  study
+}

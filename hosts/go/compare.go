@@ -20,8 +20,8 @@ import (
 var _ string
 
 // Compare runs each household through the calendar with the promotion, and again without it.
-// It returns an error if a number is out of range, a brand isn't valid UTF-8, or the study's parts
-// don't fit together. The error says where, as in
+// It returns an error if a number is out of range, a brand isn't valid UTF-8, the study's parts don't
+// fit together, or a money figure doesn't fit in an int64. An error in the study says where, as in
 //
 //	cupboard: Households[2].TripPercent is 101, but must be from 0 to 100
 //
@@ -209,9 +209,11 @@ func outlookFromC(c C.cupboard_Outlook) Outlook {
 
 func weekFromC(c C.cupboard_WeekTotals) WeekTotals {
 	return WeekTotals{
-		Sold:   listFromC(c.sold.data, c.sold.size, func(units C.int64_t) int64 { return int64(units) }),
-		Used:   int64(c.used),
-		Wasted: int64(c.wasted),
-		Stock:  int64(c.stock),
+		Sold:    listFromC(c.sold.data, c.sold.size, func(units C.int64_t) int64 { return int64(units) }),
+		Used:    int64(c.used),
+		Wasted:  int64(c.wasted),
+		Stock:   int64(c.stock),
+		Takings: int64(c.takings),
+		Margin:  int64(c.margin),
 	}
 }

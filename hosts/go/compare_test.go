@@ -202,6 +202,7 @@ func TestEveryAmountIsCopiedExactly(t *testing.T) {
 	week := makeOneItem(&c.weeks_with_promotion.data, &c.weeks_with_promotion.size)
 	*makeOneItem(&week.sold.data, &week.sold.size) = big + 13
 	week.used, week.wasted, week.stock = big+14, big+15, big+16
+	week.takings, week.margin = big+17, -big-18
 	c.weeks_without_promotion = c.weeks_with_promotion
 
 	wantSplit := Split{big + 1, -big - 2, big + 3, -big - 4, big + 5, -big - 6}
@@ -209,7 +210,7 @@ func TestEveryAmountIsCopiedExactly(t *testing.T) {
 		Ledger{big + 7, big + 8, big + 9, big + 10, big + 11},
 		[]Outlook{{big + 12, true, math.MaxInt}},
 	}
-	wantWeeks := []WeekTotals{{[]int64{big + 13}, big + 14, big + 15, big + 16}}
+	wantWeeks := []WeekTotals{{[]int64{big + 13}, big + 14, big + 15, big + 16, big + 17, -big - 18}}
 	expectEqual(t, reportFromC(c), Report{
 		Split:                 wantSplit,
 		Households:            []HouseholdReport{{wantSplit, wantOutcome, wantOutcome}},

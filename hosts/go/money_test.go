@@ -50,3 +50,66 @@ func TestCostsAreTheLastPartThatHasToFit(t *testing.T) {
 	study.Households[0].OpeningStock = []Lot{{101, 1}}
 	expectError(t, study, "cupboard: household 0 has more opening stock than its cupboard holds")
 }
+
+// expectWeeks compares one run's takings and margins.
+func expectWeeks(t *testing.T, weeks []WeekTotals, wantTakings, wantMargins []int64) {
+	t.Helper()
+	var takings, margins []int64
+	for _, week := range weeks {
+		takings, margins = append(takings, week.Takings), append(margins, week.Margin)
+	}
+	expectEqual(t, takings, wantTakings)
+	expectEqual(t, margins, wantMargins)
+}
+
+func TestOneFundedOffer(t *testing.T) {
+	report := mustCompare(t, twoBrands(offer(birch, 1, 160, 40)))
+	expectEqual(t, report.Split, Split{ExtraUnits: 30, Switching: 10, Stockpiling: 20})
+	expectWeeks(t, report.WeeksWithPromotion, []int64{200, 480, 0, 0, 200}, []int64{80, 150, 0, 0, 80})
+	expectWeeks(t, report.WeeksWithoutPromotion, []int64{200, 200, 200, 200, 200}, []int64{80, 80, 80, 80, 80})
+}
+
+const (
+	billion  = 1_000_000_000
+	tooLarge = "cupboard: the money is too large to count"
+)
+
+// bigSpenders has households that each buy a billion packs a week, at a billion coins a pack.
+func bigSpenders(households, weeks int) Study {
+	home := twoBrands().Households[0]
+	home.CupboardUnits, home.MinNeed, home.MaxNeed = billion, billion, billion
+	home.Tastes = []Taste{{billion, billion}}
+	return Study{
+		Products:   []Product{{"Gold", 1, 50}},
+		Prices:     slices.Repeat([][]int64{{billion}}, weeks),
+		Households: slices.Repeat([]Household{home}, households),
+		Costs:      []int64{0},
+	}
+}
+
+func TestAWeekThatTakesTooMuch(t *testing.T) {
+	report := mustCompare(t, bigSpenders(9, 1))
+	expectWeeks(t, report.WeeksWithPromotion, []int64{9e18}, []int64{9e18})
+	expectWeeks(t, report.WeeksWithoutPromotion, []int64{9e18}, []int64{9e18})
+
+	study := bigSpenders(10, 1)
+	expectError(t, study, tooLarge)
+
+	study.Costs = nil
+	report = mustCompare(t, study)
+	weeks := []WeekTotals{{Sold: []int64{10 * billion}, Used: 10 * billion}}
+	expectEqual(t, report.WeeksWithPromotion, weeks)
+	expectEqual(t, report.WeeksWithoutPromotion, weeks)
+}
+
+func TestAWeeksMarginMayBeTooLargeByItself(t *testing.T) {
+	// The supplier doubles the margin.
+	study := bigSpenders(5, 1)
+	study.Promotion = []Offer{offer(0, 0, billion, billion)}
+	expectError(t, study, tooLarge)
+
+	// The shop gives its packs away.
+	study = bigSpenders(10, 1)
+	study.Prices, study.Costs = [][]int64{{0}}, []int64{billion}
+	expectError(t, study, tooLarge)
+}

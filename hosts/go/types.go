@@ -59,7 +59,7 @@ type Taste struct {
 	NormalPrice int64 // Its idea of a normal price, from before week 0.
 }
 
-// A Report compares the two runs. All of its amounts are in units.
+// A Report compares the two runs. Its goods are in units, and its money is in coins.
 type Report struct {
 	Split                 Split             // The sum of the households' splits.
 	Households            []HouseholdReport // In the study's order.
@@ -115,4 +115,6 @@ type WeekTotals struct {
 	Sold         []int64 // One for each product.
 	Used, Wasted int64
 	Stock        int64 // What's in the cupboards when the week ends.
+	Takings      int64 // What shoppers paid.
+	Margin       int64 // The takings, less what the packs cost, plus their funding.
 }
