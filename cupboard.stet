@@ -78,8 +78,8 @@ export fn compare(study: Study) -> Report fails Problem {
   prove if study.promotion.is_empty() { promoted_prices == study.prices }
   reach = Reach(study.promotion, study.products, weeks)
   books = Books {
-    promoted: Till(study, study.promotion, promoted_prices),
-    regular: Till(study, [], study.prices),
+    promoted: Till(study, reach, study.promotion, promoted_prices, study.prices),
+    regular: Till(study, reach, [], study.prices, study.prices),
   }
 
   var report = Report.empty(weeks, study.products.size)
@@ -100,7 +100,7 @@ export fn compare(study: Study) -> Report fails Problem {
     prove identical(diaries_of(study, :without_promotion)[done], regular)
 
     spec before = report
-    report.add(reach, promoted, regular)
+    report.add(reach, promoted, regular, books.money(promoted, regular))
     proof records_grow(before, :with_promotion, diaries_of(study, :with_promotion), done, report)
     proof records_grow(
       before,

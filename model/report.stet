@@ -4,7 +4,7 @@ part proofs/totals
 
 import ./belief { Outlook }
 import ./diary { Diary, Entry, Ledger }
-import ./money { to_figure }
+import ./money { Money, Tally, to_figure }
 import ./split { Reach, Split, Standing, bought_as, bought_in_week }
 import ./study { Problem }
 import ./till { Books, Till }
@@ -14,7 +14,12 @@ pub data Outcome { ledger: Ledger, outlooks: List<Outlook> }
 
 fn outcome(diary: Diary) -> Outcome { Outcome { ledger: diary.ledger(), outlooks: diary.outlooks } }
 
-pub data HouseholdReport { split: Split, with_promotion: Outcome, without_promotion: Outcome }
+pub data HouseholdReport {
+  split: Split,
+  money: Money,
+  with_promotion: Outcome,
+  without_promotion: Outcome,
+}
 
 // Whether both runs start from this much stock, and account for every unit.
 pub spec fn HouseholdReport.balances_from(self, opening_stock: Int) -> Bool {
@@ -50,8 +55,9 @@ pub data WeekTotals {
 }
 
 pub data Report {
-  // The sum of the households' splits.
+  // The sums of the households' own.
   split: Split,
+  money: Money,
 
   // In the study's order.
   households: List<HouseholdReport>,
@@ -185,14 +191,15 @@ pub fn Report.empty(weeks: Size, products: Size) -> Report {
   quiet = List.filled(weeks, WeekTotals { sold: List.filled(products, 0) })
   Report {
     split: Split {},
+    money: Money {},
     households: [],
     weeks_with_promotion: quiet,
     weeks_without_promotion: quiet,
   }
 }
 
-// Adds one household's two runs.
-pub fn Report.add(edit self, reach: Reach, promoted: Diary, regular: Diary) {
+// Adds one household's two runs, and the money that it made the shop.
+pub fn Report.add(edit self, reach: Reach, promoted: Diary, regular: Diary, money: Money) {
   claim adds_diary(old self, :with_promotion, promoted, self)
   claim adds_diary(old self, :without_promotion, regular, self)
   claim @households.last() is some(home) and home.split.explains(promoted, regular, reach.standings)
@@ -211,6 +218,7 @@ pub fn Report.add(edit self, reach: Reach, promoted: Diary, regular: Diary) {
   @split = @split.plus(split)
   @households.push(HouseholdReport {
     split,
+    money,
     with_promotion: outcome(promoted),
     without_promotion: outcome(regular),
   })
@@ -244,16 +252,30 @@ fn with_entries(take totals: List<WeekTotals>, entries: [Entry]) -> List<WeekTot
 
 // Puts a value on the weekly sales, once all the households have been added.
 pub fn Report.count_money(edit self, books: Books) fails Problem {
+  @money = money_between(books, @weeks_with_promotion, @weeks_without_promotion)
   @weeks_with_promotion = with_money(@weeks_with_promotion, books.promoted)
   @weeks_without_promotion = with_money(@weeks_without_promotion, books.regular)
 }
 
 fn with_money(take totals: List<WeekTotals>, till: Till) -> List<WeekTotals> fails Problem {
   for week, edit total in totals {
-    tally = till.tally_week(week, total.sold)
+    var tally = Tally {}
+    till.ring_up(week, total.sold, edit tally)
     total.takings = to_figure(tally.takings)
     total.margin = to_figure(tally.margin)
   }
 
   totals
+}
+
+// Returns what some offers earned, going by the weekly sales with and without them.
+pub fn money_between(books: Books, promoted: [WeekTotals], regular: [WeekTotals]) -> Money
+    fails Problem {
+  tally_of(promoted, books.promoted).less(tally_of(regular, books.regular))
+}
+
+fn tally_of(totals: [WeekTotals], till: Till) -> Tally {
+  var tally = Tally {}
+  for week, total in totals { till.ring_up(week, total.sold, edit tally) }
+  tally
 }

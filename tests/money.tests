@@ -2,6 +2,7 @@
 
 import /cupboard { compare }
 import /model/calendar { Offer }
+import /model/money { Money }
 import /model/report { Report }
 import /model/study { Study }
 import ./plain { plain_report }
@@ -12,6 +13,8 @@ fn any_study(seed: Int) -> Study {
 }
 
 fn without_money(take report: Report) -> Report {
+  report.money = Money {}
+  for edit home in report.households { home.money = Money {} }
   for edit week in report.weeks_with_promotion {
     week.takings = 0
     week.margin = 0
@@ -28,6 +31,18 @@ fn without_money(take report: Report) -> Report {
 test "the money is what the plain version makes it" (seed: Int) {
   study = any_study(seed)
   expect compare(study) == plain_report(study)
+}
+
+// If the studies were all quiet, the test above would pass without trying much.
+test "the studies reach every money figure, with gains and losses" {
+  figures = List.filled_by(200, seed => compare(with_money(varied_study(seed), seed)).money)
+  expect figures.count(money => money.margin > 0) >= 20
+  expect figures.count(money => money.margin < 0) >= 20
+  expect figures.count(money => money.gained != 0) >= 20
+  expect figures.count(money => money.switched != 0) >= 20
+  expect figures.count(money => money.borrowed != 0) >= 20
+  expect figures.count(money => money.discount != 0) >= 20
+  expect figures.count(money => money.funding != 0) >= 20
 }
 
 test "costs and funding change nothing but the money" (seed: Int) {

@@ -7,6 +7,7 @@ import /model/calendar { Offer }
 import /model/diary { Ledger }
 import /model/household { Household }
 import /model/luck
+import /model/money { Money }
 import /model/product { Product }
 import /model/report { HouseholdReport, Outcome, Report, WeekTotals }
 import /model/split { Split }
@@ -195,6 +196,8 @@ fn plain_split(study: Study, promoted: [PlainLife], regular: [PlainLife]) -> Spl
 // One pack that was bought.
 data PlainPack { product: Int, price: Int, cost: Int, funding: Int }
 
+fn PlainPack.margin(self) -> Int { @price - @cost + @funding }
+
 // Lists the packs that some households bought in a week, one by one. With no costs, none counts.
 fn packs_bought(study: Study, offers: [Offer], lives: [PlainLife], week: Int) -> List<PlainPack> {
   var packs = List<PlainPack>()
@@ -234,8 +237,36 @@ fn week_totals(study: Study, offers: [Offer], lives: [PlainLife], week: Int) -> 
     wasted: records.sum(record => record.wasted),
     stock: records.sum(record => record.stock),
     takings: packs.sum(pack => pack.price),
-    margin: packs.sum(pack => pack.price - pack.cost + pack.funding),
+    margin: packs.sum(pack => pack.margin()),
   }
+}
+
+fn plain_money(study: Study, promoted: [PlainLife], regular: [PlainLife]) -> Money {
+  var money = Money {}
+  for week in 0..study.prices.size {
+    packs = packs_bought(study, study.promotion, promoted, week)
+    usual_packs = packs_bought(study, [], regular, week)
+    money.takings += packs.sum(pack => pack.price) - usual_packs.sum(pack => pack.price)
+    money.margin += packs.sum(pack => pack.margin()) - usual_packs.sum(pack => pack.margin())
+    money.funding += packs.sum(pack => pack.funding) - usual_packs.sum(pack => pack.funding)
+    money.discount += packs.sum(pack => study.prices[week][pack.product] - pack.price)
+
+    offers = study.promotion.filter(offer => offer.first_week <= week <= offer.last_week)
+    for at, cost in study.costs {
+      gain = packs.count(pack => pack.product == at) - usual_packs.count(pack => pack.product == at)
+      value = gain * (study.prices[week][at] - cost)
+      brand = study.products[at].brand
+      if offers.is_empty() {
+        money.borrowed -= value
+      } else if offers.any(offer => study.products[offer.product].brand == brand) {
+        money.gained += value
+      } else {
+        money.switched -= value
+      }
+    }
+  }
+
+  money
 }
 
 pub fn plain_report(study: Study) -> Report {
@@ -245,8 +276,10 @@ pub fn plain_report(study: Study) -> Report {
   weeks = study.prices.size
   Report {
     split: plain_split(study, promoted, regular),
+    money: plain_money(study, promoted, regular),
     households: List.filled_by(study.households.size, at => HouseholdReport {
       split: plain_split(study, promoted[at..=at], regular[at..=at]),
+      money: plain_money(study, promoted[at..=at], regular[at..=at]),
       with_promotion: promoted[at].outcome,
       without_promotion: regular[at].outcome,
     }),

@@ -177,7 +177,7 @@ pub fn with_money(take study: Study, seed: Int) -> Study {
 
   for edit offer in study.promotion {
     regular_price = study.prices[offer.first_week][offer.product]
-    offer.funding = price_near(edit rng, regular_price, 0, 60)
+    offer.funding = price_near(edit rng, regular_price, 0, 120)
     if rng.below(8) == 0 { offer.price = regular_price }
   }
 

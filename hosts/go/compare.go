@@ -161,6 +161,7 @@ func reportFromC(c C.cupboard_Report) Report {
 	with, without := c.weeks_with_promotion, c.weeks_without_promotion
 	return Report{
 		Split:                 splitFromC(c.split),
+		Money:                 moneyFromC(c.money),
 		Households:            listFromC(c.households.data, c.households.size, householdFromC),
 		WeeksWithPromotion:    listFromC(with.data, with.size, weekFromC),
 		WeeksWithoutPromotion: listFromC(without.data, without.size, weekFromC),
@@ -178,9 +179,22 @@ func splitFromC(c C.cupboard_Split) Split {
 	}
 }
 
+func moneyFromC(c C.cupboard_Money) Money {
+	return Money{
+		Takings:  int64(c.takings),
+		Margin:   int64(c.margin),
+		Gained:   int64(c.gained),
+		Switched: int64(c.switched),
+		Borrowed: int64(c.borrowed),
+		Discount: int64(c.discount),
+		Funding:  int64(c.funding),
+	}
+}
+
 func householdFromC(c C.cupboard_HouseholdReport) HouseholdReport {
 	return HouseholdReport{
 		Split:            splitFromC(c.split),
+		Money:            moneyFromC(c.money),
 		WithPromotion:    outcomeFromC(c.with_promotion),
 		WithoutPromotion: outcomeFromC(c.without_promotion),
 	}

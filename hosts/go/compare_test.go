@@ -189,6 +189,9 @@ func TestEveryAmountIsCopiedExactly(t *testing.T) {
 	split := &c.split
 	split.extra_units, split.switching, split.stockpiling = big+1, -big-2, big+3
 	split.extra_use, split.waste, split.still_stored = -big-4, big+5, -big-6
+	money := &c.money
+	money.takings, money.margin, money.gained, money.switched = big+19, -big-20, big+21, -big-22
+	money.borrowed, money.discount, money.funding = big+23, -big-24, big+25
 
 	home := makeOneItem(&c.households.data, &c.households.size)
 	ledger, outlooks := &home.with_promotion.ledger, &home.with_promotion.outlooks
@@ -197,7 +200,7 @@ func TestEveryAmountIsCopiedExactly(t *testing.T) {
 	outlook := makeOneItem(&outlooks.data, &outlooks.size)
 	outlook.normal_price = big + 12
 	outlook.next_sale_week.is_some, outlook.next_sale_week.value = true, math.MaxInt
-	home.split, home.without_promotion = c.split, home.with_promotion
+	home.split, home.money, home.without_promotion = c.split, c.money, home.with_promotion
 
 	week := makeOneItem(&c.weeks_with_promotion.data, &c.weeks_with_promotion.size)
 	*makeOneItem(&week.sold.data, &week.sold.size) = big + 13
@@ -206,6 +209,7 @@ func TestEveryAmountIsCopiedExactly(t *testing.T) {
 	c.weeks_without_promotion = c.weeks_with_promotion
 
 	wantSplit := Split{big + 1, -big - 2, big + 3, -big - 4, big + 5, -big - 6}
+	wantMoney := Money{big + 19, -big - 20, big + 21, -big - 22, big + 23, -big - 24, big + 25}
 	wantOutcome := Outcome{
 		Ledger{big + 7, big + 8, big + 9, big + 10, big + 11},
 		[]Outlook{{big + 12, true, math.MaxInt}},
@@ -213,7 +217,8 @@ func TestEveryAmountIsCopiedExactly(t *testing.T) {
 	wantWeeks := []WeekTotals{{[]int64{big + 13}, big + 14, big + 15, big + 16, big + 17, -big - 18}}
 	expectEqual(t, reportFromC(c), Report{
 		Split:                 wantSplit,
-		Households:            []HouseholdReport{{wantSplit, wantOutcome, wantOutcome}},
+		Money:                 wantMoney,
+		Households:            []HouseholdReport{{wantSplit, wantMoney, wantOutcome, wantOutcome}},
 		WeeksWithPromotion:    wantWeeks,
 		WeeksWithoutPromotion: wantWeeks,
 	})

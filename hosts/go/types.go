@@ -23,7 +23,8 @@ type Product struct {
 }
 
 // An Offer is a price for one product, from FirstWeek to LastWeek, including both.
-// Where several prices apply, the lowest wins.
+// Where several prices apply, the lowest wins. A pack gets the largest Funding among the offers that
+// have exactly the price paid.
 type Offer struct {
 	Product             int
 	FirstWeek, LastWeek int
@@ -62,6 +63,7 @@ type Taste struct {
 // A Report compares the two runs. Its goods are in units, and its money is in coins.
 type Report struct {
 	Split                 Split             // The sum of the households' splits.
+	Money                 Money             // The sum of the households' money.
 	Households            []HouseholdReport // In the study's order.
 	WeeksWithPromotion    []WeekTotals
 	WeeksWithoutPromotion []WeekTotals
@@ -84,9 +86,26 @@ type Split struct {
 	StillStored int64 // The part of Stockpiling that's in the cupboard when the calendar ends.
 }
 
+// A Money says what a promotion earned or lost, in coins:
+//
+//	Margin == Gained - Switched - Borrowed - Discount + Funding
+//
+// Any of them can be negative. A pack's usual margin is that week's price in the run without, less
+// its cost. Promoted brands and rivals are as in a Split. Stock left in cupboards has no value.
+type Money struct {
+	Takings  int64 // What shoppers paid in the run with, less the run without.
+	Margin   int64 // Likewise, for each pack's price, less its cost, plus its funding.
+	Gained   int64 // The packs that each week's promoted brands gained, at their usual margin.
+	Switched int64 // The packs that each week's rivals lost, at their usual margin.
+	Borrowed int64 // The packs lost in the weeks with no offer, at their usual margin.
+	Discount int64 // For every pack in the run with, how far its price was below the run without's.
+	Funding  int64 // What suppliers paid in the run with, less the run without.
+}
+
 // A HouseholdReport compares one household's two runs.
 type HouseholdReport struct {
 	Split                           Split
+	Money                           Money
 	WithPromotion, WithoutPromotion Outcome
 }
 
