@@ -5,6 +5,7 @@ import ./model/calendar
 import ./model/diary { Diary }
 import ./model/luck
 import ./model/report { HouseholdReport, Report, Run, records_grow }
+import ./model/sale
 import ./model/split { Reach }
 import ./model/study { Problem, Study }
 import ./model/till { Books, Till }
@@ -38,7 +39,8 @@ pub spec fn splits_diaries(study: Study, homes: [HouseholdReport]) -> Bool {
   }
 }
 
-// Runs each household through the calendar with the promotion, and again without it.
+// Runs each household through the calendar with the promotion, and again without it. Then it runs
+// them once more for each sale, with just that sale dropped.
 export fn compare(study: Study) -> Report fails Problem {
   claim succeeds == study.is_valid()
 
@@ -112,6 +114,10 @@ export fn compare(study: Study) -> Report fails Problem {
   }
 
   report.count_money(books)
+  for name in sale.names(study.promotion) {
+    report.sales.push(sale.judge(study, name, promoted_prices, report.weeks_with_promotion))
+  }
+
   report
 }
 

@@ -11,6 +11,9 @@ pub data Offer {
 
   // What the supplier pays the shop for each pack that's sold at this price.
   funding: Price = 0,
+
+  // Offers with exactly the same name are one sale. An empty name is no sale.
+  sale: Text = "",
 }
 
 pub fn Offer.covers(self, week: Int) -> Bool { @first_week <= week <= @last_week }

@@ -54,6 +54,9 @@ pub data WeekTotals {
   margin: Int = 0,
 }
 
+// The whole promotion, against the promotion without one sale, added up over the households.
+pub data SaleReport { name: Text, split: Split, money: Money }
+
 pub data Report {
   // The sums of the households' own.
   split: Split,
@@ -64,6 +67,9 @@ pub data Report {
 
   weeks_with_promotion: List<WeekTotals>,
   weeks_without_promotion: List<WeekTotals>,
+
+  // In the order of their first offers.
+  sales: List<SaleReport>,
 }
 
 // Lets a claim be about either run.
@@ -187,14 +193,19 @@ spec fn sold_in_week(standing: Standing, standings: [Standing], sold: [Int]) -> 
     .sum(at => if standings[at] == standing { sold[at] } else { 0 })
 }
 
+pub fn quiet_weeks(weeks: Size, products: Size) -> List<WeekTotals> {
+  List.filled(weeks, WeekTotals { sold: List.filled(products, 0) })
+}
+
 pub fn Report.empty(weeks: Size, products: Size) -> Report {
-  quiet = List.filled(weeks, WeekTotals { sold: List.filled(products, 0) })
+  quiet = quiet_weeks(weeks, products)
   Report {
     split: Split {},
     money: Money {},
     households: [],
     weeks_with_promotion: quiet,
     weeks_without_promotion: quiet,
+    sales: [],
   }
 }
 
@@ -235,7 +246,7 @@ pub fn Report.add(edit self, reach: Reach, promoted: Diary, regular: Diary, mone
   proof ledgers_grow(before, :without_promotion, regular, self)
 }
 
-fn with_entries(take totals: List<WeekTotals>, entries: [Entry]) -> List<WeekTotals> {
+pub fn with_entries(take totals: List<WeekTotals>, entries: [Entry]) -> List<WeekTotals> {
   require totals.size == entries.size
   claim adds_entries(old totals, entries, result)
 
@@ -278,4 +289,31 @@ fn tally_of(totals: [WeekTotals], till: Till) -> Tally {
   var tally = Tally {}
   for week, total in totals { till.ring_up(week, total.sold, edit tally) }
   tally
+}
+
+// Returns where some offers' extra units came from, going by the weekly totals with and without
+// them. As in a household's split, each part is measured by itself.
+pub fn split_between(reach: Reach, promoted: [WeekTotals], regular: [WeekTotals]) -> Split {
+  still_stored = (promoted.last()?.stock else 0) - (regular.last()?.stock else 0)
+  Split {
+    extra_units: units_as(:promoted, reach, promoted) - units_as(:promoted, reach, regular),
+    switching: units_as(:rival, reach, regular) - units_as(:rival, reach, promoted),
+    stockpiling: units_as(:no_offer, reach, regular)
+      - units_as(:no_offer, reach, promoted)
+      + still_stored,
+    extra_use: promoted.sum(week => week.used) - regular.sum(week => week.used),
+    waste: promoted.sum(week => week.wasted) - regular.sum(week => week.wasted),
+    still_stored,
+  }
+}
+
+fn units_as(standing: Standing, reach: Reach, totals: [WeekTotals]) -> Int {
+  var units = 0
+  for week, total in totals {
+    for at, sold in total.sold {
+      if reach.standings[week][at] == standing { units += sold }
+    }
+  }
+
+  units
 }

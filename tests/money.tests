@@ -1,4 +1,4 @@
-// Tries the rules for money on whole studies.
+// Tries the rules for money and sales on whole studies.
 
 import /cupboard { compare }
 import /model/calendar { Offer }
@@ -6,14 +6,15 @@ import /model/money { Money }
 import /model/report { Report }
 import /model/study { Study }
 import ./plain { plain_report }
-import ./studies { invented_study, varied_study, with_money }
+import ./studies { invented_study, varied_study, with_money, with_names }
 
 fn any_study(seed: Int) -> Study {
-  with_money(each(invented_study(seed), varied_study(seed)), seed)
+  with_names(with_money(each(invented_study(seed), varied_study(seed)), seed), seed)
 }
 
 fn without_money(take report: Report) -> Report {
   report.money = Money {}
+  for edit sale in report.sales { sale.money = Money {} }
   for edit home in report.households { home.money = Money {} }
   for edit week in report.weeks_with_promotion {
     week.takings = 0
@@ -28,7 +29,7 @@ fn without_money(take report: Report) -> Report {
   report
 }
 
-test "the money is what the plain version makes it" (seed: Int) {
+test "the money and the sales are what the plain version makes them" (seed: Int) {
   study = any_study(seed)
   expect compare(study) == plain_report(study)
 }
@@ -54,4 +55,30 @@ test "costs and funding change nothing but the money" (seed: Int) {
 test "with no costs, there's no money, whatever the funding" (seed: Int) {
   report = compare(Study { ..any_study(seed), costs: [] })
   expect report == without_money(report)
+}
+
+test "names change nothing but the list of sales" (seed: Int) {
+  study = any_study(seed)
+  promotion = study.promotion.map(offer => Offer { ..offer, sale: "" })
+  expect Report { ..compare(study), sales: [] } == compare(Study { ..study, promotion })
+}
+
+test "a sale's margin is what the whole promotion's would lose with the sale dropped" (seed: Int) {
+  study = any_study(seed)
+  report = compare(study)
+  for sale in report.sales {
+    promotion = study.promotion.filter(offer => offer.sale != sale.name)
+    dropped = compare(Study { ..study, promotion })
+    expect sale.money.margin == report.money.margin - dropped.money.margin
+  }
+}
+
+test "a sale that's the whole promotion has the whole's figures" (seed: Int) {
+  var study = any_study(seed)
+  for edit offer in study.promotion { offer.sale = "all" }
+  report = compare(study)
+  expect report.sales.size == min(study.promotion.size, 1)
+  for sale in report.sales {
+    expect (sale.split, sale.money) == (report.split, report.money)
+  }
 }

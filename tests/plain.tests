@@ -9,7 +9,7 @@ import /model/household { Household }
 import /model/luck
 import /model/money { Money }
 import /model/product { Product }
-import /model/report { HouseholdReport, Outcome, Report, WeekTotals }
+import /model/report { HouseholdReport, Outcome, Report, SaleReport, WeekTotals }
 import /model/split { Split }
 import /model/study { Study }
 
@@ -241,20 +241,27 @@ fn week_totals(study: Study, offers: [Offer], lives: [PlainLife], week: Int) -> 
   }
 }
 
-fn plain_money(study: Study, promoted: [PlainLife], regular: [PlainLife]) -> Money {
+// `others` are the offers that happen in both runs.
+fn plain_money(
+  study: Study,
+  judged: [Offer],
+  others: [Offer],
+  promoted: [PlainLife],
+  regular: [PlainLife],
+) -> Money {
   var money = Money {}
   for week in 0..study.prices.size {
     packs = packs_bought(study, study.promotion, promoted, week)
-    usual_packs = packs_bought(study, [], regular, week)
+    usual_packs = packs_bought(study, others, regular, week)
     money.takings += packs.sum(pack => pack.price) - usual_packs.sum(pack => pack.price)
     money.margin += packs.sum(pack => pack.margin()) - usual_packs.sum(pack => pack.margin())
     money.funding += packs.sum(pack => pack.funding) - usual_packs.sum(pack => pack.funding)
-    money.discount += packs.sum(pack => study.prices[week][pack.product] - pack.price)
+    money.discount += packs.sum(pack => price_under(study, others, week, pack.product) - pack.price)
 
-    offers = study.promotion.filter(offer => offer.first_week <= week <= offer.last_week)
+    offers = judged.filter(offer => offer.first_week <= week <= offer.last_week)
     for at, cost in study.costs {
       gain = packs.count(pack => pack.product == at) - usual_packs.count(pack => pack.product == at)
-      value = gain * (study.prices[week][at] - cost)
+      value = gain * (price_under(study, others, week, at) - cost)
       brand = study.products[at].brand
       if offers.is_empty() {
         money.borrowed -= value
@@ -269,6 +276,26 @@ fn plain_money(study: Study, promoted: [PlainLife], regular: [PlainLife]) -> Mon
   money
 }
 
+fn plain_sales(study: Study, promoted: [PlainLife]) -> List<SaleReport> {
+  var sales = List<SaleReport>()
+  for first in study.promotion {
+    name = first.sale
+    if name == "" or sales.any(sale => sale.name == name) { continue }
+
+    own = study.promotion.filter(offer => offer.sale == name)
+    others = study.promotion.filter(offer => offer.sale != name)
+    prices = prices_with_offers(Study { ..study, promotion: others })
+    dropped = study.households.map(home => plain_life(home, study.products, prices))
+    sales.push(SaleReport {
+      name,
+      split: plain_split(Study { ..study, promotion: own }, promoted, dropped),
+      money: plain_money(study, own, others, promoted, dropped),
+    })
+  }
+
+  sales
+}
+
 pub fn plain_report(study: Study) -> Report {
   promoted_prices = prices_with_offers(study)
   promoted = study.households.map(home => plain_life(home, study.products, promoted_prices))
@@ -276,10 +303,10 @@ pub fn plain_report(study: Study) -> Report {
   weeks = study.prices.size
   Report {
     split: plain_split(study, promoted, regular),
-    money: plain_money(study, promoted, regular),
+    money: plain_money(study, study.promotion, [], promoted, regular),
     households: List.filled_by(study.households.size, at => HouseholdReport {
       split: plain_split(study, promoted[at..=at], regular[at..=at]),
-      money: plain_money(study, promoted[at..=at], regular[at..=at]),
+      money: plain_money(study, study.promotion, [], promoted[at..=at], regular[at..=at]),
       with_promotion: promoted[at].outcome,
       without_promotion: regular[at].outcome,
     }),
@@ -288,5 +315,6 @@ pub fn plain_report(study: Study) -> Report {
       week => week_totals(study, study.promotion, promoted, week),
     ),
     weeks_without_promotion: List.filled_by(weeks, week => week_totals(study, [], regular, week)),
+    sales: plain_sales(study, promoted),
   }
 }

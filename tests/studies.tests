@@ -183,3 +183,10 @@ pub fn with_money(take study: Study, seed: Int) -> Study {
 
   study
 }
+
+// Puts most of a study's offers in one of three sales.
+pub fn with_names(take study: Study, seed: Int) -> Study {
+  var rng = random.new(seed)
+  for edit offer in study.promotion { offer.sale = ["", "spring", "Spring", "fall"][rng.below(4)] }
+  study
+}

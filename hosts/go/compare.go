@@ -19,8 +19,10 @@ import (
 //go:embed lib/libcupboard.a
 var _ string
 
-// Compare runs each household through the calendar with the promotion, and again without it.
-// It returns an error if a number is out of range, a brand isn't valid UTF-8, the study's parts don't
+// Compare runs each household through the calendar with the promotion, and again without it. Then it
+// runs them once more for each sale, with just that sale dropped.
+//
+// It returns an error if a number is out of range, a name isn't valid UTF-8, the study's parts don't
 // fit together, or a money figure doesn't fit in an int64. An error in the study says where, as in
 //
 //	cupboard: Households[2].TripPercent is 101, but must be from 0 to 100
@@ -33,10 +35,15 @@ func Compare(study Study) (Report, error) {
 // If the library stops the call, compare asks explain why. If that returns nil, it gives the
 // library's own reason. So a study that's accepted isn't checked twice.
 func compare(study Study, explain func(Study) error) (Report, error) {
-	// The library would refuse this too, but couldn't say which value it was.
+	// The library would refuse these too, but couldn't say which value it was.
 	for at, product := range study.Products {
 		if !utf8.ValidString(product.Brand) {
 			return Report{}, fmt.Errorf("cupboard: product %d has a brand that isn't valid UTF-8", at)
+		}
+	}
+	for at, offer := range study.Promotion {
+		if !utf8.ValidString(offer.Sale) {
+			return Report{}, fmt.Errorf("cupboard: offer %d has a sale name that isn't valid UTF-8", at)
 		}
 	}
 
@@ -73,7 +80,7 @@ func refusal(heap *C.cupboard_Heap, problem *C.cupboard_Problem) error {
 	if C.cupboard_try_describe(heap, problem, &text) != C.cupboard_RETURNED {
 		return stopped()
 	}
-	return fmt.Errorf("cupboard: %s", C.GoStringN(text.data, C.int(text.size)))
+	return fmt.Errorf("cupboard: %s", textFromC(text))
 }
 
 // listToC converts each item, and pins the results so that the library can read them in place.
@@ -105,7 +112,9 @@ func studyToC(pins *runtime.Pinner, study Study) (c C.cupboard_Study) {
 	c.prices.data, c.prices.size = listToC(pins, study.Prices, func(week []int64) C.cupboard_IntList {
 		return pricesToC(pins, week)
 	})
-	c.promotion.data, c.promotion.size = listToC(pins, study.Promotion, offerToC)
+	c.promotion.data, c.promotion.size = listToC(pins, study.Promotion, func(o Offer) C.cupboard_Offer {
+		return offerToC(pins, o)
+	})
 	c.households.data, c.households.size = listToC(pins, study.Households, func(h Household) C.cupboard_Household {
 		return householdToC(pins, h)
 	})
@@ -118,19 +127,31 @@ func pricesToC(pins *runtime.Pinner, prices []int64) (c C.cupboard_IntList) {
 	return c
 }
 
-func productToC(pins *runtime.Pinner, p Product) C.cupboard_Product {
-	c := C.cupboard_Product{pack_units: C.int64_t(p.PackUnits), shelf_life_weeks: C.int64_t(p.ShelfLifeWeeks)}
-	c.brand.data, c.brand.size = listToC(pins, []byte(p.Brand), func(b byte) C.char { return C.char(b) })
+func textToC(pins *runtime.Pinner, text string) (c C.cupboard_Text) {
+	c.data, c.size = listToC(pins, []byte(text), func(b byte) C.char { return C.char(b) })
 	return c
 }
 
-func offerToC(o Offer) C.cupboard_Offer {
+func textFromC(c C.cupboard_Text) string {
+	return string(listFromC(c.data, c.size, func(b C.char) byte { return byte(b) }))
+}
+
+func productToC(pins *runtime.Pinner, p Product) C.cupboard_Product {
+	return C.cupboard_Product{
+		brand:            textToC(pins, p.Brand),
+		pack_units:       C.int64_t(p.PackUnits),
+		shelf_life_weeks: C.int64_t(p.ShelfLifeWeeks),
+	}
+}
+
+func offerToC(pins *runtime.Pinner, o Offer) C.cupboard_Offer {
 	return C.cupboard_Offer{
 		product:    C.int64_t(o.Product),
 		first_week: C.int64_t(o.FirstWeek),
 		last_week:  C.int64_t(o.LastWeek),
 		price:      C.int64_t(o.Price),
 		funding:    C.int64_t(o.Funding),
+		sale:       textToC(pins, o.Sale),
 	}
 }
 
@@ -159,13 +180,21 @@ func householdToC(pins *runtime.Pinner, h Household) C.cupboard_Household {
 
 func reportFromC(c C.cupboard_Report) Report {
 	with, without := c.weeks_with_promotion, c.weeks_without_promotion
-	return Report{
+	report := Report{
 		Split:                 splitFromC(c.split),
 		Money:                 moneyFromC(c.money),
 		Households:            listFromC(c.households.data, c.households.size, householdFromC),
 		WeeksWithPromotion:    listFromC(with.data, with.size, weekFromC),
 		WeeksWithoutPromotion: listFromC(without.data, without.size, weekFromC),
 	}
+	if c.sales.size > 0 {
+		report.Sales = listFromC(c.sales.data, c.sales.size, saleFromC)
+	}
+	return report
+}
+
+func saleFromC(c C.cupboard_SaleReport) SaleReport {
+	return SaleReport{Name: textFromC(c.name), Split: splitFromC(c.split), Money: moneyFromC(c.money)}
 }
 
 func splitFromC(c C.cupboard_Split) Split {

@@ -208,6 +208,9 @@ func TestEveryAmountIsCopiedExactly(t *testing.T) {
 	week.takings, week.margin = big+17, -big-18
 	c.weeks_without_promotion = c.weeks_with_promotion
 
+	sale := makeOneItem(&c.sales.data, &c.sales.size)
+	sale.split, sale.money = c.split, c.money
+
 	wantSplit := Split{big + 1, -big - 2, big + 3, -big - 4, big + 5, -big - 6}
 	wantMoney := Money{big + 19, -big - 20, big + 21, -big - 22, big + 23, -big - 24, big + 25}
 	wantOutcome := Outcome{
@@ -221,6 +224,7 @@ func TestEveryAmountIsCopiedExactly(t *testing.T) {
 		Households:            []HouseholdReport{{wantSplit, wantMoney, wantOutcome, wantOutcome}},
 		WeeksWithPromotion:    wantWeeks,
 		WeeksWithoutPromotion: wantWeeks,
+		Sales:                 []SaleReport{{"", wantSplit, wantMoney}},
 	})
 }
 

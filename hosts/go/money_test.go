@@ -67,6 +67,7 @@ func TestOneFundedOffer(t *testing.T) {
 	expectEqual(t, report.Split, Split{ExtraUnits: 30, Switching: 10, Stockpiling: 20})
 	expectEqual(t, report.Money, Money{-120, -90, 210, 80, 160, 180, 120})
 	expectEqual(t, report.Households[0].Money, report.Money)
+	expectEqual(t, len(report.Sales), 0)
 	expectWeeks(t, report.WeeksWithPromotion, []int64{200, 480, 0, 0, 200}, []int64{80, 150, 0, 0, 80})
 	expectWeeks(t, report.WeeksWithoutPromotion, []int64{200, 200, 200, 200, 200}, []int64{80, 80, 80, 80, 80})
 }

@@ -29,7 +29,8 @@ type Offer struct {
 	Product             int
 	FirstWeek, LastWeek int
 	Price               int64
-	Funding             int64 // What the supplier pays the shop for each pack that's sold at this price.
+	Funding             int64  // What the supplier pays the shop for each pack that's sold at this price.
+	Sale                string // Offers with exactly the same name are one sale. An empty name is no sale.
 }
 
 // A Household is an invented shopper with a cupboard.
@@ -67,6 +68,7 @@ type Report struct {
 	Households            []HouseholdReport // In the study's order.
 	WeeksWithPromotion    []WeekTotals
 	WeeksWithoutPromotion []WeekTotals
+	Sales                 []SaleReport // In the order of their first offers. It's nil if no offer has a name.
 }
 
 // A Split says where a promotion's extra units came from:
@@ -100,6 +102,16 @@ type Money struct {
 	Borrowed int64 // The packs lost in the weeks with no offer, at their usual margin.
 	Discount int64 // For every pack in the run with, how far its price was below the run without's.
 	Funding  int64 // What suppliers paid in the run with, less the run without.
+}
+
+// A SaleReport compares the whole promotion with the promotion without one sale, over all the
+// households. Only the sale's own offers make a brand promoted, or a week one with an offer.
+//
+// Sales affect each other, so they needn't add up to the whole.
+type SaleReport struct {
+	Name  string
+	Split Split
+	Money Money
 }
 
 // A HouseholdReport compares one household's two runs.

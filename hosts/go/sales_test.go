@@ -1,0 +1,101 @@
+package cupboard
+
+import (
+	"strings"
+	"testing"
+)
+
+func named(sale string, offer Offer) Offer {
+	offer.Sale = sale
+	return offer
+}
+
+// twoSales has Alder on offer in the week after Birch, while the household is still stocked up.
+func twoSales(alderSale, birchSale string) Study {
+	return twoBrands(named(alderSale, offer(alder, 2, 150, 10)), named(birchSale, offer(birch, 1, 160, 40)))
+}
+
+var (
+	wholeSplit = Split{ExtraUnits: 30, Switching: 10, Stockpiling: 20}
+	wholeMoney = Money{-170, -130, 210, 80, 160, 230, 130}
+
+	spring = SaleReport{"Spring", Split{ExtraUnits: 10, Stockpiling: 10}, Money{-50, -40, 80, 0, 80, 50, 10}}
+	easter = SaleReport{"Easter", wholeSplit, Money{-20, -10, 210, 80, 60, 180, 100}}
+)
+
+func expectSales(t *testing.T, study Study, split Split, money Money, sales ...SaleReport) {
+	t.Helper()
+	report := mustCompare(t, study)
+	expectEqual(t, report.Split, split)
+	expectEqual(t, report.Money, money)
+	expectEqual(t, report.Sales, sales)
+}
+
+func TestEachSaleIsJudgedWithTheOtherInBothRuns(t *testing.T) {
+	expectSales(t, twoSales("Spring", "Easter"), wholeSplit, wholeMoney, spring, easter)
+}
+
+func TestAnOfferWithNoNameIsInBothRuns(t *testing.T) {
+	expectSales(t, twoSales("", "Easter"), wholeSplit, wholeMoney, easter)
+}
+
+func TestOffersWithOneNameAreOneSale(t *testing.T) {
+	expectSales(t, twoSales("Easter", "Easter"), wholeSplit, wholeMoney, SaleReport{"Easter", wholeSplit, wholeMoney})
+}
+
+func TestTwoSalesAtTheSamePrice(t *testing.T) {
+	study := twoBrands(named("Leaflet", offer(birch, 1, 160, 40)), named("Shelf", offer(birch, 1, 160, 25)))
+	expectSales(t, study, wholeSplit, Money{-120, -90, 210, 80, 160, 180, 120},
+		SaleReport{Name: "Leaflet", Money: Money{Margin: 45, Funding: 45}},
+		SaleReport{Name: "Shelf"},
+	)
+}
+
+func TestSalesWithNoCosts(t *testing.T) {
+	study := twoSales("Spring", "Easter")
+	study.Costs = nil
+	expectSales(t, study, wholeSplit, Money{},
+		SaleReport{Name: "Spring", Split: spring.Split},
+		SaleReport{Name: "Easter", Split: easter.Split},
+	)
+
+	report, zeros := mustCompare(t, study), make([]int64, 5)
+	expectEqual(t, report.Households[0].Money, Money{})
+	expectWeeks(t, report.WeeksWithPromotion, zeros, zeros)
+	expectWeeks(t, report.WeeksWithoutPromotion, zeros, zeros)
+}
+
+func TestSalesWithNoHouseholds(t *testing.T) {
+	study := twoSales("Spring", "Easter")
+	study.Households = nil
+	expectSales(t, study, Split{}, Money{}, SaleReport{Name: "Spring"}, SaleReport{Name: "Easter"})
+}
+
+func TestANameComesBackAsItWasGiven(t *testing.T) {
+	for _, name := range []string{"easter", "Easter ", " ", "Pâques 🐣", "Easter\x00", strings.Repeat("x", 100_000)} {
+		want := SaleReport{name, spring.Split, spring.Money}
+		expectSales(t, twoSales(name, "Easter"), wholeSplit, wholeMoney, want, easter)
+	}
+}
+
+func TestBadSaleNameComesJustAfterBadBrands(t *testing.T) {
+	study := twoSales("Spring", "P\xe2ques")
+	study.Products[0].PackUnits = 0
+	expectError(t, study, "cupboard: offer 1 has a sale name that isn't valid UTF-8")
+
+	study.Products[1].Brand = "caf\xe9"
+	expectError(t, study, "cupboard: product 1 has a brand that isn't valid UTF-8")
+}
+
+func TestASalesMoneyMayBeTooLargeByItself(t *testing.T) {
+	// The dearer offer is funded, but only applies once the cheaper one is dropped.
+	study := bigSpenders(1, 10)
+	study.Promotion = []Offer{
+		{LastWeek: 9, Price: billion - 2},
+		{LastWeek: 9, Price: billion - 1, Funding: billion},
+	}
+	mustCompare(t, study)
+
+	study.Promotion[0].Sale = "Cheaper"
+	expectError(t, study, tooLarge)
+}
