@@ -8,10 +8,12 @@ go vet ./...
 
 # This makes Go check every pointer that's passed to the library.
 GOEXPERIMENT=cgocheck2 go test -count=1 ./...
-go run ./cmd/coffee | grep "^Extra cups in sale weeks"
-
 mkdir -p ../../tmp
 go build -o ../../tmp/coffee ./cmd/coffee
+../../tmp/coffee >../../tmp/coffee.out
+for line in "^Extra cups in sale weeks" "^Margin " "^week 24 "; do
+  grep "$line" ../../tmp/coffee.out
+done
 
 # Runs the small caller with some flags, and expects this exit code and these words in its error.
 expect_failure() {

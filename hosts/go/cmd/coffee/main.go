@@ -1,4 +1,5 @@
-// Coffee puts a brand of coffee on sale every few weeks, and charts what invented households do.
+// Coffee puts a brand of coffee on sale every few weeks, charts what invented households do, and
+// says what each sale earned or lost.
 package main
 
 import (
@@ -23,10 +24,12 @@ var (
 		{Brand: "Store", PackUnits: 50, ShelfLifeWeeks: 8},
 	}
 	regularPrices = []int64{500, 920, 540, 700}
+	costs         = []int64{330, 600, 370, 480}
 )
 
 const (
 	promotedBrand = "Harbor"
+	fundedPercent = 40 // The supplier pays this much of the price cut.
 	firstSale     = 3
 	saleCount     = 4
 	quietWeeks    = 8 // These follow the last sale, so that its stockpile is used up or wasted.
@@ -61,6 +64,8 @@ func run(study cupboard.Study) error {
 	out := bufio.NewWriter(os.Stdout)
 	printChart(out, study, report)
 	printSplit(out, report.Split)
+	printMoney(out, report.Money)
+	printSales(out, report.Sales)
 	return out.Flush()
 }
 
@@ -69,13 +74,17 @@ func coffeeStudy(households int, cut int64, every int) cupboard.Study {
 	study := cupboard.Study{
 		Products: products,
 		Prices:   slices.Repeat([][]int64{regularPrices}, lastSale+1+quietWeeks),
+		Costs:    costs,
 	}
 	for week := firstSale; week <= lastSale; week += every {
 		for at, product := range products {
 			if product.Brand == promotedBrand {
 				price := regularPrices[at] * (100 - cut) / 100
-				offer := cupboard.Offer{Product: at, FirstWeek: week, LastWeek: week, Price: price}
-				study.Promotion = append(study.Promotion, offer)
+				study.Promotion = append(study.Promotion, cupboard.Offer{
+					Product: at, FirstWeek: week, LastWeek: week, Price: price,
+					Funding: (regularPrices[at] - price) * fundedPercent / 100,
+					Sale:    fmt.Sprint("week ", week),
+				})
 			}
 		}
 	}
@@ -160,4 +169,24 @@ func printSplit(out io.Writer, split cupboard.Split) {
 	part("stockpiling", split.Stockpiling)
 	part("extra use", split.ExtraUse)
 	part("waste", split.Waste)
+}
+
+func printMoney(out io.Writer, money cupboard.Money) {
+	line := func(name string, coins int64) { fmt.Fprintf(out, "%-21s %12d\n", name, coins) }
+	fmt.Fprintln(out, "\nWhat the promotion changed, in coins")
+	line("Takings", money.Takings)
+	line("Margin", money.Margin)
+	line("  gained", money.Gained)
+	line("  less switched", money.Switched)
+	line("  less borrowed", money.Borrowed)
+	line("  less discount", money.Discount)
+	line("  plus funding", money.Funding)
+}
+
+func printSales(out io.Writer, sales []cupboard.SaleReport) {
+	fmt.Fprintln(out, "\nEach sale, against the promotion without it. They needn't add up to the whole.")
+	fmt.Fprintf(out, "%-10s %10s %12s %12s\n", "sale", "extra cups", "takings", "margin")
+	for _, sale := range sales {
+		fmt.Fprintf(out, "%-10s %10d %12d %12d\n", sale.Name, sale.Split.ExtraUnits, sale.Money.Takings, sale.Money.Margin)
+	}
 }

@@ -3,6 +3,7 @@ package main
 import (
 	"os"
 	"reflect"
+	"slices"
 	"testing"
 
 	"cupboard"
@@ -54,7 +55,7 @@ func TestNoPromotion(t *testing.T) {
 
 func TestTwoYearsOfManyHouseholdsBalance(t *testing.T) {
 	report := mustCompare(t, coffeeStudy(100_000, 25, 31))
-	var bought, sold int64
+	var bought, sold, homesMargin, weeksMargin int64
 	for at, household := range report.Households {
 		for _, l := range []cupboard.Ledger{household.WithPromotion.Ledger, household.WithoutPromotion.Ledger} {
 			if l.OpeningStock+l.Bought != l.Used+l.Wasted+l.ClosingStock {
@@ -64,15 +65,39 @@ func TestTwoYearsOfManyHouseholdsBalance(t *testing.T) {
 		if s := household.Split; s.ExtraUnits != s.Switching+s.Stockpiling+s.ExtraUse+s.Waste {
 			t.Fatalf("household %d doesn't add up: %+v", at, s)
 		}
+		if m := household.Money; m.Margin != m.Gained-m.Switched-m.Borrowed-m.Discount+m.Funding {
+			t.Fatalf("household %d's money doesn't add up: %+v", at, m)
+		}
 		bought += household.WithPromotion.Ledger.Bought
+		homesMargin += household.Money.Margin
 	}
-	for _, week := range report.WeeksWithPromotion {
+	for at, week := range report.WeeksWithPromotion {
+		weeksMargin += week.Margin - report.WeeksWithoutPromotion[at].Margin
 		for _, units := range week.Sold {
 			sold += units
 		}
 	}
 	if len(report.Households) != 100_000 || bought != sold {
 		t.Errorf("%d households bought %d, and the shop sold %d", len(report.Households), bought, sold)
+	}
+	if margin := report.Money.Margin; margin == 0 || margin != homesMargin || margin != weeksMargin {
+		t.Errorf("the margin is %d, but %d by household and %d by week", margin, homesMargin, weeksMargin)
+	}
+}
+
+func TestASalesMarginIsWhatDroppingItWouldChange(t *testing.T) {
+	report := mustCompare(t, coffeeStudy(1000, 25, 7))
+	var names []string
+	for _, sale := range report.Sales {
+		names = append(names, sale.Name)
+		study := coffeeStudy(1000, 25, 7)
+		study.Promotion = slices.DeleteFunc(study.Promotion, func(o cupboard.Offer) bool { return o.Sale == sale.Name })
+		if want := report.Money.Margin - mustCompare(t, study).Money.Margin; sale.Money.Margin != want || want == 0 {
+			t.Errorf("%s has a margin of %d, and dropping it changes %d", sale.Name, sale.Money.Margin, want)
+		}
+	}
+	if !slices.Equal(names, []string{"week 3", "week 10", "week 17", "week 24"}) {
+		t.Errorf("the sales are %q", names)
 	}
 }
 
@@ -84,4 +109,31 @@ func Example_printSplit() {
 	//   stockpiling                  140   70%
 	//   extra use                    -10   -5%
 	//   waste                         20   10%
+}
+
+func Example_printMoney() {
+	printMoney(os.Stdout, cupboard.Money{
+		Takings: -170, Margin: -130, Gained: 210, Switched: 80, Borrowed: 160, Discount: 230, Funding: 130,
+	})
+	// Output:
+	// What the promotion changed, in coins
+	// Takings                       -170
+	// Margin                        -130
+	//   gained                       210
+	//   less switched                 80
+	//   less borrowed                160
+	//   less discount                230
+	//   plus funding                 130
+}
+
+func Example_printSales() {
+	printSales(os.Stdout, []cupboard.SaleReport{
+		{Name: "week 3", Split: cupboard.Split{ExtraUnits: 10}, Money: cupboard.Money{Takings: -50, Margin: -40}},
+		{Name: "week 10", Split: cupboard.Split{ExtraUnits: 30}, Money: cupboard.Money{Takings: 20, Margin: 5}},
+	})
+	// Output:
+	// Each sale, against the promotion without it. They needn't add up to the whole.
+	// sale       extra cups      takings       margin
+	// week 3             10          -50          -40
+	// week 10            30           20            5
 }
