@@ -29,6 +29,42 @@ func TestACallThatFailsKeepsNoMemory(t *testing.T) {
 	})
 }
 
+func TestMoneyAndSalesKeepNoMemory(t *testing.T) {
+	// The second study is refused last of all, when most of its report has been made.
+	accepted, refused := twoSales(strings.Repeat("x", 10_000), "Easter"), oneSaleTooLarge()
+	expectNoGrowth(t, 1000, 10_000, func() {
+		mustCompare(t, accepted)
+		expectError(t, refused, tooLarge)
+	})
+}
+
+func TestSalesDontRaiseThePeakMemory(t *testing.T) {
+	if os.Getenv("CUPBOARD_TEST_ALONE") == "" {
+		runAlone(t)
+		return
+	}
+
+	// Keeping a Split a sale for each household, or for each week, would take about 20 MB.
+	crowd, long := twoBrands(), twoBrands()
+	crowd.Households = slices.Repeat(crowd.Households, 1000)
+	long.Prices = slices.Repeat(long.Prices, 200)
+	for _, study := range []Study{crowd, long} {
+		study.Promotion = slices.Repeat([]Offer{named("Easter", offer(birch, 1, 160, 40))}, 400)
+		mustCompare(t, study)
+		before := peakBytes(t)
+		for at := range study.Promotion {
+			study.Promotion[at].Sale = fmt.Sprint(at)
+		}
+		expectEqual(t, len(mustCompare(t, study).Sales), 400)
+		after := peakBytes(t)
+
+		t.Logf("the peak was %d KB with one sale, and %d KB with 400", before>>10, after>>10)
+		if after-before > 8<<20 {
+			t.Error("it grew by more than 8 MB")
+		}
+	}
+}
+
 // expectNoGrowth compares the memory that's held after the first few calls, and after them all.
 func expectNoGrowth(t *testing.T, first, all int, call func()) {
 	// A leak could hide in the memory that other tests have freed.
@@ -79,4 +115,18 @@ func residentBytes(t *testing.T) int {
 		t.Fatal(err)
 	}
 	return residentPages * os.Getpagesize()
+}
+
+// peakBytes is the most that this process has held at once.
+func peakBytes(t *testing.T) int {
+	status, err := os.ReadFile("/proc/self/status")
+	if err != nil {
+		t.Fatal(err)
+	}
+	_, peak, _ := strings.Cut(string(status), "VmHWM:")
+	var kilobytes int
+	if _, err := fmt.Sscan(peak, &kilobytes); err != nil {
+		t.Fatal(err)
+	}
+	return kilobytes << 10
 }

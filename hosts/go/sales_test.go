@@ -1,7 +1,9 @@
 package cupboard
 
 import (
+	"fmt"
 	"strings"
+	"sync"
 	"testing"
 )
 
@@ -87,15 +89,38 @@ func TestBadSaleNameComesJustAfterBadBrands(t *testing.T) {
 	expectError(t, study, "cupboard: product 1 has a brand that isn't valid UTF-8")
 }
 
-func TestASalesMoneyMayBeTooLargeByItself(t *testing.T) {
-	// The dearer offer is funded, but only applies once the cheaper one is dropped.
+// oneSaleTooLarge has a funded offer that only applies once a cheaper sale is dropped.
+func oneSaleTooLarge() Study {
 	study := bigSpenders(1, 10)
 	study.Promotion = []Offer{
-		{LastWeek: 9, Price: billion - 2},
+		{LastWeek: 9, Price: billion - 2, Sale: "Cheaper"},
 		{LastWeek: 9, Price: billion - 1, Funding: billion},
 	}
-	mustCompare(t, study)
+	return study
+}
 
-	study.Promotion[0].Sale = "Cheaper"
+func TestASalesMoneyMayBeTooLargeByItself(t *testing.T) {
+	study := oneSaleTooLarge()
 	expectError(t, study, tooLarge)
+
+	study.Promotion[0].Sale = ""
+	mustCompare(t, study)
+}
+
+func TestSalesAtTheSameTime(t *testing.T) {
+	var callers sync.WaitGroup
+	for caller := range 8 {
+		callers.Add(1)
+		go func() {
+			defer callers.Done()
+			name := fmt.Sprint("Spring ", caller)
+			for range 200 {
+				expectError(t, oneSaleTooLarge(), tooLarge)
+				report, err := Compare(twoSales(name, "Easter"))
+				expectEqual(t, err, nil)
+				expectEqual(t, report.Sales, []SaleReport{{name, spring.Split, spring.Money}, easter})
+			}
+		}()
+	}
+	callers.Wait()
 }
