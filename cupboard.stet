@@ -2,9 +2,13 @@
 
 import ./model/amounts { Price }
 import ./model/calendar
+import ./model/comparison { is_countable, whole }
 import ./model/diary { Diary }
 import ./model/luck
-import ./model/report { HouseholdReport, Report, Run, records_grow }
+import ./model/money { Figure }
+import ./model/report {
+  HouseholdReport, Report, Run, goods_stay_true, records_grow, records_stay_true,
+}
 import ./model/sale
 import ./model/split { Reach }
 import ./model/study { Problem, Study }
@@ -42,7 +46,8 @@ pub spec fn splits_diaries(study: Study, homes: [HouseholdReport]) -> Bool {
 // Runs each household through the calendar with the promotion, and again without it. Then it runs
 // them once more for each sale, with just that sale dropped.
 export fn compare(study: Study) -> Report fails Problem {
-  claim succeeds == study.is_valid()
+  claim succeeds == (study.is_valid() and is_countable(study))
+  claim (fails :too_much_money) == (study.is_valid() and not is_countable(study))
 
   // The report comes from the households' diaries, so the claims on `diary.live` hold of it.
   claim if succeeds {
@@ -72,6 +77,16 @@ export fn compare(study: Study) -> Report fails Problem {
     result.is_split_by(split.standings(study.promotion, study.products, study.prices.size))
   }
 
+  // Each money figure is what model/rates.stet makes of the diaries, and so is each sale's.
+  claim if succeeds {
+    whole(study).gives(result.money)
+      and whole(study).is_recorded_in(result)
+      and whole(study).gives_weeks(result)
+      and every at, home in result.households { whole(study).gives_household(at, home.money) }
+  }
+
+  claim if succeeds { sale.are_sales_of(study, result.sales) }
+
   claim if succeeds and study.promotion.is_empty() { result.runs_match() }
 
   study.check()
@@ -84,6 +99,10 @@ export fn compare(study: Study) -> Report fails Problem {
     regular: Till(study, reach, [], study.prices, study.prices),
   }
 
+  prove every run: Run { whole(study).prices(run) == prices_of(study, run) }
+  prove every run: Run { identical(whole(study).diaries(run), diaries_of(study, run)) }
+  prove whole(study).is_kept_by(books)
+
   var report = Report.empty(weeks, study.products.size)
   for done, household in study.households {
     invariant report.households.size == done and report.adds_up()
@@ -91,6 +110,11 @@ export fn compare(study: Study) -> Report fails Problem {
     invariant every run: Run { report.weeks_match_ledgers(run) }
     invariant report.is_split_by(reach.standings)
     invariant splits_diaries(study, report.households)
+    invariant every at, home in report.households {
+      whole(study).household_fits(at) and whole(study).gives_household(at, home.money)
+    }
+
+    invariant if study.promotion.is_empty() { report.runs_match() }
     invariant report.spans(weeks, study.products.size)
     invariant report.records(:with_promotion, diaries_of(study, :with_promotion)[..done])
     invariant report.records(:without_promotion, diaries_of(study, :without_promotion)[..done])
@@ -100,6 +124,10 @@ export fn compare(study: Study) -> Report fails Problem {
     regular = diary.live(household, study.products, study.prices, shared_luck)
     prove identical(diaries_of(study, :with_promotion)[done], promoted)
     prove identical(diaries_of(study, :without_promotion)[done], regular)
+
+    prove every figure: Figure {
+      books.earned_from(figure, promoted, regular) == whole(study).earned_from(done, figure)
+    }
 
     spec before = report
     report.add(reach, promoted, regular, books.money(promoted, regular))
@@ -113,11 +141,26 @@ export fn compare(study: Study) -> Report fails Problem {
     )
   }
 
+  proof comparison.records_give_goods(study, report)
+  proof comparison.books_agree(
+    whole(study),
+    books,
+    report.weeks_with_promotion,
+    report.weeks_without_promotion,
+  )
+  spec unvalued = report
   report.count_money(books)
-  for name in sale.names(study.promotion) {
-    report.sales.push(sale.judge(study, name, promoted_prices, report.weeks_with_promotion))
-  }
-
+  report.sales = sale.judge_all(study, promoted_prices, report.weeks_with_promotion)
+  proof goods_stay_true(unvalued, report, reach.standings)
+  proof records_stay_true(unvalued, report, :with_promotion, diaries_of(study, :with_promotion))
+  proof records_stay_true(
+    unvalued,
+    report,
+    :without_promotion,
+    diaries_of(study, :without_promotion),
+  )
+  proof comparison.weeks_agree(whole(study), books, report)
+  proof if study.promotion.is_empty() { comparison.weeks_before_offers_match(study, report, weeks) }
   report
 }
 

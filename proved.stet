@@ -1,12 +1,13 @@
 // Rules that compare two calls of `compare`, or its two runs. None of this runs.
 
 import ./cupboard { compare, diaries_of, prices_of }
+import ./model/comparison
 import ./model/diary { Diary, lives_alike, look_alike }
 import ./model/report { Run, WeekTotals, entry_in }
 import ./model/study { Study }
 
 // Shoppers decide from prices that they have seen. If two runs show each household the same prices
-// on its trips up to some week, their totals are the same until then. The calendars may differ in
+// on its trips up to some week, their goods are the same until then. The calendars may differ in
 // any other way, and in length.
 pub proof fn unseen_prices_change_no_week(
   one: Study,
@@ -23,7 +24,9 @@ pub proof fn unseen_prices_change_no_week(
 
   claim if compare(one) returns first {
     if compare(other) returns second {
-      first.weeks(run)[..weeks] == second.weeks(other_run)[..weeks]
+      every week in 0..weeks {
+        first.weeks(run)[week].goods() == second.weeks(other_run)[week].goods()
+      }
     }
   }
 
@@ -45,7 +48,9 @@ pub proof fn unseen_prices_change_no_week(
         )
       }
 
-      prove every week in 0..weeks { first.weeks(run)[week] == second.weeks(other_run)[week] } by {
+      prove every week in 0..weeks {
+        first.weeks(run)[week].goods() == second.weeks(other_run)[week].goods()
+      } by {
         same_totals(
           week,
           diaries,
@@ -107,6 +112,7 @@ pub proof fn runs_match_until_the_first_offer(study: Study, weeks: Size) {
   }
 
   unseen_prices_change_no_week(study, :with_promotion, study, :without_promotion, weeks)
+  if compare(study) returns report { comparison.weeks_before_offers_match(study, report, weeks) }
 }
 
 proof fn same_totals(
@@ -119,7 +125,7 @@ proof fn same_totals(
   require totals.sums(week, diaries), other_totals.sums(week, other_diaries)
   require totals.sold.size == other_totals.sold.size, diaries.size == other_diaries.size
   require every at, diary in diaries { entry_in(week, diary) == entry_in(week, other_diaries[at]) }
-  claim totals == other_totals
+  claim totals.goods() == other_totals.goods()
 
   prove diaries.map(diary => entry_in(week, diary))
     == other_diaries.map(diary => entry_in(week, diary))

@@ -76,9 +76,27 @@ fn prices_in(week: Int, regular: [Price], promotion: [Offer]) -> List<Price> {
   prices
 }
 
-// Returns what the supplier pays for a pack of each product, in a week with these prices. Only an
-// offer at exactly the price that's paid counts, and of those the largest funding wins.
+// The rule for a pack's funding: the largest among the offers that apply at exactly its price.
+pub spec fn funding_of(price: Price, week: Int, product: Int, promotion: [Offer]) -> Price {
+  claim every offer in promotion {
+    if offer.applies_to(week, product) and offer.price == price { result >= offer.funding }
+  }
+
+  claim result == 0 or any offer in promotion {
+    offer.applies_to(week, product) and offer.price == price and result == offer.funding
+  }
+
+  offer = promotion.last() else return 0
+  largest = funding_of(price, week, product, promotion[..promotion.size - 1])
+  counts = offer.applies_to(week, product) and offer.price == price
+  if counts { max(largest, offer.funding) } else { largest }
+}
+
+// Returns what the supplier pays for a pack of each product, in a week with these prices.
 pub fn funding_in(week: Int, prices: [Price], promotion: [Offer]) -> List<Price> {
+  claim result.size == prices.size
+  claim every at, price in prices { result[at] == funding_of(price, week, at, promotion) }
+
   var funding = List.filled(prices.size, Price(0))
   for offer in promotion {
     if offer.covers(week) and offer.price == prices[offer.product] {

@@ -23,6 +23,27 @@ pub data Money {
   funding: Int = 0,
 }
 
+// Lets a claim be about any figure.
+pub type Figure = takings | margin | gained | switched | borrowed | discount | funding
+
+pub spec fn Money.get(self, figure: Figure) -> Int {
+  match figure {
+    :takings => @takings
+    :margin => @margin
+    :gained => @gained
+    :switched => @switched
+    :borrowed => @borrowed
+    :discount => @discount
+    :funding => @funding
+  }
+}
+
+pub spec fn Money.adds_up(self) -> Bool {
+  @margin == @gained - @switched - @borrowed - @discount + @funding
+}
+
+pub spec fn fits(sum: Int) -> Bool { -(1 << 63) <= sum < 1 << 63 }
+
 // Money that's still being added up. It's wider than an Int, so that a sum may pass 64 bits on the
 // way to a figure that fits.
 pub data Tally {
@@ -35,8 +56,30 @@ pub data Tally {
   funding: i128 = 0,
 }
 
+pub spec fn Tally.get(self, figure: Figure) -> Int {
+  match figure {
+    :takings => @takings
+    :margin => @margin
+    :gained => @gained
+    :switched => @switched
+    :borrowed => @borrowed
+    :discount => @discount
+    :funding => @funding
+  }
+}
+
+pub spec fn Tally.adds_up(self) -> Bool {
+  @margin == @gained - @switched - @borrowed - @discount + @funding
+}
+
 // Adds some packs that each earn the same.
 pub fn Tally.add(edit self, packs: Int, per_pack: Money) {
+  claim every figure: Figure {
+    @get(figure) == (old self).get(figure) + packs * per_pack.get(figure)
+  }
+
+  claim if (old self).adds_up() and per_pack.adds_up() { @adds_up() }
+
   @takings += i128(packs) * per_pack.takings
   @margin += i128(packs) * per_pack.margin
   @gained += i128(packs) * per_pack.gained
@@ -47,6 +90,12 @@ pub fn Tally.add(edit self, packs: Int, per_pack: Money) {
 }
 
 pub fn Tally.less(self, other: Tally) -> Money fails Problem {
+  claim if every figure: Figure { fits(@get(figure) - other.get(figure)) } {
+    succeeds and every figure: Figure { result.get(figure) == @get(figure) - other.get(figure) }
+  } else {
+    fails :too_much_money
+  }
+
   Money {
     takings: to_figure(@takings - other.takings),
     margin: to_figure(@margin - other.margin),

@@ -2,27 +2,86 @@
 
 import ./amounts { Price }
 import ./calendar { Offer }
+import ./comparison { of_sale, sales_fit, whole }
 import ./diary
 import ./luck
-import ./report { SaleReport, WeekTotals }
+import ./report { SaleReport, WeekTotals, goods, goods_from }
 import ./split { Reach }
 import ./study { Problem, Study }
 import ./till { Books, Till }
 
-// Returns the sales' names, in the order of their first offers.
-pub fn names(promotion: [Offer]) -> List<Text> {
+// The rule for the sales' names: each comes once, in the order of their first offers.
+spec fn names_in(promotion: [Offer]) -> List<Text> {
+  claim every name in result {
+    not name.is_empty() and promotion.any(offer => offer.sale == name)
+  }
+
+  claim every offer in promotion { offer.sale.is_empty() or result.has(offer.sale) }
+
+  offer = promotion.last() else return []
+  earlier = names_in(promotion[..promotion.size - 1])
+  if offer.sale.is_empty() or earlier.has(offer.sale) { earlier } else { earlier + [offer.sale] }
+}
+
+fn names(promotion: [Offer]) -> List<Text> {
+  claim result == names_in(promotion)
+
   var found = Set<Text>()
-  for offer in promotion {
+  for at, offer in promotion {
+    invariant found.keys() == names_in(promotion[..at])
+
     if not offer.sale.is_empty() { found.add(offer.sale) }
   }
 
   found.into_list()
 }
 
-// `prices` and `totals` are those of the run with the whole promotion. The weekly totals say all
-// that a sale's figures need, so only the run without it is new, and no diary is kept.
-pub fn judge(study: Study, name: Str, prices: [List<Price>], totals: [WeekTotals]) -> SaleReport
+// `prices` and `totals` are those of the run with the whole promotion.
+pub fn judge_all(study: Study, prices: [List<Price>], totals: [WeekTotals]) -> List<SaleReport>
     fails Problem {
+  proved require study.is_valid() and whole(study).is_run_as(prices, totals)
+  claim if sales_fit(study) {
+    succeeds and are_sales_of(study, result)
+  } else {
+    fails :too_much_money
+  }
+
+  prove sales_fit(study)
+    == every name in names_in(study.promotion) { of_sale(study, name).total_fits() }
+
+  var sales = List<SaleReport>()
+  for at, name in names(study.promotion) {
+    invariant sales.size == at and every done, sale in sales {
+      sale.name == names_in(study.promotion)[done] and of_sale(study, sale.name).gives_sale(sale)
+    }
+
+    invariant every done in 0..at { of_sale(study, names_in(study.promotion)[done]).total_fits() }
+
+    sales.push(judge(study, name, prices, totals))
+  }
+
+  sales
+}
+
+pub spec fn are_sales_of(study: Study, sales: [SaleReport]) -> Bool {
+  sales.size == names_in(study.promotion).size and every at, sale in sales {
+    sale.name == names_in(study.promotion)[at] and of_sale(study, sale.name).gives_sale(sale)
+  }
+}
+
+// The weekly totals say all that a sale's figures need, so only the run without it is new, and no
+// diary is kept.
+fn judge(study: Study, name: Str, prices: [List<Price>], totals: [WeekTotals]) -> SaleReport
+    fails Problem {
+  spec judged = of_sale(study, name)
+  proved require prices.size > 0 and whole(study).is_run_as(prices, totals)
+  claim if judged.total_fits() {
+    succeeds and result.name == name and judged.gives_sale(result)
+  } else {
+    fails :too_much_money
+  }
+
+  prove judged.is_run_as(prices, totals)
   others = study.promotion.filter(offer => offer.sale != name)
   usual_prices = calendar.promoted(study.prices, others)
   usual_totals = totals_under(study, usual_prices)
@@ -33,20 +92,33 @@ pub fn judge(study: Study, name: Str, prices: [List<Price>], totals: [WeekTotals
     regular: Till(study, reach, others, usual_prices, usual_prices),
   }
 
-  SaleReport {
-    name,
-    split: report.split_between(reach, totals, usual_totals),
-    money: report.money_between(books, totals, usual_totals),
-  }
+  prove judged.has_run(:without_promotion)
+    and goods(usual_totals) == judged.goods(:without_promotion)
+  prove reach.standings == judged.standings()
+  prove judged.is_kept_by(books)
+  split = report.split_between(reach, totals, usual_totals)
+  proof comparison.split_adds_up(judged, split)
+  SaleReport { name, split, money: report.money_between(books, totals, usual_totals) }
 }
 
 // Runs each household through a calendar, with the luck that it has in every run.
 fn totals_under(study: Study, prices: [List<Price>]) -> List<WeekTotals> {
+  spec diaries = study.households.map(household => diary.life(household, study.products, prices))
+  claim diaries.all(life => life is not none)
+  claim goods(result) == goods_from(diaries, prices.size, study.products.size)
+
   var totals = report.quiet_weeks(prices.size, study.products.size)
-  for household in study.households {
+  for done, household in study.households {
+    invariant totals.size == prices.size and diaries[..done].all(life => life is not none)
+    invariant every week, total in totals {
+      total.sums(week, diaries[..done]) and total.sold.size == study.products.size
+    }
+
     life = diary.live(household, study.products, prices, luck.draw(household, prices.size))
+    prove identical(diaries[done], life)
     totals = report.with_entries(totals, life.entries)
   }
 
+  proof report.sums_give_goods(totals, diaries, study.products.size)
   totals
 }

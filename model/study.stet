@@ -60,6 +60,7 @@ pub spec fn Study.is_valid(self) -> Bool {
 
 pub fn Study.check(self) fails Problem {
   claim succeeds == @is_valid()
+  claim never (fails :too_much_money)
 
   for week, prices in @prices {
     if prices.size != @products.size { fail :wrong_price_count(week) }

@@ -3,7 +3,8 @@
 import ./amounts { PackUnits, Price }
 import ./calendar { Offer }
 import ./diary { Diary, Entry }
-import ./money { Money, Tally }
+import ./money { Figure, Money, Tally, fits }
+import ./rates { Rates, rate, rates_for }
 import ./split { Reach, Standing }
 import ./study { Problem, Study }
 
@@ -15,6 +16,16 @@ pub type Till {
   // there's nothing to add up.
   per_pack: List<List<Money>>,
 }
+  claim every row in @per_pack {
+    row.size == @pack_units.size and row.all(pack => pack.adds_up())
+  }
+
+pub spec fn Till.rates(self, figure: Figure) -> Rates {
+  Rates {
+    pack_units: @pack_units,
+    per_pack: @per_pack.map(row => row.map(pack => pack.get(figure))),
+  }
+}
 
 // `offers` are those that happen in the run, and `prices` is the calendar with them in it.
 // `usual_prices` is the calendar of the run without the offers that are being judged.
@@ -25,6 +36,10 @@ pub fn Till.new(
   prices: [List<Price>],
   usual_prices: [List<Price>],
 ) -> Till {
+  claim every figure: Figure {
+    result.rates(figure) == rates_for(figure, study, reach.standings, offers, prices, usual_prices)
+  }
+
   weeks = if study.costs.is_empty() { 0 } else { prices.size }
   Till {
     pack_units: study.products.map(product => product.pack_units),
@@ -53,6 +68,11 @@ fn one_pack(
   cost: Price,
   funding: Price,
 ) -> Money {
+  claim result.adds_up()
+  claim every figure: Figure {
+    result.get(figure) == rate(figure, standing, price, usual_price, cost, funding)
+  }
+
   var money = Money {
     takings: price,
     margin: price - cost + funding,
@@ -72,13 +92,33 @@ fn one_pack(
 
 // Adds one week's sales, given in units for each product.
 pub fn Till.ring_up(self, week: Int, sold: [Int], edit tally: Tally) {
+  claim if (old tally).adds_up() { tally.adds_up() }
+  claim every figure: Figure {
+    tally.get(figure) == (old tally).get(figure) + @rates(figure).of_sales(week, sold)
+  }
+
   row = @per_pack.get(week) else return
-  for at, per_pack in row { tally.add(sold[at] / @pack_units[at], per_pack) }
+  for at, units in sold {
+    invariant if (old tally).adds_up() { tally.adds_up() }
+    invariant every figure: Figure {
+      tally.get(figure) == (old tally).get(figure) + @rates(figure).of_sales(week, sold[..at])
+    }
+
+    tally.add(units / @pack_units[at], row[at])
+  }
 }
 
 fn Till.tally(self, entries: [Entry]) -> Tally {
+  claim result.adds_up()
+  claim every figure: Figure { result.get(figure) == @rates(figure).of_entries(entries) }
+
   var tally = Tally {}
   for week, row in @per_pack {
+    invariant tally.adds_up() and week <= entries.size
+    invariant every figure: Figure {
+      tally.get(figure) == @rates(figure).of_entries(entries[..week])
+    }
+
     purchase = entries[week].purchase else continue
     tally.add(purchase.units / @pack_units[purchase.product], row[purchase.product])
   }
@@ -89,7 +129,21 @@ fn Till.tally(self, entries: [Entry]) -> Tally {
 // The tills of two runs that are being compared.
 pub data Books { promoted: Till, regular: Till }
 
+pub spec fn Books.earned_from(self, figure: Figure, promoted: Diary, regular: Diary) -> Int {
+  @promoted.rates(figure).of_entries(promoted.entries)
+    - @regular.rates(figure).of_entries(regular.entries)
+}
+
 // Returns what the offers earned from one household.
 pub fn Books.money(self, promoted: Diary, regular: Diary) -> Money fails Problem {
+  claim if succeeds { result.adds_up() }
+  claim if every figure: Figure { fits(@earned_from(figure, promoted, regular)) } {
+    succeeds and every figure: Figure {
+      result.get(figure) == @earned_from(figure, promoted, regular)
+    }
+  } else {
+    fails :too_much_money
+  }
+
   @promoted.tally(promoted.entries).less(@regular.tally(regular.entries))
 }

@@ -1,0 +1,297 @@
+// Says what a report's money and sales should be, from the study alone. None of this runs.
+
+import ./amounts { Price }
+import ./calendar { Offer }
+import ./diary { Diary }
+import ./money { Figure, Money, fits }
+import ./rates { Rates, rates_for }
+import ./report {
+  Goods, Report, Run, SaleReport, WeekTotals, goods, goods_from, is_in_packs, is_split_of, value_of,
+}
+import ./split { Standing }
+import ./study { Study }
+import ./till { Books }
+
+// Some offers are judged by the whole promotion, against a run that has only the others.
+pub spec data Comparison { study: Study, judged: List<Offer>, others: List<Offer> }
+
+pub spec fn whole(study: Study) -> Comparison {
+  Comparison { study, judged: study.promotion, others: [] }
+}
+
+pub spec fn of_sale(study: Study, name: Str) -> Comparison {
+  Comparison {
+    study,
+    judged: study.promotion.filter(offer => offer.sale == name),
+    others: study.promotion.filter(offer => offer.sale != name),
+  }
+}
+
+spec fn Comparison.offers(self, run: Run) -> List<Offer> {
+  if run is :with_promotion { @study.promotion } else { @others }
+}
+
+pub spec fn Comparison.prices(self, run: Run) -> List<List<Price>> {
+  claim result.size == @study.prices.size
+  claim every week, prices in result { prices.size == @study.prices[week].size }
+
+  calendar.with_offers(@study.prices, @offers(run))
+}
+
+pub spec fn Comparison.standings(self) -> List<List<Standing>> {
+  split.standings(@judged, @study.products, @study.prices.size)
+}
+
+pub spec fn Comparison.diaries(self, run: Run) -> List<Diary?> {
+  claim result.size == @study.households.size
+
+  @study.households.map(household => diary.life(household, @study.products, @prices(run)))
+}
+
+pub spec fn Comparison.goods(self, run: Run) -> List<Goods> {
+  goods_from(@diaries(run), @study.prices.size, @study.products.size)
+}
+
+pub spec fn Comparison.rates(self, figure: Figure, run: Run) -> Rates {
+  rates_for(figure, @study, @standings(), @offers(run), @prices(run), @prices(:without_promotion))
+}
+
+// Whether these books have the rates of both runs.
+pub spec fn Comparison.is_kept_by(self, books: Books) -> Bool {
+  every figure: Figure {
+    books.promoted.rates(figure) == @rates(figure, :with_promotion)
+      and books.regular.rates(figure) == @rates(figure, :without_promotion)
+  }
+}
+
+// A figure for all the households.
+pub spec fn Comparison.earned(self, figure: Figure) -> Int {
+  value_of(@rates(figure, :with_promotion), @goods(:with_promotion))
+    - value_of(@rates(figure, :without_promotion), @goods(:without_promotion))
+}
+
+// A figure for the household at this position.
+pub spec fn Comparison.earned_from(self, at: Int, figure: Figure) -> Int {
+  @bought_by(at, figure, :with_promotion) - @bought_by(at, figure, :without_promotion)
+}
+
+spec fn Comparison.bought_by(self, at: Int, figure: Figure, run: Run) -> Int {
+  some(some(life)) = @diaries(run).get(at) else return 0
+  @rates(figure, run).of_entries(life.entries)
+}
+
+// A figure for one week of one run.
+pub spec fn Comparison.earned_in(self, week: Int, figure: Figure, run: Run) -> Int {
+  @rates(figure, run).of_sales(week, @goods(run).get(week)?.sold else [])
+}
+
+pub spec fn Comparison.gives(self, money: Money) -> Bool {
+  money.adds_up() and every figure: Figure { money.get(figure) == @earned(figure) }
+}
+
+pub spec fn Comparison.gives_household(self, at: Int, money: Money) -> Bool {
+  money.adds_up() and every figure: Figure { money.get(figure) == @earned_from(at, figure) }
+}
+
+pub spec fn Comparison.gives_weeks(self, report: Report) -> Bool {
+  every run: Run {
+    every week, totals in report.weeks(run) {
+      totals.takings == @earned_in(week, :takings, run)
+        and totals.margin == @earned_in(week, :margin, run)
+    }
+  }
+}
+
+pub spec fn Comparison.gives_sale(self, sale: SaleReport) -> Bool {
+  @gives(sale.money)
+    and sale.split.adds_up()
+    and is_split_of(sale.split, @goods(:with_promotion), @goods(:without_promotion), @standings())
+}
+
+pub spec fn Comparison.total_fits(self) -> Bool {
+  every figure: Figure { fits(@earned(figure)) }
+}
+
+pub spec fn Comparison.household_fits(self, at: Int) -> Bool {
+  every figure: Figure { fits(@earned_from(at, figure)) }
+}
+
+pub spec fn Comparison.weeks_fit(self) -> Bool {
+  every run: Run {
+    every week in 0..@study.prices.size {
+      fits(@earned_in(week, :takings, run)) and fits(@earned_in(week, :margin, run))
+    }
+  }
+}
+
+pub spec fn sales_fit(study: Study) -> Bool {
+  every offer in study.promotion {
+    offer.sale.is_empty() or of_sale(study, offer.sale).total_fits()
+  }
+}
+
+// Whether every money figure that a report would give fits in a signed 64 bits.
+pub spec fn is_countable(study: Study) -> Bool {
+  whole(study).total_fits()
+    and whole(study).weeks_fit()
+    and (every at in 0..study.households.size { whole(study).household_fits(at) })
+    and sales_fit(study)
+}
+
+// Whether every household got to the end of a run.
+pub spec fn Comparison.has_run(self, run: Run) -> Bool {
+  @diaries(run).all(life => life is not none)
+}
+
+// Whether these are the prices and the goods of the run with the whole promotion.
+pub spec fn Comparison.is_run_as(self, prices: [List<Price>], totals: [WeekTotals]) -> Bool {
+  prices == @prices(:with_promotion)
+    and @has_run(:with_promotion)
+    and goods(totals) == @goods(:with_promotion)
+}
+
+// Whether a report has the goods of both runs.
+pub spec fn Comparison.is_recorded_in(self, recorded: Report) -> Bool {
+  every run: Run { @has_run(run) and goods(recorded.weeks(run)) == @goods(run) }
+}
+
+// What's known of a run's diaries, from the claims on `diary.live`.
+pub proof fn diaries_are_sound(comparison: Comparison, run: Run) {
+  require comparison.has_run(run)
+  claim every at, life in comparison.diaries(run) {
+    life is some(kept)
+      and kept.entries.size == comparison.study.prices.size
+      and kept.opening_stock == comparison.study.households[at].opening_stock.sum(lot => lot.units)
+      and every entry in kept.entries {
+        is_in_packs(entry, comparison.study.products.map(product => product.pack_units))
+      }
+  }
+}
+
+// The figures for all the households are the sums of their own.
+pub proof fn households_add_up(comparison: Comparison, figure: Figure) {
+  require comparison.has_run(:with_promotion), comparison.has_run(:without_promotion)
+  claim comparison.earned(figure)
+    == range_list(0, comparison.study.households.size).sum(at => comparison.earned_from(at, figure))
+
+  prove every run: Run {
+    value_of(comparison.rates(figure, run), comparison.goods(run))
+      == range_list(0, comparison.study.households.size)
+        .sum(at => comparison.bought_by(at, figure, run))
+  } by {
+    diaries_are_sound(comparison, run)
+    report.values_agree(
+      comparison.rates(figure, run),
+      comparison.diaries(run),
+      comparison.study.prices.size,
+    )
+  }
+}
+
+// Both runs start from the same stock, so a split between them adds up.
+pub proof fn split_adds_up(comparison: Comparison, parts: split.Split) {
+  require comparison.has_run(:with_promotion), comparison.has_run(:without_promotion)
+  require comparison.study.prices.size > 0
+  require is_split_of(
+    parts,
+    comparison.goods(:with_promotion),
+    comparison.goods(:without_promotion),
+    comparison.standings(),
+  )
+  claim parts.adds_up()
+
+  study = comparison.study
+  prove every run: Run {
+    report.opening_stock_of(comparison.goods(run))
+      == study.households.sum(household => household.opening_stock.sum(lot => lot.units))
+  } by {
+    diaries_are_sound(comparison, run)
+    report.goods_balance(
+      comparison.diaries(run),
+      study.prices.size,
+      study.products.map(product => product.pack_units),
+    )
+  }
+
+  report.standings_cover(comparison.standings(), comparison.goods(:with_promotion))
+  report.standings_cover(comparison.standings(), comparison.goods(:without_promotion))
+}
+
+// A report that has recorded both runs of the whole promotion has their goods.
+pub proof fn records_give_goods(study: Study, recorded: Report) {
+  require recorded.spans(study.prices.size, study.products.size)
+  require every run: Run { recorded.records(run, whole(study).diaries(run)) }
+  claim every run: Run {
+    whole(study).has_run(run) and goods(recorded.weeks(run)) == whole(study).goods(run)
+  } by {
+    report.sums_give_goods(recorded.weeks(run), whole(study).diaries(run), study.products.size)
+  }
+}
+
+// What `Report.count_money` claims of its books then holds of the study.
+pub proof fn books_agree(
+  comparison: Comparison,
+  books: Books,
+  promoted: [WeekTotals],
+  regular: [WeekTotals],
+) {
+  require comparison.is_kept_by(books)
+  require goods(promoted) == comparison.goods(:with_promotion),
+    goods(regular) == comparison.goods(:without_promotion)
+  claim comparison.total_fits() == report.money_fits(books, goods(promoted), goods(regular))
+  claim comparison.weeks_fit()
+    == (report.weeks_fit(books.promoted, goods(promoted))
+      and report.weeks_fit(books.regular, goods(regular)))
+}
+
+pub proof fn weeks_agree(comparison: Comparison, books: Books, valued: Report) {
+  require comparison.is_kept_by(books)
+  require every run: Run { goods(valued.weeks(run)) == comparison.goods(run) }
+  require report.are_valued(valued.weeks_with_promotion, books.promoted)
+  require report.are_valued(valued.weeks_without_promotion, books.regular)
+  claim comparison.gives_weeks(valued)
+}
+
+// Before the first offer, the same goods earn the same in both runs.
+pub proof fn weeks_before_offers_match(study: Study, valued: Report, weeks: Size) {
+  require whole(study).gives_weeks(valued), valued.spans(study.prices.size, study.products.size)
+  require every run: Run { goods(valued.weeks(run)) == whole(study).goods(run) }
+  require weeks <= study.prices.size, every offer in study.promotion { offer.first_week >= weeks }
+  require every week in 0..weeks {
+    valued.weeks_with_promotion[week].goods() == valued.weeks_without_promotion[week].goods()
+  }
+
+  claim valued.weeks_with_promotion[..weeks] == valued.weeks_without_promotion[..weeks]
+
+  prove every week in 0..weeks {
+    every figure: Figure {
+      whole(study).earned_in(week, figure, :with_promotion)
+        == whole(study).earned_in(week, figure, :without_promotion)
+    }
+  } by {
+    quiet_week_matches(study, week, valued.weeks_with_promotion[week].sold)
+  }
+}
+
+proof fn quiet_week_matches(study: Study, week: Int, sold: [Int]) {
+  require 0 <= week < study.prices.size, every offer in study.promotion { offer.first_week > week }
+  claim every figure: Figure {
+    whole(study).rates(figure, :with_promotion).of_sales(week, sold)
+      == whole(study).rates(figure, :without_promotion).of_sales(week, sold)
+  }
+
+  prove whole(study).prices(:with_promotion)[week] == whole(study).prices(:without_promotion)[week]
+  prove every price: Price {
+    every at in 0..sold.size {
+      calendar.funding_of(price, week, at, study.promotion)
+        == calendar.funding_of(price, week, at, [])
+    }
+  }
+
+  prove every figure: Figure {
+    every at in 0..sold.size {
+      whole(study).rates(figure, :with_promotion).at(week, at)
+        == whole(study).rates(figure, :without_promotion).at(week, at)
+    }
+  }
+}

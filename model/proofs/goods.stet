@@ -1,0 +1,256 @@
+// Says what a run's weekly goods are, and what splits and money they give. None of it runs.
+
+part of report
+
+// A week's totals without their money.
+pub spec data Goods { sold: List<Int>, used: Int, wasted: Int, stock: Int }
+
+pub spec fn WeekTotals.goods(self) -> Goods {
+  Goods { sold: @sold, used: @used, wasted: @wasted, stock: @stock }
+}
+
+pub spec fn goods(totals: [WeekTotals]) -> List<Goods> { totals.map(week => week.goods()) }
+
+// Whether two reports have the same households, total split and weekly goods.
+pub spec fn Report.has_goods_of(self, other: Report) -> Bool {
+  @split == other.split
+    and @households == other.households
+    and goods(@weeks_with_promotion) == goods(other.weeks_with_promotion)
+    and goods(@weeks_without_promotion) == goods(other.weeks_without_promotion)
+}
+
+// Adds up the households' diaries.
+pub spec fn goods_from(diaries: [Diary?], weeks: Int, products: Int) -> List<Goods> {
+  range_list(0, weeks).map(week => goods_in(diaries.map(diary => entry_in(week, diary)), products))
+}
+
+spec fn goods_in(entries: [Entry], products: Int) -> Goods {
+  Goods {
+    sold: range_list(0, products).map(product => entries.sum(entry => bought_of(product, entry))),
+    used: entries.sum(entry => entry.used),
+    wasted: entries.sum(entry => entry.wasted),
+    stock: entries.sum(entry => entry.stock),
+  }
+}
+
+// Adds up each product's sales in the weeks when it has this standing.
+spec fn goods_as(standing: Standing, standings: [List<Standing>], weeks: [Goods]) -> Int {
+  range_list(0, weeks.size)
+    .sum(week => sold_in_week(standing, standings.get(week) else [], weeks[week].sold))
+}
+
+// Whether each part is the difference between two runs that README.md says it is.
+pub spec fn is_split_of(
+  split: Split,
+  promoted: [Goods],
+  regular: [Goods],
+  standings: [List<Standing>],
+) -> Bool {
+  split.extra_units
+      == goods_as(:promoted, standings, promoted) - goods_as(:promoted, standings, regular)
+    and split.switching
+      == goods_as(:rival, standings, regular) - goods_as(:rival, standings, promoted)
+    and split.stockpiling - split.still_stored
+      == goods_as(:no_offer, standings, regular) - goods_as(:no_offer, standings, promoted)
+    and split.extra_use == promoted.sum(week => week.used) - regular.sum(week => week.used)
+    and split.waste == promoted.sum(week => week.wasted) - regular.sum(week => week.wasted)
+    and split.still_stored == (promoted.last()?.stock else 0) - (regular.last()?.stock else 0)
+}
+
+pub spec fn value_of(rates: Rates, weeks: [Goods]) -> Int {
+  range_list(0, weeks.size).sum(week => rates.of_sales(week, weeks[week].sold))
+}
+
+spec fn earned(books: Books, figure: Figure, promoted: [Goods], regular: [Goods]) -> Int {
+  value_of(books.promoted.rates(figure), promoted) - value_of(books.regular.rates(figure), regular)
+}
+
+pub spec fn money_fits(books: Books, promoted: [Goods], regular: [Goods]) -> Bool {
+  every figure: Figure { fits(earned(books, figure, promoted, regular)) }
+}
+
+pub spec fn is_money_of(books: Books, money: Money, promoted: [Goods], regular: [Goods]) -> Bool {
+  money.adds_up() and every figure: Figure {
+    money.get(figure) == earned(books, figure, promoted, regular)
+  }
+}
+
+pub spec fn weeks_fit(till: Till, weeks: [Goods]) -> Bool {
+  every at, week in weeks {
+    fits(till.rates(:takings).of_sales(at, week.sold))
+      and fits(till.rates(:margin).of_sales(at, week.sold))
+  }
+}
+
+pub spec fn are_valued(totals: [WeekTotals], till: Till) -> Bool {
+  every at, week in totals {
+    week.takings == till.rates(:takings).of_sales(at, week.sold)
+      and week.margin == till.rates(:margin).of_sales(at, week.sold)
+  }
+}
+
+// Putting money in a report keeps all that's claimed of its goods.
+pub proof fn goods_stay_true(before: Report, after: Report, standings: [List<Standing>]) {
+  require after.has_goods_of(before)
+  claim if before.is_split_by(standings) { after.is_split_by(standings) }
+  claim every run: Run {
+    if before.weeks_match_ledgers(run) { after.weeks_match_ledgers(run) }
+  }
+
+  same_goods(before.weeks_with_promotion, after.weeks_with_promotion, standings)
+  same_goods(before.weeks_without_promotion, after.weeks_without_promotion, standings)
+}
+
+pub proof fn records_stay_true(before: Report, after: Report, run: Run, diaries: [Diary?]) {
+  require after.has_goods_of(before) and before.records(run, diaries)
+  claim after.records(run, diaries)
+
+  same_goods(before.weeks(run), after.weeks(run), [])
+}
+
+proof fn same_goods(one: [WeekTotals], other: [WeekTotals], standings: [List<Standing>]) {
+  require goods(one) == goods(other)
+  claim one.size == other.size and every at, week in one {
+    week.sold == other[at].sold
+      and week.used == other[at].used
+      and week.wasted == other[at].wasted
+      and week.stock == other[at].stock
+  }
+
+  claim one.sum(week => week.sold.sum()) == other.sum(week => week.sold.sum())
+  claim one.sum(week => week.used) == other.sum(week => week.used)
+  claim one.sum(week => week.wasted) == other.sum(week => week.wasted)
+  claim every standing: Standing {
+    sold_as(standing, standings, one) == sold_as(standing, standings, other)
+  }
+}
+
+pub proof fn sums_give_goods(totals: [WeekTotals], diaries: [Diary?], products: Int) {
+  require every week, total in totals { total.sums(week, diaries) and total.sold.size == products }
+  claim goods(totals) == goods_from(diaries, totals.size, products)
+}
+
+// Whether any purchase is whole packs of one of these sizes.
+pub spec fn is_in_packs(entry: Entry, pack_units: [PackUnits]) -> Bool {
+  purchase = entry.purchase else return true
+  pack_units.get(purchase.product) is some(pack) and purchase.units % pack == 0
+}
+
+// Valuing a run's weekly sales gives the same as valuing each household's own purchases.
+pub proof fn values_agree(rates: Rates, diaries: [Diary?], weeks: Size) {
+  require every diary in diaries {
+    diary is some(kept)
+      and kept.entries.size == weeks
+      and every entry in kept.entries { is_in_packs(entry, rates.pack_units) }
+  }
+
+  claim value_of(rates, goods_from(diaries, weeks, rates.pack_units.size))
+    == diaries.sum(diary => rates.of_entries(diary?.entries else []))
+
+  products = rates.pack_units.size
+  if diaries.last() is some(some(last)) {
+    earlier = diaries[..diaries.size - 1]
+    values_agree(rates, earlier, weeks)
+    spec before = goods_from(earlier, weeks, products)
+    spec after = goods_from(diaries, weeks, products)
+    prove every week in 0..weeks {
+      rates.of_sales(week, after[week].sold)
+        == rates.of_sales(week, before[week].sold) + rates.of_entry(week, last.entries[week])
+    } by {
+      prove diaries.map(diary => entry_in(week, diary))
+        == earlier.map(diary => entry_in(week, diary)) + [last.entries[week]]
+      value_grows(rates, week, before[week].sold, last.entries[week], after[week].sold)
+    }
+  }
+}
+
+proof fn value_grows(rates: Rates, week: Int, before: [Int], entry: Entry, after: [Int]) {
+  require is_in_packs(entry, rates.pack_units), before.size == after.size == rates.pack_units.size
+  require every at, sold in before { sold >= 0 and after[at] == sold + bought_of(at, entry) }
+  claim rates.of_sales(week, after) == rates.of_sales(week, before) + rates.of_entry(week, entry)
+
+  if entry.purchase is some(purchase) {
+    at = purchase.product
+    prove after == before.with_item_at(at, before[at] + purchase.units)
+    prove after[at] / rates.pack_units[at]
+      == before[at] / rates.pack_units[at] + purchase.units / rates.pack_units[at]
+    prove rates.of_units(week, at, after[at])
+      == rates.of_units(week, at, before[at]) + rates.of_entry(week, entry)
+  }
+}
+
+// The stock that a run must have started with, if no unit appeared or vanished.
+pub spec fn opening_stock_of(weeks: [Goods]) -> Int {
+  weeks.sum(week => week.used)
+    + weeks.sum(week => week.wasted)
+    + (weeks.last()?.stock else 0)
+    - weeks.sum(week => week.sold.sum())
+}
+
+pub proof fn goods_balance(diaries: [Diary?], weeks: Size, pack_units: [PackUnits]) {
+  require weeks > 0
+  require every diary in diaries {
+    diary is some(kept)
+      and kept.entries.size == weeks
+      and every entry in kept.entries { is_in_packs(entry, pack_units) }
+  }
+
+  claim opening_stock_of(goods_from(diaries, weeks, pack_units.size))
+    == diaries.sum(diary => diary?.opening_stock else 0)
+
+  if diaries.last() is some(some(last)) {
+    earlier = diaries[..diaries.size - 1]
+    goods_balance(earlier, weeks, pack_units)
+    spec before = goods_from(earlier, weeks, pack_units.size)
+    spec after = goods_from(diaries, weeks, pack_units.size)
+    prove every week, entry in last.entries {
+      after[week].sold.sum() == before[week].sold.sum() + entry.bought()
+        and after[week].used == before[week].used + entry.used
+        and after[week].wasted == before[week].wasted + entry.wasted
+        and after[week].stock == before[week].stock + entry.stock
+    } by {
+      prove diaries.map(diary => entry_in(week, diary))
+        == earlier.map(diary => entry_in(week, diary)) + [entry]
+      sales_grow(earlier.map(diary => entry_in(week, diary)), entry, pack_units)
+    }
+
+    prove after.sum(week => week.sold.sum())
+      == before.sum(week => week.sold.sum()) + last.entries.sum(entry => entry.bought())
+    prove after.sum(week => week.used)
+      == before.sum(week => week.used) + last.entries.sum(entry => entry.used)
+    prove after.sum(week => week.wasted)
+      == before.sum(week => week.wasted) + last.entries.sum(entry => entry.wasted)
+  } else {
+    prove every week in goods_from(diaries, weeks, pack_units.size) {
+      week.sold.sum() == 0 and week.used == 0 and week.wasted == 0 and week.stock == 0
+    }
+  }
+}
+
+proof fn sales_grow(entries: [Entry], entry: Entry, pack_units: [PackUnits]) {
+  require is_in_packs(entry, pack_units)
+
+  spec before = goods_in(entries, pack_units.size).sold
+  spec after = goods_in(entries + [entry], pack_units.size).sold
+  claim after.sum() == before.sum() + entry.bought()
+
+  prove every at, sold in before { after[at] == sold + bought_of(at, entry) }
+  prove adds_purchase(before, entry, after)
+}
+
+// Every unit that's sold has one standing.
+pub proof fn standings_cover(standings: [List<Standing>], weeks: [Goods]) {
+  require standings.size == weeks.size
+  require every at, week in weeks { standings[at].size == week.sold.size }
+  claim weeks.sum(week => week.sold.sum())
+    == goods_as(:promoted, standings, weeks)
+      + goods_as(:rival, standings, weeks)
+      + goods_as(:no_offer, standings, weeks)
+
+  prove every at, week in weeks {
+    week.sold.sum()
+      == sold_in_week(:promoted, standings[at], week.sold)
+        + sold_in_week(:rival, standings[at], week.sold)
+        + sold_in_week(:no_offer, standings[at], week.sold)
+  }
+}
