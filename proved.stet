@@ -1,9 +1,13 @@
-// Rules that compare two calls of `compare`, or its two runs. None of this runs.
+// Rules that compare two calls of `compare`, its two runs, or the parts of its report. None of this
+// runs.
 
 import ./cupboard { compare, diaries_of, prices_of }
-import ./model/comparison
+import ./model/calendar
+import ./model/comparison { is_countable, of_sale, whole }
 import ./model/diary { Diary, lives_alike, look_alike }
-import ./model/report { Run, WeekTotals, entry_in }
+import ./model/money { Figure, Money }
+import ./model/report { Report, Run, WeekTotals, entry_in, goods }
+import ./model/split
 import ./model/study { Study }
 
 // Shoppers decide from prices that they have seen. If two runs show each household the same prices
@@ -113,6 +117,145 @@ pub proof fn runs_match_until_the_first_offer(study: Study, weeks: Size) {
 
   unseen_prices_change_no_week(study, :with_promotion, study, :without_promotion, weeks)
   if compare(study) returns report { comparison.weeks_before_offers_match(study, report, weeks) }
+}
+
+// The report's money is the sum of the households'.
+pub proof fn money_is_the_sum_of_the_households(study: Study, figure: Figure) {
+  claim if compare(study) returns report {
+    report.money.get(figure) == report.households.sum(home => home.money.get(figure))
+  }
+
+  if compare(study) returns report {
+    comparison.households_add_up(whole(study), figure)
+    prove every at, home in report.households {
+      home.money.get(figure) == whole(study).earned_from(at, figure)
+    }
+
+    prove report.households.map(home => home.money.get(figure))
+      == range_list(0, study.households.size).map(at => whole(study).earned_from(at, figure))
+    prove report.money.get(figure) == whole(study).earned(figure)
+  }
+}
+
+pub proof fn money_agrees_with_the_weeks(study: Study) {
+  claim if compare(study) returns report {
+    promoted = report.weeks_with_promotion
+    regular = report.weeks_without_promotion
+    report.money.takings == promoted.sum(week => week.takings) - regular.sum(week => week.takings)
+      and report.money.margin
+        == promoted.sum(week => week.margin) - regular.sum(week => week.margin)
+  }
+
+  if compare(study) returns report { comparison.weeks_add_up(whole(study), report) }
+}
+
+// A sale's margin is the whole promotion's, less what that would be with the sale dropped.
+pub proof fn dropping_a_sale_loses_its_margin(study: Study, name: Text, dropped: Study) {
+  require dropped
+    == Study { ..study, promotion: study.promotion.filter(offer => offer.sale != name) }
+  claim if compare(study) returns report {
+    if compare(dropped) returns rest {
+      every sale in report.sales {
+        if sale.name == name { sale.money.margin == report.money.margin - rest.money.margin }
+      }
+    }
+  }
+
+  comparison.margins_chain(study, name, dropped)
+  if compare(study) returns report {
+    prove report.money.get(:margin) == whole(study).earned(:margin)
+    prove every sale in report.sales {
+      sale.money.get(:margin) == of_sale(study, sale.name).earned(:margin)
+    }
+  }
+
+  if compare(dropped) returns rest {
+    prove rest.money.get(:margin) == whole(dropped).earned(:margin)
+  }
+}
+
+// Two studies that differ only in costs, funding and names have the same goods, splits, ledgers and
+// beliefs.
+pub proof fn money_and_names_change_nothing_else(one: Study, other: Study) {
+  require one.products == other.products, one.prices == other.prices
+  require one.households == other.households,
+    calendar.have_same_prices(one.promotion, other.promotion)
+  claim if compare(one) returns first {
+    if compare(other) returns second {
+      first.split == second.split
+        and (every run: Run { goods(first.weeks(run)) == goods(second.weeks(run)) })
+        and first.households.size == second.households.size
+        and every at, home in first.households {
+          home.split == second.households[at].split
+            and every run: Run { home.outcome(run) == second.households[at].outcome(run) }
+        }
+    }
+  }
+
+  calendar.same_offers_give_same_prices(one.prices, one.promotion, other.promotion)
+  split.same_offers_give_same_standings(
+    one.promotion, other.promotion, one.products, one.prices.size,
+  )
+  prove every run: Run { identical(diaries_of(one, run), diaries_of(other, run)) }
+  prove every run: Run {
+    identical(whole(one).diaries(run), whole(other).diaries(run))
+  }
+
+  if compare(one) returns first {
+    if compare(other) returns second {
+      prove every at, home in first.households { home.split == second.households[at].split }
+      same_total_split(first, second)
+    }
+  }
+}
+
+// With no costs, no valid study is refused, and every money figure is 0.
+pub proof fn no_costs_give_no_money(study: Study) {
+  require study.costs.is_empty()
+  claim is_countable(study)
+  claim if compare(study) returns report {
+    report.money == Money {}
+      and report.households.all(home => home.money == Money {})
+      and report.sales.all(sale => sale.money == Money {})
+      and every run: Run {
+        report.weeks(run).all(week => week.takings == 0 and week.margin == 0)
+      }
+  }
+
+  comparison.nothing_is_earned(whole(study))
+  prove every offer in study.promotion {
+    every figure: Figure { of_sale(study, offer.sale).earned(figure) == 0 }
+  } by {
+    comparison.nothing_is_earned(of_sale(study, offer.sale))
+  }
+
+  if compare(study) returns report {
+    prove every sale in report.sales { sale.money == Money {} } by {
+      comparison.nothing_is_earned(of_sale(study, sale.name))
+    }
+  }
+}
+
+// With no promotion, there are no sales, and nothing is earned or lost.
+pub proof fn no_promotion_earns_nothing(study: Study) {
+  require study.promotion.is_empty()
+  claim if compare(study) returns report {
+    report.money == Money {}
+      and report.households.all(home => home.money == Money {})
+      and report.sales.is_empty()
+  }
+
+  prove every figure: Figure {
+    whole(study).rates(figure, :with_promotion) == whole(study).rates(figure, :without_promotion)
+  }
+
+  prove identical(whole(study).diaries(:with_promotion), whole(study).diaries(:without_promotion))
+}
+
+proof fn same_total_split(one: Report, other: Report) {
+  require one.sums_splits(), other.sums_splits(), one.households.size == other.households.size
+  require every at, home in one.households { home.split == other.households[at].split }
+  claim one.split == other.split
 }
 
 proof fn same_totals(

@@ -47,6 +47,24 @@ pub spec fn with_offers(regular: [List<Price>], promotion: [Offer]) -> List<List
   range_list(0, regular.size).map(week => lowest_prices(regular[week], week, promotion))
 }
 
+// Whether two promotions differ only in their funding and names.
+pub spec fn have_same_prices(one: [Offer], other: [Offer]) -> Bool {
+  one.size == other.size and every at, offer in one {
+    other[at] == Offer { ..offer, funding: other[at].funding, sale: other[at].sale }
+  }
+}
+
+pub proof fn same_offers_give_same_prices(regular: [List<Price>], one: [Offer], other: [Offer]) {
+  require have_same_prices(one, other)
+  claim with_offers(regular, one) == with_offers(regular, other)
+
+  prove every week, prices in regular {
+    every product, price in prices {
+      lowest_price(price, week, product, one) == lowest_price(price, week, product, other)
+    }
+  }
+}
+
 // Returns the calendar with the offers in it. Where several prices apply, the lowest wins.
 pub fn promoted(regular: [List<Price>], promotion: [Offer]) -> List<List<Price>> {
   claim result.size == regular.size

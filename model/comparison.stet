@@ -295,3 +295,53 @@ proof fn quiet_week_matches(study: Study, week: Int, sold: [Int]) {
     }
   }
 }
+
+pub proof fn weeks_add_up(comparison: Comparison, valued: Report) {
+  require comparison.gives_weeks(valued), comparison.is_recorded_in(valued)
+  claim every run: Run {
+    valued.weeks(run).sum(week => week.takings)
+      == value_of(comparison.rates(:takings, run), comparison.goods(run))
+  }
+
+  claim every run: Run {
+    valued.weeks(run).sum(week => week.margin)
+      == value_of(comparison.rates(:margin, run), comparison.goods(run))
+  }
+}
+
+// A run's margin doesn't depend on what the run is compared with.
+pub proof fn margins_chain(study: Study, name: Str, dropped: Study) {
+  require dropped
+    == Study { ..study, promotion: study.promotion.filter(offer => offer.sale != name) }
+  claim of_sale(study, name).earned(:margin)
+    == whole(study).earned(:margin) - whole(dropped).earned(:margin)
+
+  same_margin(of_sale(study, name), :with_promotion, whole(study), :with_promotion)
+  same_margin(of_sale(study, name), :without_promotion, whole(dropped), :with_promotion)
+  same_margin(whole(study), :without_promotion, whole(dropped), :without_promotion)
+}
+
+proof fn same_margin(one: Comparison, run: Run, other: Comparison, other_run: Run) {
+  require one.offers(run) == other.offers(other_run)
+  require one.study == Study { ..other.study, promotion: one.study.promotion }
+  claim one.rates(:margin, run) == other.rates(:margin, other_run)
+  claim one.goods(run) == other.goods(other_run)
+}
+
+pub proof fn nothing_is_earned(comparison: Comparison) {
+  require comparison.study.costs.is_empty()
+  claim every figure: Figure { comparison.earned(figure) == 0 }
+  claim every figure: Figure {
+    every at in 0..comparison.study.households.size { comparison.earned_from(at, figure) == 0 }
+  }
+
+  claim every figure: Figure {
+    every run: Run {
+      every week in 0..comparison.study.prices.size { comparison.earned_in(week, figure, run) == 0 }
+    }
+  }
+
+  prove every figure: Figure {
+    every run: Run { comparison.rates(figure, run).per_pack.is_empty() }
+  }
+}

@@ -59,6 +59,23 @@ spec fn standing_of(brand: Str, week: Int, promotion: [Offer], products: [Produc
   if is_on_offer { :promoted } else { :rival }
 }
 
+pub proof fn same_offers_give_same_standings(
+  one: [Offer],
+  other: [Offer],
+  products: [Product],
+  weeks: Int,
+) {
+  require calendar.have_same_prices(one, other)
+  claim standings(one, products, weeks) == standings(other, products, weeks)
+
+  prove every week in 0..weeks {
+    every product in products {
+      standing_of(product.brand, week, one, products)
+        == standing_of(product.brand, week, other, products)
+    }
+  }
+}
+
 // How each product stands in each week, worked out once for all the households.
 pub type Reach { pub readonly standings: List<List<Standing>> }
 
