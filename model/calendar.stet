@@ -57,12 +57,6 @@ pub spec fn have_same_prices(one: [Offer], other: [Offer]) -> Bool {
 pub proof fn same_offers_give_same_prices(regular: [List<Price>], one: [Offer], other: [Offer]) {
   require have_same_prices(one, other)
   claim with_offers(regular, one) == with_offers(regular, other)
-
-  prove every week, prices in regular {
-    every product, price in prices {
-      lowest_price(price, week, product, one) == lowest_price(price, week, product, other)
-    }
-  }
 }
 
 // Returns the calendar with the offers in it. Where several prices apply, the lowest wins.

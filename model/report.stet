@@ -293,7 +293,6 @@ fn value_weeks(edit totals: List<WeekTotals>, till: Till) fails Problem {
   }
 
   for week in 0..totals.size {
-    invariant goods(totals) == goods(old totals)
     invariant weeks_fit(till, goods(old totals)[..week]) and are_valued(totals[..week], till)
 
     var tally = Tally {}
@@ -324,9 +323,6 @@ fn tally_of(totals: [WeekTotals], till: Till) -> Tally {
   var tally = Tally {}
   for week, total in totals {
     invariant tally.adds_up()
-    invariant every figure: Figure {
-      tally.get(figure) == value_of(till.rates(figure), goods(totals)[..week])
-    }
 
     till.ring_up(week, total.sold, edit tally)
   }
@@ -357,8 +353,6 @@ fn units_as(standing: Standing, reach: Reach, totals: [WeekTotals]) -> Int {
 
   var units = 0
   for week, total in totals {
-    invariant units == goods_as(standing, reach.standings, goods(totals)[..week])
-
     units += units_in_week(standing, reach.standings[week], total.sold)
   }
 

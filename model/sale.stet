@@ -94,7 +94,6 @@ fn judge(study: Study, name: Str, prices: [List<Price>], totals: [WeekTotals]) -
 
   prove judged.has_run(:without_promotion)
     and goods(usual_totals) == judged.goods(:without_promotion)
-  prove reach.standings == judged.standings()
   prove judged.is_kept_by(books)
   split = report.split_between(reach, totals, usual_totals)
   proof comparison.split_adds_up(judged, split)

@@ -67,13 +67,6 @@ pub proof fn same_offers_give_same_standings(
 ) {
   require calendar.have_same_prices(one, other)
   claim standings(one, products, weeks) == standings(other, products, weeks)
-
-  prove every week in 0..weeks {
-    every product in products {
-      standing_of(product.brand, week, one, products)
-        == standing_of(product.brand, week, other, products)
-    }
-  }
 }
 
 // How each product stands in each week, worked out once for all the households.

@@ -104,8 +104,6 @@ pub proof fn goods_stay_true(before: Report, after: Report, standings: [List<Sta
 pub proof fn records_stay_true(before: Report, after: Report, run: Run, diaries: [Diary?]) {
   require after.has_goods_of(before) and before.records(run, diaries)
   claim after.records(run, diaries)
-
-  same_goods(before.weeks(run), after.weeks(run), [])
 }
 
 proof fn same_goods(one: [WeekTotals], other: [WeekTotals], standings: [List<Standing>]) {
