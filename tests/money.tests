@@ -1,9 +1,13 @@
 // Tries the rules for money and sales on whole studies.
 
 import /cupboard { compare }
+import /model/amounts { Price, Units, max_amount }
 import /model/calendar { Offer }
+import /model/household { Household, Taste }
 import /model/money { Money }
+import /model/product { Product }
 import /model/report { Report }
+import /model/samples
 import /model/study { Study }
 import ./plain { plain_report }
 import ./studies { invented_study, varied_study, with_money, with_names }
@@ -81,4 +85,37 @@ test "a sale that's the whole promotion has the whole's figures" (seed: Int) {
   for sale in report.sales {
     expect (sale.split, sale.money) == (report.split, report.money)
   }
+}
+
+// Generated numbers lean toward the ends of their ranges, which is where sums would overflow. With
+// one household and three weeks, every figure fits.
+test "money is counted at any amounts" (
+  products: [Product; 2],
+  prices: [[Price; 2]; 3],
+  costs: [Price; 2],
+  offers: [(Price, Price); 2],
+  need: Units,
+  tastes: [Taste; 2],
+) {
+  household = Household {
+    ..samples.steady_household([]),
+    cupboard_units: max_amount,
+    min_need: need,
+    max_need: need,
+    stock_up_weeks: 1,
+    tastes: copy tastes[..],
+  }
+
+  report = compare(Study {
+    products: copy products[..],
+    prices: prices.map(row => copy row[..]),
+    promotion: List.filled_by(2, at => {
+      (price, funding) = offers[at]
+      Offer { product: at, first_week: at, last_week: 1, price, funding, sale: "{at}" }
+    }),
+    households: [household],
+    costs: copy costs[..],
+  })
+
+  expect report.households[0].money == report.money
 }
