@@ -1,6 +1,6 @@
 # The Cupboard After the Sale
 
-A library for Go that simulates shoppers who stock up, use up and learn to wait for discounts. It runs the same households with and without a promotion, and splits the extra units into brand switching, stockpiling, extra use and waste.
+A library for Go that simulates shoppers who stock up, use up and learn to wait for discounts. It runs the same households with and without a promotion, and splits the extra units into brand switching, stockpiling, extra use and waste. Given costs, it also says what the promotion, and each of its sales, earned or lost.
 
 ## Build it and try it
 You need Stet, Go 1.24 or later, and a C compiler for cgo.
@@ -11,7 +11,7 @@ cd hosts/go
 go run ./cmd/coffee -cut 25 -every 7
 ```
 
-That charts four coffee sales. Sales jump and then sag, and by the third sale they also dip beforehand, as shoppers wait for it. With `-households 100000 -every 31`, which is two years, it takes about a second and 120 MB.
+That charts four coffee sales. Sales jump and then sag, and by the third sale they also dip beforehand, as shoppers wait for it. Below the chart are the split, the money and a line for each sale. With `-households 100000 -every 31`, which is two years, it takes a few seconds and 130 MB, as it makes six runs: two, and one for each sale.
 
 To use the package from your own module, run `go mod edit -require cupboard@v0.0.0 -replace cupboard=PATH/hosts/go`, and import `"cupboard"`.
 
@@ -38,7 +38,7 @@ fmt.Printf("%+v\n", report.Split)
 
 Of the 40 units that the sale sold, 10 were taken from the other brand that week and 20 were borrowed from later weeks. Only 10 were new sales for the shop, and 4 of those were thrown away.
 
-A study covers one category, in one measure, such as grams or cups. [types.go](hosts/go/types.go) describes each field. The report also has weekly totals for charts, and each household's split, stock ledger and final beliefs. Households don't affect each other, so run one alone to see its weeks.
+A study covers one category, in one measure, such as grams or cups. [types.go](hosts/go/types.go) describes each field. The report also has weekly totals for charts, and each household's split, money, stock ledger and final beliefs. Households don't affect each other, so run one alone to see its weeks.
 
 If a number is out of range, the error says where the first one is: `cupboard: Households[2].TripPercent is 101, but must be from 0 to 100`.
 
@@ -56,7 +56,71 @@ A brand is promoted in a week when an offer for any of its products covers that 
 | `Waste` | How much more spoiled, over the whole calendar |
 | `StillStored` | How much more is in the cupboards at the end. If it's large, add quiet weeks to the calendar. |
 
-When one sale closely follows another, a rival's sag from its own earlier sale counts as switching. To judge one sale by itself, put the others in the regular calendar (`Prices`), and leave just that one in `Promotion`. The others then happen in both runs.
+When one sale closely follows another, a rival's sag from its own earlier sale counts as switching. To judge one sale by itself, [give it a name](#each-sale).
+
+## Money
+A study may give `Costs`, which is what the shop pays for one pack of each product. An offer may give `Funding`, which is what the supplier pays the shop for each pack sold. Both are in coins, and shoppers see neither. With no costs, every money figure is 0.
+
+A pack's margin is its price, less its cost, plus its funding. Its funding is the largest among the offers for that product and week that have exactly the price paid, or else 0. Its *usual margin* is that week's price in the run without, less its cost.
+
+Each week of each run gives its `Takings` and `Margin`. The report and each household give a `Money`, whose figures can be negative:
+
+| Figure | What it is |
+|-|-|
+| `Takings` | What shoppers paid in the run with, less the run without |
+| `Margin` | The same for the margin. It's exactly `Gained` − `Switched` − `Borrowed` − `Discount` + `Funding`. |
+| `Gained` | The packs that each week's promoted brands gained, at their usual margin |
+| `Switched` | The packs that each week's rivals lost, at their usual margin |
+| `Borrowed` | The packs lost in the weeks with no offer, at their usual margin |
+| `Discount` | For every pack sold in the run with, how far its price was below that in the run without |
+| `Funding` | What suppliers paid in the run with, less the run without |
+
+Stock left in cupboards gets no value. So if `StillStored` is large, the money leaves out purchases that it would have replaced, and you should add quiet weeks to the calendar.
+
+If any figure doesn't fit in a signed 64 bits, the error is `cupboard: the money is too large to count`.
+
+## Each sale
+An offer may give a name, as `Sale`. Offers with exactly the same name are one sale, whatever their products and weeks, and an empty name is no sale. The report's `Sales` has each one's `Name`, `Split` and `Money`, over all the households, in the order of their first offers in `Promotion`.
+
+A sale is judged by the whole promotion, against the promotion without that sale. All other offers, named or not, happen in both runs with their funding, and households learn from them. Only the sale's own offers make a brand promoted, or make a week one with an offer. So a sale's `Margin` is exactly the whole promotion's, less what that would be with the sale dropped.
+
+**Sales affect each other, so they needn't add up to the whole.** Here are two, a week apart:
+
+```go
+report, err := cupboard.Compare(cupboard.Study{
+	Products: []cupboard.Product{
+		{Brand: "Alder", PackUnits: 10, ShelfLifeWeeks: 50},
+		{Brand: "Birch", PackUnits: 10, ShelfLifeWeeks: 50},
+	},
+	Prices: [][]int64{{200, 220}, {200, 220}, {200, 220}, {200, 220}, {200, 220}},
+	Promotion: []cupboard.Offer{
+		{Product: 1, FirstWeek: 1, LastWeek: 1, Price: 160, Funding: 40, Sale: "Easter"},
+		{Product: 0, FirstWeek: 2, LastWeek: 2, Price: 150, Funding: 10, Sale: "Spring"},
+	},
+	Households: []cupboard.Household{{
+		CupboardUnits: 100, MinNeed: 10, MaxNeed: 10,
+		TripPercent: 100, CoverWeeks: 1, StockUpWeeks: 1, SalePercent: 10,
+		Tastes: []cupboard.Taste{{Worth: 300, NormalPrice: 200}, {Worth: 300, NormalPrice: 220}},
+	}},
+	Costs: []int64{120, 150},
+})
+if err != nil {
+	log.Fatal(err)
+}
+fmt.Printf("%+v\n", report.Money)
+for _, sale := range report.Sales {
+	fmt.Println(sale.Name, sale.Split.ExtraUnits, sale.Money.Margin)
+}
+// {Takings:-170 Margin:-130 Gained:210 Switched:80 Borrowed:160 Discount:230 Funding:130}
+// Easter 30 -10
+// Spring 10 -40
+```
+
+The promotion sold three packs of Birch, which would usually earn 210. They replaced one pack of Alder in Easter's week (80), and two in later weeks with no offer (160). The price cuts cost 230, and suppliers paid back 130, so the margin fell by 130.
+
+Dropping Easter wins back only 10 of that, as the household would stock up in Spring instead. Dropping Spring wins back 40, and dropping both wins back all 130.
+
+Each sale takes one more run of the households. The sales are judged one at a time, so they add little memory.
 
 ## A household's week
 Its seed decides whether it shops and how much it needs, and both runs get the same draws.
@@ -85,18 +149,29 @@ These hold for every call that returns a report, in both of its runs.
 **Prices**
 - Each price with the promotion is the lowest of the regular price and the offers for that product and week.
 - A household only buys on a trip, in whole packs, at no more than they're worth to it.
-- Shoppers decide from prices that they have seen. If two runs have the same products and households, and show each household the same prices on its trips up to some week, their weekly totals are the same until then. So neither future prices, missed prices nor the calendar's length can affect those weeks, and the two runs of a study match until its first offer.
+- Shoppers decide from prices that they have seen. If two runs have the same products and households, and show each household the same prices on its trips up to some week, their weekly totals of goods are the same until then. So neither future prices, missed prices nor the calendar's length can affect those weeks, and the two runs of a study match until its first offer, money included.
 - If two runs have the same products and length, and show a household the same prices on all of its trips, it ends with the same ledger and beliefs, whoever else is in the study.
-- With no promotion, the two runs have the same weekly totals, ledgers and beliefs, and every split is zero.
+- With no promotion, the two runs have the same weekly totals, ledgers and beliefs, every split and `Money` is zero, and there are no sales.
 
 **The split**
 - Each figure of a household's split is what the table above says, going by that household's own two runs. The total split is the sum of the households'.
 - The four parts add up to the extra units, for each household and in total.
 - The total extra units, switching and stockpiling are what the report's weekly sales give under each week's own offers, with `StillStored` added to stockpiling. So a week's share of the extra units or of switching depends only on that week's offers and what was bought in it in the two runs.
 
-It's also proved that a study with its numbers in range is refused exactly when its parts don't fit together, as when a price is missing or the opening stock is too large.
+**Money**
+- Each week's takings and margin, and each figure of the report's and the households' `Money`, are exactly what [Money](#money) says, going by what was bought in the two runs. With no costs, they're all 0.
+- In every `Money`, a sale's included, the margin is gained − switched − borrowed − discount + funding.
+- The report's `Money` is the sum of the households', and its takings and margin are the differences between the two runs' weekly ones.
+- Two studies that differ only in costs, funding and names have the same weekly goods, ledgers and beliefs, and the same split for each household and in total.
 
-The claims are on `compare` in cupboard.stet, and on `live` and `live_week` in model/diary.stet. Those that compare two runs are in proved.stet.
+**Each sale**
+- Each name is listed once, in the order of its first offer.
+- A sale's split and money are what the two tables say, going by the same households' runs with the whole promotion and with that sale dropped. Its split's four parts add up to its extra units.
+- A sale's margin is the report's, less the margin in the report of the same study with that sale dropped.
+
+It's also proved that a study with its numbers in range is refused exactly when its parts don't fit together, as when a price is missing or the opening stock is too large, or when one of its report's money figures wouldn't fit in 64 bits. That can't happen with no costs.
+
+The claims are on `compare` in cupboard.stet, and on `live` and `live_week` in model/diary.stet. Those that compare two runs, or the parts of a report, are in proved.stet. The rules for money that they use are in model/rates.stet and model/comparison.stet.
 
 **One trip.** These are proved of the steps in model/belief.stet and model/shopping.stet. That a run takes those steps with the right values is only tested.
 - While a household expects a sale, one that comes on time doesn't change its idea of the gap, however long it has been at home. Nor does any trip stretch that gap by more than half.
@@ -104,10 +179,10 @@ The claims are on `compare` in cupboard.stet, and on `live` and `live_week` in m
 - If it keeps any cover, has less than its average week's need and expects no sale, it buys something, unless no pack that it would pay for fits.
 
 ## What's only tested, or checked at run time
-- The proofs only limit what a household may do. Within those limits, which product it picks, how much it buys, how much extra it uses and what it learns are tested, with worked examples and against a separate plain version. That's compared with the whole report, final beliefs included, on generated studies of up to 6 products, 45 weeks and 4 households.
+- The proofs only limit what a household may do. Within those limits, which product it picks, how much it buys, how much extra it uses and what it learns are tested, with worked examples and against a separate plain version. That's compared with the whole report, final beliefs, money and sales included, on generated studies of up to 6 products, 45 weeks and 4 households.
 - The proofs take a household's trips to be the ones that its seed draws. That trips and needs come as often as it says is tested. The plain version uses the same draws.
 - Which fault a refusal names, and its wording, are tested. The Go package has a copy of the limits, to say which number is out of range. A test compares it with the library's, for every field and at both ends.
-- The proofs end where Go takes over. The Go package, which copies studies in and reports out, is tested. That includes calls at the same time, calls that the library stops, a study of 100,000 households, and amounts beyond 32 bits in each figure of the report. That a call keeps no memory is tested on Linux.
-- Each number's range, and each brand's UTF-8, is checked as it comes in. Overflow and indexes are checked at run time, and `Compare` returns an error if a check fails. That none fails for a valid study is only tested, with amounts up to the largest. At those amounts, a total can overflow once households times weeks reaches about nine billion.
+- The proofs end where Go takes over. The Go package, which copies studies in and reports out, is tested. That includes calls at the same time, calls that the library stops, a study of 100,000 households, and amounts beyond 32 bits in each figure of the report. That a call keeps no memory, and that many sales need little more of it than one does, is tested on Linux. How long a call takes was only measured by hand.
+- Each number's range, and each name's UTF-8, is checked as it comes in. Overflow and indexes are checked at run time, and `Compare` returns an error if a check fails. That none fails for a valid study is only tested, with amounts up to the largest. At those amounts, a total of goods can overflow once households times weeks reaches about nine billion.
 
 The library is cupboard.stet and model/. test/hosts.sh runs the Go tests.
