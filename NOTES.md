@@ -1,11 +1,11 @@
 # Notes
 
 ## Open questions
-None.
+- **What should a household do when it wants some of a multi-buy, but has no room for the minimum?** Taking the minimum would break rule 5, and taking fewer at that price would break rule 18. For now it passes that product over, as it does a pack that doesn't fit, and takes the best one whose minimum does fit, or goes without. It can't buy a single pack at the regular price, since the lowest price wins and brings its minimum. So a large minimum can lose a brand its own customers. If they should pay the regular price instead, a product needs several prices in one week, and the rules for money have to say so.
 
 ## Rules that must always hold
 1. No unit appears or vanishes. For each household, opening stock plus purchases equals use, waste and closing stock, exactly.
-2. Shoppers decide from prices that they have seen, never from the future calendar.
+2. Shoppers decide from prices and minimums that they have seen, never from the future calendar.
 3. With no promotion, the two runs match exactly.
 4. Brand switching, stockpiling, extra use and waste add up to the extra units exactly, for each household, for each sale and in total.
 5. A cupboard never holds more than fits, and nothing is used after it has spoiled.
@@ -21,11 +21,15 @@ None.
 15. Costs, funding and sale names change nothing in a report but its money and its list of sales.
 16. A money figure is never wrong. If one doesn't fit in a signed 64 bits, the call returns an error.
 17. A study with no costs or names spends next to no time on them. Each sale adds about one run's time, and memory doesn't grow as households times sales.
+18. Nobody gets a multi-buy's price on fewer packs than its minimum. Where several offers have that price, the smallest minimum counts, and the regular price has none.
+19. A study with no MinPacks above 1 gives the report that plain price cuts give, about as fast.
 
 ## Other rules
 - A brand's pack sizes count together, so a move from its small pack to its large one isn't switching. Nor is a move between two brands that are promoted in the same week.
 - Of two equally good products, a household takes the one that's listed first.
 - If its best pack doesn't fit just now, it takes the best one that does, even from another brand.
+- A minimum only matters once it wants some of its pick. If it wants none of a multi-buy, it buys nothing, even if the minimum wouldn't have fitted.
+- It learns a multi-buy's price but not its minimum, so it may wait for one that it will have no room for.
 - When it tops up, it counts all of its stock, even what's about to spoil.
 - A need that goes unmet is lost, and isn't made up later.
 - Steps of learning are rounded up, to a whole coin or week. Savings are rounded down to a whole percent, and stocking up to whole weeks.
