@@ -15,6 +15,8 @@ pub type PackUnits = Int where 1 <= it <= max_amount
 // The price of one pack, in the currency's smallest coin.
 pub type Price = Int where 0 <= it <= max_amount
 
+pub type Packs = Int where 0 <= it <= max_amount
+
 pub type Weeks = Int where 0 <= it <= max_amount
 
 pub type Percent = Int where 0 <= it <= 100

@@ -1,6 +1,6 @@
 // A promotion, and the price calendar that it leads to. Weeks and products count from 0.
 
-import ./amounts { Price, Weeks }
+import ./amounts { Packs, Price, Weeks }
 
 // A price for one product, from `first_week` to `last_week`, including both.
 pub data Offer {
@@ -11,6 +11,9 @@ pub data Offer {
 
   // What the supplier pays the shop for each pack that's sold at this price.
   funding: Price = 0,
+
+  // The fewest packs that get this price on one trip. 0 and 1 both mean no minimum.
+  min_packs: Packs = 0,
 
   // Offers with exactly the same name are one sale. An empty name is no sale.
   sale: Text = "",

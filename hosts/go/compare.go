@@ -151,6 +151,7 @@ func offerToC(pins *runtime.Pinner, o Offer) C.cupboard_Offer {
 		last_week:  C.int64_t(o.LastWeek),
 		price:      C.int64_t(o.Price),
 		funding:    C.int64_t(o.Funding),
+		min_packs:  C.int64_t(o.MinPacks),
 		sale:       textToC(pins, o.Sale),
 	}
 }

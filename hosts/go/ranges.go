@@ -79,6 +79,7 @@ func findInOffer(o Offer) *outOfRange {
 		amount.check(".LastWeek", int64(o.LastWeek)),
 		amount.check(".Price", o.Price),
 		amount.check(".Funding", o.Funding),
+		amount.check(".MinPacks", o.MinPacks),
 	)
 }
 

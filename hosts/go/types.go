@@ -30,6 +30,7 @@ type Offer struct {
 	FirstWeek, LastWeek int
 	Price               int64
 	Funding             int64  // What the supplier pays the shop for each pack that's sold at this price.
+	MinPacks            int64  // The fewest packs that get this price on one trip. 0 and 1 mean no minimum.
 	Sale                string // Offers with exactly the same name are one sale. An empty name is no sale.
 }
 
