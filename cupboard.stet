@@ -1,7 +1,6 @@
 // Simulates shoppers with and without a promotion, to show where its extra sales came from.
 
-import ./model/amounts { Price }
-import ./model/calendar
+import ./model/calendar { ShelfPrice }
 import ./model/comparison { is_countable, whole }
 import ./model/diary { Diary }
 import ./model/luck
@@ -15,14 +14,14 @@ import ./model/study { Problem, Study }
 import ./model/till { Books, Till }
 
 // The prices in one of a study's two runs.
-pub spec fn prices_of(study: Study, run: Run) -> List<List<Price>> {
+pub spec fn prices_of(study: Study, run: Run) -> List<List<ShelfPrice>> {
   claim result.size == study.prices.size
   claim every week, prices in result { prices.size == study.prices[week].size }
 
   if run is :with_promotion {
     calendar.with_offers(study.prices, study.promotion)
   } else {
-    study.prices
+    calendar.with_offers(study.prices, [])
   }
 }
 
@@ -92,11 +91,12 @@ export fn compare(study: Study) -> Report fails Problem {
   study.check()
   weeks = study.prices.size
   promoted_prices = calendar.promoted(study.prices, study.promotion)
-  prove if study.promotion.is_empty() { promoted_prices == study.prices }
+  regular_prices = calendar.promoted(study.prices, [])
+  prove if study.promotion.is_empty() { promoted_prices == regular_prices }
   reach = Reach(study.promotion, study.products, weeks)
   books = Books {
-    promoted: Till(study, reach, study.promotion, promoted_prices, study.prices),
-    regular: Till(study, reach, [], study.prices, study.prices),
+    promoted: Till(study, reach, study.promotion, promoted_prices, regular_prices),
+    regular: Till(study, reach, [], regular_prices, regular_prices),
   }
 
   prove every run: Run { whole(study).prices(run) == prices_of(study, run) }
@@ -121,7 +121,7 @@ export fn compare(study: Study) -> Report fails Problem {
 
     shared_luck = luck.draw(household, weeks)
     promoted = diary.live(household, study.products, promoted_prices, shared_luck)
-    regular = diary.live(household, study.products, study.prices, shared_luck)
+    regular = diary.live(household, study.products, regular_prices, shared_luck)
     prove identical(diaries_of(study, :with_promotion)[done], promoted)
     prove identical(diaries_of(study, :without_promotion)[done], regular)
 

@@ -112,7 +112,7 @@ pub proof fn runs_match_until_the_first_offer(study: Study, weeks: Size) {
 
   // Until then the two calendars are the same.
   prove every week in 0..weeks {
-    prices_of(study, :with_promotion)[week] == study.prices[week]
+    prices_of(study, :with_promotion)[week] == prices_of(study, :without_promotion)[week]
   }
 
   unseen_prices_change_no_week(study, :with_promotion, study, :without_promotion, weeks)

@@ -1,7 +1,7 @@
 // Says what a report's money and sales should be, from the study alone. None of this runs.
 
 import ./amounts { Price }
-import ./calendar { Offer }
+import ./calendar { Offer, ShelfPrice }
 import ./diary { Diary }
 import ./money { Figure, Money, fits }
 import ./rates { Rates, rates_for }
@@ -31,7 +31,7 @@ spec fn Comparison.offers(self, run: Run) -> List<Offer> {
   if run is :with_promotion { @study.promotion } else { @others }
 }
 
-pub spec fn Comparison.prices(self, run: Run) -> List<List<Price>> {
+pub spec fn Comparison.prices(self, run: Run) -> List<List<ShelfPrice>> {
   claim result.size == @study.prices.size
   claim every week, prices in result { prices.size == @study.prices[week].size }
 
@@ -144,7 +144,7 @@ pub spec fn Comparison.has_run(self, run: Run) -> Bool {
 }
 
 // Whether these are the prices and the goods of the run with the whole promotion.
-pub spec fn Comparison.is_run_as(self, prices: [List<Price>], totals: [WeekTotals]) -> Bool {
+pub spec fn Comparison.is_run_as(self, prices: [List<ShelfPrice>], totals: [WeekTotals]) -> Bool {
   prices == @prices(:with_promotion)
     and @has_run(:with_promotion)
     and goods(totals) == @goods(:with_promotion)

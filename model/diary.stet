@@ -2,8 +2,9 @@
 
 part proofs/dates, proofs/replay
 
-import ./amounts { Price, Units }
+import ./amounts { Units }
 import ./belief { Belief, Outlook }
+import ./calendar { ShelfPrice }
 import ./household { Household }
 import ./luck { Luck }
 import ./product { Product }
@@ -113,9 +114,9 @@ fn Shopper.shop(
   household: Household,
   products: [Product],
   week: Int,
-  prices: [Price],
+  prices: [ShelfPrice],
 ) -> Purchase? {
-  for at, edit belief in @beliefs { belief.watch_for_sale(household, week, prices[at]) }
+  for at, edit belief in @beliefs { belief.watch_for_sale(household, week, prices[at].per_pack) }
 
   purchase = shopping.decide(household, products, week, prices, @beliefs, @stock)
   if purchase is some(bought) {
@@ -125,7 +126,7 @@ fn Shopper.shop(
 
   // This comes last, so that today's prices are judged by what was normal before them.
   for at, edit belief in @beliefs {
-    belief.adjust_normal_price(prices[at], household.learning_percent)
+    belief.adjust_normal_price(prices[at].per_pack, household.learning_percent)
   }
 
   purchase
@@ -137,7 +138,7 @@ fn Shopper.live_week(
   household: Household,
   products: [Product],
   week: Int,
-  prices: [Price],
+  prices: [ShelfPrice],
   luck: Luck,
 ) -> Entry {
   claim result.stock == @stock.units and @stock.capacity == old @stock.capacity
@@ -157,7 +158,7 @@ fn Shopper.outlooks(self) -> List<Outlook> { @beliefs.map(belief => belief.outlo
 pub fn live(
   household: Household,
   products: [Product],
-  calendar: [List<Price>],
+  calendar: [List<ShelfPrice>],
   luck: [Luck],
 ) -> Diary {
   require luck.size == calendar.size
@@ -211,7 +212,7 @@ pub fn live(
 
 // A household's diary, with its own luck. It's only for claims, and is optional because a proof
 // takes that to be none if a call doesn't return.
-pub fn life(household: Household, products: [Product], calendar: [List<Price>]) -> Diary? {
+pub fn life(household: Household, products: [Product], calendar: [List<ShelfPrice>]) -> Diary? {
   live(household, products, calendar, luck.draw(household, calendar.size))
 }
 
@@ -221,8 +222,8 @@ pub fn life(household: Household, products: [Product], calendar: [List<Price>]) 
 pub proof fn only_seen_prices_matter(
   household: Household,
   products: [Product],
-  one: [List<Price>],
-  other: [List<Price>],
+  one: [List<ShelfPrice>],
+  other: [List<ShelfPrice>],
   luck: [Luck],
   other_luck: [Luck],
   weeks: Size,
@@ -252,8 +253,8 @@ pub proof fn only_seen_prices_matter(
 // in.
 pub spec fn look_alike(
   household: Household,
-  one: [List<Price>],
-  other: [List<Price>],
+  one: [List<ShelfPrice>],
+  other: [List<ShelfPrice>],
   weeks: Int,
 ) -> Bool {
   weeks <= min(one.size, other.size) and every week in 0..weeks {
@@ -265,8 +266,8 @@ pub spec fn look_alike(
 pub proof fn lives_alike(
   household: Household,
   products: [Product],
-  one: [List<Price>],
-  other: [List<Price>],
+  one: [List<ShelfPrice>],
+  other: [List<ShelfPrice>],
   weeks: Size,
 ) {
   require look_alike(household, one, other, weeks)

@@ -3,7 +3,7 @@ import ./stock { Lot }
 
 // Runs a household that has one product to choose from. It stays at home when there's no price.
 fn diary_of(household: Household, only: Product, prices: [Int?]) -> Diary {
-  calendar: List<List<Price>> = prices.map(price => [price else 0])
+  calendar: List<List<ShelfPrice>> = prices.map(price => [ShelfPrice { per_pack: price else 0 }])
   luck = prices.map(price => Luck { goes_shopping: price is not none, need: 10, rounding: 0 })
   live(household, [only], calendar, luck)
 }

@@ -1,7 +1,7 @@
 // The rules for money, in the terms that the claims use. None of this runs.
 
-import ./amounts { PackUnits, Price }
-import ./calendar { Offer }
+import ./amounts { PackUnits }
+import ./calendar { Offer, ShelfPrice }
 import ./diary { Entry }
 import ./money { Figure }
 import ./split { Standing }
@@ -37,19 +37,19 @@ pub spec fn rates_for(
   study: Study,
   standings: [List<Standing>],
   offers: [Offer],
-  prices: [List<Price>],
-  usual_prices: [List<Price>],
+  prices: [List<ShelfPrice>],
+  usual_prices: [List<ShelfPrice>],
 ) -> Rates {
   weeks = if study.costs.is_empty() { 0 } else { prices.size }
   Rates {
     pack_units: study.products.map(product => product.pack_units),
     per_pack: range_list(0, weeks).map(week => range_list(0, study.products.size).map(at => {
-      price = prices.get(week)?.get(at) else 0
+      price = prices.get(week)?.get(at)?.per_pack else 0
       rate(
         figure,
         standings.get(week)?.get(at) else :no_offer,
         price,
-        usual_prices.get(week)?.get(at) else 0,
+        usual_prices.get(week)?.get(at)?.per_pack else 0,
         study.costs.get(at) else 0,
         calendar.funding_of(price, week, at, offers),
       )

@@ -1,7 +1,6 @@
 // Judges one sale by the whole promotion, against the promotion without that sale.
 
-import ./amounts { Price }
-import ./calendar { Offer }
+import ./calendar { Offer, ShelfPrice }
 import ./comparison { of_sale, sales_fit, whole }
 import ./diary
 import ./luck
@@ -37,7 +36,7 @@ fn names(promotion: [Offer]) -> List<Text> {
 }
 
 // `prices` and `totals` are those of the run with the whole promotion.
-pub fn judge_all(study: Study, prices: [List<Price>], totals: [WeekTotals]) -> List<SaleReport>
+pub fn judge_all(study: Study, prices: [List<ShelfPrice>], totals: [WeekTotals]) -> List<SaleReport>
     fails Problem {
   proved require study.is_valid() and whole(study).is_run_as(prices, totals)
   claim if sales_fit(study) {
@@ -71,7 +70,7 @@ pub spec fn are_sales_of(study: Study, sales: [SaleReport]) -> Bool {
 
 // The weekly totals say all that a sale's figures need, so only the run without it is new, and no
 // diary is kept.
-fn judge(study: Study, name: Str, prices: [List<Price>], totals: [WeekTotals]) -> SaleReport
+fn judge(study: Study, name: Str, prices: [List<ShelfPrice>], totals: [WeekTotals]) -> SaleReport
     fails Problem {
   spec judged = of_sale(study, name)
   proved require prices.size > 0 and whole(study).is_run_as(prices, totals)
@@ -101,7 +100,7 @@ fn judge(study: Study, name: Str, prices: [List<Price>], totals: [WeekTotals]) -
 }
 
 // Runs each household through a calendar, with the luck that it has in every run.
-fn totals_under(study: Study, prices: [List<Price>]) -> List<WeekTotals> {
+fn totals_under(study: Study, prices: [List<ShelfPrice>]) -> List<WeekTotals> {
   spec diaries = study.households.map(household => diary.life(household, study.products, prices))
   claim diaries.all(life => life is not none)
   claim goods(result) == goods_from(diaries, prices.size, study.products.size)

@@ -2,6 +2,7 @@
 
 import ./amounts { PackUnits, Price, Units, Weeks }
 import ./belief { Belief }
+import ./calendar { ShelfPrice }
 import ./household { Household, Taste }
 import ./product { Product }
 import ./stock { Stock }
@@ -14,11 +15,11 @@ pub spec fn Purchase.is_acceptable(
   self,
   household: Household,
   products: [Product],
-  prices: [Price],
+  prices: [ShelfPrice],
 ) -> Bool {
   @product < min(products.size, min(prices.size, household.tastes.size))
     and @units % products[@product].pack_units == 0
-    and prices[@product] <= household.tastes[@product].worth
+    and prices[@product].per_pack <= household.tastes[@product].worth
 }
 
 // Whether the household would pay today's price for this product, and has room for a pack.
@@ -26,13 +27,13 @@ spec fn is_buyable(
   at: Int,
   tastes: [Taste],
   products: [Product],
-  prices: [Price],
+  prices: [ShelfPrice],
   room: Int,
 ) -> Bool {
   0 <= at < min(products.size, min(prices.size, tastes.size))
     and products[at].pack_units <= room
     and tastes[at].worth > 0
-    and prices[at] <= tastes[at].worth
+    and prices[at].per_pack <= tastes[at].worth
 }
 
 // A price as a share of what the pack is worth, which makes brands and pack sizes comparable. It's
@@ -61,11 +62,11 @@ fn Cost.saving_on(self, other: Cost) -> Int? {
 data Deal { product: Size, cost: Cost }
 
 // Returns the best value among the packs that fit in `room`. A tie goes to the earlier product.
-fn best_deal(tastes: [Taste], products: [Product], prices: [Price], room: Units) -> Deal? {
+fn best_deal(tastes: [Taste], products: [Product], prices: [ShelfPrice], room: Units) -> Deal? {
   claim if result is some(deal) {
     deal.product < min(products.size, min(prices.size, tastes.size))
       and products[deal.product].pack_units <= room
-      and prices[deal.product] <= tastes[deal.product].worth
+      and prices[deal.product].per_pack <= tastes[deal.product].worth
   }
 
   claim (result is none)
@@ -74,7 +75,7 @@ fn best_deal(tastes: [Taste], products: [Product], prices: [Price], room: Units)
   var best: Deal? = none
   for at, product in products {
     if product.pack_units > room { continue }
-    offered = cost(tastes[at], prices[at]) else continue
+    offered = cost(tastes[at], prices[at].per_pack) else continue
     if best is some(deal) and not offered.is_below(deal.cost) { continue }
     best = Deal { product: at, cost: offered }
   }
@@ -144,7 +145,7 @@ pub fn decide(
   household: Household,
   products: [Product],
   week: Int,
-  prices: [Price],
+  prices: [ShelfPrice],
   beliefs: [Belief],
   stock: Stock,
 ) -> Purchase? {

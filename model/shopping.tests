@@ -6,7 +6,8 @@ fn buys(household: Household, products: [Product], prices: [Price], held: Int = 
   var stock = Stock(household.cupboard_units)
   stock.add(Lot { units: held, weeks_left: 100 })
   beliefs = household.tastes.map(taste => Belief(taste.normal_price))
-  purchase = try decide(household, products, 0, prices, beliefs, stock)
+  shelf = prices.map(per_pack => ShelfPrice { per_pack })
+  purchase = try decide(household, products, 0, shelf, beliefs, stock)
   (purchase.product, purchase.units)
 }
 

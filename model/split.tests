@@ -10,7 +10,8 @@ fn split_of(products: [Product], offer: Offer, weeks: Size, worth: Int = 300) ->
   regular = List.filled(weeks, prices)
   luck = List.filled(weeks, Luck { goes_shopping: true, need: 10, rounding: 0 })
   promoted = diary.live(household, products, calendar.promoted(regular, [offer]), luck)
-  Reach([offer], products, weeks).split(promoted, diary.live(household, products, regular, luck))
+  usual = diary.live(household, products, calendar.promoted(regular, []), luck)
+  Reach([offer], products, weeks).split(promoted, usual)
 }
 
 const second_week = Offer { product: 1, first_week: 1, last_week: 1, price: 150 }

@@ -1,7 +1,7 @@
 // Puts a value on what was bought. No shopper sees any of this.
 
 import ./amounts { PackUnits, Price }
-import ./calendar { Offer }
+import ./calendar { Offer, ShelfPrice }
 import ./diary { Diary, Entry }
 import ./money { Figure, Money, Tally, fits }
 import ./rates { Rates, rate, rates_for }
@@ -33,8 +33,8 @@ pub fn Till.new(
   study: Study,
   reach: Reach,
   offers: [Offer],
-  prices: [List<Price>],
-  usual_prices: [List<Price>],
+  prices: [List<ShelfPrice>],
+  usual_prices: [List<ShelfPrice>],
 ) -> Till {
   claim every figure: Figure {
     result.rates(figure) == rates_for(figure, study, reach.standings, offers, prices, usual_prices)
@@ -49,8 +49,8 @@ pub fn Till.new(
         study.products.size,
         at => one_pack(
           reach.standings[week][at],
-          prices[week][at],
-          usual_prices[week][at],
+          prices[week][at].per_pack,
+          usual_prices[week][at].per_pack,
           study.costs[at],
           funding[at],
         ),

@@ -16,7 +16,7 @@ fn step(
   household: Household,
   products: [Product],
   week: Int,
-  prices: [Price],
+  prices: [ShelfPrice],
   luck: Luck,
 ) -> Snapshot? {
   entry = shopper.live_week(household, products, week, prices, luck)
@@ -27,7 +27,7 @@ fn step(
 spec fn replay(
   household: Household,
   products: [Product],
-  calendar: [List<Price>],
+  calendar: [List<ShelfPrice>],
   luck: [Luck],
   weeks: Int,
 ) -> Snapshot? {
