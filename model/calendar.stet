@@ -25,8 +25,10 @@ spec fn Offer.applies_to(self, week: Int, product: Int) -> Bool {
   @product == product and @first_week <= week <= @last_week
 }
 
+pub type Minimum = Packs where it >= 1
+
 // What a shopper sees for one product in one week. It can't be bought in fewer than `min_packs`.
-pub data ShelfPrice { per_pack: Price, min_packs: Packs = 1 }
+pub data ShelfPrice { per_pack: Price, min_packs: Minimum = 1 }
 
 fn Offer.shelf_price(self) -> ShelfPrice {
   ShelfPrice { per_pack: @price, min_packs: max(@min_packs, 1) }
@@ -40,7 +42,7 @@ fn ShelfPrice.beats(self, other: ShelfPrice) -> Bool {
 // The rule for one price: it's the lowest of the regular price and the offers that apply. The
 // regular price has no minimum, and any other has the smallest among the offers at that price.
 spec fn lowest_price(regular: Price, week: Int, product: Int, promotion: [Offer]) -> ShelfPrice {
-  claim result.per_pack <= regular and result.min_packs >= 1
+  claim result.per_pack <= regular
   claim every offer in promotion {
     if offer.applies_to(week, product) {
       result.per_pack <= offer.price

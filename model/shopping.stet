@@ -10,7 +10,7 @@ import ./stock { Stock }
 // Whole packs of the product at this position.
 pub data Purchase { product: Size, units: Units }
 
-// Whether it's whole packs, at a price that the household is willing to pay.
+// Whether it's whole packs, no fewer than the minimum, at a price that the household will pay.
 pub spec fn Purchase.is_acceptable(
   self,
   household: Household,
@@ -19,19 +19,28 @@ pub spec fn Purchase.is_acceptable(
 ) -> Bool {
   @product < min(products.size, min(prices.size, household.tastes.size))
     and @units % products[@product].pack_units == 0
+    and @units >= prices[@product].min_packs * products[@product].pack_units
     and prices[@product].per_pack <= household.tastes[@product].worth
 }
 
-// Whether the household would pay today's price for this product, and has room for a pack.
+// What has to fit in the cupboard for a product to be considered.
+type Fit = one_pack | minimum
+
+fn units_to_fit(fit: Fit, product: Product, price: ShelfPrice) -> Int {
+  if fit is :minimum { price.min_packs * product.pack_units } else { product.pack_units }
+}
+
+// Whether the household would pay today's price for this product, and has room for it.
 spec fn is_buyable(
   at: Int,
   tastes: [Taste],
   products: [Product],
   prices: [ShelfPrice],
   room: Int,
+  fit: Fit,
 ) -> Bool {
   0 <= at < min(products.size, min(prices.size, tastes.size))
-    and products[at].pack_units <= room
+    and products[at].pack_units * (if fit is :minimum { prices[at].min_packs } else { 1 }) <= room
     and tastes[at].worth > 0
     and prices[at].per_pack <= tastes[at].worth
 }
@@ -61,20 +70,26 @@ fn Cost.saving_on(self, other: Cost) -> Int? {
 // A product that the household would buy at some price.
 data Deal { product: Size, cost: Cost }
 
-// Returns the best value among the packs that fit in `room`. A tie goes to the earlier product.
-fn best_deal(tastes: [Taste], products: [Product], prices: [ShelfPrice], room: Units) -> Deal? {
+// Returns the best value among the products that fit in `room`. A tie goes to the earlier product.
+fn best_deal(
+  tastes: [Taste],
+  products: [Product],
+  prices: [ShelfPrice],
+  room: Units,
+  fit: Fit,
+) -> Deal? {
   claim if result is some(deal) {
     deal.product < min(products.size, min(prices.size, tastes.size))
-      and products[deal.product].pack_units <= room
+      and units_to_fit(fit, products[deal.product], prices[deal.product]) <= room
       and prices[deal.product].per_pack <= tastes[deal.product].worth
   }
 
   claim (result is none)
-    == every at in 0..products.size { not is_buyable(at, tastes, products, prices, room) }
+    == every at in 0..products.size { not is_buyable(at, tastes, products, prices, room, fit) }
 
   var best: Deal? = none
   for at, product in products {
-    if product.pack_units > room { continue }
+    if units_to_fit(fit, product, prices[at]) > room { continue }
     offered = cost(tastes[at], prices[at].per_pack) else continue
     if best is some(deal) and not offered.is_below(deal.cost) { continue }
     best = Deal { product: at, cost: offered }
@@ -159,15 +174,24 @@ pub fn decide(
       and stock.units * 2 < household.min_need + household.max_need
       and beliefs.all(belief => belief.next_sale() is none) {
     (result is none) == every at in 0..products.size {
-      not is_buyable(at, household.tastes, products, prices, stock.capacity - stock.units)
+      not is_buyable(at, household.tastes, products, prices, stock.capacity - stock.units, :minimum)
     }
   }
 
-  deal = try best_deal(household.tastes, products, prices, stock.room())
-  weeks = weeks_to_cover(household, products, beliefs, week, deal)
-  lacking = household.supply_for(weeks) - stock.units
-  if lacking <= 0 { return none }
+  room = stock.room()
+  var deal = try best_deal(household.tastes, products, prices, room, :one_pack)
+  var wanted = household.supply_for(weeks_to_cover(household, products, beliefs, week, deal))
+  if wanted <= stock.units { return none }
 
-  units = whole_packs(lacking, products[deal.product].pack_units, stock.room())
+  // It can't have fewer packs than the minimum, or more than fit, so it may have to pick again.
+  if units_to_fit(:minimum, products[deal.product], prices[deal.product]) > room {
+    deal = try best_deal(household.tastes, products, prices, room, :minimum)
+    wanted = household.supply_for(weeks_to_cover(household, products, beliefs, week, deal))
+    if wanted <= stock.units { return none }
+  }
+
+  product = products[deal.product]
+  minimum = units_to_fit(:minimum, product, prices[deal.product])
+  units = whole_packs(max(wanted - stock.units, minimum), product.pack_units, room)
   Purchase { product: deal.product, units }
 }

@@ -3,10 +3,18 @@ import ./stock { Lot }
 
 // Returns the product and the units that the household buys when it has `held` units at home.
 fn buys(household: Household, products: [Product], prices: [Price], held: Int = 0) -> (Int, Int)? {
+  buys_at(household, products, prices.map(per_pack => ShelfPrice { per_pack }), held)
+}
+
+fn buys_at(
+  household: Household,
+  products: [Product],
+  shelf: [ShelfPrice],
+  held: Int = 0,
+) -> (Int, Int)? {
   var stock = Stock(household.cupboard_units)
   stock.add(Lot { units: held, weeks_left: 100 })
   beliefs = household.tastes.map(taste => Belief(taste.normal_price))
-  shelf = prices.map(per_pack => ShelfPrice { per_pack })
   purchase = try decide(household, products, 0, shelf, beliefs, stock)
   (purchase.product, purchase.units)
 }
@@ -75,4 +83,42 @@ test "a rival's sale is measured against what it usually buys" {
 test "a cut of exactly 10% counts in full, whatever the pack is worth" {
   household = Household { ..steady_household([each(100..400)]), stock_up_weeks: 1 }
   expect buys(household, [product("plain", 10)], [90]) == (0, 20)
+}
+
+fn price(per_pack: Price, min_packs: Int = 1) -> ShelfPrice { ShelfPrice { per_pack, min_packs } }
+
+test "it takes at least a multi-buy's minimum, with no rounding above that, or else none" {
+  household = Household { ..steady_household([200]), cover_weeks: 5 }
+  products = [product("plain", 10)]
+  for (held, units) in [(0, 50), (10, 40), (20, 30), (30, 30), (49, 30)] {
+    expect buys_at(household, products, [price(100, 3)], held) == (0, units)
+  }
+
+  expect buys_at(household, products, [price(100, 3)], held: 50) is none
+}
+
+test "it takes the minimum even if some will spoil" {
+  expect buys_at(steady_household([200]), [product("plain", 10, 1)], [price(100, 4)]) == (0, 40)
+}
+
+test "with no room for a minimum, it takes the best product whose minimum fits, or goes without" {
+  household = steady_household([200, 200, 200])
+  products = [product("plain", 10), product("fancy", 10), product("store", 10)]
+  expect buys_at(household, products, [price(80, 10), price(90, 2), price(100)]) == (0, 100)
+  expect buys_at(household, products, [price(80, 10), price(90, 2), price(100)], 1) == (1, 20)
+  expect buys_at(household, products, [price(80, 11), price(90, 11), price(100)]) == (2, 10)
+  expect buys_at(household, products, [price(80, 11), price(90, 11), price(201)]) is none
+}
+
+test "when it picks again, it works out afresh how much it wants" {
+  household = Household { ..steady_household([200, 200]), stock_up_weeks: 1 }
+  products = [product("plain", 10), product("fancy", 10)]
+  expect buys_at(household, products, [price(50, 11), price(90)]) == (1, 20)
+  expect buys_at(household, products, [price(50, 11), price(90)], held: 20) is none
+}
+
+test "if it wants none of its pick, it buys nothing, whether or not the minimum fits" {
+  household = Household { ..steady_household([200, 200]), cover_weeks: 3 }
+  products = [product("fresh", 10, 1), product("canned", 10)]
+  expect buys_at(household, products, [price(80, each(1, 3, 11)), price(100)], held: 10) is none
 }
