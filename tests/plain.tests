@@ -83,14 +83,14 @@ fn saving(price: Int, worth: Int, other_price: Int, other_worth: Int) -> Int? {
 }
 
 // Returns the product that it picks on the last of these trips, and the weeks that it buys for.
-fn plan(home: Household, products: [Product], trips: [Trip], room: Int) -> (Int, Int)? {
+fn plan(home: Household, products: [Product], trips: [Trip], fits: fn(Int) -> Bool) -> (Int, Int)? {
   Trip { week, prices } = trips[trips.size - 1]
   worths = home.tastes.map(taste => Int(taste.worth))
   liked = List.filled_by(products.size, at => at).filter(at => {
     worths[at] > 0 and products[at].pack_units <= home.cupboard_units
   })
 
-  choices = liked.filter(at => products[at].pack_units <= room and prices[at] <= worths[at])
+  choices = liked.filter(at => fits(at) and prices[at] <= worths[at])
   pick = try choices.min_by(at => F64(prices[at]) / F64(worths[at]))
 
   var saved = saving(prices[pick], worths[pick], 1, 1) else 0
@@ -106,7 +106,38 @@ fn plan(home: Household, products: [Product], trips: [Trip], room: Int) -> (Int,
   (pick, min(weeks, home.cover_weeks + saved * home.stock_up_weeks / 10))
 }
 
-fn plain_life(home: Household, products: [Product], calendar: [List<Price>]) -> PlainLife {
+// Returns the product that it takes on the last of these trips, and how many packs.
+fn basket(
+  home: Household,
+  products: [Product],
+  trips: [Trip],
+  minimums: [Int],
+  held: Int,
+) -> (Int, Int)? {
+  room = home.cupboard_units - held
+  for is_second_try in [false, true] {
+    (pick, weeks) = try plan(home, products, trips, at => {
+      products[at].pack_units * (if is_second_try { minimums[at] } else { 1 }) <= room
+    })
+
+    pack_units = products[pick].pack_units
+    var packs = 0
+    while (held + packs * pack_units) * 2 < (home.min_need + home.max_need) * weeks
+        and (packs + 1) * pack_units <= room {
+      packs += 1
+    }
+
+    if 1 <= packs < minimums[pick] { packs = minimums[pick] }
+    if packs * pack_units <= room { return (pick, packs) }
+  }
+
+  panic("the second try only picks what fits")
+}
+
+// Runs a household through a study's calendar, with these offers in it.
+fn plain_life(home: Household, study: Study, offers: List<Offer>) -> PlainLife {
+  products = study.products
+  calendar = prices_with_offers(Study { ..study, promotion: offers })
   twice_the_need = home.min_need + home.max_need
   var last_weeks = List<Int>(), trips = List<Trip>(), life = List<PlainWeek>()
   for lot in home.opening_stock { last_weeks.grow_by(lot.units, lot.weeks_left - 1) }
@@ -116,14 +147,11 @@ fn plain_life(home: Household, products: [Product], calendar: [List<Price>]) -> 
     var record = PlainWeek {}
     if chance.goes_shopping {
       trips.push(Trip { week, prices: calendar[week] })
-      if plan(home, products, trips, home.cupboard_units - last_weeks.size) is some((pick, weeks)) {
-        pack = products[pick]
+      minimums = List.filled_by(products.size, at => minimum_under(study, offers, week, at))
+      if basket(home, products, trips, minimums, last_weeks.size) is some((pick, packs)) {
         record.product = pick
-        while last_weeks.size * 2 < twice_the_need * weeks
-            and last_weeks.size + pack.pack_units <= home.cupboard_units {
-          last_weeks.grow_by(pack.pack_units, week + pack.shelf_life_weeks - 1)
-          record.bought += pack.pack_units
-        }
+        record.bought = packs * products[pick].pack_units
+        last_weeks.grow_by(record.bought, week + products[pick].shelf_life_weeks - 1)
       }
     }
 
@@ -226,6 +254,13 @@ fn price_under(study: Study, offers: [Offer], week: Int, product: Int) -> Int {
   price
 }
 
+fn minimum_under(study: Study, offers: [Offer], week: Int, product: Int) -> Int {
+  price = price_under(study, offers, week, product)
+  if price == study.prices[week][product] { return 1 }
+  at_that_price = offers_for(offers, week, product).filter(offer => offer.price == price)
+  max(at_that_price.map(offer => offer.min_packs).min() else panic("an offer set the price"), 1)
+}
+
 fn week_totals(study: Study, offers: [Offer], lives: [PlainLife], week: Int) -> WeekTotals {
   records = lives.map(life => life.weeks[week])
   packs = packs_bought(study, offers, lives, week)
@@ -284,8 +319,7 @@ fn plain_sales(study: Study, promoted: [PlainLife]) -> List<SaleReport> {
 
     own = study.promotion.filter(offer => offer.sale == name)
     others = study.promotion.filter(offer => offer.sale != name)
-    prices = prices_with_offers(Study { ..study, promotion: others })
-    dropped = study.households.map(home => plain_life(home, study.products, prices))
+    dropped = study.households.map(home => plain_life(home, study, others))
     sales.push(SaleReport {
       name,
       split: plain_split(Study { ..study, promotion: own }, promoted, dropped),
@@ -297,9 +331,8 @@ fn plain_sales(study: Study, promoted: [PlainLife]) -> List<SaleReport> {
 }
 
 pub fn plain_report(study: Study) -> Report {
-  promoted_prices = prices_with_offers(study)
-  promoted = study.households.map(home => plain_life(home, study.products, promoted_prices))
-  regular = study.households.map(home => plain_life(home, study.products, study.prices))
+  promoted = study.households.map(home => plain_life(home, study, study.promotion))
+  regular = study.households.map(home => plain_life(home, study, []))
   weeks = study.prices.size
   Report {
     split: plain_split(study, promoted, regular),

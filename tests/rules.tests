@@ -1,7 +1,7 @@
 // Tries the rules on whole studies, through the function that callers use.
 
 import /cupboard { compare }
-import /model/amounts { Price, max_amount }
+import /model/amounts { Packs, Price, max_amount }
 import /model/calendar { Offer }
 import /model/household { Household, Taste }
 import /model/luck
@@ -165,6 +165,7 @@ test "any study that's valid can be run" (
   products: [Product; 2],
   prices: List<[Price; 2]>,
   offer_price: Price,
+  minimum: Packs,
   habits: Household,
   tastes: [Taste; 2],
 ) {
@@ -177,9 +178,16 @@ test "any study that's valid can be run" (
     _ = household.opening_stock.pop()
   }
 
+  min_packs = each(0, minimum)
   var promotion = List<Offer>()
   for week in 0..prices.size by 3 {
-    promotion.push(Offer { product: 0, first_week: week, last_week: week, price: offer_price })
+    promotion.push(Offer {
+      product: 0,
+      first_week: week,
+      last_week: week,
+      price: offer_price,
+      min_packs,
+    })
   }
 
   _ = compare(Study {

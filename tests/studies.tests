@@ -1,7 +1,7 @@
 // Makes studies from seeds, for the tests that try whole studies.
 
 import random
-import /model/amounts { Price }
+import /model/amounts { Price, max_amount }
 import /model/calendar { Offer }
 import /model/household { Household, Taste }
 import /model/product { Product }
@@ -188,5 +188,20 @@ pub fn with_money(take study: Study, seed: Int) -> Study {
 pub fn with_names(take study: Study, seed: Int) -> Study {
   var rng = random.new(seed)
   for edit offer in study.promotion { offer.sale = ["", "spring", "Spring", "fall"][rng.below(4)] }
+  study
+}
+
+// Makes most of a study's offers multi-buys. Some minimums fit in no cupboard, and some offers are
+// repeated with another minimum.
+pub fn with_minimums(take study: Study, seed: Int) -> Study {
+  var rng = random.new(seed)
+  for offer in copy study.promotion {
+    if rng.below(4) == 0 { study.promotion.push(offer) }
+  }
+
+  for edit offer in study.promotion {
+    offer.min_packs = if rng.below(20) == 0 { max_amount } else { rng.between(0, 6) }
+  }
+
   study
 }
