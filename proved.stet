@@ -2,8 +2,9 @@
 // runs.
 
 import ./cupboard { compare, diaries_of, prices_of }
-import ./model/calendar
-import ./model/comparison { is_countable, of_sale, whole }
+import ./model/amounts { Price }
+import ./model/calendar { Offer }
+import ./model/comparison { Comparison, is_countable, of_sale, whole }
 import ./model/diary { Diary, lives_alike, look_alike }
 import ./model/money { Figure, Money }
 import ./model/report { Report, Run, WeekTotals, entry_in, goods }
@@ -11,8 +12,8 @@ import ./model/split
 import ./model/study { Study }
 
 // Shoppers decide from prices that they have seen. If two runs show each household the same prices
-// on its trips up to some week, their goods are the same until then. The calendars may differ in
-// any other way, and in length.
+// and minimums on its trips up to some week, their goods are the same until then. The calendars may
+// differ in any other way, and in length.
 pub proof fn unseen_prices_change_no_week(
   one: Study,
   run: Run,
@@ -67,8 +68,8 @@ pub proof fn unseen_prices_change_no_week(
   }
 }
 
-// If two runs of the same length show a household the same prices on all of its trips, it ends with
-// the same ledger and beliefs, whoever else is in the two studies.
+// If two runs of the same length show a household the same prices and minimums on all of its trips,
+// it ends with the same ledger and beliefs, whoever else is in the two studies.
 pub proof fn unseen_prices_change_no_outcome(
   one: Study,
   run: Run,
@@ -99,6 +100,15 @@ pub proof fn unseen_prices_change_no_outcome(
     prices_of(other, other_run),
     one.prices.size,
   )
+
+  if compare(one) returns first {
+    if compare(other) returns second {
+      prove diaries_of(one, run)[at] is some(life) and first.households[at].outcome(run).ends(life)
+      prove diaries_of(other, other_run)[other_at] is some(life)
+        and second.households[other_at].outcome(other_run).ends(life)
+      prove diaries_of(one, run)[at] == diaries_of(other, other_run)[other_at]
+    }
+  }
 }
 
 // Nobody acts on a promotion before it starts.
@@ -117,6 +127,35 @@ pub proof fn runs_match_until_the_first_offer(study: Study, weeks: Size) {
 
   unseen_prices_change_no_week(study, :with_promotion, study, :without_promotion, weeks)
   if compare(study) returns report { comparison.weeks_before_offers_match(study, report, weeks) }
+}
+
+// Nobody gets a multi-buy's price on fewer packs than its minimum. Each purchase is at the regular
+// price, or meets the terms of one of its run's offers. A comparison may be of the whole promotion
+// or of one sale, so this covers every run.
+pub proof fn nobody_gets_a_price_on_too_few_packs(
+  compared: Comparison,
+  run: Run,
+  at: Size,
+  week: Size,
+) {
+  claim if compared.diaries(run).get(at) is some(some(life))
+      and life.entries.get(week)?.purchase is some(purchase) {
+    paid = compared.prices(run)[week][purchase.product].per_pack
+    pack_units = compared.study.products[purchase.product].pack_units
+    paid == compared.study.prices[week][purchase.product] or any offer in compared.offers(run) {
+      offer.applies_to(week, purchase.product)
+        and offer.price == paid
+        and purchase.units >= offer.min_packs * pack_units
+    }
+  }
+}
+
+// With no `min_packs` above 1, no price has a minimum.
+pub proof fn zero_and_one_set_no_minimum(regular: [List<Price>], promotion: [Offer]) {
+  require every offer in promotion { offer.min_packs <= 1 }
+  claim every prices in calendar.with_offers(regular, promotion) {
+    every price in prices { price.min_packs == 1 }
+  }
 }
 
 // The report's money is the sum of the households'.

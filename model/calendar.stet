@@ -21,7 +21,7 @@ pub data Offer {
 
 pub fn Offer.covers(self, week: Int) -> Bool { @first_week <= week <= @last_week }
 
-spec fn Offer.applies_to(self, week: Int, product: Int) -> Bool {
+pub spec fn Offer.applies_to(self, week: Int, product: Int) -> Bool {
   @product == product and @first_week <= week <= @last_week
 }
 

@@ -27,7 +27,7 @@ pub spec fn of_sale(study: Study, name: Str) -> Comparison {
   }
 }
 
-spec fn Comparison.offers(self, run: Run) -> List<Offer> {
+pub spec fn Comparison.offers(self, run: Run) -> List<Offer> {
   if run is :with_promotion { @study.promotion } else { @others }
 }
 

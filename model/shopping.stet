@@ -70,6 +70,12 @@ fn Cost.saving_on(self, other: Cost) -> Int? {
 // A product that the household would buy at some price.
 data Deal { product: Size, cost: Cost }
 
+spec fn Deal.is_chosen_over(self, product: Int, price: Int, worth: Int) -> Bool {
+  own = @cost.price * worth
+  other = price * @cost.worth
+  own < other or (own == other and @product <= product)
+}
+
 // Returns the best value among the products that fit in `room`. A tie goes to the earlier product.
 fn best_deal(
   tastes: [Taste],
@@ -86,6 +92,17 @@ fn best_deal(
 
   claim (result is none)
     == every at in 0..products.size { not is_buyable(at, tastes, products, prices, room, fit) }
+
+  claim if result is some(deal) {
+    is_buyable(deal.product, tastes, products, prices, room, fit)
+      and deal.cost
+        == Cost { price: prices[deal.product].per_pack, worth: tastes[deal.product].worth }
+      and every at in 0..products.size {
+        if is_buyable(at, tastes, products, prices, room, fit) {
+          deal.is_chosen_over(at, prices[at].per_pack, tastes[at].worth)
+        }
+      }
+  }
 
   var best: Deal? = none
   for at, product in products {
@@ -190,8 +207,37 @@ pub fn decide(
     if wanted <= stock.units { return none }
   }
 
+  prove is_buyable(deal.product, household.tastes, products, prices, room, :minimum)
   product = products[deal.product]
   minimum = units_to_fit(:minimum, product, prices[deal.product])
   units = whole_packs(max(wanted - stock.units, minimum), product.pack_units, room)
   Purchase { product: deal.product, units }
+}
+
+// A multi-buy is judged as a plain price cut is. If that would sell nothing, so does the multi-buy.
+// Otherwise, so long as the minimum fits, it only raises a smaller purchase to the minimum.
+pub proof fn a_minimum_only_tops_up(
+  household: Household,
+  products: [Product],
+  week: Int,
+  cuts: [ShelfPrice],
+  prices: [ShelfPrice],
+  beliefs: [Belief],
+  stock: Stock,
+) {
+  require cuts == prices.map(price => ShelfPrice { per_pack: price.per_pack })
+  claim if decide(household, products, week, cuts, beliefs, stock) returns plain {
+    if decide(household, products, week, prices, beliefs, stock) returns bought {
+      if plain is some(wanted) {
+        minimum = prices[wanted.product].min_packs * products[wanted.product].pack_units
+        if minimum <= stock.capacity - stock.units {
+          bought is some(taken)
+            and taken.product == wanted.product
+            and taken.units == max(wanted.units, minimum)
+        }
+      } else {
+        bought is none
+      }
+    }
+  }
 }
