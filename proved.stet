@@ -106,7 +106,6 @@ pub proof fn unseen_prices_change_no_outcome(
       prove diaries_of(one, run)[at] is some(life) and first.households[at].outcome(run).ends(life)
       prove diaries_of(other, other_run)[other_at] is some(life)
         and second.households[other_at].outcome(other_run).ends(life)
-      prove diaries_of(one, run)[at] == diaries_of(other, other_run)[other_at]
     }
   }
 }

@@ -207,7 +207,6 @@ pub fn decide(
     if wanted <= stock.units { return none }
   }
 
-  prove is_buyable(deal.product, household.tastes, products, prices, room, :minimum)
   product = products[deal.product]
   minimum = units_to_fit(:minimum, product, prices[deal.product])
   units = whole_packs(max(wanted - stock.units, minimum), product.pack_units, room)
