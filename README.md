@@ -122,12 +122,44 @@ Dropping Easter wins back only 10 of that, as the household would stock up in Sp
 
 Each sale takes one more run of the households. The sales are judged one at a time, so they add little memory.
 
+## Multi-buys
+An offer may give `MinPacks`, which is the fewest packs of its product that a shopper must buy on one trip to get its price. 0 and 1 both mean no minimum. `Price` is still for one pack, so this is "160 each when you buy three":
+
+```go
+report, err := cupboard.Compare(cupboard.Study{
+	Products: []cupboard.Product{
+		{Brand: "Alder", PackUnits: 10, ShelfLifeWeeks: 50},
+		{Brand: "Birch", PackUnits: 10, ShelfLifeWeeks: 2},
+	},
+	Prices:    [][]int64{{200, 220}, {200, 220}, {200, 220}, {200, 220}, {200, 220}},
+	Promotion: []cupboard.Offer{{Product: 1, FirstWeek: 1, LastWeek: 1, Price: 160, MinPacks: 3}},
+	Households: []cupboard.Household{{
+		CupboardUnits: 100, MinNeed: 10, MaxNeed: 10, TripPercent: 100, CoverWeeks: 1, SalePercent: 10,
+		Tastes: []cupboard.Taste{{Worth: 300, NormalPrice: 200}, {Worth: 300, NormalPrice: 220}},
+	}},
+})
+if err != nil {
+	log.Fatal(err)
+}
+fmt.Printf("%+v\n", report.Split)
+// {ExtraUnits:30 Switching:10 Stockpiling:10 ExtraUse:0 Waste:10 StillStored:0}
+```
+
+The household wants one pack, and takes three. One replaces that week's Alder, one replaces the next week's, and one spoils. A plain cut to 160 would show only the first.
+
+- A household judges a multi-buy by its price per pack, and learns from that price, as with any offer.
+- If it wants at least one pack but fewer than the minimum, it takes the minimum, even if some will spoil. If it wants more, it takes what it wants, all at the offer's price, with no rounding to a multiple. If it wants none, it buys none.
+- Where several prices apply, the lowest wins, and brings its minimum. Where several offers have that price, the smallest minimum counts. An offer that's no lower than the regular price sets no minimum.
+- **If it wants some but has no room for the minimum, it passes that product over,** and picks again among those whose minimum fits. It can't buy fewer packs at a higher price, as a product has one price in a week. So a large minimum can send a brand's own customers to a rival, or leave them with nothing.
+- The split and the money keep their rules. So a pack gets the largest funding among the offers at its price, even from one whose own minimum wasn't reached.
+- Dropping a sale drops its minimums, and the other offers keep theirs.
+
 ## A household's week
 Its seed decides whether it shops and how much it needs, and both runs get the same draws.
 
 1. **It looks at the prices,** if it shops. One that's at least `SalePercent` below its idea of normal is a sale. Once it has seen two sales of a product start, it expects another after the same gap, and later sales move that gap by `LearningPercent`.
 2. **It picks one product:** the lowest price for what the pack is `Worth` to it, among the packs that fit. It never pays more than that worth.
-3. **It tops up, in whole packs,** to `CoverWeeks` of its average need. It adds `StockUpWeeks` for each 10% saved on its best choice at normal prices, but doesn't plan beyond the shelf life. If it expects a sale that beats today's pick by `SalePercent`, it only buys for the weeks until then, less `PatienceWeeks`.
+3. **It tops up, in whole packs,** to `CoverWeeks` of its average need. It adds `StockUpWeeks` for each 10% saved on its best choice at normal prices, but doesn't plan beyond the shelf life. If it expects a sale that beats today's pick by `SalePercent`, it only buys for the weeks until then, less `PatienceWeeks`. If it buys a [multi-buy](#multi-buys), it takes at least the minimum.
 4. **Its normal prices move** toward those that it saw, by `LearningPercent`. So frequent sales stop looking like bargains.
 5. **It uses what it needs,** starting with what spoils first, and up to `ExtraUsePercent` more out of stock beyond its usual cover.
 6. **It throws out** what won't keep for another week.
@@ -149,8 +181,10 @@ These hold for every call that returns a report, in both of its runs.
 **Prices**
 - Each price with the promotion is the lowest of the regular price and the offers for that product and week.
 - A household only buys on a trip, in whole packs, at no more than they're worth to it.
-- Shoppers decide from prices that they have seen. If two runs have the same products and households, and show each household the same prices on its trips up to some week, their weekly totals of goods are the same until then. So neither future prices, missed prices nor the calendar's length can affect those weeks, and the two runs of a study match until its first offer, money included.
-- If two runs have the same products and length, and show a household the same prices on all of its trips, it ends with the same ledger and beliefs, whoever else is in the study.
+- Nobody gets a multi-buy's price on fewer packs than its minimum: each purchase is at the regular price, or at the price of an offer for that product and week whose minimum it meets. That holds in the runs with a sale dropped too, going by the offers that are left.
+- A price that's below the regular one has the smallest minimum among the offers at that price. The regular price has none, and nor has any price if no `MinPacks` is above 1.
+- Shoppers decide from prices that they have seen. If two runs have the same products and households, and show each household the same prices and minimums on its trips up to some week, their weekly totals of goods are the same until then. So neither future prices, missed prices nor the calendar's length can affect those weeks, and the two runs of a study match until its first offer, money included.
+- If two runs have the same products and length, and show a household the same prices and minimums on all of its trips, it ends with the same ledger and beliefs, whoever else is in the study.
 - With no promotion, the two runs have the same weekly totals, ledgers and beliefs, every split and `Money` is zero, and there are no sales.
 
 **The split**
@@ -171,15 +205,16 @@ These hold for every call that returns a report, in both of its runs.
 
 It's also proved that a study with its numbers in range is refused exactly when its parts don't fit together, as when a price is missing or the opening stock is too large, or when one of its report's money figures wouldn't fit in 64 bits. That can't happen with no costs.
 
-The claims are on `compare` in cupboard.stet, and on `live` and `live_week` in model/diary.stet. Those that compare two runs, or the parts of a report, are in proved.stet. The rules for money that they use are in model/rates.stet and model/comparison.stet.
+The claims are on `compare` in cupboard.stet, and on `live` and `live_week` in model/diary.stet. Those that compare two runs, or the parts of a report, are in proved.stet, as is the one on multi-buys. The rule for prices and minimums is in model/calendar.stet, and those for money are in model/rates.stet and model/comparison.stet.
 
 **One trip.** These are proved of the steps in model/belief.stet and model/shopping.stet. That a run takes those steps with the right values is only tested.
 - While a household expects a sale, one that comes on time doesn't change its idea of the gap, however long it has been at home. Nor does any trip stretch that gap by more than half.
 - It stops expecting a sale exactly when it's in the shop in a week when one is due, and sees none. Telling a sale from a normal price is only tested.
-- If it keeps any cover, has less than its average week's need and expects no sale, it buys something, unless no pack that it would pay for fits.
+- If it keeps any cover, has less than its average week's need and expects no sale, it buys something, unless nothing that it would pay for fits. For a multi-buy, the whole minimum has to fit.
+- If it would buy nothing at the same prices with no minimums, it buys nothing with them. Otherwise, so long as that product's minimum fits, it takes the same product, and the larger of the minimum and what it would have bought. What it takes when the minimum doesn't fit is only tested.
 
 ## What's only tested, or checked at run time
-- The proofs only limit what a household may do. Within those limits, which product it picks, how much it buys, how much extra it uses and what it learns are tested, with worked examples and against a separate plain version. That's compared with the whole report, final beliefs, money and sales included, on generated studies of up to 6 products, 45 weeks and 4 households.
+- The proofs only limit what a household may do. Within those limits, which product it picks, how much it buys, how much extra it uses and what it learns are tested, with worked examples and against a separate plain version. That's compared with the whole report, final beliefs, money and sales included, on generated studies of up to 6 products, 45 weeks and 4 households, with and without multi-buys.
 - The proofs take a household's trips to be the ones that its seed draws. That trips and needs come as often as it says is tested. The plain version uses the same draws.
 - Which fault a refusal names, and its wording, are tested. The Go package has a copy of the limits, to say which number is out of range. A test compares it with the library's, for every field and at both ends.
 - The proofs end where Go takes over. The Go package, which copies studies in and reports out, is tested. That includes calls at the same time, calls that the library stops, a study of 100,000 households, and amounts beyond 32 bits in each figure of the report. That a call keeps no memory, and that many sales need little more of it than one does, is tested on Linux. How long a call takes was only measured by hand.

@@ -60,3 +60,24 @@ func ExampleCompare_money() {
 	// Easter 30 -10
 	// Spring 10 -40
 }
+
+// README.md has this example too.
+func ExampleCompare_multiBuy() {
+	report, err := cupboard.Compare(cupboard.Study{
+		Products: []cupboard.Product{
+			{Brand: "Alder", PackUnits: 10, ShelfLifeWeeks: 50},
+			{Brand: "Birch", PackUnits: 10, ShelfLifeWeeks: 2},
+		},
+		Prices:    [][]int64{{200, 220}, {200, 220}, {200, 220}, {200, 220}, {200, 220}},
+		Promotion: []cupboard.Offer{{Product: 1, FirstWeek: 1, LastWeek: 1, Price: 160, MinPacks: 3}},
+		Households: []cupboard.Household{{
+			CupboardUnits: 100, MinNeed: 10, MaxNeed: 10, TripPercent: 100, CoverWeeks: 1, SalePercent: 10,
+			Tastes: []cupboard.Taste{{Worth: 300, NormalPrice: 200}, {Worth: 300, NormalPrice: 220}},
+		}},
+	})
+	if err != nil {
+		log.Fatal(err)
+	}
+	fmt.Printf("%+v\n", report.Split)
+	// Output: {ExtraUnits:30 Switching:10 Stockpiling:10 ExtraUse:0 Waste:10 StillStored:0}
+}

@@ -25,6 +25,10 @@ type Product struct {
 // An Offer is a price for one product, from FirstWeek to LastWeek, including both.
 // Where several prices apply, the lowest wins. A pack gets the largest Funding among the offers that
 // have exactly the price paid.
+//
+// With MinPacks above 1, it's a multi-buy. The lowest price brings the smallest MinPacks among the
+// offers that have it, but the regular price has no minimum. A household that has no room for the
+// minimum can't buy that product in that week.
 type Offer struct {
 	Product             int
 	FirstWeek, LastWeek int
