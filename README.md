@@ -169,11 +169,11 @@ Households that miss trips often expect a sale in the wrong week, since they can
 These rules haven't been fitted to real sales. [NOTES.md](NOTES.md) has the finer points.
 
 ## What's proved
-These hold for every call that returns a report, in both of its runs.
+These hold for every call that returns a report, in both of its runs. They're proved of the library, and the Go package around it is only tested.
 
 **Stock**
 - For each household, the opening stock that you gave plus purchases equals use, waste and closing stock, exactly. Each week balances by itself too.
-- The weekly totals are the sums of the households' own weeks. Their sales, use and waste add up to the ledgers', and the last week's stock is the ledgers' closing stock.
+- The weekly totals are the sums of the households' own weeks. The units sold, used and wasted in them add up to those in the ledgers, and the last week's stock is the ledgers' closing stock.
 - A cupboard never holds more than fits.
 - Nothing is used after it has spoiled: a household never uses or keeps more than it has had that's still in date, going by the lifetimes that you gave. It uses what spoils first, and only throws out goods in their last week.
 - Each week a household uses at least its need, or else all that it has. It uses no more than its need plus `ExtraUsePercent`, rounded up.
@@ -183,7 +183,8 @@ These hold for every call that returns a report, in both of its runs.
 - A household only buys on a trip, in whole packs, at no more than they're worth to it.
 - Nobody gets a multi-buy's price on fewer packs than its minimum: each purchase is at the regular price, or at the price of an offer for that product and week whose minimum it meets. That holds in the runs with a sale dropped too, going by the offers that are left.
 - A price that's below the regular one has the smallest minimum among the offers at that price. The regular price has none, and nor has any price if no `MinPacks` is above 1.
-- Shoppers decide from prices that they have seen. If two runs have the same products and households, and show each household the same prices and minimums on its trips up to some week, their weekly totals of goods are the same until then. So neither future prices, missed prices nor the calendar's length can affect those weeks, and the two runs of a study match until its first offer, money included.
+- Shoppers decide from the prices and minimums that they have seen on their trips. What's sold, used, wasted and stored in a week doesn't depend on later prices, on prices that they missed, or on the calendar's length.
+- The two runs have the same weekly totals until the first offer, money included.
 - If two runs have the same products and length, and show a household the same prices and minimums on all of its trips, it ends with the same ledger and beliefs, whoever else is in the study.
 - With no promotion, the two runs have the same weekly totals, ledgers and beliefs, every split and `Money` is zero, and there are no sales.
 
@@ -203,15 +204,17 @@ These hold for every call that returns a report, in both of its runs.
 - A sale's split and money are what the two tables say, going by the same households' runs with the whole promotion and with that sale dropped. Its split's four parts add up to its extra units.
 - A sale's margin is the report's, less the margin in the report of the same study with that sale dropped.
 
-It's also proved that a study with its numbers in range is refused exactly when its parts don't fit together, as when a price is missing or the opening stock is too large, or when one of its report's money figures wouldn't fit in 64 bits. That can't happen with no costs.
+**Refusals**
+- A study with its numbers in range is refused exactly when its parts don't fit together, as when a price is missing, or when a money figure in its report wouldn't fit in 64 bits. A call can also end in an error if a [run-time check](#whats-only-tested-or-checked-at-run-time) fails, and the proofs don't rule that out.
+- With no costs, the money is never too large.
 
 The claims are on `compare` in cupboard.stet, and on `live` and `live_week` in model/diary.stet. Those that compare two runs, or the parts of a report, are in proved.stet, as is the one on multi-buys. The rule for prices and minimums is in model/calendar.stet, and those for money are in model/rates.stet and model/comparison.stet.
 
 **One trip.** These are proved of the steps in model/belief.stet and model/shopping.stet. That a run takes those steps with the right values is only tested.
-- While a household expects a sale, one that comes on time doesn't change its idea of the gap, however long it has been at home. Nor does any trip stretch that gap by more than half.
-- It stops expecting a sale exactly when it's in the shop in a week when one is due, and sees none. Telling a sale from a normal price is only tested.
-- If it keeps any cover, has less than its average week's need and expects no sale, it buys something, unless nothing that it would pay for fits. For a multi-buy, the whole minimum has to fit.
-- If it would buy nothing at the same prices with no minimums, it buys nothing with them. Otherwise, so long as that product's minimum fits, it takes the same product, and the larger of the minimum and what it would have bought. What it takes when the minimum doesn't fit is only tested.
+- While a household expects a sale, one that comes on time doesn't change its idea of the gap between sales, however long it has been at home, and no trip stretches that gap by more than half. Once it has stopped expecting one, the next sale can stretch the gap by more.
+- It stops expecting a sale exactly when it's in the shop in a week when one is due, and sees none. Telling a sale from a normal price, and starting to expect one, are only tested.
+- If its `CoverWeeks` is at least 1, it has less than its average week's need, and it expects no sale of any product, it buys something, unless nothing that it would pay for fits. For a multi-buy, the whole minimum has to fit.
+- A minimum that fits only tops up a purchase. The household takes the product that it would take at the same prices with no minimums, and as many packs, or the minimum if that's more. If it would take nothing, it still takes nothing. What it takes when the minimum doesn't fit is only tested.
 
 ## What's only tested, or checked at run time
 - The proofs only limit what a household may do. Within those limits, which product it picks, how much it buys, how much extra it uses and what it learns are tested, with worked examples and against a separate plain version. That's compared with the whole report, final beliefs, money and sales included, on generated studies of up to 6 products, 45 weeks and 4 households, with and without multi-buys.
