@@ -246,6 +246,24 @@ pub proof fn money_and_names_change_nothing_else(one: Study, other: Study) {
   }
 }
 
+// An unnamed, unfunded offer that's never below the regular price changes nothing in a report,
+// wherever it comes in the promotion.
+pub proof fn an_idle_offer_changes_nothing(study: Study, at: Size, idle: Offer, other: Study) {
+  require other == Study { ..study, promotion: other.promotion }
+  require at <= study.promotion.size,
+    other.promotion == study.promotion[..at] + [idle] + study.promotion[at..]
+  require idle.sale.is_empty(), idle.funding == 0
+  require every week, prices in study.prices {
+    every product, regular in prices {
+      if idle.applies_to(week, product) { idle.price >= regular }
+    }
+  }
+
+  claim if compare(study) returns first {
+    if compare(other) returns second { first == second }
+  }
+}
+
 // With no costs, no valid study is refused, and every money figure is 0.
 pub proof fn no_costs_give_no_money(study: Study) {
   require study.costs.is_empty()

@@ -1,5 +1,6 @@
 // Tries the rules for money and sales on whole studies.
 
+import random
 import /cupboard { compare }
 import /model/amounts { Price, Units, max_amount }
 import /model/calendar { Offer }
@@ -65,6 +66,21 @@ test "names change nothing but the list of sales" (seed: Int) {
   study = any_study(seed)
   promotion = study.promotion.map(offer => Offer { ..offer, sale: "" })
   expect Report { ..compare(study), sales: [] } == compare(Study { ..study, promotion })
+}
+
+test "an unnamed, unfunded offer that's never below the regular price changes nothing" (seed: Int) {
+  var study = any_study(seed), rng = random.new(seed)
+  if study.prices.is_empty() or study.products.is_empty() { return }
+  report = compare(study)
+
+  product = rng.below(study.products.size)
+  first_week = rng.below(study.prices.size)
+  last_week = rng.between(first_week, study.prices.size - 1)
+  regular = study.prices[first_week..=last_week].map(prices => prices[product])
+  price = (regular.max() else panic("it has a week")) + each(0, 1)
+  hold = Offer { product, first_week, last_week, price, min_packs: rng.below(4) }
+  study.promotion.insert(rng.between(0, study.promotion.size), hold)
+  expect compare(study) == report
 }
 
 test "a sale's margin is what the whole promotion's would lose with the sale dropped" (seed: Int) {
