@@ -10,8 +10,8 @@
 4. Brand switching, stockpiling, extra use and waste add up to the extra units exactly, for each household, for each sale and in total.
 5. A cupboard never holds more than fits, and nothing is used after it has spoiled.
 6. No shopper pays more for a pack than it's worth to them.
-7. Extra units and switching in a week depend only on that week's offers and what was bought in it in the two runs.
-8. If a promotion has the same brands on offer in all of its offer weeks, its extra units are what those brands gained in those weeks, and its switching is what the other brands lost in them.
+7. Extra units and switching in a week depend only on that week's offers and regular prices, and what was bought in it in the two runs.
+8. If a promotion has the same brands on offer in all of its offer weeks, its extra units are what those brands gained in those weeks, and its switching is what the other brands lost in them. Here an offer only counts in the weeks when it's below its product's regular price.
 9. A range error names a number that really is out of range, with its true value and the range that the library really takes.
 10. A call that the library stops returns an error, and disturbs no other call.
 11. Amounts reach Go exactly, however large they are.
@@ -23,6 +23,7 @@
 17. A study with no costs or names spends next to no time on them. Each sale adds about one run's time, and memory doesn't grow as households times sales.
 18. Nobody gets a multi-buy's price on fewer packs than its minimum. Where several offers have that price, the smallest minimum counts, and the regular price has none.
 19. A study with no MinPacks above 1 gives the report that plain price cuts give, about as fast.
+20. Adding an unnamed, unfunded offer that's never below the regular price changes nothing in a report.
 
 ## Other rules
 - A brand's pack sizes count together, so a move from its small pack to its large one isn't switching. Nor is a move between two brands that are promoted in the same week.
@@ -37,7 +38,7 @@
 - Sale prices on successive trips count as one sale, so it learns no gap from them. It expects the next at the price that it saw last.
 - If it's in the shop when a sale is due and there's none, it stops waiting until it sees another. Nothing else makes it stop.
 - If it was at home when a sale was due, it supposes that the sale took place. But if its next trip finds a new sale within half a gap of that week, it takes that to be the same one, come late.
-- An offer promotes its brand even if it's no lower than the regular price, which then applies.
+- An offer that's below the regular price promotes its brand even if another offer is lower still, or nobody has room for its minimum.
 - Sales that are in the regular calendar happen in both runs, and households learn from those too.
 - Amounts are limited to a billion, so that the arithmetic is exact.
 - The error for a number that's out of range is exactly `cupboard: PLACE is VALUE, but must be from LOW to HIGH`, in plain digits. PLACE is the path from the Study as Go spells it. If there are several, it names the first, taking fields in the order of types.go and lists from their start.

@@ -45,7 +45,7 @@ If a number is out of range, the error says where the first one is: `cupboard: H
 ## The split
 Each figure is a difference between the two runs, and can be negative. For example, use can fall when households go without while they wait for a sale.
 
-A brand is promoted in a week when an offer for any of its products covers that week. In that week, every other brand is a rival, whatever offers it has in other weeks.
+A brand is promoted in a week when an offer for any of its products is below that product's regular price in that week, even by one coin. In that week, every other brand is a rival, whatever offers it has in other weeks. A week with no such offer is a week with no offer, so a price hold promotes nothing, though its funding is still paid.
 
 | Figure | What it is |
 |-|-|
@@ -57,6 +57,8 @@ A brand is promoted in a week when an offer for any of its products covers that 
 | `StillStored` | How much more is in the cupboards at the end. If it's large, add quiet weeks to the calendar. |
 
 When one sale closely follows another, a rival's sag from its own earlier sale counts as switching. To judge one sale by itself, [give it a name](#each-sale).
+
+**If some brand is on offer every week, the whole promotion's stockpiling shows as switching,** since no week is left with no offer. One coin off Store throughout the coffee study took switching from 24% to 97%. So name the sales and go by their own splits, or put standing offers in the regular calendar, `Prices`.
 
 ## Money
 A study may give `Costs`, which is what the shop pays for one pack of each product. An offer may give `Funding`, which is what the supplier pays the shop for each pack sold. Both are in coins, and shoppers see neither. With no costs, every money figure is 0.
@@ -82,7 +84,7 @@ If any figure doesn't fit in a signed 64 bits, the error is `cupboard: the money
 ## Each sale
 An offer may give a name, as `Sale`. Offers with exactly the same name are one sale, whatever their products and weeks, and an empty name is no sale. The report's `Sales` has each one's `Name`, `Split` and `Money`, over all the households, in the order of their first offers in `Promotion`.
 
-A sale is judged by the whole promotion, against the promotion without that sale. All other offers, named or not, happen in both runs with their funding, and households learn from them. Only the sale's own offers make a brand promoted, or make a week one with an offer. So a sale's `Margin` is exactly the whole promotion's, less what that would be with the sale dropped.
+A sale is judged by the whole promotion, against the promotion without that sale. All other offers, named or not, happen in both runs with their funding, and households learn from them. Only the sale's own offers make a brand promoted, or make a week one with an offer, and only where they're below the regular price. So a sale's `Margin` is exactly the whole promotion's, less what that would be with the sale dropped.
 
 **Sales affect each other, so they needn't add up to the whole.** Here are two, a week apart:
 
@@ -191,7 +193,7 @@ These hold for every call that returns a report, in both of its runs. They're pr
 **The split**
 - Each figure of a household's split is what the table above says, going by that household's own two runs. The total split is the sum of the households'.
 - The four parts add up to the extra units, for each household and in total.
-- The total extra units, switching and stockpiling are what the report's weekly sales give under each week's own offers, with `StillStored` added to stockpiling. So a week's share of the extra units or of switching depends only on that week's offers and what was bought in it in the two runs.
+- The total extra units, switching and stockpiling are what the report's weekly sales give under each week's own offers and regular prices, with `StillStored` added to stockpiling. So a week's share of the extra units or of switching depends only on those, and on what was bought in it in the two runs.
 
 **Money**
 - Each week's takings and margin, and each figure of the report's and the households' `Money`, are exactly what [Money](#money) says, going by what was bought in the two runs. With no costs, they're all 0.

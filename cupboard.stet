@@ -34,7 +34,7 @@ pub spec fn diaries_of(study: Study, run: Run) -> List<Diary?> {
 
 // Whether each household's split is the difference between its own two diaries.
 pub spec fn splits_diaries(study: Study, homes: [HouseholdReport]) -> Bool {
-  standings = split.standings(study.promotion, study.products, study.prices.size)
+  standings = split.standings(study.promotion, study.products, study.prices)
   every at, home in homes {
     diaries_of(study, :with_promotion).get(at) is some(some(promoted))
       and diaries_of(study, :without_promotion).get(at) is some(some(regular))
@@ -73,7 +73,7 @@ export fn compare(study: Study) -> Report fails Problem {
   claim if succeeds { result.splits_match_ledgers() }
   claim if succeeds { result.sums_splits() }
   claim if succeeds {
-    result.is_split_by(split.standings(study.promotion, study.products, study.prices.size))
+    result.is_split_by(split.standings(study.promotion, study.products, study.prices))
   }
 
   // Each money figure is what model/rates.stet makes of the diaries, and so is each sale's.
@@ -93,7 +93,7 @@ export fn compare(study: Study) -> Report fails Problem {
   promoted_prices = calendar.promoted(study.prices, study.promotion)
   regular_prices = calendar.promoted(study.prices, [])
   prove if study.promotion.is_empty() { promoted_prices == regular_prices }
-  reach = Reach(study.promotion, study.products, weeks)
+  reach = Reach(study.promotion, study.products, study.prices)
   books = Books {
     promoted: Till(study, reach, study.promotion, promoted_prices, regular_prices),
     regular: Till(study, reach, [], regular_prices, regular_prices),

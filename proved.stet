@@ -230,9 +230,7 @@ pub proof fn money_and_names_change_nothing_else(one: Study, other: Study) {
   }
 
   calendar.same_offers_give_same_prices(one.prices, one.promotion, other.promotion)
-  split.same_offers_give_same_standings(
-    one.promotion, other.promotion, one.products, one.prices.size,
-  )
+  split.same_offers_give_same_standings(one.promotion, other.promotion, one.products, one.prices)
   prove every run: Run { identical(diaries_of(one, run), diaries_of(other, run)) }
   prove every run: Run {
     identical(whole(one).diaries(run), whole(other).diaries(run))

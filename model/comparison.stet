@@ -39,7 +39,7 @@ pub spec fn Comparison.prices(self, run: Run) -> List<List<ShelfPrice>> {
 }
 
 pub spec fn Comparison.standings(self) -> List<List<Standing>> {
-  split.standings(@judged, @study.products, @study.prices.size)
+  split.standings(@judged, @study.products, @study.prices)
 }
 
 pub spec fn Comparison.diaries(self, run: Run) -> List<Diary?> {

@@ -85,7 +85,7 @@ fn judge(study: Study, name: Str, prices: [List<ShelfPrice>], totals: [WeekTotal
   usual_prices = calendar.promoted(study.prices, others)
   usual_totals = totals_under(study, usual_prices)
 
-  reach = Reach(study.promotion.filter(offer => offer.sale == name), study.products, prices.size)
+  reach = Reach(study.promotion.filter(offer => offer.sale == name), study.products, study.prices)
   books = Books {
     promoted: Till(study, reach, study.promotion, prices, usual_prices),
     regular: Till(study, reach, others, usual_prices, usual_prices),

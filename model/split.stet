@@ -1,5 +1,6 @@
 // Explains the difference between a household's two diaries.
 
+import ./amounts { Price }
 import ./calendar { Offer }
 import ./diary { Diary, Entry }
 import ./product { Product }
@@ -42,16 +43,28 @@ pub fn Split.plus(self, other: Split) -> Split {
 pub type Standing = promoted | rival | no_offer
 
 // The rule, with a row for each week and a standing for each product. A brand is promoted in a week
-// when an offer for any of its products covers that week, and then every other brand is a rival.
-pub spec fn standings(promotion: [Offer], products: [Product], weeks: Int) -> List<List<Standing>> {
-  range_list(0, weeks)
-    .map(week => products.map(product => standing_of(product.brand, week, promotion, products)))
+// when an offer for any of its products is below that product's regular price, and then every other
+// brand is a rival. A week with no such offer is a week with no offer.
+pub spec fn standings(
+  promotion: [Offer],
+  products: [Product],
+  regular: [List<Price>],
+) -> List<List<Standing>> {
+  range_list(0, regular.size).map(week => {
+    products.map(product => standing_of(product.brand, week, promotion, products, regular[week]))
+  })
 }
 
-spec fn standing_of(brand: Str, week: Int, promotion: [Offer], products: [Product]) -> Standing {
-  if not promotion.any(offer => offer.first_week <= week <= offer.last_week) { return :no_offer }
+spec fn standing_of(
+  brand: Str,
+  week: Int,
+  promotion: [Offer],
+  products: [Product],
+  regular: [Price],
+) -> Standing {
+  if not promotion.any(offer => is_cut(offer, week, regular)) { return :no_offer }
   is_on_offer = any offer in promotion {
-    offer.first_week <= week <= offer.last_week
+    is_cut(offer, week, regular)
       and products.get(offer.product) is some(product)
       and product.brand == brand
   }
@@ -59,31 +72,49 @@ spec fn standing_of(brand: Str, week: Int, promotion: [Offer], products: [Produc
   if is_on_offer { :promoted } else { :rival }
 }
 
+spec fn is_cut(offer: Offer, week: Int, regular: [Price]) -> Bool {
+  offer.first_week <= week <= offer.last_week
+    and regular.get(offer.product) is some(price)
+    and offer.price < price
+}
+
 pub proof fn same_offers_give_same_standings(
   one: [Offer],
   other: [Offer],
   products: [Product],
-  weeks: Int,
+  regular: [List<Price>],
 ) {
   require calendar.have_same_prices(one, other)
-  claim standings(one, products, weeks) == standings(other, products, weeks)
+  claim standings(one, products, regular) == standings(other, products, regular)
 }
 
 // How each product stands in each week, worked out once for all the households.
 pub type Reach { pub readonly standings: List<List<Standing>> }
 
-pub fn Reach.new(promotion: [Offer], products: [Product], weeks: Size) -> Reach {
-  claim result.standings == standings(promotion, products, weeks)
+// `regular` is the calendar with no offers in it, even where `promotion` is just one sale.
+pub fn Reach.new(promotion: [Offer], products: [Product], regular: [List<Price>]) -> Reach {
+  claim result.standings == standings(promotion, products, regular)
 
-  Reach { standings: List.filled_by(weeks, week => standings_in(week, promotion, products)) }
+  Reach {
+    standings: List.filled_by(
+      regular.size,
+      week => standings_in(week, promotion, products, regular[week]),
+    ),
+  }
 }
 
-fn standings_in(week: Int, promotion: [Offer], products: [Product]) -> List<Standing> {
-  claim result == products.map(product => standing_of(product.brand, week, promotion, products))
+fn standings_in(
+  week: Int,
+  promotion: [Offer],
+  products: [Product],
+  regular: [Price],
+) -> List<Standing> {
+  claim result
+    == products.map(product => standing_of(product.brand, week, promotion, products, regular))
 
-  offers = promotion.filter(offer => offer.covers(week))
-  if offers.is_empty() { return List.filled(products.size, Standing.no_offer) }
-  brands = Set.of(offers.map(offer => products[offer.product].brand))
+  cuts = promotion.filter(offer => offer.covers(week) and offer.price < regular[offer.product])
+  if cuts.is_empty() { return List.filled(products.size, Standing.no_offer) }
+  brands = Set.of(cuts.map(offer => products[offer.product].brand))
   products.map(product => if brands.has(product.brand) { Standing.promoted } else { :rival })
 }
 

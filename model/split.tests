@@ -1,4 +1,3 @@
-import ./amounts { Price }
 import ./luck { Luck }
 import ./samples { product, steady_household }
 
@@ -11,7 +10,7 @@ fn split_of(products: [Product], offer: Offer, weeks: Size, worth: Int = 300) ->
   luck = List.filled(weeks, Luck { goes_shopping: true, need: 10, rounding: 0 })
   promoted = diary.live(household, products, calendar.promoted(regular, [offer]), luck)
   usual = diary.live(household, products, calendar.promoted(regular, []), luck)
-  Reach([offer], products, weeks).split(promoted, usual)
+  Reach([offer], products, regular).split(promoted, usual)
 }
 
 const second_week = Offer { product: 1, first_week: 1, last_week: 1, price: 150 }

@@ -192,6 +192,14 @@ pub fn prices_with_offers(study: Study) -> List<List<Price>> {
   prices
 }
 
+// Lists the brands that these offers promote in a week. With none, it's a week with no offer.
+fn promoted_brands(study: Study, offers: [Offer], week: Int) -> List<Text> {
+  List
+    .filled_by(study.products.size, at => at)
+    .filter(at => price_under(study, offers, week, at) < study.prices[week][at])
+    .map(at => study.products[at].brand)
+}
+
 // Counts a life toward a split. `sign` is 1 with the promotion, and -1 without it.
 fn count_life(edit split: Split, study: Study, life: PlainLife, sign: Int) {
   for week, plain in life.weeks {
@@ -199,11 +207,10 @@ fn count_life(edit split: Split, study: Study, life: PlainLife, sign: Int) {
     split.waste += sign * plain.wasted
     if plain.bought == 0 { continue }
 
-    offers = study.promotion.filter(offer => offer.first_week <= week <= offer.last_week)
-    brand = study.products[plain.product].brand
-    if offers.is_empty() {
+    brands = promoted_brands(study, study.promotion, week)
+    if brands.is_empty() {
       split.stockpiling -= sign * plain.bought
-    } else if offers.any(offer => study.products[offer.product].brand == brand) {
+    } else if brands.has(study.products[plain.product].brand) {
       split.extra_units += sign * plain.bought
     } else {
       split.switching -= sign * plain.bought
@@ -293,14 +300,13 @@ fn plain_money(
     money.funding += packs.sum(pack => pack.funding) - usual_packs.sum(pack => pack.funding)
     money.discount += packs.sum(pack => price_under(study, others, week, pack.product) - pack.price)
 
-    offers = judged.filter(offer => offer.first_week <= week <= offer.last_week)
+    brands = promoted_brands(study, judged, week)
     for at, cost in study.costs {
       gain = packs.count(pack => pack.product == at) - usual_packs.count(pack => pack.product == at)
       value = gain * (price_under(study, others, week, at) - cost)
-      brand = study.products[at].brand
-      if offers.is_empty() {
+      if brands.is_empty() {
         money.borrowed -= value
-      } else if offers.any(offer => study.products[offer.product].brand == brand) {
+      } else if brands.has(study.products[at].brand) {
         money.gained += value
       } else {
         money.switched -= value

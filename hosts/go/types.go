@@ -82,8 +82,9 @@ type Report struct {
 //
 // Each is a difference between the two runs, so any of them can be negative.
 //
-// A brand is promoted in a week when an offer for any of its products covers that week. In that
-// week, every other brand is a rival, whatever offers it has in other weeks.
+// A brand is promoted in a week when an offer for any of its products is below that product's regular
+// price. In that week, every other brand is a rival, whatever offers it has in other weeks. A week
+// with no such offer is a week with no offer.
 type Split struct {
 	ExtraUnits  int64 // What each week's promoted brands gained in that week.
 	Switching   int64 // What each week's rivals lost in that week.
