@@ -66,6 +66,12 @@ test "a patient household goes without" {
   expect purchases_after_two_sales(1, [100, 100, 100, 100, 70]) == [10, 0, 0, 0, 30]
 }
 
+test "a week that it went short at home uses up patience too" {
+  // Its stock lasts through week 7, so it has gone short for one week when it shops in week 9.
+  expect purchases_after_two_sales(2, [none, none, none, 100, 70]) == [0, 0, 0, 0, 30]
+  expect purchases_after_two_sales(1, [none, none, none, 100, 70]) == [0, 0, 0, 10, 30]
+}
+
 test "it waits just the same for a sale that never comes, and then gives up" {
   expect purchases_after_two_sales(0, [100, 100, 100, 100, 100, 100]) == [10, 10, 0, 0, 30, 10]
 }
