@@ -93,6 +93,12 @@ pub spec fn keeps_dates(
     and entry.stock <= next
 }
 
+// Whether it used less than it needed in each of the `count` weeks just before this one.
+spec fn has_gone_short(count: Int, week: Int, entries: [Entry], luck: [Luck]) -> Bool {
+  count <= week <= min(entries.size, luck.size)
+    and every earlier in week - count..week { entries[earlier].used < luck[earlier].need }
+}
+
 // All that a household carries from one week to the next.
 type Shopper { stock: Stock, beliefs: List<Belief> }
 
@@ -182,6 +188,16 @@ pub fn live(
 
   // It never goes without while it has stock, and its extra use stays within its percentage.
   claim every week, entry in result.entries { entry.meets(luck[week].need, household) }
+
+  // Once it has gone short for all its patience, no sale that it expects stops it buying.
+  claim every week, entry in result.entries {
+    if luck[week].goes_shopping
+        and household.cover_weeks > 0
+        and has_gone_short(household.patience_weeks, week, result.entries, luck) {
+      held = stock_before(week, result.opening_stock, result.entries)
+      shopping.provides_a_week(entry.purchase, household, products, calendar[week], held)
+    }
+  }
 
   // Each entry comes from the weeks up to it. `only_seen_prices_matter` builds on this.
   claim every week in 0..calendar.size {

@@ -45,6 +45,26 @@ spec fn is_buyable(
     and prices[at].per_pack <= tastes[at].worth
 }
 
+// Whether a trip leaves a household that had `held` units with an average week's need, or else with
+// all that it could get: no more of what it bought would fit, or nothing was buyable.
+pub spec fn provides_a_week(
+  purchase: Purchase?,
+  household: Household,
+  products: [Product],
+  prices: [ShelfPrice],
+  held: Int,
+) -> Bool {
+  room = household.cupboard_units - held
+  (held + (purchase?.units else 0)) * 2 >= household.min_need + household.max_need
+    or if purchase is some(bought) {
+      products.get(bought.product) is some(product) and bought.units + product.pack_units > room
+    } else {
+      every at in 0..products.size {
+        not is_buyable(at, household.tastes, products, prices, room, :minimum)
+      }
+    }
+}
+
 // A price as a share of what the pack is worth, which makes brands and pack sizes comparable. It's
 // kept as a fraction, since rounding could turn a cut of exactly 10% into a little less.
 data Cost { price: Price, worth: Price }

@@ -1,0 +1,50 @@
+// Tries the limits on waiting for a sale, on whole studies. These go by what the report says was
+// bought and used, and not by any rule for what a household expects.
+
+import /cupboard { compare }
+import /model/calendar { ShelfPrice }
+import /model/household { Household }
+import /model/luck
+import /model/report { WeekTotals }
+import /model/study { Study }
+import ./studies { invented_study, varied_study, with_minimums }
+
+// Whether a household went home with some weeks' supply, or else with all that it could get.
+fn is_topped_up(
+  study: Study,
+  home: Household,
+  prices: [ShelfPrice],
+  totals: WeekTotals,
+  weeks: Int,
+) -> Bool {
+  held = totals.used + totals.wasted + totals.stock
+  if held * 2 >= (home.min_need + home.max_need) * weeks { return true }
+
+  room = home.cupboard_units - held
+  if totals.sold.find_where(units => units > 0) is some(at) {
+    return study.products[at].pack_units > room
+  }
+
+  for at, price in prices {
+    would_pay = home.tastes[at].worth > 0 and price.per_pack <= home.tastes[at].worth
+    if would_pay and price.min_packs * study.products[at].pack_units <= room { return false }
+  }
+
+  true
+}
+
+test "once a household has gone short for all its patience, it buys a week's need" (seed: Int) {
+  study = with_minimums(each(invented_study(seed), varied_study(seed)), seed)
+  prices = calendar.promoted(study.prices, study.promotion)
+  for home in study.households {
+    weeks = compare(Study { ..study, households: [home] }).weeks_with_promotion
+    var short_weeks = 0
+    for week, chance in luck.draw(home, weeks.size) {
+      if chance.goes_shopping and short_weeks >= home.patience_weeks {
+        expect is_topped_up(study, home, prices[week], weeks[week], min(home.cover_weeks, 1))
+      }
+
+      short_weeks = if weeks[week].used < chance.need { short_weeks + 1 } else { 0 }
+    }
+  }
+}
