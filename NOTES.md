@@ -24,6 +24,7 @@
 18. Nobody gets a multi-buy's price on fewer packs than its minimum. Where several offers have that price, the smallest minimum counts, and the regular price has none.
 19. A study with no MinPacks above 1 gives the report that plain price cuts give, about as fast.
 20. Adding an unnamed, unfunded offer that's never below the regular price changes nothing in a report.
+21. Once a household has gone short for PatienceWeeks in a row, no expected sale stops it buying an average week's need.
 
 ## Other rules
 - A brand's pack sizes count together, so a move from its small pack to its large one isn't switching. Nor is a move between two brands that are promoted in the same week.
@@ -33,6 +34,7 @@
 - It learns a multi-buy's price but not its minimum, so it may wait for one that it will have no room for.
 - When it tops up, it counts all of its stock, even what's about to spoil.
 - A need that goes unmet is lost, and isn't made up later.
+- A week in which it needs nothing counts as one whose need is met, so it restores its patience.
 - Steps of learning are rounded up, to a whole coin or week. Savings are rounded down to a whole percent, and stocking up to whole weeks.
 - Extra use is rounded up or down by chance, so that it's right on average.
 - Sale prices on successive trips count as one sale, so it learns no gap from them. It expects the next at the price that it saw last.

@@ -161,10 +161,12 @@ Its seed decides whether it shops and how much it needs, and both runs get the s
 
 1. **It looks at the prices,** if it shops. One that's at least `SalePercent` below its idea of normal is a sale. Once it has seen two sales of a product start, it expects another after the same gap, and later sales move that gap by `LearningPercent`.
 2. **It picks one product:** the lowest price for what the pack is `Worth` to it, among the packs that fit. It never pays more than that worth.
-3. **It tops up, in whole packs,** to `CoverWeeks` of its average need. It adds `StockUpWeeks` for each 10% saved on its best choice at normal prices, but doesn't plan beyond the shelf life. If it expects a sale that beats today's pick by `SalePercent`, it only buys for the weeks until then, less `PatienceWeeks`. If it buys a [multi-buy](#multi-buys), it takes at least the minimum.
+3. **It tops up, in whole packs,** to `CoverWeeks` of its average need. It adds `StockUpWeeks` for each 10% saved on its best choice at normal prices, but doesn't plan beyond the shelf life. If it expects a sale that beats today's pick by `SalePercent`, it only buys for the weeks until then, less its patience. If it buys a [multi-buy](#multi-buys), it takes at least the minimum.
 4. **Its normal prices move** toward those that it saw, by `LearningPercent`. So frequent sales stop looking like bargains.
 5. **It uses what it needs,** starting with what spoils first, and up to `ExtraUsePercent` more out of stock beyond its usual cover.
 6. **It throws out** what won't keep for another week.
+
+Its patience is `PatienceWeeks`, less the weeks in a row just before this one in which it used less than it needed, and never below 0. Such a week counts whatever the cause, a missed trip included. A week whose need is met restores its patience in full.
 
 Households that miss trips often expect a sale in the wrong week, since they can't know better from what they saw. In one study, after eight one-week sales, six weeks apart, the right week was expected by every household with a `TripPercent` of 100, by 71% with 70, and by 47% with 50. The shares also depend on `LearningPercent`, and on how soon after the last sale the calendar ends.
 

@@ -2,7 +2,7 @@
 
 part proofs/dates, proofs/replay
 
-import ./amounts { Units }
+import ./amounts { Units, Weeks }
 import ./belief { Belief, Outlook }
 import ./calendar { ShelfPrice }
 import ./household { Household }
@@ -100,7 +100,13 @@ spec fn has_gone_short(count: Int, week: Int, entries: [Entry], luck: [Luck]) ->
 }
 
 // All that a household carries from one week to the next.
-type Shopper { stock: Stock, beliefs: List<Belief> }
+type Shopper {
+  stock: Stock,
+  beliefs: List<Belief>,
+
+  // How many more weeks in a row it will go without, to hold out for a sale.
+  patience: Weeks,
+}
 
 fn Shopper.new(household: Household) -> Shopper {
   claim result.stock.units == household.opening_stock.sum(lot => lot.units)
@@ -111,7 +117,8 @@ fn Shopper.new(household: Household) -> Shopper {
 
   var stock = Stock(household.cupboard_units)
   for lot in household.opening_stock { stock.add(lot) }
-  Shopper { stock, beliefs: household.tastes.map(taste => Belief(taste.normal_price)) }
+  beliefs = household.tastes.map(taste => Belief(taste.normal_price))
+  Shopper { stock, beliefs, patience: household.patience_weeks }
 }
 
 // Goes to the shop, which is the only place where it sees prices.
@@ -124,7 +131,7 @@ fn Shopper.shop(
 ) -> Purchase? {
   for at, edit belief in @beliefs { belief.watch_for_sale(household, week, prices[at].per_pack) }
 
-  purchase = shopping.decide(household, products, week, prices, @beliefs, @stock)
+  purchase = shopping.decide(household, products, week, prices, @beliefs, @stock, @patience)
   if purchase is some(bought) {
     weeks_left = products[bought.product].shelf_life_weeks
     @stock.add(stock.Lot { units: bought.units, weeks_left })
@@ -154,6 +161,7 @@ fn Shopper.live_week(
 
   purchase = if luck.goes_shopping { @shop(household, products, week, prices) } else { none }
   used = @stock.use_up(household.appetite(luck.need, @stock.units, luck.rounding))
+  @patience = if used < luck.need { max(@patience - 1, 0) } else { household.patience_weeks }
   wasted = @stock.end_week()
   Entry { purchase, used, wasted, stock: @stock.units }
 }

@@ -38,7 +38,7 @@ pub data Household {
   // The smallest saving that it thinks of as a sale.
   sale_percent: Percent,
 
-  // How many weeks it will go without, to hold out for a sale that it expects.
+  // How many weeks in a row it will go without, to hold out for a sale that it expects.
   patience_weeks: Weeks,
 
   // How far its beliefs move toward what it sees on a trip. With 0, it never learns.

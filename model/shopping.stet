@@ -173,6 +173,7 @@ fn weeks_to_cover(
   products: [Product],
   beliefs: [Belief],
   week: Int,
+  patience: Weeks,
   deal: Deal,
 ) -> Weeks {
   usual = usual_cost(household, products, beliefs)
@@ -181,7 +182,7 @@ fn weeks_to_cover(
 
   // With a better sale coming, it only buys for the weeks until then that it won't go without.
   sale_week = awaited_week(household, products, beliefs, deal) else return usable
-  min(usable, max(sale_week - week - household.patience_weeks, 0))
+  min(usable, max(sale_week - week - patience, 0))
 }
 
 // Rounds up to whole packs, but only to as many as fit.
@@ -192,7 +193,8 @@ fn whole_packs(units: Int, pack_units: PackUnits, room: Units) -> Units {
   min(units.ceil_div(pack_units), room / pack_units) * pack_units
 }
 
-// Returns what the household buys at today's prices, or none if it leaves with nothing.
+// Returns what the household buys at today's prices, or none if it leaves with nothing. `patience`
+// is how many more weeks it will go without.
 pub fn decide(
   household: Household,
   products: [Product],
@@ -200,6 +202,7 @@ pub fn decide(
   prices: [ShelfPrice],
   beliefs: [Belief],
   stock: Stock,
+  patience: Weeks,
 ) -> Purchase? {
   claim if result is some(purchase) {
     purchase.is_acceptable(household, products, prices)
@@ -217,13 +220,15 @@ pub fn decide(
 
   room = stock.room()
   var deal = try best_deal(household.tastes, products, prices, room, :one_pack)
-  var wanted = household.supply_for(weeks_to_cover(household, products, beliefs, week, deal))
+  var wanted =
+    household.supply_for(weeks_to_cover(household, products, beliefs, week, patience, deal))
   if wanted <= stock.units { return none }
 
   // It can't have fewer packs than the minimum, or more than fit, so it may have to pick again.
   if units_to_fit(:minimum, products[deal.product], prices[deal.product]) > room {
     deal = try best_deal(household.tastes, products, prices, room, :minimum)
-    wanted = household.supply_for(weeks_to_cover(household, products, beliefs, week, deal))
+    wanted =
+      household.supply_for(weeks_to_cover(household, products, beliefs, week, patience, deal))
     if wanted <= stock.units { return none }
   }
 
@@ -243,10 +248,11 @@ pub proof fn a_minimum_only_tops_up(
   prices: [ShelfPrice],
   beliefs: [Belief],
   stock: Stock,
+  patience: Weeks,
 ) {
   require cuts == prices.map(price => ShelfPrice { per_pack: price.per_pack })
-  claim if decide(household, products, week, cuts, beliefs, stock) returns plain {
-    if decide(household, products, week, prices, beliefs, stock) returns bought {
+  claim if decide(household, products, week, cuts, beliefs, stock, patience) returns plain {
+    if decide(household, products, week, prices, beliefs, stock, patience) returns bought {
       if plain is some(wanted) {
         minimum = prices[wanted.product].min_packs * products[wanted.product].pack_units
         if minimum <= stock.capacity - stock.units {

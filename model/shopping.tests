@@ -15,7 +15,7 @@ fn buys_at(
   var stock = Stock(household.cupboard_units)
   stock.add(Lot { units: held, weeks_left: 100 })
   beliefs = household.tastes.map(taste => Belief(taste.normal_price))
-  purchase = try decide(household, products, 0, shelf, beliefs, stock)
+  purchase = try decide(household, products, 0, shelf, beliefs, stock, household.patience_weeks)
   (purchase.product, purchase.units)
 }
 

@@ -16,7 +16,7 @@ import /model/study { Study }
 data PlainWeek { product: Int = 0, bought: Int = 0, used: Int = 0, wasted: Int = 0, stock: Int = 0 }
 
 data PlainLife { weeks: List<PlainWeek>, outcome: Outcome }
-data Trip { week: Int, prices: List<Price> }
+data Trip { week: Int, prices: List<Price>, patience: Int }
 data View { normal: Int, sale_week: Int?, sale_price: Int }
 
 fn learn(believed: Int, seen: Int, percent: Int) -> Int {
@@ -84,7 +84,7 @@ fn saving(price: Int, worth: Int, other_price: Int, other_worth: Int) -> Int? {
 
 // Returns the product that it picks on the last of these trips, and the weeks that it buys for.
 fn plan(home: Household, products: [Product], trips: [Trip], fits: fn(Int) -> Bool) -> (Int, Int)? {
-  Trip { week, prices } = trips[trips.size - 1]
+  Trip { week, prices, patience } = trips[trips.size - 1]
   worths = home.tastes.map(taste => Int(taste.worth))
   liked = List.filled_by(products.size, at => at).filter(at => {
     worths[at] > 0 and products[at].pack_units <= home.cupboard_units
@@ -100,7 +100,7 @@ fn plan(home: Household, products: [Product], trips: [Trip], fits: fn(Int) -> Bo
     saved = min(saved, saving(prices[pick], worths[pick], seen.normal, worths[at]) else 0)
     sale_week = seen.sale_week else continue
     better = saving(seen.sale_price, worths[at], prices[pick], worths[pick]) else continue
-    if better >= home.sale_percent { weeks = min(weeks, sale_week - week - home.patience_weeks) }
+    if better >= home.sale_percent { weeks = min(weeks, sale_week - week - patience) }
   }
 
   (pick, min(weeks, home.cover_weeks + saved * home.stock_up_weeks / 10))
@@ -143,10 +143,17 @@ fn plain_life(home: Household, study: Study, offers: List<Offer>) -> PlainLife {
   for lot in home.opening_stock { last_weeks.grow_by(lot.units, lot.weeks_left - 1) }
   opening_stock = last_weeks.size
 
-  for week, chance in luck.draw(home, calendar.size) {
+  chances = luck.draw(home, calendar.size)
+  for week, chance in chances {
     var record = PlainWeek {}
     if chance.goes_shopping {
-      trips.push(Trip { week, prices: calendar[week] })
+      var short = 0
+      while short < week and life[week - 1 - short].used < chances[week - 1 - short].need {
+        short += 1
+      }
+
+      patience = max(home.patience_weeks - short, 0)
+      trips.push(Trip { week, prices: calendar[week], patience })
       minimums = List.filled_by(products.size, at => minimum_under(study, offers, week, at))
       if basket(home, products, trips, minimums, last_weeks.size) is some((pick, packs)) {
         record.product = pick

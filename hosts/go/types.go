@@ -49,7 +49,7 @@ type Household struct {
 	CoverWeeks       int64   // The supply that it likes to have after a trip, counting that week.
 	StockUpWeeks     int64   // How many more weeks' supply it buys for each 10% that it saves.
 	SalePercent      int64   // The smallest saving that it thinks of as a sale.
-	PatienceWeeks    int64   // How long it will go without, to hold out for a sale that it expects.
+	PatienceWeeks    int64   // The most weeks in a row that it goes without, to hold out for a sale that it expects.
 	LearningPercent  int64   // How far its beliefs move toward what it sees. With 0, it never learns.
 	Tastes           []Taste // One for each product.
 }
