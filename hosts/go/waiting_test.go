@@ -37,3 +37,36 @@ func TestPatienceRunsOutBetweenStaggeredSales(t *testing.T) {
 	expectShortWeeks(t, study, 11, 12, 14, 17, 18, 20, 23)
 	expectSales(t, study, Split{ExtraUnits: 40, Switching: 40, Stockpiling: 70, ExtraUse: -70}, Money{-1880, -1160, 280, 320, 560, 560, 0})
 }
+
+// trios has Birch at 160 for three packs or more, every fourth week.
+func trios(cupboardUnits int64) Study {
+	study := patient(16)
+	study.Households[0].CupboardUnits = cupboardUnits
+	for _, week := range []int{1, 5, 9, 13} {
+		study.Promotion = append(study.Promotion, atLeast(3, offer(birch, week, 160, 0)))
+	}
+	return study
+}
+
+func TestNobodyWaitsForAMinimumThatCanNeverFit(t *testing.T) {
+	expectPacks(t, trios(20), alder, slices.Repeat([]int64{1}, 16)...)
+	expectSales(t, trios(20), Split{}, Money{})
+
+	// It still learns the price and the gap.
+	outlooks := func(study Study) []Outlook { return mustCompare(t, study).Households[0].WithPromotion.Outlooks }
+	expectEqual(t, outlooks(trios(20)), outlooks(trios(30)))
+	expectEqual(t, outlooks(trios(20))[birch].NextSaleWeek, 17)
+}
+
+func TestItWaitsForAMinimumThatJustFits(t *testing.T) {
+	expectShortWeeks(t, trios(30), 8, 12)
+	expectSales(t, trios(30), Split{ExtraUnits: 120, Switching: 40, Stockpiling: 100, ExtraUse: -20}, Money{-880, -1000, 840, 320, 800, 720, 0})
+}
+
+func TestItGoesByTheMinimumThatItSawLast(t *testing.T) {
+	study := trios(20)
+	study.Promotion[1].MinPacks = 0
+	expectPacks(t, study, birch, 0, 0, 0, 0, 0, 1, 0, 0, 0, 0, 0, 0, 0, 0, 0, 0)
+	expectShortWeeks(t, study, 7, 8)
+	expectSales(t, study, Split{ExtraUnits: 10, Switching: 10, Stockpiling: 20, ExtraUse: -20}, Money{-440, -230, 70, 80, 160, 60, 0})
+}
