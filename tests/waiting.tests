@@ -48,3 +48,44 @@ test "once a household has gone short for all its patience, it buys a week's nee
     }
   }
 }
+
+// A study in which a price is a sale just when it's below 100. Its offers are at about half price
+// or less, and its households learn too slowly to take that for normal. Two products have all the
+// offers, so that they recur. Nothing spoils, and the cupboards are small.
+fn study_of_clear_sales(seed: Int) -> Study {
+  var study = with_minimums(invented_study(seed), seed)
+  for edit prices in study.prices { prices = [100, 100, 100, 100] }
+  for edit offer in study.promotion {
+    offer.price /= 2
+    offer.product %= 2
+  }
+
+  for edit product in study.products { product.shelf_life_weeks = 100 }
+  for edit home in study.households {
+    home.learning_percent = 1
+    home.cupboard_units = max(home.cupboard_units / 3, 10)
+  }
+
+  study
+}
+
+test "a household keeps its cover while no sale, as it last saw it, could ever fit" (seed: Int) {
+  study = study_of_clear_sales(seed)
+  prices = calendar.promoted(study.prices, study.promotion)
+  for home in study.households {
+    weeks = compare(Study { ..study, households: [home] }).weeks_with_promotion
+    var could_take = study.products.map(_ => false)
+    for week, chance in luck.draw(home, weeks.size) {
+      if not chance.goes_shopping { continue }
+      for at, price in prices[week] {
+        if price.per_pack < 100 {
+          could_take[at] = price.min_packs * study.products[at].pack_units <= home.cupboard_units
+        }
+      }
+
+      if not could_take.has(true) {
+        expect is_topped_up(study, home, prices[week], weeks[week], home.cover_weeks)
+      }
+    }
+  }
+}
