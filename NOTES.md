@@ -1,8 +1,5 @@
 # Notes
 
-## Open questions
-- **What should a household do when it wants some of a multi-buy, but has no room for the minimum?** Taking the minimum would break rule 5, and taking fewer at that price would break rule 18. For now it passes that product over, as it does a pack that doesn't fit, and takes the best one whose minimum does fit, or goes without. It can't buy a single pack at the regular price, since the lowest price wins and brings its minimum. So a large minimum can lose a brand its own customers. If they should pay the regular price instead, a product needs several prices in one week, and the rules for money have to say so.
-
 ## Rules that must always hold
 1. No unit appears or vanishes. For each household, opening stock plus purchases equals use, waste and closing stock, exactly.
 2. Shoppers decide from prices and minimums that they have seen, never from the future calendar.
@@ -25,13 +22,14 @@
 19. A study with no MinPacks above 1 gives the report that plain price cuts give, about as fast.
 20. Adding an unnamed, unfunded offer that's never below the regular price changes nothing in a report.
 21. Once a household has gone short for PatienceWeeks in a row, no expected sale stops it buying an average week's need.
+22. No household holds back for a sale whose minimum, as it last saw it, could never fit.
 
 ## Other rules
 - A brand's pack sizes count together, so a move from its small pack to its large one isn't switching. Nor is a move between two brands that are promoted in the same week.
 - Of two equally good products, a household takes the one that's listed first.
 - If its best pack doesn't fit just now, it takes the best one that does, even from another brand.
 - A minimum only matters once it wants some of its pick. If it wants none of a multi-buy, it buys nothing, even if the minimum wouldn't have fitted.
-- It learns a multi-buy's price but not its minimum, so it may wait for one that it will have no room for.
+- It only remembers the minimum of a price that it took for a sale. It waits for one that would fit in its empty cupboard, even if its stock will leave no room on the day.
 - When it tops up, it counts all of its stock, even what's about to spoil.
 - A need that goes unmet is lost, and isn't made up later.
 - A week in which it needs nothing counts as one whose need is met, so it restores its patience.

@@ -150,6 +150,7 @@ fmt.Printf("%+v\n", report.Split)
 The household wants one pack, and takes three. One replaces that week's Alder, one replaces the next week's, and one spoils. A plain cut to 160 would show only the first.
 
 - A household judges a multi-buy by its price per pack, and learns from that price, as with any offer.
+- It remembers the minimum along with the sale price that it saw last, and doesn't wait for a sale whose minimum wouldn't fit in its empty cupboard. Its outlook still shows that sale's week.
 - If it wants at least one pack but fewer than the minimum, it takes the minimum, even if some will spoil. If it wants more, it takes what it wants, all at the offer's price, with no rounding to a multiple. If it wants none, it buys none.
 - Where several prices apply, the lowest wins, and brings its minimum. Where several offers have that price, the smallest minimum counts. An offer that's no lower than the regular price sets no minimum.
 - **If it wants some but has no room for the minimum, it passes that product over,** and picks again among those whose minimum fits. It can't buy fewer packs at a higher price, as a product has one price in a week. So a large minimum can send a brand's own customers to a rival, or leave them with nothing.

@@ -1,6 +1,7 @@
 // What a household has made of the prices that it has seen for one product.
 
 import ./amounts { Percent, Price }
+import ./calendar { ShelfPrice }
 import ./household { Household }
 
 type Gap = Size where it >= 1
@@ -8,7 +9,9 @@ type Gap = Size where it >= 1
 // The latest sale that it knows of.
 data Sale {
   start_week: Size,
-  price: Price,
+
+  // The price that it saw last, with its minimum.
+  price: ShelfPrice,
 
   // Its idea of the weeks from one sale's start to the next. It takes two sales to form one.
   gap: Gap?,
@@ -23,7 +26,7 @@ pub type Belief {
 
 pub fn Belief.new(normal_price: Price) -> Belief { Belief { normal_price } }
 
-pub data ExpectedSale { week: Int, price: Price }
+pub data ExpectedSale { week: Int, price: ShelfPrice }
 
 // Returns the sale that it expects after its last trip. If it was in the shop when a sale was due
 // and there was none, it expects nothing until it sees another.
@@ -54,7 +57,7 @@ pub fn Belief.outlook(self) -> Outlook {
 }
 
 // Takes note of a price that it sees on a trip, and of whether that's a sale.
-pub fn Belief.watch_for_sale(edit self, household: Household, week: Int, price: Price) {
+pub fn Belief.watch_for_sale(edit self, household: Household, week: Int, price: ShelfPrice) {
   require week > @last_trip
 
   // However long it has been at home, a sale that's on time doesn't change its idea of the gap, and
@@ -68,7 +71,7 @@ pub fn Belief.watch_for_sale(edit self, household: Household, week: Int, price: 
   }
 
   if household.learning_percent == 0 { return }
-  cut = @normal_price - price
+  cut = @normal_price - price.per_pack
   is_on_sale = cut > 0 and cut * 100 >= @normal_price * household.sale_percent
 
   if not is_on_sale {

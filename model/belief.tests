@@ -25,14 +25,14 @@ fn expected_week(weeks: Str, learning_percent: Int = 50) -> Int? {
   household = Household { ..steady_household([200]), learning_percent }
   var belief = Belief(100)
   for week, mark in weeks.bytes {
-    price = match mark {
+    per_pack = match mark {
       'S' => 90
       '-' => 91
       '.' => 100
       else => continue
     }
 
-    belief.watch_for_sale(household, week, price)
+    belief.watch_for_sale(household, week, ShelfPrice { per_pack })
   }
 
   belief.next_sale()?.week
@@ -84,9 +84,13 @@ test "it goes on expecting sales when two trips in a row find one" {
   expect expected_week("S...SSSSS") == 12
 }
 
-test "it expects the sale price that it saw last" {
+test "it expects the sale price that it saw last, with its minimum" {
   household = Household { ..steady_household([200]), learning_percent: 50 }
   var belief = Belief(100)
-  for week, price in [50, 100, 60, 80] { belief.watch_for_sale(household, week, price) }
-  expect belief.next_sale() == ExpectedSale { week: 4, price: 80 }
+  for week, (per_pack, min_packs) in [(50, 2), (100, 1), (60, 5), (80, 3)] {
+    belief.watch_for_sale(household, week, ShelfPrice { per_pack, min_packs })
+  }
+
+  expected = ExpectedSale { week: 4, price: ShelfPrice { per_pack: 80, min_packs: 3 } }
+  expect belief.next_sale() == expected
 }

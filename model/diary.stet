@@ -129,7 +129,7 @@ fn Shopper.shop(
   week: Int,
   prices: [ShelfPrice],
 ) -> Purchase? {
-  for at, edit belief in @beliefs { belief.watch_for_sale(household, week, prices[at].per_pack) }
+  for at, edit belief in @beliefs { belief.watch_for_sale(household, week, prices[at]) }
 
   purchase = shopping.decide(household, products, week, prices, @beliefs, @stock, @patience)
   if purchase is some(bought) {

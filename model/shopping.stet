@@ -154,13 +154,15 @@ fn stock_up_weeks(household: Household, usual: Cost, deal: Deal) -> Int {
   saving_percent * household.stock_up_weeks / 10
 }
 
-// Returns the first week in which it expects a sale that would be worth waiting for.
+// Returns the first week in which it expects a sale that would be worth waiting for. None is
+// if its minimum wouldn't fit in an empty cupboard.
 fn awaited_week(household: Household, products: [Product], beliefs: [Belief], deal: Deal) -> Int? {
   var first: Int? = none
   for at, product in products {
-    if product.pack_units > household.cupboard_units { continue }
     sale = beliefs[at].next_sale() else continue
-    saving_percent = cost(household.tastes[at], sale.price)?.saving_on(deal.cost) else continue
+    if units_to_fit(:minimum, product, sale.price) > household.cupboard_units { continue }
+    offered = cost(household.tastes[at], sale.price.per_pack) else continue
+    saving_percent = offered.saving_on(deal.cost) else continue
     if saving_percent >= household.sale_percent { first = min(first else sale.week, sale.week) }
   }
 

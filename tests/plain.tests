@@ -16,8 +16,8 @@ import /model/study { Study }
 data PlainWeek { product: Int = 0, bought: Int = 0, used: Int = 0, wasted: Int = 0, stock: Int = 0 }
 
 data PlainLife { weeks: List<PlainWeek>, outcome: Outcome }
-data Trip { week: Int, prices: List<Price>, patience: Int }
-data View { normal: Int, sale_week: Int?, sale_price: Int }
+data Trip { week: Int, prices: List<Price>, minimums: List<Int>, patience: Int }
+data View { normal: Int, sale_week: Int?, sale_price: Int, sale_minimum: Int }
 
 fn learn(believed: Int, seen: Int, percent: Int) -> Int {
   var step = 0
@@ -28,7 +28,8 @@ fn learn(believed: Int, seen: Int, percent: Int) -> Int {
 // Returns what it thinks of a product while it's on the last of these trips.
 fn view(home: Household, product: Int, trips: [Trip]) -> View {
   var normal: Int = home.tastes[product].normal_price
-  var start: Int? = none, gap: Int? = none, due: Int? = none, sale_price = 0, was_sale = false
+  var start: Int? = none, gap: Int? = none, due: Int? = none, was_sale = false
+  var sale_price = 0, sale_minimum = 1
   for at, trip in trips {
     if at > 0 {
       normal = learn(normal, trips[at - 1].prices[product], home.learning_percent)
@@ -46,6 +47,7 @@ fn view(home: Household, product: Int, trips: [Trip]) -> View {
 
     if is_sale {
       sale_price = price
+      sale_minimum = trip.minimums[product]
       if not was_sale {
         if start is some(before) {
           gap = learn(gap else (trip.week - before), trip.week - before, home.learning_percent)
@@ -60,7 +62,8 @@ fn view(home: Household, product: Int, trips: [Trip]) -> View {
     was_sale = is_sale
   }
 
-  View { normal, sale_week: if home.learning_percent > 0 { due } else { none }, sale_price }
+  sale_week = if home.learning_percent > 0 { due } else { none }
+  View { normal, sale_week, sale_price, sale_minimum }
 }
 
 // Returns what it thinks of a product once it's home from the last of these trips.
@@ -84,7 +87,7 @@ fn saving(price: Int, worth: Int, other_price: Int, other_worth: Int) -> Int? {
 
 // Returns the product that it picks on the last of these trips, and the weeks that it buys for.
 fn plan(home: Household, products: [Product], trips: [Trip], fits: fn(Int) -> Bool) -> (Int, Int)? {
-  Trip { week, prices, patience } = trips[trips.size - 1]
+  Trip { week, prices, patience, .. } = trips[trips.size - 1]
   worths = home.tastes.map(taste => Int(taste.worth))
   liked = List.filled_by(products.size, at => at).filter(at => {
     worths[at] > 0 and products[at].pack_units <= home.cupboard_units
@@ -99,6 +102,7 @@ fn plan(home: Household, products: [Product], trips: [Trip], fits: fn(Int) -> Bo
     seen = view(home, at, trips)
     saved = min(saved, saving(prices[pick], worths[pick], seen.normal, worths[at]) else 0)
     sale_week = seen.sale_week else continue
+    if seen.sale_minimum * products[at].pack_units > home.cupboard_units { continue }
     better = saving(seen.sale_price, worths[at], prices[pick], worths[pick]) else continue
     if better >= home.sale_percent { weeks = min(weeks, sale_week - week - patience) }
   }
@@ -107,13 +111,8 @@ fn plan(home: Household, products: [Product], trips: [Trip], fits: fn(Int) -> Bo
 }
 
 // Returns the product that it takes on the last of these trips, and how many packs.
-fn basket(
-  home: Household,
-  products: [Product],
-  trips: [Trip],
-  minimums: [Int],
-  held: Int,
-) -> (Int, Int)? {
+fn basket(home: Household, products: [Product], trips: [Trip], held: Int) -> (Int, Int)? {
+  minimums = trips[trips.size - 1].minimums
   room = home.cupboard_units - held
   for is_second_try in [false, true] {
     (pick, weeks) = try plan(home, products, trips, at => {
@@ -153,9 +152,9 @@ fn plain_life(home: Household, study: Study, offers: List<Offer>) -> PlainLife {
       }
 
       patience = max(home.patience_weeks - short, 0)
-      trips.push(Trip { week, prices: calendar[week], patience })
       minimums = List.filled_by(products.size, at => minimum_under(study, offers, week, at))
-      if basket(home, products, trips, minimums, last_weeks.size) is some((pick, packs)) {
+      trips.push(Trip { week, prices: calendar[week], minimums, patience })
+      if basket(home, products, trips, last_weeks.size) is some((pick, packs)) {
         record.product = pick
         record.bought = packs * products[pick].pack_units
         last_weeks.grow_by(record.bought, week + products[pick].shelf_life_weeks - 1)

@@ -28,7 +28,7 @@ type Product struct {
 //
 // With MinPacks above 1, it's a multi-buy. The lowest price brings the smallest MinPacks among the
 // offers that have it, but the regular price has no minimum. A household that has no room for the
-// minimum can't buy that product in that week.
+// minimum can't buy that product in that week, and it doesn't wait for one that could never fit.
 type Offer struct {
 	Product             int
 	FirstWeek, LastWeek int
