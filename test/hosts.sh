@@ -11,9 +11,15 @@ GOEXPERIMENT=cgocheck2 go test -count=1 ./...
 mkdir -p ../../tmp
 go build -o ../../tmp/coffee ./cmd/coffee
 ../../tmp/coffee >../../tmp/coffee.out
-for line in "^Extra cups in sale weeks" "^Margin " "^week 24 "; do
+for line in "^  32 " "^Extra cups in sale weeks" "^Cups still stored  *96$" "^Margin  *-1747903$" \
+  "^week 17 .* -581493  *1277$" "^week 24 .* -507415  *-39$"; do
   grep "$line" ../../tmp/coffee.out
 done
+
+if grep "^  33 " ../../tmp/coffee.out; then
+  echo "the chart should stop eight weeks after the last sale" >&2
+  exit 1
+fi
 
 # Runs the small caller with some flags, and expects this exit code and these words in its error.
 expect_failure() {

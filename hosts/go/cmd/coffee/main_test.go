@@ -101,6 +101,35 @@ func TestASalesMarginIsWhatDroppingItWouldChange(t *testing.T) {
 	}
 }
 
+// margins returns the whole promotion's margin, and then each sale's.
+func margins(report cupboard.Report) []int64 {
+	all := []int64{report.Money.Margin}
+	for _, sale := range report.Sales {
+		all = append(all, sale.Money.Margin)
+	}
+	return all
+}
+
+func TestTheSalesAreJudgedOnceTheirEffectsHavePassed(t *testing.T) {
+	expect := func(what string, got []int64, want ...int64) {
+		if !slices.Equal(got, want) {
+			t.Errorf("%s are %d, and should be %d", what, got, want)
+		}
+	}
+
+	report := mustCompare(t, coffeeStudy(5000, 25, 7))
+	stored := []int64{report.Split.StillStored}
+	for _, sale := range report.Sales {
+		stored = append(stored, sale.Split.StillStored)
+	}
+	expect("the weeks", []int64{int64(len(report.WeeksWithPromotion))}, 65)
+	expect("the margins", margins(report), -1747903, -513045, -644951, -581493, -507415)
+	expect("the cups still stored", stored, 96, 564, 259, 1277, -39)
+
+	report = mustCompare(t, coffeeStudy(5000, 25, 9))
+	expect("with -every 9, the margins", margins(report), -1737814, -491977, -635384, -599524, -503581)
+}
+
 func Example_printSplit() {
 	printSplit(os.Stdout, cupboard.Split{ExtraUnits: 200, Switching: 50, Stockpiling: 140, ExtraUse: -10, Waste: 20})
 	// Output:
