@@ -1,6 +1,7 @@
 package main
 
 import (
+	"math"
 	"os"
 	"reflect"
 	"slices"
@@ -128,6 +129,23 @@ func TestTheSalesAreJudgedOnceTheirEffectsHavePassed(t *testing.T) {
 
 	report = mustCompare(t, coffeeStudy(5000, 25, 9))
 	expect("with -every 9, the margins", margins(report), -1737814, -491977, -635384, -599524, -503581)
+}
+
+// Households' packs run out in different weeks in the two runs, so a margin never quite settles.
+func TestAnotherQuietYearHardlyMovesAnyMargin(t *testing.T) {
+	for _, cut := range []int64{25, 60} {
+		for _, every := range []int{1, 3, 5, 7, 9, 12, 20, 31} {
+			study := coffeeStudy(2000, cut, every)
+			printed := margins(mustCompare(t, study))
+			study.Prices = append(study.Prices, slices.Repeat([][]int64{regularPrices}, 52)...)
+			settled := margins(mustCompare(t, study))
+			for at := range settled {
+				if math.Abs(float64(printed[at]-settled[at])/float64(settled[0])) > 0.02 {
+					t.Errorf("-cut %d -every %d: %d is more than 2%% of the whole from %d", cut, every, printed[at], settled[at])
+				}
+			}
+		}
+	}
 }
 
 func Example_printSplit() {
