@@ -11,7 +11,7 @@ cd hosts/go
 go run ./cmd/coffee -cut 25 -every 7
 ```
 
-That charts four coffee sales. Sales jump and then sag, and by the third sale they also dip beforehand, as shoppers wait for it. Below the chart are the split, the money and a line for each sale. With `-households 100000 -every 31`, which is two years, it takes a few seconds and 130 MB, as it makes six runs: two, and one for each sale.
+That charts four coffee sales. Sales jump and then sag, and by the third sale they also dip beforehand, as shoppers wait for it. The chart stops eight weeks after the last sale, but the calendar has 26 plus twice `-every` quiet weeks after it, so that households can settle. Below the chart are the split, the money and a line for each sale, with `StillStored` for the whole and for each sale. With `-households 100000 -every 15`, which is two years, it takes a few seconds and 130 MB, as it makes six runs: two, and one for each sale.
 
 To use the package from your own module, run `go mod edit -require cupboard@v0.0.0 -replace cupboard=PATH/hosts/go`, and import `"cupboard"`.
 
@@ -121,6 +121,8 @@ for _, sale := range report.Sales {
 The promotion sold three packs of Birch, which would usually earn 210. They replaced one pack of Alder in Easter's week (80), and two in later weeks with no offer (160). The price cuts cost 230, and suppliers paid back 130, so the margin fell by 130.
 
 Dropping Easter wins back only 10 of that, as the household would stock up in Spring instead. Dropping Spring wins back 40, and dropping both wins back all 130.
+
+**Check each sale's own `StillStored`,** since the whole's can be near 0 while a sale's is large. That sale's money is then incomplete, and the sales may be ranked wrongly, so add quiet weeks to the calendar.
 
 Each sale takes one more run of the households. The sales are judged one at a time, so they add little memory.
 

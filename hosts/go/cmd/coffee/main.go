@@ -32,7 +32,7 @@ const (
 	fundedPercent = 40 // The supplier pays this much of the price cut.
 	firstSale     = 3
 	saleCount     = 4
-	quietWeeks    = 8 // These follow the last sale, so that its stockpile is used up or wasted.
+	chartedWeeks  = 8 // The chart stops this long after the last sale.
 
 	// The library takes no offer after week 1,000,000,000.
 	maxEvery = (1_000_000_000 - firstSale) / (saleCount - 1)
@@ -71,6 +71,10 @@ func run(study cupboard.Study) error {
 
 func coffeeStudy(households int, cut int64, every int) cupboard.Study {
 	lastSale := firstSale + (saleCount-1)*every
+
+	// Households wait for one more sale, and then restock. A calendar that ended before they had
+	// settled would misstate each sale's money.
+	quietWeeks := 26 + 2*every
 	study := cupboard.Study{
 		Products: products,
 		Prices:   slices.Repeat([][]int64{regularPrices}, lastSale+1+quietWeeks),
@@ -134,14 +138,16 @@ func brandSales(week cupboard.WeekTotals) (units int64) {
 
 func printChart(out io.Writer, study cupboard.Study, report cupboard.Report) {
 	const width = 50
+	lastSale := study.Promotion[len(study.Promotion)-1].LastWeek
+	weeks := lastSale + 1 + chartedWeeks
 	most := int64(1)
-	for _, week := range slices.Concat(report.WeeksWithPromotion, report.WeeksWithoutPromotion) {
+	for _, week := range slices.Concat(report.WeeksWithPromotion[:weeks], report.WeeksWithoutPromotion[:weeks]) {
 		most = max(most, brandSales(week))
 	}
 
 	fmt.Fprintf(out, "Cups of %s sold. A + is gained by the promotion, and a . is lost to it.\n\n", promotedBrand)
 	fmt.Fprintln(out, "week        without      with")
-	for week := range study.Prices {
+	for week := range weeks {
 		with := brandSales(report.WeeksWithPromotion[week])
 		without := brandSales(report.WeeksWithoutPromotion[week])
 		long, usual := int(with*width/most), int(without*width/most)
@@ -169,6 +175,7 @@ func printSplit(out io.Writer, split cupboard.Split) {
 	part("stockpiling", split.Stockpiling)
 	part("extra use", split.ExtraUse)
 	part("waste", split.Waste)
+	fmt.Fprintf(out, "%-24s %9d\n", "Cups still stored", split.StillStored)
 }
 
 func printMoney(out io.Writer, money cupboard.Money) {
@@ -185,8 +192,9 @@ func printMoney(out io.Writer, money cupboard.Money) {
 
 func printSales(out io.Writer, sales []cupboard.SaleReport) {
 	fmt.Fprintln(out, "\nEach sale, against the promotion without it. They needn't add up to the whole.")
-	fmt.Fprintf(out, "%-10s %10s %12s %12s\n", "sale", "extra cups", "takings", "margin")
+	fmt.Fprintf(out, "%-10s %10s %12s %12s %13s\n", "sale", "extra cups", "takings", "margin", "still stored")
 	for _, sale := range sales {
-		fmt.Fprintf(out, "%-10s %10d %12d %12d\n", sale.Name, sale.Split.ExtraUnits, sale.Money.Takings, sale.Money.Margin)
+		fmt.Fprintf(out, "%-10s %10d %12d %12d %13d\n",
+			sale.Name, sale.Split.ExtraUnits, sale.Money.Takings, sale.Money.Margin, sale.Split.StillStored)
 	}
 }

@@ -54,7 +54,7 @@ func TestNoPromotion(t *testing.T) {
 	}
 }
 
-func TestTwoYearsOfManyHouseholdsBalance(t *testing.T) {
+func TestYearsOfManyHouseholdsBalance(t *testing.T) {
 	report := mustCompare(t, coffeeStudy(100_000, 25, 31))
 	var bought, sold, homesMargin, weeksMargin int64
 	for at, household := range report.Households {
@@ -149,13 +149,14 @@ func TestAnotherQuietYearHardlyMovesAnyMargin(t *testing.T) {
 }
 
 func Example_printSplit() {
-	printSplit(os.Stdout, cupboard.Split{ExtraUnits: 200, Switching: 50, Stockpiling: 140, ExtraUse: -10, Waste: 20})
+	printSplit(os.Stdout, cupboard.Split{ExtraUnits: 200, Switching: 50, Stockpiling: 140, ExtraUse: -10, Waste: 20, StillStored: 7})
 	// Output:
 	// Extra cups in sale weeks       200
 	//   brand switching               50   25%
 	//   stockpiling                  140   70%
 	//   extra use                    -10   -5%
 	//   waste                         20   10%
+	// Cups still stored                7
 }
 
 func Example_printMoney() {
@@ -176,11 +177,11 @@ func Example_printMoney() {
 func Example_printSales() {
 	printSales(os.Stdout, []cupboard.SaleReport{
 		{Name: "week 3", Split: cupboard.Split{ExtraUnits: 10}, Money: cupboard.Money{Takings: -50, Margin: -40}},
-		{Name: "week 10", Split: cupboard.Split{ExtraUnits: 30}, Money: cupboard.Money{Takings: 20, Margin: 5}},
+		{Name: "week 10", Split: cupboard.Split{ExtraUnits: 30, StillStored: -3}, Money: cupboard.Money{Takings: 20, Margin: 5}},
 	})
 	// Output:
 	// Each sale, against the promotion without it. They needn't add up to the whole.
-	// sale       extra cups      takings       margin
-	// week 3             10          -50          -40
-	// week 10            30           20            5
+	// sale       extra cups      takings       margin  still stored
+	// week 3             10          -50          -40             0
+	// week 10            30           20            5            -3
 }
