@@ -39,3 +39,19 @@ done
 
 # Its output is open only for reading here, so each write fails, as on a full disk.
 expect_failure 1 "write" 1</dev/null
+
+# A tool that vendors the package can build README.md's first example.
+cd ../..
+rm -rf tmp/pricing
+mkdir tmp/pricing
+{
+  printf 'package main\nimport ("cupboard"; "fmt"; "log")\nfunc main() {\n'
+  sed -n '/^```go$/,/^```$/p' README.md | sed '1d; /^```$/,$d'
+  echo '}'
+} >tmp/pricing/main.go
+cd tmp/pricing
+go mod init pricing
+go mod edit -require cupboard@v0.0.0 -replace cupboard=../../hosts/go
+go mod vendor
+go build
+./pricing | grep -Fx '{ExtraUnits:40 Switching:10 Stockpiling:20 ExtraUse:6 Waste:4 StillStored:0}'
