@@ -53,5 +53,13 @@ cd tmp/pricing
 go mod init pricing
 go mod edit -require cupboard@v0.0.0 -replace cupboard=../../hosts/go
 go mod vendor
+
+# It gets every file that Stet built, whether or not this machine's compiler reads it.
+diff -r ../../hosts/go/lib vendor/cupboard/lib
 go build
 ./pricing | grep -Fx '{ExtraUnits:40 Switching:10 Stockpiling:20 ExtraUse:6 Waste:4 StillStored:0}'
+
+# It gets the same reports too.
+cp ../../hosts/go/cmd/coffee/main.go .
+go build
+./pricing | cmp - ../coffee.out
