@@ -13,7 +13,7 @@ go run ./cmd/coffee -cut 25 -every 7
 
 That charts four coffee sales. Sales jump and then sag, and by the third sale they also dip beforehand, as shoppers wait for it. The chart stops eight weeks after the last sale, but the calendar has 26 plus twice `-every` quiet weeks after it, so that households can settle. Below the chart are the split, the money and a line for each sale, with `StillStored` for the whole and for each sale. With `-households 100000 -every 15`, which is two years, it takes a few seconds and 130 MB, as it makes six runs: two, and one for each sale.
 
-To use the package from your own module, run `go mod edit -require cupboard@v0.0.0 -replace cupboard=PATH/hosts/go`, and import `"cupboard"`.
+To use the package from your own module, run `go mod edit -require cupboard@v0.0.0 -replace cupboard=PATH/hosts/go`, and import `"cupboard"`. If you vendor your dependencies, run `go mod vendor` after each build of the library.
 
 ```go
 report, err := cupboard.Compare(cupboard.Study{

@@ -7,17 +7,18 @@ import "C"
 
 import (
 	"cmp"
-	_ "embed"
+	"embed"
 	"fmt"
 	"runtime"
 	"unicode/utf8"
 	"unsafe"
 )
 
-// Go's build cache ignores an archive in LDFLAGS. Embedding it makes Go notice a new build.
+// Go's build cache and go mod vendor both ignore a subfolder that isn't embedded. This makes Go
+// notice a new build, and copy it with the package. The linker leaves the unused copy out.
 //
-//go:embed lib/libcupboard.a
-var _ string
+//go:embed lib
+var _ embed.FS
 
 // Compare runs each household through the calendar with the promotion, and again without it. Then it
 // runs them once more for each sale, with just that sale dropped.
