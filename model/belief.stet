@@ -37,6 +37,12 @@ pub fn Belief.next_sale(self) -> ExpectedSale? {
   ExpectedSale { week, price: sale.price }
 }
 
+// Whether any sale that it expects is after this week.
+pub spec fn Belief.looks_past(self, week: Int) -> Bool {
+  sale = @next_sale() else return true
+  sale.week > week
+}
+
 // The weeks between the sales that it expects, or none if it expects none.
 spec fn Belief.pace(self) -> Gap? {
   if @next_sale() is none { none } else { @last_sale?.gap }
@@ -69,6 +75,8 @@ pub fn Belief.watch_for_sale(edit self, household: Household, week: Int, price: 
   claim if household.learning_percent > 0 and (old self).next_sale() is not none {
     (@next_sale() is none) == ((old self).is_due(week) and not @was_on_sale)
   }
+
+  claim if household.learning_percent > 0 { @looks_past(week) } else { identical(self, old self) }
 
   if household.learning_percent == 0 { return }
   cut = @normal_price - price.per_pack

@@ -1,6 +1,6 @@
 // Steps one household through a calendar, and records what happened.
 
-part proofs/dates, proofs/replay
+part proofs/dates, proofs/patience, proofs/replay
 
 import ./amounts { Units, Weeks }
 import ./belief { Belief, Outlook }
@@ -109,6 +109,7 @@ type Shopper {
 }
 
 fn Shopper.new(household: Household) -> Shopper {
+  claim result.suits(household) and result.patience == household.patience_weeks
   claim result.stock.units == household.opening_stock.sum(lot => lot.units)
   claim result.stock.capacity == household.cupboard_units
   claim every weeks: Size {
@@ -158,6 +159,14 @@ fn Shopper.live_week(
   claim old @stock.units + result.bought() == result.used + result.wasted + result.stock
   claim ages(old @stock, result, products, @stock)
   claim result.meets(luck.need, household)
+  claim @patience
+    == if result.used < luck.need { max(old @patience - 1, 0) } else { household.patience_weeks }
+  claim if (old self).suits(household) {
+    @suits(household)
+      and if luck.goes_shopping and household.cover_weeks > 0 and old @patience == 0 {
+        shopping.provides_a_week(result.purchase, household, products, prices, old @stock.units)
+      }
+  }
 
   purchase = if luck.goes_shopping { @shop(household, products, week, prices) } else { none }
   used = @stock.use_up(household.appetite(luck.need, @stock.units, luck.rounding))
@@ -224,6 +233,8 @@ pub fn live(
       and identical(moment.shopper, shopper)
     invariant has_true_dates(shopper.stock, household, products, entries, calendar.size)
     invariant every earlier in 0..week { keeps_dates(earlier, household, products, entries) }
+    invariant shopper.suits(household)
+    invariant accounts_for(shopper.patience, household, entries, luck)
 
     spec stock_was = shopper.stock
     entries.push(shopper.live_week(household, products, week, prices, luck[week]))

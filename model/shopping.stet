@@ -157,6 +157,8 @@ fn stock_up_weeks(household: Household, usual: Cost, deal: Deal) -> Int {
 // Returns the first week in which it expects a sale that would be worth waiting for. None is
 // if its minimum wouldn't fit in an empty cupboard.
 fn awaited_week(household: Household, products: [Product], beliefs: [Belief], deal: Deal) -> Int? {
+  claim if result is some(week) { beliefs.any(belief => belief.next_sale()?.week == week) }
+
   var first: Int? = none
   for at, product in products {
     sale = beliefs[at].next_sale() else continue
@@ -218,6 +220,14 @@ pub fn decide(
     (result is none) == every at in 0..products.size {
       not is_buyable(at, household.tastes, products, prices, stock.capacity - stock.units, :minimum)
     }
+  }
+
+  // With no patience left, a sale in a later week doesn't stop it buying for this one.
+  claim if household.cover_weeks > 0
+      and patience == 0
+      and stock.capacity == household.cupboard_units
+      and beliefs.all(belief => belief.looks_past(week)) {
+    provides_a_week(result, household, products, prices, stock.units)
   }
 
   room = stock.room()

@@ -113,6 +113,7 @@ fn standings_in(
     == products.map(product => standing_of(product.brand, week, promotion, products, regular))
 
   cuts = promotion.filter(offer => offer.covers(week) and offer.price < regular[offer.product])
+  prove every offer in promotion { is_cut(offer, week, regular) == cuts.has(offer) }
   if cuts.is_empty() { return List.filled(products.size, Standing.no_offer) }
   brands = Set.of(cuts.map(offer => products[offer.product].brand))
   products.map(product => if brands.has(product.brand) { Standing.promoted } else { :rival })
