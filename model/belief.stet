@@ -76,6 +76,11 @@ pub fn Belief.watch_for_sale(edit self, household: Household, week: Int, price: 
     (@next_sale() is none) == ((old self).is_due(week) and not @was_on_sale)
   }
 
+  // It expects the price and the minimum that it saw last at a sale.
+  claim if household.learning_percent > 0 and @next_sale() is some(sale) {
+    if @was_on_sale { sale.price == price } else { (old self).last_sale?.price == sale.price }
+  }
+
   claim if household.learning_percent > 0 { @looks_past(week) } else { identical(self, old self) }
 
   if household.learning_percent == 0 { return }

@@ -154,10 +154,25 @@ fn stock_up_weeks(household: Household, usual: Cost, deal: Deal) -> Int {
   saving_percent * household.stock_up_weeks / 10
 }
 
+// The week in which it expects a sale of this product, if that sale's minimum could ever fit.
+spec fn fitting_sale_week(
+  at: Int,
+  household: Household,
+  products: [Product],
+  beliefs: [Belief],
+) -> Int? {
+  sale = try beliefs.get(at)?.next_sale()
+  product = try products.get(at)
+  if sale.price.min_packs * product.pack_units > household.cupboard_units { return none }
+  sale.week
+}
+
 // Returns the first week in which it expects a sale that would be worth waiting for. None is
 // if its minimum wouldn't fit in an empty cupboard.
 fn awaited_week(household: Household, products: [Product], beliefs: [Belief], deal: Deal) -> Int? {
-  claim if result is some(week) { beliefs.any(belief => belief.next_sale()?.week == week) }
+  claim if result is some(week) {
+    any at in 0..products.size { fitting_sale_week(at, household, products, beliefs) == week }
+  }
 
   var first: Int? = none
   for at, product in products {
@@ -180,6 +195,17 @@ fn weeks_to_cover(
   patience: Weeks,
   deal: Deal,
 ) -> Weeks {
+  // It only holds back for a sale that could fit, and only as far as its patience allows.
+  spec unhurried = min(
+    household.cover_weeks
+      + stock_up_weeks(household, usual_cost(household, products, beliefs), deal),
+    products[deal.product].shelf_life_weeks,
+  )
+  claim result == unhurried or any at in 0..products.size {
+    fitting_sale_week(at, household, products, beliefs) is some(sale_week)
+      and result == max(sale_week - week - patience, 0)
+  }
+
   usual = usual_cost(household, products, beliefs)
   wanted = household.cover_weeks + stock_up_weeks(household, usual, deal)
   usable = min(wanted, products[deal.product].shelf_life_weeks)
@@ -222,11 +248,16 @@ pub fn decide(
     }
   }
 
-  // With no patience left, a sale in a later week doesn't stop it buying for this one.
+  // It only leaves itself short this week for a sale that could fit, and that comes before its
+  // patience would run out.
+  spec can_hold_out = any at in 0..products.size {
+    fitting_sale_week(at, household, products, beliefs) is some(sale_week)
+      and sale_week <= week + patience
+  }
+
   claim if household.cover_weeks > 0
-      and patience == 0
       and stock.capacity == household.cupboard_units
-      and beliefs.all(belief => belief.looks_past(week)) {
+      and not can_hold_out {
     provides_a_week(result, household, products, prices, stock.units)
   }
 
