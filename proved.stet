@@ -1,13 +1,14 @@
 // Rules that compare two calls of `compare`, its two runs, or the parts of its report. None of this
 // runs.
 
-import ./cupboard { compare, diaries_of, prices_of }
+import ./cupboard { compare, diaries_of, prices_of, splits_diaries }
 import ./model/amounts { Price }
 import ./model/calendar { Offer }
-import ./model/comparison { Comparison, is_countable, of_sale, whole }
+import ./model/comparison { Comparison, is_countable, of_sale, sales_fit, whole }
 import ./model/diary { Diary, lives_alike, look_alike }
 import ./model/money { Figure, Money }
 import ./model/report { Report, Run, WeekTotals, entry_in, goods }
+import ./model/sale
 import ./model/split
 import ./model/study { Study }
 
@@ -250,15 +251,44 @@ pub proof fn an_idle_offer_changes_nothing(study: Study, at: Size, idle: Offer, 
   require other == Study { ..study, promotion: other.promotion }
   require at <= study.promotion.size,
     other.promotion == study.promotion[..at] + [idle] + study.promotion[at..]
-  require idle.sale.is_empty(), idle.funding == 0
-  require every week, prices in study.prices {
-    every product, regular in prices {
-      if idle.applies_to(week, product) { idle.price >= regular }
-    }
-  }
+  require idle.sale.is_empty(), comparison.is_idle(idle, study.prices)
 
   claim if compare(study) returns first {
     if compare(other) returns second { first == second }
+  }
+
+  // Nor does it decide whether the money is too large.
+  claim is_countable(study) == is_countable(other)
+
+  prove study.promotion == study.promotion[..at] + study.promotion[at..]
+  prove comparison.adds_only(idle, study.promotion, other.promotion)
+
+  comparison.idle_offer_is_ignored(idle, whole(study), whole(other))
+  sale.unnamed_offer_adds_no_name(study.promotion[..at], idle, study.promotion[at..])
+  prove every offer in study.promotion {
+    of_sale(study, offer.sale).is_like(of_sale(other, offer.sale))
+  } by {
+    comparison.idle_offer_is_ignored(idle, of_sale(study, offer.sale), of_sale(other, offer.sale))
+  }
+
+  comparison.same_figures(whole(study), whole(other))
+  prove sales_fit(study) == sales_fit(other) by {
+    prove every offer in study.promotion {
+      of_sale(study, offer.sale).total_fits() == of_sale(other, offer.sale).total_fits()
+    } by {
+      comparison.same_figures(of_sale(study, offer.sale), of_sale(other, offer.sale))
+    }
+  }
+
+  prove every run: Run { identical(diaries_of(study, run), whole(study).diaries(run)) }
+  prove every run: Run { identical(diaries_of(other, run), whole(other).diaries(run)) }
+  if compare(study) returns first {
+    if compare(other) returns second {
+      comparison.same_weeks(whole(study), whole(other), first, second)
+      same_households(study, other, first, second)
+      same_total_split(first, second)
+      sale.same_sales(study, other, first.sales, second.sales)
+    }
   }
 }
 
@@ -303,6 +333,32 @@ pub proof fn no_promotion_earns_nothing(study: Study) {
   }
 
   prove identical(whole(study).diaries(:with_promotion), whole(study).diaries(:without_promotion))
+}
+
+proof fn same_households(study: Study, other: Study, first: Report, second: Report) {
+  require whole(study).is_like(whole(other))
+  require every run: Run { identical(diaries_of(study, run), diaries_of(other, run)) }
+  require every run: Run {
+    first.records(run, diaries_of(study, run)) and second.records(run, diaries_of(other, run))
+  }
+
+  require splits_diaries(study, first.households), splits_diaries(other, second.households)
+  require every at, home in first.households { whole(study).gives_household(at, home.money) }
+  require every at, home in second.households { whole(other).gives_household(at, home.money) }
+  claim first.households == second.households
+
+  comparison.same_figures(whole(study), whole(other))
+  prove first.households.size == second.households.size
+  prove every at, home in first.households { home.split == second.households[at].split }
+  prove every at, home in first.households { home.money == second.households[at].money } by {
+    prove every figure: Figure {
+      home.money.get(figure) == second.households[at].money.get(figure)
+    }
+  }
+
+  prove every at, home in first.households {
+    every run: Run { home.outcome(run) == second.households[at].outcome(run) }
+  }
 }
 
 proof fn same_total_split(one: Report, other: Report) {

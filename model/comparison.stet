@@ -1,5 +1,7 @@
 // Says what a report's money and sales should be, from the study alone. None of this runs.
 
+part proofs/idle
+
 import ./amounts { Price }
 import ./calendar { Offer, ShelfPrice }
 import ./diary { Diary }

@@ -22,6 +22,15 @@ spec fn names_in(promotion: [Offer]) -> List<Text> {
   if offer.sale.is_empty() or earlier.has(offer.sale) { earlier } else { earlier + [offer.sale] }
 }
 
+pub proof fn unnamed_offer_adds_no_name(before: [Offer], unnamed: Offer, after: [Offer]) {
+  require unnamed.sale.is_empty()
+  claim names_in(before + [unnamed] + after) == names_in(before + after)
+
+  if not after.is_empty() {
+    unnamed_offer_adds_no_name(before, unnamed, after[..after.size - 1])
+  }
+}
+
 fn names(promotion: [Offer]) -> List<Text> {
   claim result == names_in(promotion)
 
@@ -65,6 +74,23 @@ pub fn judge_all(study: Study, prices: [List<ShelfPrice>], totals: [WeekTotals])
 pub spec fn are_sales_of(study: Study, sales: [SaleReport]) -> Bool {
   sales.size == names_in(study.promotion).size and every at, sale in sales {
     sale.name == names_in(study.promotion)[at] and of_sale(study, sale.name).gives_sale(sale)
+  }
+}
+
+pub proof fn same_sales(one: Study, other: Study, first: [SaleReport], second: [SaleReport]) {
+  require are_sales_of(one, first), are_sales_of(other, second)
+  require names_in(one.promotion) == names_in(other.promotion)
+  require every offer in one.promotion {
+    of_sale(one, offer.sale).is_like(of_sale(other, offer.sale))
+  }
+
+  claim first == second
+
+  prove every at, sale in first { sale == second[at] } by {
+    prove of_sale(one, sale.name).is_like(of_sale(other, sale.name))
+    comparison.same_figures(of_sale(one, sale.name), of_sale(other, sale.name))
+    prove sale.split == second[at].split
+    prove sale.money == second[at].money
   }
 }
 
