@@ -347,7 +347,6 @@ proof fn same_households(study: Study, other: Study, first: Report, second: Repo
   require every at, home in second.households { whole(other).gives_household(at, home.money) }
   claim first.households == second.households
 
-  comparison.same_figures(whole(study), whole(other))
   prove first.households.size == second.households.size
   prove every at, home in first.households { home.split == second.households[at].split }
   prove every at, home in first.households { home.money == second.households[at].money } by {

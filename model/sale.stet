@@ -87,9 +87,7 @@ pub proof fn same_sales(one: Study, other: Study, first: [SaleReport], second: [
   claim first == second
 
   prove every at, sale in first { sale == second[at] } by {
-    prove of_sale(one, sale.name).is_like(of_sale(other, sale.name))
     comparison.same_figures(of_sale(one, sale.name), of_sale(other, sale.name))
-    prove sale.split == second[at].split
     prove sale.money == second[at].money
   }
 }

@@ -68,12 +68,7 @@ pub proof fn same_weeks(one: Comparison, other: Comparison, first: Report, secon
   require one.gives_weeks(first), other.gives_weeks(second)
   claim every run: Run { first.weeks(run) == second.weeks(run) } by {
     prove goods(first.weeks(run)) == goods(second.weeks(run))
-    prove every week, totals in first.weeks(run) {
-      totals.goods() == second.weeks(run)[week].goods()
-    }
   }
-
-  same_figures(one, other)
 }
 
 proof fn same_prices(idle: Offer, one: [Offer], other: [Offer], regular: [List<Price>]) {
