@@ -11,7 +11,7 @@ cd hosts/go
 go run ./cmd/coffee -cut 25 -every 7
 ```
 
-That charts four coffee sales. Sales jump and then sag, and by the third sale they also dip beforehand, as shoppers wait for it. The chart stops eight weeks after the last sale, but the calendar has 26 plus twice `-every` quiet weeks after it, so that households can settle. Below the chart are the split, the money and a line for each sale, with `StillStored` for the whole and for each sale. With `-households 100000 -every 15`, which is two years, it takes a few seconds and 130 MB, as it makes six runs: two, and one for each sale.
+That charts four coffee sales. Sales jump and then sag, and by the third sale they also dip beforehand, as shoppers wait for it. The chart stops eight weeks after the last sale, but the calendar has 26 plus twice `-every` quiet weeks after it, so that households can settle. With a small cut, such as 5%, chance can still decide the sales' ranking. Below the chart are the split, the money and a line for each sale, with `StillStored` for the whole and for each sale. With `-households 100000 -every 15`, which is two years, it takes a few seconds and 130 MB, as it makes six runs: two, and one for each sale.
 
 To use the package from your own module, run `go mod edit -require cupboard@v0.0.0 -replace cupboard=PATH/hosts/go`, and import `"cupboard"`. If you vendor your dependencies, run `go mod vendor` after each build of the library.
 
@@ -184,6 +184,7 @@ These hold for every call that returns a report, in both of its runs. They're pr
 - A cupboard never holds more than fits.
 - Nothing is used after it has spoiled: a household never uses or keeps more than it has had that's still in date, going by the lifetimes that you gave. It uses what spoils first, and only throws out goods in their last week.
 - Each week a household uses at least its need, or else all that it has. It uses no more than its need plus `ExtraUsePercent`, rounded up.
+- Once a household with a `CoverWeeks` of at least 1 has gone short for `PatienceWeeks` in a row, a trip leaves it with an average week's need, whatever sales it expects. The only exceptions are that no more of what it bought would fit, or that nothing that it would pay for fits.
 
 **Prices**
 - Each price with the promotion is the lowest of the regular price and the offers for that product and week.
@@ -199,6 +200,7 @@ These hold for every call that returns a report, in both of its runs. They're pr
 - Each figure of a household's split is what the table above says, going by that household's own two runs. The total split is the sum of the households'.
 - The four parts add up to the extra units, for each household and in total.
 - The total extra units, switching and stockpiling are what the report's weekly sales give under each week's own offers and regular prices, with `StillStored` added to stockpiling. So a week's share of the extra units or of switching depends only on those, and on what was bought in it in the two runs.
+- Adding an unnamed, unfunded offer that's never below the regular price changes nothing in a report, its money and sales included, wherever it comes in the promotion. Nor does it decide whether the money is too large.
 
 **Money**
 - Each week's takings and margin, and each figure of the report's and the households' `Money`, are exactly what [Money](#money) says, going by what was bought in the two runs. With no costs, they're all 0.
@@ -221,13 +223,14 @@ The claims are on `compare` in cupboard.stet, and on `live` and `live_week` in m
 - While a household expects a sale, one that comes on time doesn't change its idea of the gap between sales, however long it has been at home, and no trip stretches that gap by more than half. Once it has stopped expecting one, the next sale can stretch the gap by more.
 - It stops expecting a sale exactly when it's in the shop in a week when one is due, and sees none. Telling a sale from a normal price, and starting to expect one, are only tested.
 - If its `CoverWeeks` is at least 1, it has less than its average week's need, and it expects no sale of any product, it buys something, unless nothing that it would pay for fits. For a multi-buy, the whole minimum has to fit.
-- A minimum that fits only tops up a purchase. The household takes the product that it would take at the same prices with no minimums, and as many packs, or the minimum if that's more. If it would take nothing, it still takes nothing. What it takes when the minimum doesn't fit is only tested.
+- It expects a sale at the price and the minimum that it saw last at one. It only holds back for a sale whose minimum would fit in its empty cupboard, and then still plans for the weeks until that sale, less its patience.
+- A minimum that fits only tops up a purchase. The household takes the product that it would take at the same prices with no minimums, given the same beliefs, and as many packs, or the minimum if that's more. If it would take nothing, it still takes nothing. What it takes when the minimum doesn't fit is only tested.
 
 ## What's only tested, or checked at run time
-- The proofs only limit what a household may do. Within those limits, which product it picks, how much it buys, how much extra it uses and what it learns are tested, with worked examples and against a separate plain version. That's compared with the whole report, final beliefs, money and sales included, on generated studies of up to 6 products, 45 weeks and 4 households, with and without multi-buys.
+- The proofs only limit what a household may do. Within those limits, which product it picks, how much it buys, how much extra it uses, when it waits and what it learns are tested, with worked examples and against a separate plain version. That's compared with the whole report, final beliefs, money and sales included, on generated studies of up to 6 products, 45 weeks and 4 households, with and without multi-buys.
 - The proofs take a household's trips to be the ones that its seed draws. That trips and needs come as often as it says is tested. The plain version uses the same draws.
 - Which fault a refusal names, and its wording, are tested. The Go package has a copy of the limits, to say which number is out of range. A test compares it with the library's, for every field and at both ends.
-- The proofs end where Go takes over. The Go package, which copies studies in and reports out, is tested. That includes calls at the same time, calls that the library stops, a study of 100,000 households, and amounts beyond 32 bits in each figure of the report. That a call keeps no memory, and that many sales need little more of it than one does, is tested on Linux. How long a call takes was only measured by hand.
+- The proofs end where Go takes over. The Go package, which copies studies in and reports out, is tested. That includes calls at the same time, calls that the library stops, a study of 100,000 households, a build from a vendored copy, and amounts beyond 32 bits in each figure of the report. That a call keeps no memory, and that many sales need little more of it than one does, is tested on Linux. How long a call takes was only measured by hand.
 - Each number's range, and each name's UTF-8, is checked as it comes in. Overflow and indexes are checked at run time, and `Compare` returns an error if a check fails. That none fails for a valid study is only tested, with amounts up to the largest. At those amounts, a total of goods can overflow once households times weeks reaches about nine billion.
 
 The library is cupboard.stet and model/. test/hosts.sh runs the Go tests.
