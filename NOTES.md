@@ -2,41 +2,33 @@
 
 ## Rules that must always hold
 1. No unit appears or vanishes. For each household, opening stock plus purchases equals use, waste and closing stock, exactly.
-2. Shoppers decide from prices and minimums that they have seen, never from the future calendar.
-3. With no promotion, the two runs match exactly.
-4. Brand switching, stockpiling, extra use and waste add up to the extra units exactly, for each household, for each sale and in total.
-5. A cupboard never holds more than fits, and nothing is used after it has spoiled.
-6. No shopper pays more for a pack than it's worth to them.
-7. Extra units and switching in a week depend only on that week's offers and regular prices, and what was bought in it in the two runs.
-8. If a promotion has the same brands on offer in all of its offer weeks, its extra units are what those brands gained in those weeks, and its switching is what the other brands lost in them. Here an offer only counts in the weeks when it's below its product's regular price.
-9. A range error names a number that really is out of range, with its true value and the range that the library really takes.
-10. A call that the library stops returns an error, and disturbs no other call.
-11. Amounts reach Go exactly, however large they are.
-12. A call keeps no memory.
-13. A sale's Margin is exactly the whole promotion's Margin, less what that would be with the sale dropped.
-14. In every Money, Margin is exactly Gained − Switched − Borrowed − Discount + Funding. The report's Money is the sum of the households', and agrees with the weekly Takings and Margin.
-15. Costs, funding and sale names change nothing in a report but its money and its list of sales.
-16. A money figure is never wrong. If one doesn't fit in a signed 64 bits, the call returns an error.
-17. A study with no costs or names spends next to no time on them. Each sale adds about one run's time, and memory doesn't grow as households times sales.
-18. Nobody gets a multi-buy's price on fewer packs than its minimum. Where several offers have that price, the smallest minimum counts, and the regular price has none.
-19. A study with no MinPacks above 1 gives the report that plain price cuts give, about as fast.
-20. Adding an unnamed, unfunded offer that's never below the regular price changes nothing in a report.
-21. Once a household has gone short for PatienceWeeks in a row, no expected sale stops it buying an average week's need.
-22. No household holds back for a sale whose minimum, as it last saw it, could never fit.
+2. A cupboard never holds more than fits, and nothing is used after it has spoiled.
+3. Shoppers decide from prices and minimums that they have seen, never from the future calendar.
+4. No shopper pays more for a pack than it's worth to them.
+5. Nobody gets a multi-buy's price on fewer packs than its minimum. Where several offers have that price, the smallest minimum counts. The regular price has none, and nor has an offer whose MinPacks is 0 or 1.
+6. No household holds back for a sale whose minimum, as it last saw it, could never fit. Once it has gone short for PatienceWeeks in a row, no expected sale stops it buying an average week's need.
+7. With no promotion, the two runs match exactly.
+8. Brand switching, stockpiling, extra use and waste add up to the extra units exactly, for each household, for each sale and in total.
+9. An offer only promotes its brand in the weeks when it's below its product's regular price. A week's extra units are what that week's promoted brands gained in it, and its switching is what the other brands lost in it, whatever is on offer in other weeks. An unnamed, unfunded offer that's never below the regular price changes nothing in a report.
+10. In every Money, Margin is exactly Gained − Switched − Borrowed − Discount + Funding. The report's Money is the sum of the households', and agrees with the weekly Takings and Margin.
+11. A sale's Margin is exactly the whole promotion's Margin, less what that would be with the sale dropped.
+12. Costs, funding and sale names change nothing in a report but its money and its list of sales.
+13. Amounts reach Go exactly, however large they are. If a money figure doesn't fit in a signed 64 bits, the call returns an error, and never a wrong figure.
+14. A range error names a number that really is out of range, with its true value and the range that the library really takes.
+15. A call that the library stops returns an error, and disturbs no other call.
+16. A call keeps no memory, and what it needs doesn't grow as households times sales. Each sale adds about one run's time.
 
 ## Other rules
-- A brand's pack sizes count together, so a move from its small pack to its large one isn't switching. Nor is a move between two brands that are promoted in the same week.
 - Of two equally good products, a household takes the one that's listed first.
-- If its best pack doesn't fit just now, it takes the best one that does, even from another brand.
-- A minimum only matters once it wants some of its pick. If it wants none of a multi-buy, it buys nothing, even if the minimum wouldn't have fitted.
-- It only remembers the minimum of a price that it took for a sale. It waits for one that would fit in its empty cupboard, even if its stock will leave no room on the day.
+- If it wants none of a multi-buy that it has picked, it doesn't pick again, even if the minimum wouldn't have fitted.
+- It waits for a multi-buy that would fit in its empty cupboard, even if its stock will leave no room on the day.
 - When it tops up, it counts all of its stock, even what's about to spoil.
 - A need that goes unmet is lost, and isn't made up later.
 - A week in which it needs nothing counts as one whose need is met, so it restores its patience.
 - Steps of learning are rounded up, to a whole coin or week. Savings are rounded down to a whole percent, and stocking up to whole weeks.
 - Extra use is rounded up or down by chance, so that it's right on average.
-- Sale prices on successive trips count as one sale, so it learns no gap from them. It expects the next at the price that it saw last.
-- If it's in the shop when a sale is due and there's none, it stops waiting until it sees another. Nothing else makes it stop.
+- Sale prices on successive trips count as one sale, so it learns no gap from them.
+- Once a sale that was due has failed to come, it expects none until it sees another.
 - If it was at home when a sale was due, it supposes that the sale took place. But if its next trip finds a new sale within half a gap of that week, it takes that to be the same one, come late.
 - An offer that's below the regular price promotes its brand even if another offer is lower still, or nobody has room for its minimum.
 - Sales that are in the regular calendar happen in both runs, and households learn from those too.
