@@ -14,12 +14,12 @@ func patient(weeks int, promotion ...Offer) Study {
 	return study
 }
 
-// expectShortWeeks compares the weeks in which the household goes without, with the promotion.
-func expectShortWeeks(t *testing.T, study Study, want ...int) {
+// expectShortWeeks compares the weeks of one run in which the household uses less than its 10 units.
+func expectShortWeeks(t *testing.T, weeks []WeekTotals, want ...int) {
 	t.Helper()
 	var short []int
-	for week, totals := range mustCompare(t, study).WeeksWithPromotion {
-		if totals.Used < study.Households[0].MinNeed {
+	for week, totals := range weeks {
+		if totals.Used < 10 {
 			short = append(short, week)
 		}
 	}
@@ -34,7 +34,7 @@ func TestPatienceRunsOutBetweenStaggeredSales(t *testing.T) {
 		birchPacks[week] = 1
 	}
 	expectPacks(t, study, birch, birchPacks...)
-	expectShortWeeks(t, study, 11, 12, 14, 17, 18, 20, 23)
+	expectShortWeeks(t, mustCompare(t, study).WeeksWithPromotion, 11, 12, 14, 17, 18, 20, 23)
 	expectSales(t, study, Split{ExtraUnits: 40, Switching: 40, Stockpiling: 70, ExtraUse: -70}, Money{-1880, -1160, 280, 320, 560, 560, 0})
 }
 
@@ -59,7 +59,7 @@ func TestNobodyWaitsForAMinimumThatCanNeverFit(t *testing.T) {
 }
 
 func TestItWaitsForAMinimumThatJustFits(t *testing.T) {
-	expectShortWeeks(t, trios(30), 8, 12)
+	expectShortWeeks(t, mustCompare(t, trios(30)).WeeksWithPromotion, 8, 12)
 	expectSales(t, trios(30), Split{ExtraUnits: 120, Switching: 40, Stockpiling: 100, ExtraUse: -20}, Money{-880, -1000, 840, 320, 800, 720, 0})
 }
 
@@ -67,6 +67,6 @@ func TestItGoesByTheMinimumThatItSawLast(t *testing.T) {
 	study := trios(20)
 	study.Promotion[1].MinPacks = 0
 	expectPacks(t, study, birch, 0, 0, 0, 0, 0, 1, 0, 0, 0, 0, 0, 0, 0, 0, 0, 0)
-	expectShortWeeks(t, study, 7, 8)
+	expectShortWeeks(t, mustCompare(t, study).WeeksWithPromotion, 7, 8)
 	expectSales(t, study, Split{ExtraUnits: 10, Switching: 10, Stockpiling: 20, ExtraUse: -20}, Money{-440, -230, 70, 80, 160, 60, 0})
 }
