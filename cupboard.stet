@@ -1,46 +1,15 @@
 // Simulates shoppers with and without a promotion, to show where its extra sales came from.
 
-import ./model/calendar { ShelfPrice }
+import ./model/calendar
 import ./model/comparison { is_countable, whole }
-import ./model/diary { Diary }
+import ./model/diary
 import ./model/luck
 import ./model/money { Figure }
-import ./model/report {
-  HouseholdReport, Report, Run, goods_stay_true, records_grow, records_stay_true,
-}
+import ./model/report { Report, Run, goods_stay_true, records_grow, records_stay_true }
 import ./model/sale
 import ./model/split { Reach }
 import ./model/study { Problem, Study }
 import ./model/till { Books, Till }
-
-// The prices in one of a study's two runs.
-pub spec fn prices_of(study: Study, run: Run) -> List<List<ShelfPrice>> {
-  claim result.size == study.prices.size
-  claim every week, prices in result { prices.size == study.prices[week].size }
-
-  if run is :with_promotion {
-    calendar.with_offers(study.prices, study.promotion)
-  } else {
-    calendar.with_offers(study.prices, [])
-  }
-}
-
-// Each household's diary in a run. It lives by itself, with its own luck.
-pub spec fn diaries_of(study: Study, run: Run) -> List<Diary?> {
-  claim result.size == study.households.size
-
-  study.households.map(household => diary.life(household, study.products, prices_of(study, run)))
-}
-
-// Whether each household's split is the difference between its own two diaries.
-pub spec fn splits_diaries(study: Study, homes: [HouseholdReport]) -> Bool {
-  standings = split.standings(study.promotion, study.products, study.prices)
-  every at, home in homes {
-    diaries_of(study, :with_promotion).get(at) is some(some(promoted))
-      and diaries_of(study, :without_promotion).get(at) is some(some(regular))
-      and home.split.explains(promoted, regular, standings)
-  }
-}
 
 // Runs each household through the calendar with the promotion, and again without it. Then it runs
 // them once more for each sale, with just that sale dropped.
@@ -51,10 +20,13 @@ export fn compare(study: Study) -> Report fails Problem {
   // The report comes from the households' diaries, so the claims on `diary.live` hold of it.
   claim if succeeds {
     result.spans(study.prices.size, study.products.size)
-      and every run: Run { result.records(run, diaries_of(study, run)) }
+      and every run: Run { result.records(run, whole(study).diaries(run)) }
   }
 
-  claim if succeeds { splits_diaries(study, result.households) }
+  // Each household's split and money are the differences between its own two diaries.
+  claim if succeeds {
+    every at, home in result.households { whole(study).gives_household(at, home) }
+  }
 
   // Every household is reported, and its stock balances in both runs.
   claim if succeeds {
@@ -72,16 +44,13 @@ export fn compare(study: Study) -> Report fails Problem {
   claim if succeeds { result.adds_up() }
   claim if succeeds { result.splits_match_ledgers() }
   claim if succeeds { result.sums_splits() }
-  claim if succeeds {
-    result.is_split_by(split.standings(study.promotion, study.products, study.prices))
-  }
+  claim if succeeds { result.is_split_by(whole(study).standings()) }
 
   // Each money figure is what model/rates.stet makes of the diaries, and so is each sale's.
   claim if succeeds {
     whole(study).gives(result.money)
       and whole(study).is_recorded_in(result)
       and whole(study).gives_weeks(result)
-      and every at, home in result.households { whole(study).gives_household(at, home.money) }
   }
 
   claim if succeeds { sale.are_sales_of(study, result.sales) }
@@ -99,8 +68,6 @@ export fn compare(study: Study) -> Report fails Problem {
     regular: Till(study, reach, [], regular_prices, regular_prices),
   }
 
-  prove every run: Run { whole(study).prices(run) == prices_of(study, run) }
-  prove every run: Run { identical(whole(study).diaries(run), diaries_of(study, run)) }
   prove whole(study).is_kept_by(books)
 
   var report = Report.empty(weeks, study.products.size)
@@ -109,21 +76,20 @@ export fn compare(study: Study) -> Report fails Problem {
     invariant report.splits_match_ledgers() and report.sums_splits()
     invariant every run: Run { report.weeks_match_ledgers(run) }
     invariant report.is_split_by(reach.standings)
-    invariant splits_diaries(study, report.households)
     invariant every at, home in report.households {
-      whole(study).household_fits(at) and whole(study).gives_household(at, home.money)
+      whole(study).household_fits(at) and whole(study).gives_household(at, home)
     }
 
     invariant if study.promotion.is_empty() { report.runs_match() }
     invariant report.spans(weeks, study.products.size)
-    invariant report.records(:with_promotion, diaries_of(study, :with_promotion)[..done])
-    invariant report.records(:without_promotion, diaries_of(study, :without_promotion)[..done])
+    invariant report.records(:with_promotion, whole(study).diaries(:with_promotion)[..done])
+    invariant report.records(:without_promotion, whole(study).diaries(:without_promotion)[..done])
 
     shared_luck = luck.draw(household, weeks)
     promoted = diary.live(household, study.products, promoted_prices, shared_luck)
     regular = diary.live(household, study.products, regular_prices, shared_luck)
-    prove identical(diaries_of(study, :with_promotion)[done], promoted)
-    prove identical(diaries_of(study, :without_promotion)[done], regular)
+    prove identical(whole(study).diaries(:with_promotion)[done], promoted)
+    prove identical(whole(study).diaries(:without_promotion)[done], regular)
 
     prove every figure: Figure {
       books.earned_from(figure, promoted, regular) == whole(study).earned_from(done, figure)
@@ -131,11 +97,11 @@ export fn compare(study: Study) -> Report fails Problem {
 
     spec before = report
     report.add(reach, promoted, regular, books.money(promoted, regular))
-    proof records_grow(before, :with_promotion, diaries_of(study, :with_promotion), done, report)
+    proof records_grow(before, :with_promotion, whole(study).diaries(:with_promotion), done, report)
     proof records_grow(
       before,
       :without_promotion,
-      diaries_of(study, :without_promotion),
+      whole(study).diaries(:without_promotion),
       done,
       report,
     )
@@ -152,12 +118,12 @@ export fn compare(study: Study) -> Report fails Problem {
   report.count_money(books)
   report.sales = sale.judge_all(study, promoted_prices, report.weeks_with_promotion)
   proof goods_stay_true(unvalued, report, reach.standings)
-  proof records_stay_true(unvalued, report, :with_promotion, diaries_of(study, :with_promotion))
+  proof records_stay_true(unvalued, report, :with_promotion, whole(study).diaries(:with_promotion))
   proof records_stay_true(
     unvalued,
     report,
     :without_promotion,
-    diaries_of(study, :without_promotion),
+    whole(study).diaries(:without_promotion),
   )
   proof comparison.weeks_agree(whole(study), books, report)
   proof if study.promotion.is_empty() { comparison.weeks_before_offers_match(study, report, weeks) }

@@ -1,7 +1,7 @@
 // Rules that compare two calls of `compare`, its two runs, or the parts of its report. None of this
 // runs.
 
-import ./cupboard { compare, diaries_of, prices_of, splits_diaries }
+import ./cupboard { compare }
 import ./model/amounts { Price }
 import ./model/calendar { Offer }
 import ./model/comparison { Comparison, is_countable, of_sale, sales_fit, whole }
@@ -25,7 +25,7 @@ pub proof fn unseen_prices_change_no_week(
   require one.products == other.products, one.households == other.households
   require weeks <= one.prices.size, weeks <= other.prices.size
   require every household in one.households {
-    look_alike(household, prices_of(one, run), prices_of(other, other_run), weeks)
+    look_alike(household, whole(one).prices(run), whole(other).prices(other_run), weeks)
   }
 
   claim if compare(one) returns first {
@@ -38,8 +38,8 @@ pub proof fn unseen_prices_change_no_week(
 
   if compare(one) returns first {
     if compare(other) returns second {
-      spec diaries = diaries_of(one, run)
-      spec other_diaries = diaries_of(other, other_run)
+      spec diaries = whole(one).diaries(run)
+      spec other_diaries = whole(other).diaries(other_run)
       prove every at, household in one.households {
         every week in 0..weeks {
           entry_in(week, diaries[at]) == entry_in(week, other_diaries[at])
@@ -48,8 +48,8 @@ pub proof fn unseen_prices_change_no_week(
         lives_alike(
           household,
           one.products,
-          prices_of(one, run),
-          prices_of(other, other_run),
+          whole(one).prices(run),
+          whole(other).prices(other_run),
           weeks,
         )
       }
@@ -83,8 +83,8 @@ pub proof fn unseen_prices_change_no_outcome(
   require at < one.households.size, other.households.get(other_at) == one.households[at]
   require look_alike(
     one.households[at],
-    prices_of(one, run),
-    prices_of(other, other_run),
+    whole(one).prices(run),
+    whole(other).prices(other_run),
     one.prices.size,
   )
 
@@ -97,15 +97,16 @@ pub proof fn unseen_prices_change_no_outcome(
   lives_alike(
     one.households[at],
     one.products,
-    prices_of(one, run),
-    prices_of(other, other_run),
+    whole(one).prices(run),
+    whole(other).prices(other_run),
     one.prices.size,
   )
 
   if compare(one) returns first {
     if compare(other) returns second {
-      prove diaries_of(one, run)[at] is some(life) and first.households[at].outcome(run).ends(life)
-      prove diaries_of(other, other_run)[other_at] is some(life)
+      prove whole(one).diaries(run)[at] is some(life)
+        and first.households[at].outcome(run).ends(life)
+      prove whole(other).diaries(other_run)[other_at] is some(life)
         and second.households[other_at].outcome(other_run).ends(life)
     }
   }
@@ -122,7 +123,7 @@ pub proof fn runs_match_until_the_first_offer(study: Study, weeks: Size) {
 
   // Until then the two calendars are the same.
   prove every week in 0..weeks {
-    prices_of(study, :with_promotion)[week] == prices_of(study, :without_promotion)[week]
+    whole(study).prices(:with_promotion)[week] == whole(study).prices(:without_promotion)[week]
   }
 
   unseen_prices_change_no_week(study, :with_promotion, study, :without_promotion, weeks)
@@ -232,7 +233,6 @@ pub proof fn money_and_names_change_nothing_else(one: Study, other: Study) {
 
   calendar.same_offers_give_same_prices(one.prices, one.promotion, other.promotion)
   split.same_offers_give_same_standings(one.promotion, other.promotion, one.products, one.prices)
-  prove every run: Run { identical(diaries_of(one, run), diaries_of(other, run)) }
   prove every run: Run {
     identical(whole(one).diaries(run), whole(other).diaries(run))
   }
@@ -280,8 +280,6 @@ pub proof fn an_idle_offer_changes_nothing(study: Study, at: Size, idle: Offer, 
     }
   }
 
-  prove every run: Run { identical(diaries_of(study, run), whole(study).diaries(run)) }
-  prove every run: Run { identical(diaries_of(other, run), whole(other).diaries(run)) }
   if compare(study) returns first {
     if compare(other) returns second {
       comparison.same_weeks(whole(study), whole(other), first, second)
@@ -337,14 +335,12 @@ pub proof fn no_promotion_earns_nothing(study: Study) {
 
 proof fn same_households(study: Study, other: Study, first: Report, second: Report) {
   require whole(study).is_like(whole(other))
-  require every run: Run { identical(diaries_of(study, run), diaries_of(other, run)) }
   require every run: Run {
-    first.records(run, diaries_of(study, run)) and second.records(run, diaries_of(other, run))
+    first.records(run, whole(study).diaries(run)) and second.records(run, whole(other).diaries(run))
   }
 
-  require splits_diaries(study, first.households), splits_diaries(other, second.households)
-  require every at, home in first.households { whole(study).gives_household(at, home.money) }
-  require every at, home in second.households { whole(other).gives_household(at, home.money) }
+  require every at, home in first.households { whole(study).gives_household(at, home) }
+  require every at, home in second.households { whole(other).gives_household(at, home) }
   claim first.households == second.households
 
   prove first.households.size == second.households.size

@@ -8,7 +8,8 @@ import ./diary { Diary }
 import ./money { Figure, Money, fits }
 import ./rates { Rates, rates_for }
 import ./report {
-  Goods, Report, Run, SaleReport, WeekTotals, goods, goods_from, is_in_packs, is_split_of, value_of,
+  Goods, HouseholdReport, Report, Run, SaleReport, WeekTotals, goods, goods_from, is_in_packs,
+  is_split_of, value_of,
 }
 import ./split { Standing }
 import ./study { Study }
@@ -44,6 +45,7 @@ pub spec fn Comparison.standings(self) -> List<List<Standing>> {
   split.standings(@judged, @study.products, @study.prices)
 }
 
+// Each household's diary in a run. It lives by itself, with its own luck.
 pub spec fn Comparison.diaries(self, run: Run) -> List<Diary?> {
   claim result.size == @study.households.size
 
@@ -91,8 +93,13 @@ pub spec fn Comparison.gives(self, money: Money) -> Bool {
   money.adds_up() and every figure: Figure { money.get(figure) == @earned(figure) }
 }
 
-pub spec fn Comparison.gives_household(self, at: Int, money: Money) -> Bool {
-  money.adds_up() and every figure: Figure { money.get(figure) == @earned_from(at, figure) }
+// Whether a household's split and money are the differences between its own two diaries.
+pub spec fn Comparison.gives_household(self, at: Int, home: HouseholdReport) -> Bool {
+  some(some(promoted)) = @diaries(:with_promotion).get(at) else return false
+  some(some(regular)) = @diaries(:without_promotion).get(at) else return false
+  home.split.explains(promoted, regular, @standings())
+    and home.money.adds_up()
+    and every figure: Figure { home.money.get(figure) == @earned_from(at, figure) }
 }
 
 pub spec fn Comparison.gives_weeks(self, report: Report) -> Bool {
