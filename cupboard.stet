@@ -5,7 +5,9 @@ import ./model/comparison { is_countable, whole }
 import ./model/diary
 import ./model/luck
 import ./model/money { Figure }
-import ./model/report { Report, Run, goods_stay_true, records_grow, records_stay_true }
+import ./model/report {
+  Report, Run, goods, goods_stay_true, is_split_of, records_grow, records_stay_true,
+}
 import ./model/sale
 import ./model/split { Reach }
 import ./model/study { Problem, Study }
@@ -44,11 +46,11 @@ export fn compare(study: Study) -> Report fails Problem {
   claim if succeeds { result.adds_up() }
   claim if succeeds { result.splits_match_ledgers() }
   claim if succeeds { result.sums_splits() }
-  claim if succeeds { result.is_split_by(whole(study).standings()) }
+  claim if succeeds { whole(study).gives_split(result.split) }
 
   // Each money figure is what model/rates.stet makes of the diaries, and so is each sale's.
   claim if succeeds {
-    whole(study).gives(result.money)
+    whole(study).gives_money(result.money)
       and whole(study).is_recorded_in(result)
       and whole(study).gives_weeks(result)
   }
@@ -75,7 +77,12 @@ export fn compare(study: Study) -> Report fails Problem {
     invariant report.households.size == done and report.adds_up()
     invariant report.splits_match_ledgers() and report.sums_splits()
     invariant every run: Run { report.weeks_match_ledgers(run) }
-    invariant report.is_split_by(reach.standings)
+    invariant is_split_of(
+      report.split,
+      goods(report.weeks_with_promotion),
+      goods(report.weeks_without_promotion),
+      reach.standings,
+    )
     invariant every at, home in report.households {
       whole(study).household_fits(at) and whole(study).gives_household(at, home)
     }
@@ -117,7 +124,7 @@ export fn compare(study: Study) -> Report fails Problem {
   spec unvalued = report
   report.count_money(books)
   report.sales = sale.judge_all(study, promoted_prices, report.weeks_with_promotion)
-  proof goods_stay_true(unvalued, report, reach.standings)
+  proof goods_stay_true(unvalued, report)
   proof records_stay_true(unvalued, report, :with_promotion, whole(study).diaries(:with_promotion))
   proof records_stay_true(
     unvalued,

@@ -11,7 +11,7 @@ import ./report {
   Goods, HouseholdReport, Report, Run, SaleReport, WeekTotals, goods, goods_from, is_in_packs,
   is_split_of, value_of,
 }
-import ./split { Standing }
+import ./split { Split, Standing }
 import ./study { Study }
 import ./till { Books }
 
@@ -89,7 +89,12 @@ pub spec fn Comparison.earned_in(self, week: Int, figure: Figure, run: Run) -> I
   @rates(figure, run).of_sales(week, @goods(run).get(week)?.sold else [])
 }
 
-pub spec fn Comparison.gives(self, money: Money) -> Bool {
+pub spec fn Comparison.gives_split(self, parts: Split) -> Bool {
+  parts.adds_up()
+    and is_split_of(parts, @goods(:with_promotion), @goods(:without_promotion), @standings())
+}
+
+pub spec fn Comparison.gives_money(self, money: Money) -> Bool {
   money.adds_up() and every figure: Figure { money.get(figure) == @earned(figure) }
 }
 
@@ -112,9 +117,7 @@ pub spec fn Comparison.gives_weeks(self, report: Report) -> Bool {
 }
 
 pub spec fn Comparison.gives_sale(self, sale: SaleReport) -> Bool {
-  @gives(sale.money)
-    and sale.split.adds_up()
-    and is_split_of(sale.split, @goods(:with_promotion), @goods(:without_promotion), @standings())
+  @gives_split(sale.split) and @gives_money(sale.money)
 }
 
 pub spec fn Comparison.total_fits(self) -> Bool {
@@ -198,7 +201,7 @@ pub proof fn households_add_up(comparison: Comparison, figure: Figure) {
 }
 
 // Both runs start from the same stock, so a split between them adds up.
-pub proof fn split_adds_up(comparison: Comparison, parts: split.Split) {
+pub proof fn split_adds_up(comparison: Comparison, parts: Split) {
   require comparison.has_run(:with_promotion), comparison.has_run(:without_promotion)
   require comparison.study.prices.size > 0
   require is_split_of(

@@ -170,31 +170,6 @@ pub spec fn Report.sums_splits(self) -> Bool {
     and @split.still_stored == @households.sum(home => home.split.still_stored)
 }
 
-// Whether the extra units are what each week's promoted brands gained in that week, switching is
-// what that week's rivals lost in it, and stockpiling is what was lost in the weeks with no offer,
-// plus what's still stored.
-pub spec fn Report.is_split_by(self, standings: [List<Standing>]) -> Bool {
-  @split.extra_units == @gain(:promoted, standings)
-    and @split.switching == -@gain(:rival, standings)
-    and @split.stockpiling == @split.still_stored - @gain(:no_offer, standings)
-}
-
-spec fn Report.gain(self, standing: Standing, standings: [List<Standing>]) -> Int {
-  sold_as(standing, standings, @weeks_with_promotion)
-    - sold_as(standing, standings, @weeks_without_promotion)
-}
-
-// Adds up each product's sales in the weeks when it has this standing.
-spec fn sold_as(standing: Standing, standings: [List<Standing>], totals: [WeekTotals]) -> Int {
-  range_list(0, min(standings.size, totals.size))
-    .sum(week => sold_in_week(standing, standings[week], totals[week].sold))
-}
-
-spec fn sold_in_week(standing: Standing, standings: [Standing], sold: [Int]) -> Int {
-  range_list(0, min(standings.size, sold.size))
-    .sum(at => if standings[at] == standing { sold[at] } else { 0 })
-}
-
 pub fn quiet_weeks(weeks: Size, products: Size) -> List<WeekTotals> {
   List.filled(weeks, WeekTotals { sold: List.filled(products, 0) })
 }
@@ -225,7 +200,20 @@ pub fn Report.add(edit self, reach: Reach, promoted: Diary, regular: Diary, mone
     if (old self).weeks_match_ledgers(run) { @weeks_match_ledgers(run) }
   }
 
-  claim if (old self).is_split_by(reach.standings) { @is_split_by(reach.standings) }
+  claim if is_split_of(
+    old @split,
+    goods(old @weeks_with_promotion),
+    goods(old @weeks_without_promotion),
+    reach.standings,
+  ) {
+    is_split_of(
+      @split,
+      goods(@weeks_with_promotion),
+      goods(@weeks_without_promotion),
+      reach.standings,
+    )
+  }
+
   claim if (old self).runs_match() and promoted == regular { @runs_match() }
 
   spec before = self
@@ -349,7 +337,7 @@ pub fn split_between(reach: Reach, promoted: [WeekTotals], regular: [WeekTotals]
 }
 
 fn units_as(standing: Standing, reach: Reach, totals: [WeekTotals]) -> Int {
-  claim result == goods_as(standing, reach.standings, goods(totals))
+  claim result == sold_as(standing, reach.standings, goods(totals))
 
   var units = 0
   for week, total in totals {

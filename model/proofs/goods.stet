@@ -34,12 +34,19 @@ spec fn goods_in(entries: [Entry], products: Int) -> Goods {
 }
 
 // Adds up each product's sales in the weeks when it has this standing.
-spec fn goods_as(standing: Standing, standings: [List<Standing>], weeks: [Goods]) -> Int {
-  range_list(0, weeks.size)
-    .sum(week => sold_in_week(standing, standings.get(week) else [], weeks[week].sold))
+spec fn sold_as(standing: Standing, standings: [List<Standing>], weeks: [Goods]) -> Int {
+  range_list(0, min(standings.size, weeks.size))
+    .sum(week => sold_in_week(standing, standings[week], weeks[week].sold))
 }
 
-// Whether each part is the difference between two runs that README.md says it is.
+spec fn sold_in_week(standing: Standing, standings: [Standing], sold: [Int]) -> Int {
+  range_list(0, min(standings.size, sold.size))
+    .sum(at => if standings[at] == standing { sold[at] } else { 0 })
+}
+
+// Whether the extra units are what each week's promoted brands gained in that week, switching is
+// what that week's rivals lost in it, and stockpiling is what was lost in the weeks with no offer,
+// plus what's still stored. The rest are the differences in use, waste and the last week's stock.
 pub spec fn is_split_of(
   split: Split,
   promoted: [Goods],
@@ -47,11 +54,11 @@ pub spec fn is_split_of(
   standings: [List<Standing>],
 ) -> Bool {
   split.extra_units
-      == goods_as(:promoted, standings, promoted) - goods_as(:promoted, standings, regular)
+      == sold_as(:promoted, standings, promoted) - sold_as(:promoted, standings, regular)
     and split.switching
-      == goods_as(:rival, standings, regular) - goods_as(:rival, standings, promoted)
+      == sold_as(:rival, standings, regular) - sold_as(:rival, standings, promoted)
     and split.stockpiling - split.still_stored
-      == goods_as(:no_offer, standings, regular) - goods_as(:no_offer, standings, promoted)
+      == sold_as(:no_offer, standings, regular) - sold_as(:no_offer, standings, promoted)
     and split.extra_use == promoted.sum(week => week.used) - regular.sum(week => week.used)
     and split.waste == promoted.sum(week => week.wasted) - regular.sum(week => week.wasted)
     and split.still_stored == (promoted.last()?.stock else 0) - (regular.last()?.stock else 0)
@@ -90,15 +97,14 @@ pub spec fn are_valued(totals: [WeekTotals], till: Till) -> Bool {
 }
 
 // Putting money in a report keeps all that's claimed of its goods.
-pub proof fn goods_stay_true(before: Report, after: Report, standings: [List<Standing>]) {
+pub proof fn goods_stay_true(before: Report, after: Report) {
   require after.has_goods_of(before)
-  claim if before.is_split_by(standings) { after.is_split_by(standings) }
   claim every run: Run {
     if before.weeks_match_ledgers(run) { after.weeks_match_ledgers(run) }
   }
 
-  same_goods(before.weeks_with_promotion, after.weeks_with_promotion, standings)
-  same_goods(before.weeks_without_promotion, after.weeks_without_promotion, standings)
+  same_goods(before.weeks_with_promotion, after.weeks_with_promotion)
+  same_goods(before.weeks_without_promotion, after.weeks_without_promotion)
 }
 
 pub proof fn records_stay_true(before: Report, after: Report, run: Run, diaries: [Diary?]) {
@@ -106,7 +112,7 @@ pub proof fn records_stay_true(before: Report, after: Report, run: Run, diaries:
   claim after.records(run, diaries)
 }
 
-proof fn same_goods(one: [WeekTotals], other: [WeekTotals], standings: [List<Standing>]) {
+proof fn same_goods(one: [WeekTotals], other: [WeekTotals]) {
   require goods(one) == goods(other)
   claim one.size == other.size and every at, week in one {
     week.sold == other[at].sold
@@ -118,9 +124,6 @@ proof fn same_goods(one: [WeekTotals], other: [WeekTotals], standings: [List<Sta
   claim one.sum(week => week.sold.sum()) == other.sum(week => week.sold.sum())
   claim one.sum(week => week.used) == other.sum(week => week.used)
   claim one.sum(week => week.wasted) == other.sum(week => week.wasted)
-  claim every standing: Standing {
-    sold_as(standing, standings, one) == sold_as(standing, standings, other)
-  }
 }
 
 pub proof fn sums_give_goods(totals: [WeekTotals], diaries: [Diary?], products: Int) {
@@ -241,9 +244,9 @@ pub proof fn standings_cover(standings: [List<Standing>], weeks: [Goods]) {
   require standings.size == weeks.size
   require every at, week in weeks { standings[at].size == week.sold.size }
   claim weeks.sum(week => week.sold.sum())
-    == goods_as(:promoted, standings, weeks)
-      + goods_as(:rival, standings, weeks)
-      + goods_as(:no_offer, standings, weeks)
+    == sold_as(:promoted, standings, weeks)
+      + sold_as(:rival, standings, weeks)
+      + sold_as(:no_offer, standings, weeks)
 
   prove every at, week in weeks {
     week.sold.sum()

@@ -39,8 +39,8 @@ proof fn totals_grow(
 ) {
   require adds_entries(before, entries, after)
   claim every standing: Standing {
-    sold_as(standing, standings, after)
-      == sold_as(standing, standings, before) + bought_as(standing, standings, entries)
+    sold_as(standing, standings, goods(after))
+      == sold_as(standing, standings, goods(before)) + bought_as(standing, standings, entries)
   }
 
   prove every week in 0..min(standings.size, entries.size) {
