@@ -5,11 +5,10 @@ import ./model/comparison { is_countable, whole }
 import ./model/diary
 import ./model/luck
 import ./model/money { Figure }
-import ./model/report {
-  Report, Run, goods, goods_stay_true, is_split_of, records_grow, records_stay_true,
-}
+import ./model/report { Report, Run, goods_stay_true, records_grow, records_stay_true }
+import ./model/rules/goods { goods }
 import ./model/sale
-import ./model/split { Reach }
+import ./model/split { Reach, is_split_of }
 import ./model/study { Problem, Study }
 import ./model/till { Books, Till }
 
@@ -48,7 +47,7 @@ export fn compare(study: Study) -> Report fails Problem {
   claim if succeeds { result.sums_splits() }
   claim if succeeds { whole(study).gives_split(result.split) }
 
-  // Each money figure is what model/rates.stet makes of the diaries, and so is each sale's.
+  // Each money figure is what model/rules/rates.stet makes of the diaries, and so is each sale's.
   claim if succeeds {
     whole(study).gives_money(result.money)
       and whole(study).is_recorded_in(result)

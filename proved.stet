@@ -7,7 +7,8 @@ import ./model/calendar { Offer }
 import ./model/comparison { Comparison, is_countable, of_sale, sales_fit, whole }
 import ./model/diary { Diary, lives_alike, look_alike }
 import ./model/money { Figure, Money }
-import ./model/report { Report, Run, WeekTotals, entry_in, goods }
+import ./model/report { Report, Run, WeekTotals }
+import ./model/rules/goods { entry_in, goods, goods_of }
 import ./model/sale
 import ./model/split
 import ./model/study { Study }
@@ -31,7 +32,7 @@ pub proof fn unseen_prices_change_no_week(
   claim if compare(one) returns first {
     if compare(other) returns second {
       every week in 0..weeks {
-        first.weeks(run)[week].goods() == second.weeks(other_run)[week].goods()
+        goods_of(first.weeks(run)[week]) == goods_of(second.weeks(other_run)[week])
       }
     }
   }
@@ -55,7 +56,7 @@ pub proof fn unseen_prices_change_no_week(
       }
 
       prove every week in 0..weeks {
-        first.weeks(run)[week].goods() == second.weeks(other_run)[week].goods()
+        goods_of(first.weeks(run)[week]) == goods_of(second.weeks(other_run)[week])
       } by {
         same_totals(
           week,
@@ -251,7 +252,7 @@ pub proof fn an_idle_offer_changes_nothing(study: Study, at: Size, idle: Offer, 
   require other == Study { ..study, promotion: other.promotion }
   require at <= study.promotion.size,
     other.promotion == study.promotion[..at] + [idle] + study.promotion[at..]
-  require idle.sale.is_empty(), comparison.is_idle(idle, study.prices)
+  require idle.sale.is_empty(), calendar.is_idle(idle, study.prices)
 
   claim if compare(study) returns first {
     if compare(other) returns second { first == second }
@@ -372,7 +373,7 @@ proof fn same_totals(
   require totals.sums(week, diaries), other_totals.sums(week, other_diaries)
   require totals.sold.size == other_totals.sold.size, diaries.size == other_diaries.size
   require every at, diary in diaries { entry_in(week, diary) == entry_in(week, other_diaries[at]) }
-  claim totals.goods() == other_totals.goods()
+  claim goods_of(totals) == goods_of(other_totals)
 
   prove diaries.map(diary => entry_in(week, diary))
     == other_diaries.map(diary => entry_in(week, diary))

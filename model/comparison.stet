@@ -3,15 +3,13 @@
 part proofs/idle
 
 import ./amounts { Price }
-import ./calendar { Offer, ShelfPrice }
+import ./calendar { Offer, ShelfPrice, is_idle }
 import ./diary { Diary }
 import ./money { Figure, Money, fits }
-import ./rates { Rates, rates_for }
-import ./report {
-  Goods, HouseholdReport, Report, Run, SaleReport, WeekTotals, goods, goods_from, is_in_packs,
-  is_split_of, value_of,
-}
-import ./split { Split, Standing }
+import ./rules/rates { Rates, rates_for, value_of }
+import ./report { HouseholdReport, Report, Run, SaleReport, WeekTotals, is_in_packs }
+import ./rules/goods { Goods, goods, goods_from, goods_of }
+import ./split { Split, Standing, is_split_of }
 import ./study { Study }
 import ./till { Books }
 
@@ -270,7 +268,7 @@ pub proof fn weeks_before_offers_match(study: Study, valued: Report, weeks: Size
   require every run: Run { goods(valued.weeks(run)) == whole(study).goods(run) }
   require weeks <= study.prices.size, every offer in study.promotion { offer.first_week >= weeks }
   require every week in 0..weeks {
-    valued.weeks_with_promotion[week].goods() == valued.weeks_without_promotion[week].goods()
+    goods_of(valued.weeks_with_promotion[week]) == goods_of(valued.weeks_without_promotion[week])
   }
 
   claim valued.weeks_with_promotion[..weeks] == valued.weeks_without_promotion[..weeks]

@@ -93,6 +93,18 @@ pub spec fn keeps_dates(
     and entry.stock <= next
 }
 
+// Whether a week took in its purchase, used what spoils first, and left the rest a week older.
+spec fn ages(before: Stock, entry: Entry, products: [Product], after: Stock) -> Bool {
+  entry.used + entry.wasted + entry.stock == before.keeping(0) + entry.keeping(0, products)
+    and entry.stock == after.keeping(0)
+    and every weeks: Size {
+      after.keeping(weeks) == min(
+        before.keeping(weeks + 1) + entry.keeping(weeks + 1, products),
+        entry.wasted + entry.stock,
+      )
+    }
+}
+
 // Whether it used less than it needed in each of the `count` weeks just before this one.
 spec fn has_gone_short(count: Int, week: Int, entries: [Entry], luck: [Luck]) -> Bool {
   count <= week <= min(entries.size, luck.size)

@@ -4,7 +4,8 @@ import ./calendar { Offer, ShelfPrice }
 import ./comparison { of_sale, sales_fit, whole }
 import ./diary
 import ./luck
-import ./report { SaleReport, WeekTotals, goods, goods_from }
+import ./report { SaleReport, WeekTotals }
+import ./rules/goods { goods, goods_from }
 import ./split { Reach }
 import ./study { Problem, Study }
 import ./till { Books, Till }

@@ -1,9 +1,12 @@
 // Explains the difference between a household's two diaries.
 
+part rules/split
+
 import ./amounts { Price }
 import ./calendar { Offer }
 import ./diary { Diary, Entry }
 import ./product { Product }
+import ./rules/goods { Goods }
 
 // Where a promotion's extra units came from. Each is the run with the promotion less the run
 // without it, so any of them can be negative.
@@ -24,10 +27,6 @@ pub data Split {
   still_stored: Int = 0,
 }
 
-pub spec fn Split.adds_up(self) -> Bool {
-  @extra_units == @switching + @stockpiling + @extra_use + @waste
-}
-
 pub fn Split.plus(self, other: Split) -> Split {
   Split {
     extra_units: @extra_units + other.extra_units,
@@ -41,42 +40,6 @@ pub fn Split.plus(self, other: Split) -> Split {
 
 // How a product stands to the promotion in one week.
 pub type Standing = promoted | rival | no_offer
-
-// The rule, with a row for each week and a standing for each product. A brand is promoted in a week
-// when an offer for any of its products is below that product's regular price, and then every other
-// brand is a rival. A week with no such offer is a week with no offer.
-pub spec fn standings(
-  promotion: [Offer],
-  products: [Product],
-  regular: [List<Price>],
-) -> List<List<Standing>> {
-  range_list(0, regular.size).map(week => {
-    products.map(product => standing_of(product.brand, week, promotion, products, regular[week]))
-  })
-}
-
-spec fn standing_of(
-  brand: Str,
-  week: Int,
-  promotion: [Offer],
-  products: [Product],
-  regular: [Price],
-) -> Standing {
-  if not promotion.any(offer => is_cut(offer, week, regular)) { return :no_offer }
-  is_on_offer = any offer in promotion {
-    is_cut(offer, week, regular)
-      and products.get(offer.product) is some(product)
-      and product.brand == brand
-  }
-
-  if is_on_offer { :promoted } else { :rival }
-}
-
-spec fn is_cut(offer: Offer, week: Int, regular: [Price]) -> Bool {
-  offer.first_week <= week <= offer.last_week
-    and regular.get(offer.product) is some(price)
-    and offer.price < price
-}
 
 pub proof fn same_offers_give_same_standings(
   one: [Offer],
@@ -117,43 +80,6 @@ fn standings_in(
   if cuts.is_empty() { return List.filled(products.size, Standing.no_offer) }
   brands = Set.of(cuts.map(offer => products[offer.product].brand))
   products.map(product => if brands.has(product.brand) { Standing.promoted } else { :rival })
-}
-
-// Adds up a household's purchases of products that had this standing when it bought them.
-pub spec fn bought_as(standing: Standing, standings: [List<Standing>], entries: [Entry]) -> Int {
-  range_list(0, min(standings.size, entries.size))
-    .sum(week => bought_in_week(standing, standings[week], entries[week]))
-}
-
-pub spec fn bought_in_week(standing: Standing, standings: [Standing], entry: Entry) -> Int {
-  purchase = entry.purchase else return 0
-  if standings.get(purchase.product) == standing { purchase.units } else { 0 }
-}
-
-// Whether each part is the difference between two diaries that README.md says it is.
-pub spec fn Split.explains(
-  self,
-  promoted: Diary,
-  regular: Diary,
-  standings: [List<Standing>],
-) -> Bool {
-  @extra_units == gain(:promoted, standings, promoted, regular)
-    and @switching == -gain(:rival, standings, promoted, regular)
-    and @stockpiling == @still_stored - gain(:no_offer, standings, promoted, regular)
-    and @extra_use
-      == promoted.entries.sum(entry => entry.used) - regular.entries.sum(entry => entry.used)
-    and @waste
-      == promoted.entries.sum(entry => entry.wasted) - regular.entries.sum(entry => entry.wasted)
-    and @still_stored == promoted.closing_stock - regular.closing_stock
-}
-
-spec fn gain(
-  standing: Standing,
-  standings: [List<Standing>],
-  promoted: Diary,
-  regular: Diary,
-) -> Int {
-  bought_as(standing, standings, promoted.entries) - bought_as(standing, standings, regular.entries)
 }
 
 // A household's purchases, by how they stand to the promotion.

@@ -4,7 +4,7 @@ import ./amounts { PackUnits, Price }
 import ./calendar { Offer, ShelfPrice }
 import ./diary { Diary, Entry }
 import ./money { Figure, Money, Tally, fits }
-import ./rates { Rates, rate, rates_for }
+import ./rules/rates { Rates, rate, rates_for }
 import ./split { Reach, Standing }
 import ./study { Problem, Study }
 

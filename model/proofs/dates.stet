@@ -2,18 +2,6 @@
 
 part of diary
 
-// Whether a week took in its purchase, used what spoils first, and left the rest a week older.
-spec fn ages(before: Stock, entry: Entry, products: [Product], after: Stock) -> Bool {
-  entry.used + entry.wasted + entry.stock == before.keeping(0) + entry.keeping(0, products)
-    and entry.stock == after.keeping(0)
-    and every weeks: Size {
-      after.keeping(weeks) == min(
-        before.keeping(weeks + 1) + entry.keeping(weeks + 1, products),
-        entry.wasted + entry.stock,
-      )
-    }
-}
-
 // Whether the cupboard, after these weeks, holds no more that's in date in each later week than the
 // household has had, and no more that spoils as that week ends.
 spec fn has_true_dates(

@@ -1,15 +1,6 @@
-// Says what a run's weekly goods are, and what splits and money they give. None of it runs.
+// Shows that a run's weekly goods agree with its diaries. None of it runs.
 
 part of report
-
-// A week's totals without their money.
-pub spec data Goods { sold: List<Int>, used: Int, wasted: Int, stock: Int }
-
-pub spec fn WeekTotals.goods(self) -> Goods {
-  Goods { sold: @sold, used: @used, wasted: @wasted, stock: @stock }
-}
-
-pub spec fn goods(totals: [WeekTotals]) -> List<Goods> { totals.map(week => week.goods()) }
 
 // Whether two reports have the same households, total split and weekly goods.
 pub spec fn Report.has_goods_of(self, other: Report) -> Bool {
@@ -17,55 +8,6 @@ pub spec fn Report.has_goods_of(self, other: Report) -> Bool {
     and @households == other.households
     and goods(@weeks_with_promotion) == goods(other.weeks_with_promotion)
     and goods(@weeks_without_promotion) == goods(other.weeks_without_promotion)
-}
-
-// Adds up the households' diaries.
-pub spec fn goods_from(diaries: [Diary?], weeks: Int, products: Int) -> List<Goods> {
-  range_list(0, weeks).map(week => goods_in(diaries.map(diary => entry_in(week, diary)), products))
-}
-
-spec fn goods_in(entries: [Entry], products: Int) -> Goods {
-  Goods {
-    sold: range_list(0, products).map(product => entries.sum(entry => bought_of(product, entry))),
-    used: entries.sum(entry => entry.used),
-    wasted: entries.sum(entry => entry.wasted),
-    stock: entries.sum(entry => entry.stock),
-  }
-}
-
-// Adds up each product's sales in the weeks when it has this standing.
-spec fn sold_as(standing: Standing, standings: [List<Standing>], weeks: [Goods]) -> Int {
-  range_list(0, min(standings.size, weeks.size))
-    .sum(week => sold_in_week(standing, standings[week], weeks[week].sold))
-}
-
-spec fn sold_in_week(standing: Standing, standings: [Standing], sold: [Int]) -> Int {
-  range_list(0, min(standings.size, sold.size))
-    .sum(at => if standings[at] == standing { sold[at] } else { 0 })
-}
-
-// Whether the extra units are what each week's promoted brands gained in that week, switching is
-// what that week's rivals lost in it, and stockpiling is what was lost in the weeks with no offer,
-// plus what's still stored. The rest are the differences in use, waste and the last week's stock.
-pub spec fn is_split_of(
-  split: Split,
-  promoted: [Goods],
-  regular: [Goods],
-  standings: [List<Standing>],
-) -> Bool {
-  split.extra_units
-      == sold_as(:promoted, standings, promoted) - sold_as(:promoted, standings, regular)
-    and split.switching
-      == sold_as(:rival, standings, regular) - sold_as(:rival, standings, promoted)
-    and split.stockpiling - split.still_stored
-      == sold_as(:no_offer, standings, regular) - sold_as(:no_offer, standings, promoted)
-    and split.extra_use == promoted.sum(week => week.used) - regular.sum(week => week.used)
-    and split.waste == promoted.sum(week => week.wasted) - regular.sum(week => week.wasted)
-    and split.still_stored == (promoted.last()?.stock else 0) - (regular.last()?.stock else 0)
-}
-
-pub spec fn value_of(rates: Rates, weeks: [Goods]) -> Int {
-  range_list(0, weeks.size).sum(week => rates.of_sales(week, weeks[week].sold))
 }
 
 spec fn earned(books: Books, figure: Figure, promoted: [Goods], regular: [Goods]) -> Int {

@@ -2,15 +2,6 @@
 
 part of comparison
 
-// Whether an offer has no funding, and is never below its product's regular price.
-pub spec fn is_idle(offer: Offer, regular: [List<Price>]) -> Bool {
-  offer.funding == 0 and every week, prices in regular {
-    every product, price in prices {
-      if offer.applies_to(week, product) { offer.price >= price }
-    }
-  }
-}
-
 // Whether two lists have the same offers, in any order, but that the second may have `extra` too.
 pub spec fn adds_only(extra: Offer, one: [Offer], other: [Offer]) -> Bool {
   one.all(offer => other.has(offer)) and other.all(offer => offer == extra or one.has(offer))

@@ -1,11 +1,12 @@
 // The rules for money, in the terms that the claims use. None of this runs.
 
-import ./amounts { PackUnits }
-import ./calendar { Offer, ShelfPrice }
-import ./diary { Entry }
-import ./money { Figure }
-import ./split { Standing }
-import ./study { Study }
+import ../amounts { PackUnits }
+import ../calendar { Offer, ShelfPrice }
+import ../diary { Entry }
+import ../money { Figure }
+import ./goods { Goods }
+import ../split { Standing }
+import ../study { Study }
 
 // The rule for what one pack counts toward a figure. A figure is what the packs of the run with the
 // offers count, less what those of the run without them do.
@@ -76,4 +77,8 @@ pub spec fn Rates.of_entry(self, week: Int, entry: Entry) -> Int {
 
 pub spec fn Rates.of_entries(self, entries: [Entry]) -> Int {
   range_list(0, entries.size).sum(week => @of_entry(week, entries[week]))
+}
+
+pub spec fn value_of(rates: Rates, weeks: [Goods]) -> Int {
+  range_list(0, weeks.size).sum(week => rates.of_sales(week, weeks[week].sold))
 }
