@@ -1,10 +1,11 @@
 // Simulates shoppers with and without a promotion, to show where its extra sales came from.
 
 import ./model/calendar
-import ./model/comparison { is_countable, whole }
+import ./model/rules/comparison { is_countable, whole }
 import ./model/diary
 import ./model/luck
 import ./model/money { Figure }
+import ./model/proofs/figures
 import ./model/report { Report, Run, goods_stay_true, records_grow, records_stay_true }
 import ./model/rules/goods { goods }
 import ./model/sale
@@ -113,8 +114,8 @@ export fn compare(study: Study) -> Report fails Problem {
     )
   }
 
-  proof comparison.records_give_goods(study, report)
-  proof comparison.books_agree(
+  proof figures.records_give_goods(study, report)
+  proof figures.books_agree(
     whole(study),
     books,
     report.weeks_with_promotion,
@@ -131,8 +132,8 @@ export fn compare(study: Study) -> Report fails Problem {
     :without_promotion,
     whole(study).diaries(:without_promotion),
   )
-  proof comparison.weeks_agree(whole(study), books, report)
-  proof if study.promotion.is_empty() { comparison.weeks_before_offers_match(study, report, weeks) }
+  proof figures.weeks_agree(whole(study), books, report)
+  proof if study.promotion.is_empty() { figures.weeks_before_offers_match(study, report, weeks) }
   report
 }
 

@@ -4,9 +4,12 @@
 import ./cupboard { compare }
 import ./model/amounts { Price }
 import ./model/calendar { Offer }
-import ./model/comparison { Comparison, is_countable, of_sale, sales_fit, whole }
+import ./model/rules/comparison { Comparison, is_countable, of_sale, sales_fit, whole }
 import ./model/diary { Diary, lives_alike, look_alike }
 import ./model/money { Figure, Money }
+import ./model/proofs/figures
+import ./model/proofs/likeness { are_alike }
+import ./model/proofs/sums
 import ./model/report { Report, Run, WeekTotals }
 import ./model/rules/goods { entry_in, goods, goods_of }
 import ./model/sale
@@ -58,7 +61,7 @@ pub proof fn unseen_prices_change_no_week(
       prove every week in 0..weeks {
         goods_of(first.weeks(run)[week]) == goods_of(second.weeks(other_run)[week])
       } by {
-        same_totals(
+        sums.same_totals(
           week,
           diaries,
           other_diaries,
@@ -128,7 +131,7 @@ pub proof fn runs_match_until_the_first_offer(study: Study, weeks: Size) {
   }
 
   unseen_prices_change_no_week(study, :with_promotion, study, :without_promotion, weeks)
-  if compare(study) returns report { comparison.weeks_before_offers_match(study, report, weeks) }
+  if compare(study) returns report { figures.weeks_before_offers_match(study, report, weeks) }
 }
 
 // Nobody gets a multi-buy's price on fewer packs than its minimum. Each purchase is at the regular
@@ -167,7 +170,7 @@ pub proof fn money_is_the_sum_of_the_households(study: Study, figure: Figure) {
   }
 
   if compare(study) returns report {
-    comparison.households_add_up(whole(study), figure)
+    figures.households_add_up(whole(study), figure)
     prove every at, home in report.households {
       home.money.get(figure) == whole(study).earned_from(at, figure)
     }
@@ -186,7 +189,7 @@ pub proof fn money_agrees_with_the_weeks(study: Study) {
         == promoted.sum(week => week.margin) - regular.sum(week => week.margin)
   }
 
-  if compare(study) returns report { comparison.weeks_add_up(whole(study), report) }
+  if compare(study) returns report { figures.weeks_add_up(whole(study), report) }
 }
 
 // A sale's margin is the whole promotion's, less what that would be with the sale dropped.
@@ -201,7 +204,7 @@ pub proof fn dropping_a_sale_loses_its_margin(study: Study, name: Text, dropped:
     }
   }
 
-  comparison.margins_chain(study, name, dropped)
+  figures.margins_chain(study, name, dropped)
   if compare(study) returns report {
     prove report.money.get(:margin) == whole(study).earned(:margin)
     prove every sale in report.sales {
@@ -232,8 +235,8 @@ pub proof fn money_and_names_change_nothing_else(one: Study, other: Study) {
     }
   }
 
-  calendar.same_offers_give_same_prices(one.prices, one.promotion, other.promotion)
-  split.same_offers_give_same_standings(one.promotion, other.promotion, one.products, one.prices)
+  likeness.same_offers_give_same_prices(one.prices, one.promotion, other.promotion)
+  likeness.same_offers_give_same_standings(one.promotion, other.promotion, one.products, one.prices)
   prove every run: Run {
     identical(whole(one).diaries(run), whole(other).diaries(run))
   }
@@ -241,7 +244,7 @@ pub proof fn money_and_names_change_nothing_else(one: Study, other: Study) {
   if compare(one) returns first {
     if compare(other) returns second {
       prove every at, home in first.households { home.split == second.households[at].split }
-      same_total_split(first, second)
+      likeness.same_total_split(first, second)
     }
   }
 }
@@ -262,30 +265,30 @@ pub proof fn an_idle_offer_changes_nothing(study: Study, at: Size, idle: Offer, 
   claim is_countable(study) == is_countable(other)
 
   prove study.promotion == study.promotion[..at] + study.promotion[at..]
-  prove comparison.adds_only(idle, study.promotion, other.promotion)
+  prove likeness.adds_only(idle, study.promotion, other.promotion)
 
-  comparison.idle_offer_is_ignored(idle, whole(study), whole(other))
+  likeness.idle_offer_is_ignored(idle, whole(study), whole(other))
   sale.unnamed_offer_adds_no_name(study.promotion[..at], idle, study.promotion[at..])
   prove every offer in study.promotion {
-    of_sale(study, offer.sale).is_like(of_sale(other, offer.sale))
+    are_alike(of_sale(study, offer.sale), of_sale(other, offer.sale))
   } by {
-    comparison.idle_offer_is_ignored(idle, of_sale(study, offer.sale), of_sale(other, offer.sale))
+    likeness.idle_offer_is_ignored(idle, of_sale(study, offer.sale), of_sale(other, offer.sale))
   }
 
-  comparison.same_figures(whole(study), whole(other))
+  likeness.same_figures(whole(study), whole(other))
   prove sales_fit(study) == sales_fit(other) by {
     prove every offer in study.promotion {
       of_sale(study, offer.sale).total_fits() == of_sale(other, offer.sale).total_fits()
     } by {
-      comparison.same_figures(of_sale(study, offer.sale), of_sale(other, offer.sale))
+      likeness.same_figures(of_sale(study, offer.sale), of_sale(other, offer.sale))
     }
   }
 
   if compare(study) returns first {
     if compare(other) returns second {
-      comparison.same_weeks(whole(study), whole(other), first, second)
-      same_households(study, other, first, second)
-      same_total_split(first, second)
+      likeness.same_weeks(whole(study), whole(other), first, second)
+      likeness.same_households(study, other, first, second)
+      likeness.same_total_split(first, second)
       sale.same_sales(study, other, first.sales, second.sales)
     }
   }
@@ -304,16 +307,16 @@ pub proof fn no_costs_give_no_money(study: Study) {
       }
   }
 
-  comparison.nothing_is_earned(whole(study))
+  figures.nothing_is_earned(whole(study))
   prove every offer in study.promotion {
     every figure: Figure { of_sale(study, offer.sale).earned(figure) == 0 }
   } by {
-    comparison.nothing_is_earned(of_sale(study, offer.sale))
+    figures.nothing_is_earned(of_sale(study, offer.sale))
   }
 
   if compare(study) returns report {
     prove every sale in report.sales { sale.money == Money {} } by {
-      comparison.nothing_is_earned(of_sale(study, sale.name))
+      figures.nothing_is_earned(of_sale(study, sale.name))
     }
   }
 }
@@ -332,49 +335,4 @@ pub proof fn no_promotion_earns_nothing(study: Study) {
   }
 
   prove identical(whole(study).diaries(:with_promotion), whole(study).diaries(:without_promotion))
-}
-
-proof fn same_households(study: Study, other: Study, first: Report, second: Report) {
-  require whole(study).is_like(whole(other))
-  require every run: Run {
-    first.records(run, whole(study).diaries(run)) and second.records(run, whole(other).diaries(run))
-  }
-
-  require every at, home in first.households { whole(study).gives_household(at, home) }
-  require every at, home in second.households { whole(other).gives_household(at, home) }
-  claim first.households == second.households
-
-  prove first.households.size == second.households.size
-  prove every at, home in first.households { home.split == second.households[at].split }
-  prove every at, home in first.households { home.money == second.households[at].money } by {
-    prove every figure: Figure {
-      home.money.get(figure) == second.households[at].money.get(figure)
-    }
-  }
-
-  prove every at, home in first.households {
-    every run: Run { home.outcome(run) == second.households[at].outcome(run) }
-  }
-}
-
-proof fn same_total_split(one: Report, other: Report) {
-  require one.sums_splits(), other.sums_splits(), one.households.size == other.households.size
-  require every at, home in one.households { home.split == other.households[at].split }
-  claim one.split == other.split
-}
-
-proof fn same_totals(
-  week: Int,
-  diaries: [Diary?],
-  other_diaries: [Diary?],
-  totals: WeekTotals,
-  other_totals: WeekTotals,
-) {
-  require totals.sums(week, diaries), other_totals.sums(week, other_diaries)
-  require totals.sold.size == other_totals.sold.size, diaries.size == other_diaries.size
-  require every at, diary in diaries { entry_in(week, diary) == entry_in(week, other_diaries[at]) }
-  claim goods_of(totals) == goods_of(other_totals)
-
-  prove diaries.map(diary => entry_in(week, diary))
-    == other_diaries.map(diary => entry_in(week, diary))
 }

@@ -37,11 +37,6 @@ fn ShelfPrice.beats(self, other: ShelfPrice) -> Bool {
   @per_pack < other.per_pack or (@per_pack == other.per_pack and @min_packs < other.min_packs)
 }
 
-pub proof fn same_offers_give_same_prices(regular: [List<Price>], one: [Offer], other: [Offer]) {
-  require have_same_prices(one, other)
-  claim with_offers(regular, one) == with_offers(regular, other)
-}
-
 // Returns the calendar with the offers in it. Where several prices apply, the lowest wins, and
 // brings its minimum.
 pub fn promoted(regular: [List<Price>], promotion: [Offer]) -> List<List<ShelfPrice>> {

@@ -2,7 +2,6 @@
 
 part proofs/goods, proofs/totals, rules/report
 
-import ./amounts { PackUnits }
 import ./belief { Outlook }
 import ./diary { Diary, Entry, Ledger }
 import ./money { Figure, Money, Tally, fits, to_figure }

@@ -1,36 +1,19 @@
 // Judges one sale by the whole promotion, against the promotion without that sale.
 
+part proofs/names, rules/sale
+
 import ./calendar { Offer, ShelfPrice }
-import ./comparison { of_sale, sales_fit, whole }
+import ./rules/comparison { of_sale, sales_fit, whole }
 import ./diary
 import ./luck
+import ./proofs/figures
+import ./proofs/likeness { are_alike }
+import ./proofs/sums
 import ./report { SaleReport, WeekTotals }
 import ./rules/goods { goods, goods_from }
 import ./split { Reach }
 import ./study { Problem, Study }
 import ./till { Books, Till }
-
-// The rule for the sales' names: each comes once, in the order of their first offers.
-spec fn names_in(promotion: [Offer]) -> List<Text> {
-  claim every name in result {
-    not name.is_empty() and promotion.any(offer => offer.sale == name)
-  }
-
-  claim every offer in promotion { offer.sale.is_empty() or result.has(offer.sale) }
-
-  offer = promotion.last() else return []
-  earlier = names_in(promotion[..promotion.size - 1])
-  if offer.sale.is_empty() or earlier.has(offer.sale) { earlier } else { earlier + [offer.sale] }
-}
-
-pub proof fn unnamed_offer_adds_no_name(before: [Offer], unnamed: Offer, after: [Offer]) {
-  require unnamed.sale.is_empty()
-  claim names_in(before + [unnamed] + after) == names_in(before + after)
-
-  if not after.is_empty() {
-    unnamed_offer_adds_no_name(before, unnamed, after[..after.size - 1])
-  }
-}
 
 fn names(promotion: [Offer]) -> List<Text> {
   claim result == names_in(promotion)
@@ -72,27 +55,6 @@ pub fn judge_all(study: Study, prices: [List<ShelfPrice>], totals: [WeekTotals])
   sales
 }
 
-pub spec fn are_sales_of(study: Study, sales: [SaleReport]) -> Bool {
-  sales.size == names_in(study.promotion).size and every at, sale in sales {
-    sale.name == names_in(study.promotion)[at] and of_sale(study, sale.name).gives_sale(sale)
-  }
-}
-
-pub proof fn same_sales(one: Study, other: Study, first: [SaleReport], second: [SaleReport]) {
-  require are_sales_of(one, first), are_sales_of(other, second)
-  require names_in(one.promotion) == names_in(other.promotion)
-  require every offer in one.promotion {
-    of_sale(one, offer.sale).is_like(of_sale(other, offer.sale))
-  }
-
-  claim first == second
-
-  prove every at, sale in first { sale == second[at] } by {
-    comparison.same_figures(of_sale(one, sale.name), of_sale(other, sale.name))
-    prove sale.money == second[at].money
-  }
-}
-
 // The weekly totals say all that a sale's figures need, so only the run without it is new, and no
 // diary is kept.
 fn judge(study: Study, name: Str, prices: [List<ShelfPrice>], totals: [WeekTotals]) -> SaleReport
@@ -120,7 +82,7 @@ fn judge(study: Study, name: Str, prices: [List<ShelfPrice>], totals: [WeekTotal
     and goods(usual_totals) == judged.goods(:without_promotion)
   prove judged.is_kept_by(books)
   split = report.split_between(reach, totals, usual_totals)
-  proof comparison.split_adds_up(judged, split)
+  proof figures.split_adds_up(judged, split)
   SaleReport { name, split, money: report.money_between(books, totals, usual_totals) }
 }
 
@@ -142,6 +104,6 @@ fn totals_under(study: Study, prices: [List<ShelfPrice>]) -> List<WeekTotals> {
     totals = report.with_entries(totals, life.entries)
   }
 
-  proof report.sums_give_goods(totals, diaries, study.products.size)
+  proof sums.sums_give_goods(totals, diaries, study.products.size)
   totals
 }

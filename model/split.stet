@@ -41,16 +41,6 @@ pub fn Split.plus(self, other: Split) -> Split {
 // How a product stands to the promotion in one week.
 pub type Standing = promoted | rival | no_offer
 
-pub proof fn same_offers_give_same_standings(
-  one: [Offer],
-  other: [Offer],
-  products: [Product],
-  regular: [List<Price>],
-) {
-  require calendar.have_same_prices(one, other)
-  claim standings(one, products, regular) == standings(other, products, regular)
-}
-
 // How each product stands in each week, worked out once for all the households.
 pub type Reach { pub readonly standings: List<List<Standing>> }
 

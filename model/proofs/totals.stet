@@ -4,7 +4,7 @@
 part of report
 
 // Whether `after` is a week's sales with one more purchase, if there was one.
-spec fn adds_purchase(before: [Int], entry: Entry, after: [Int]) -> Bool {
+pub spec fn adds_purchase(before: [Int], entry: Entry, after: [Int]) -> Bool {
   purchase = entry.purchase else return after == before
   purchase.product < before.size
     and after == before.with_item_at(purchase.product, before[purchase.product] + purchase.units)

@@ -1,169 +1,16 @@
-// Says what a report's money and sales should be, from the study alone. None of this runs.
+// Shows how a comparison's figures fit together. None of it runs.
 
-part proofs/idle
-
-import ./amounts { Price }
-import ./calendar { Offer, ShelfPrice, is_idle }
-import ./diary { Diary }
-import ./money { Figure, Money, fits }
-import ./rules/rates { Rates, rates_for, value_of }
-import ./report { HouseholdReport, Report, Run, SaleReport, WeekTotals, is_in_packs }
-import ./rules/goods { Goods, goods, goods_from, goods_of }
-import ./split { Split, Standing, is_split_of }
-import ./study { Study }
-import ./till { Books }
-
-// Some offers are judged by the whole promotion, against a run that has only the others.
-pub spec data Comparison { study: Study, judged: List<Offer>, others: List<Offer> }
-
-pub spec fn whole(study: Study) -> Comparison {
-  Comparison { study, judged: study.promotion, others: [] }
-}
-
-pub spec fn of_sale(study: Study, name: Str) -> Comparison {
-  Comparison {
-    study,
-    judged: study.promotion.filter(offer => offer.sale == name),
-    others: study.promotion.filter(offer => offer.sale != name),
-  }
-}
-
-pub spec fn Comparison.offers(self, run: Run) -> List<Offer> {
-  if run is :with_promotion { @study.promotion } else { @others }
-}
-
-pub spec fn Comparison.prices(self, run: Run) -> List<List<ShelfPrice>> {
-  claim result.size == @study.prices.size
-  claim every week, prices in result { prices.size == @study.prices[week].size }
-
-  calendar.with_offers(@study.prices, @offers(run))
-}
-
-pub spec fn Comparison.standings(self) -> List<List<Standing>> {
-  split.standings(@judged, @study.products, @study.prices)
-}
-
-// Each household's diary in a run. It lives by itself, with its own luck.
-pub spec fn Comparison.diaries(self, run: Run) -> List<Diary?> {
-  claim result.size == @study.households.size
-
-  @study.households.map(household => diary.life(household, @study.products, @prices(run)))
-}
-
-pub spec fn Comparison.goods(self, run: Run) -> List<Goods> {
-  goods_from(@diaries(run), @study.prices.size, @study.products.size)
-}
-
-pub spec fn Comparison.rates(self, figure: Figure, run: Run) -> Rates {
-  rates_for(figure, @study, @standings(), @offers(run), @prices(run), @prices(:without_promotion))
-}
-
-// Whether these books have the rates of both runs.
-pub spec fn Comparison.is_kept_by(self, books: Books) -> Bool {
-  every figure: Figure {
-    books.promoted.rates(figure) == @rates(figure, :with_promotion)
-      and books.regular.rates(figure) == @rates(figure, :without_promotion)
-  }
-}
-
-// A figure for all the households.
-pub spec fn Comparison.earned(self, figure: Figure) -> Int {
-  value_of(@rates(figure, :with_promotion), @goods(:with_promotion))
-    - value_of(@rates(figure, :without_promotion), @goods(:without_promotion))
-}
-
-// A figure for the household at this position.
-pub spec fn Comparison.earned_from(self, at: Int, figure: Figure) -> Int {
-  @bought_by(at, figure, :with_promotion) - @bought_by(at, figure, :without_promotion)
-}
-
-spec fn Comparison.bought_by(self, at: Int, figure: Figure, run: Run) -> Int {
-  some(some(life)) = @diaries(run).get(at) else return 0
-  @rates(figure, run).of_entries(life.entries)
-}
-
-// A figure for one week of one run.
-pub spec fn Comparison.earned_in(self, week: Int, figure: Figure, run: Run) -> Int {
-  @rates(figure, run).of_sales(week, @goods(run).get(week)?.sold else [])
-}
-
-pub spec fn Comparison.gives_split(self, parts: Split) -> Bool {
-  parts.adds_up()
-    and is_split_of(parts, @goods(:with_promotion), @goods(:without_promotion), @standings())
-}
-
-pub spec fn Comparison.gives_money(self, money: Money) -> Bool {
-  money.adds_up() and every figure: Figure { money.get(figure) == @earned(figure) }
-}
-
-// Whether a household's split and money are the differences between its own two diaries.
-pub spec fn Comparison.gives_household(self, at: Int, home: HouseholdReport) -> Bool {
-  some(some(promoted)) = @diaries(:with_promotion).get(at) else return false
-  some(some(regular)) = @diaries(:without_promotion).get(at) else return false
-  home.split.explains(promoted, regular, @standings())
-    and home.money.adds_up()
-    and every figure: Figure { home.money.get(figure) == @earned_from(at, figure) }
-}
-
-pub spec fn Comparison.gives_weeks(self, report: Report) -> Bool {
-  every run: Run {
-    every week, totals in report.weeks(run) {
-      totals.takings == @earned_in(week, :takings, run)
-        and totals.margin == @earned_in(week, :margin, run)
-    }
-  }
-}
-
-pub spec fn Comparison.gives_sale(self, sale: SaleReport) -> Bool {
-  @gives_split(sale.split) and @gives_money(sale.money)
-}
-
-pub spec fn Comparison.total_fits(self) -> Bool {
-  every figure: Figure { fits(@earned(figure)) }
-}
-
-pub spec fn Comparison.household_fits(self, at: Int) -> Bool {
-  every figure: Figure { fits(@earned_from(at, figure)) }
-}
-
-pub spec fn Comparison.weeks_fit(self) -> Bool {
-  every run: Run {
-    every week in 0..@study.prices.size {
-      fits(@earned_in(week, :takings, run)) and fits(@earned_in(week, :margin, run))
-    }
-  }
-}
-
-pub spec fn sales_fit(study: Study) -> Bool {
-  every offer in study.promotion {
-    offer.sale.is_empty() or of_sale(study, offer.sale).total_fits()
-  }
-}
-
-// Whether every money figure that a report would give fits in a signed 64 bits.
-pub spec fn is_countable(study: Study) -> Bool {
-  whole(study).total_fits()
-    and whole(study).weeks_fit()
-    and (every at in 0..study.households.size { whole(study).household_fits(at) })
-    and sales_fit(study)
-}
-
-// Whether every household got to the end of a run.
-pub spec fn Comparison.has_run(self, run: Run) -> Bool {
-  @diaries(run).all(life => life is not none)
-}
-
-// Whether these are the prices and the goods of the run with the whole promotion.
-pub spec fn Comparison.is_run_as(self, prices: [List<ShelfPrice>], totals: [WeekTotals]) -> Bool {
-  prices == @prices(:with_promotion)
-    and @has_run(:with_promotion)
-    and goods(totals) == @goods(:with_promotion)
-}
-
-// Whether a report has the goods of both runs.
-pub spec fn Comparison.is_recorded_in(self, recorded: Report) -> Bool {
-  every run: Run { @has_run(run) and goods(recorded.weeks(run)) == @goods(run) }
-}
+import ../amounts { Price }
+import ../calendar
+import ../rules/comparison { Comparison, of_sale, whole }
+import ../money { Figure }
+import ../report { Report, Run, WeekTotals }
+import ../rules/goods { goods, goods_of }
+import ../rules/rates { value_of }
+import ../split { Split, is_split_of }
+import ../study { Study }
+import ../till { Books }
+import ./sums { is_in_packs }
 
 // What's known of a run's diaries, from the claims on `diary.live`.
 pub proof fn diaries_are_sound(comparison: Comparison, run: Run) {
@@ -190,7 +37,7 @@ pub proof fn households_add_up(comparison: Comparison, figure: Figure) {
         .sum(at => comparison.bought_by(at, figure, run))
   } by {
     diaries_are_sound(comparison, run)
-    report.values_agree(
+    sums.values_agree(
       comparison.rates(figure, run),
       comparison.diaries(run),
       comparison.study.prices.size,
@@ -212,19 +59,19 @@ pub proof fn split_adds_up(comparison: Comparison, parts: Split) {
 
   study = comparison.study
   prove every run: Run {
-    report.opening_stock_of(comparison.goods(run))
+    sums.opening_stock_of(comparison.goods(run))
       == study.households.sum(household => household.opening_stock.sum(lot => lot.units))
   } by {
     diaries_are_sound(comparison, run)
-    report.goods_balance(
+    sums.goods_balance(
       comparison.diaries(run),
       study.prices.size,
       study.products.map(product => product.pack_units),
     )
   }
 
-  report.standings_cover(comparison.standings(), comparison.goods(:with_promotion))
-  report.standings_cover(comparison.standings(), comparison.goods(:without_promotion))
+  sums.standings_cover(comparison.standings(), comparison.goods(:with_promotion))
+  sums.standings_cover(comparison.standings(), comparison.goods(:without_promotion))
 }
 
 // A report that has recorded both runs of the whole promotion has their goods.
@@ -234,7 +81,7 @@ pub proof fn records_give_goods(study: Study, recorded: Report) {
   claim every run: Run {
     whole(study).has_run(run) and goods(recorded.weeks(run)) == whole(study).goods(run)
   } by {
-    report.sums_give_goods(recorded.weeks(run), whole(study).diaries(run), study.products.size)
+    sums.sums_give_goods(recorded.weeks(run), whole(study).diaries(run), study.products.size)
   }
 }
 
