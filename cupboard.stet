@@ -1,12 +1,13 @@
 // Simulates shoppers with and without a promotion, to show where its extra sales came from.
 
+import ./model/accounts { goods_stay_true, records_stay_true }
 import ./model/calendar
-import ./model/rules/comparison { is_countable, whole }
 import ./model/diary
 import ./model/luck
 import ./model/money { Figure }
 import ./model/proofs/figures
-import ./model/report { Report, Run, goods_stay_true, records_grow, records_stay_true }
+import ./model/report { Report, Run, records_grow }
+import ./model/rules/comparison { is_countable, whole }
 import ./model/rules/goods { goods }
 import ./model/sale
 import ./model/split { Reach, is_split_of }
@@ -115,14 +116,14 @@ export fn compare(study: Study) -> Report fails Problem {
   }
 
   proof figures.records_give_goods(study, report)
-  proof figures.books_agree(
+  proof accounts.books_agree(
     whole(study),
     books,
     report.weeks_with_promotion,
     report.weeks_without_promotion,
   )
   spec unvalued = report
-  report.count_money(books)
+  accounts.count_money(edit report, books)
   report.sales = sale.judge_all(study, promoted_prices, report.weeks_with_promotion)
   proof goods_stay_true(unvalued, report)
   proof records_stay_true(unvalued, report, :with_promotion, whole(study).diaries(:with_promotion))
@@ -132,7 +133,7 @@ export fn compare(study: Study) -> Report fails Problem {
     :without_promotion,
     whole(study).diaries(:without_promotion),
   )
-  proof figures.weeks_agree(whole(study), books, report)
+  proof accounts.weeks_agree(whole(study), books, report)
   proof if study.promotion.is_empty() { figures.weeks_before_offers_match(study, report, weeks) }
   report
 }

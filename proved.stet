@@ -4,13 +4,13 @@
 import ./cupboard { compare }
 import ./model/amounts { Price }
 import ./model/calendar { Offer }
-import ./model/rules/comparison { Comparison, is_countable, of_sale, sales_fit, whole }
-import ./model/diary { Diary, lives_alike, look_alike }
+import ./model/diary { lives_alike, look_alike }
 import ./model/money { Figure, Money }
 import ./model/proofs/figures
 import ./model/proofs/likeness { are_alike }
 import ./model/proofs/sums
-import ./model/report { Report, Run, WeekTotals }
+import ./model/report { Run }
+import ./model/rules/comparison { Comparison, is_countable, of_sale, sales_fit, whole }
 import ./model/rules/goods { entry_in, goods, goods_of }
 import ./model/sale
 import ./model/split

@@ -1,17 +1,14 @@
 // What a study returns. Goods are in units, and money is in coins.
 
-part proofs/goods, proofs/totals, rules/report
+part proofs/totals, rules/report
 
 import ./belief { Outlook }
 import ./diary { Diary, Entry, Ledger }
-import ./money { Figure, Money, Tally, fits, to_figure }
-import ./rules/rates { Rates, value_of }
-import ./rules/goods { Goods, bought_of, entry_in, goods, goods_from, goods_in }
+import ./money { Money }
+import ./rules/goods { bought_of, entry_in, goods }
 import ./split {
   Reach, Split, Standing, bought_as, bought_in_week, is_split_of, sold_as, sold_in_week,
 }
-import ./study { Problem }
-import ./till { Books, Till }
 
 // How one run ended for a household. There's an outlook for each product.
 pub data Outcome { ledger: Ledger, outlooks: List<Outlook> }
@@ -140,109 +137,4 @@ pub fn with_entries(take totals: List<WeekTotals>, entries: [Entry]) -> List<Wee
   }
 
   totals
-}
-
-// Puts a value on the weekly sales, once all the households have been added.
-pub fn Report.count_money(edit self, books: Books) fails Problem {
-  claim @has_goods_of(old self) and @sales == old @sales
-  claim if money_fits(books, goods(old @weeks_with_promotion), goods(old @weeks_without_promotion))
-      and weeks_fit(books.promoted, goods(old @weeks_with_promotion))
-      and weeks_fit(books.regular, goods(old @weeks_without_promotion)) {
-    succeeds
-      and is_money_of(books, @money, goods(@weeks_with_promotion), goods(@weeks_without_promotion))
-      and are_valued(@weeks_with_promotion, books.promoted)
-      and are_valued(@weeks_without_promotion, books.regular)
-  } else {
-    fails :too_much_money
-  }
-
-  @money = money_between(books, @weeks_with_promotion, @weeks_without_promotion)
-  value_weeks(edit @weeks_with_promotion, books.promoted)
-  value_weeks(edit @weeks_without_promotion, books.regular)
-}
-
-fn value_weeks(edit totals: List<WeekTotals>, till: Till) fails Problem {
-  claim goods(totals) == goods(old totals)
-  claim if weeks_fit(till, goods(old totals)) {
-    succeeds and are_valued(totals, till)
-  } else {
-    fails :too_much_money
-  }
-
-  for week in 0..totals.size {
-    invariant weeks_fit(till, goods(old totals)[..week]) and are_valued(totals[..week], till)
-
-    var tally = Tally {}
-    till.ring_up(week, totals[week].sold, edit tally)
-    totals[week].takings = to_figure(tally.takings)
-    totals[week].margin = to_figure(tally.margin)
-  }
-}
-
-// Returns what some offers earned, going by the weekly sales with and without them.
-pub fn money_between(books: Books, promoted: [WeekTotals], regular: [WeekTotals]) -> Money
-    fails Problem {
-  claim if money_fits(books, goods(promoted), goods(regular)) {
-    succeeds and is_money_of(books, result, goods(promoted), goods(regular))
-  } else {
-    fails :too_much_money
-  }
-
-  tally_of(promoted, books.promoted).less(tally_of(regular, books.regular))
-}
-
-fn tally_of(totals: [WeekTotals], till: Till) -> Tally {
-  claim result.adds_up()
-  claim every figure: Figure {
-    result.get(figure) == value_of(till.rates(figure), goods(totals))
-  }
-
-  var tally = Tally {}
-  for week, total in totals {
-    invariant tally.adds_up()
-
-    till.ring_up(week, total.sold, edit tally)
-  }
-
-  tally
-}
-
-// Returns where some offers' extra units came from, going by the weekly totals with and without
-// them. As in a household's split, each part is measured by itself.
-pub fn split_between(reach: Reach, promoted: [WeekTotals], regular: [WeekTotals]) -> Split {
-  claim is_split_of(result, goods(promoted), goods(regular), reach.standings)
-
-  still_stored = (promoted.last()?.stock else 0) - (regular.last()?.stock else 0)
-  Split {
-    extra_units: units_as(:promoted, reach, promoted) - units_as(:promoted, reach, regular),
-    switching: units_as(:rival, reach, regular) - units_as(:rival, reach, promoted),
-    stockpiling: units_as(:no_offer, reach, regular)
-      - units_as(:no_offer, reach, promoted)
-      + still_stored,
-    extra_use: promoted.sum(week => week.used) - regular.sum(week => week.used),
-    waste: promoted.sum(week => week.wasted) - regular.sum(week => week.wasted),
-    still_stored,
-  }
-}
-
-fn units_as(standing: Standing, reach: Reach, totals: [WeekTotals]) -> Int {
-  claim result == sold_as(standing, reach.standings, goods(totals))
-
-  var units = 0
-  for week, total in totals {
-    units += units_in_week(standing, reach.standings[week], total.sold)
-  }
-
-  units
-}
-
-fn units_in_week(standing: Standing, standings: [Standing], sold: [Int]) -> Int {
-  claim result == sold_in_week(standing, standings, sold)
-
-  var units = 0
-  for at, amount in sold {
-    if standings[at] == standing { units += amount }
-  }
-
-  units
 }

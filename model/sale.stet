@@ -2,16 +2,17 @@
 
 part proofs/names, rules/sale
 
+import ./accounts
 import ./calendar { Offer, ShelfPrice }
-import ./rules/comparison { of_sale, sales_fit, whole }
 import ./diary
 import ./luck
 import ./proofs/figures
 import ./proofs/likeness { are_alike }
 import ./proofs/sums
 import ./report { SaleReport, WeekTotals }
+import ./rules/comparison { of_sale, sales_fit, whole }
 import ./rules/goods { goods, goods_from }
-import ./split { Reach }
+import ./split { Reach, split_between }
 import ./study { Problem, Study }
 import ./till { Books, Till }
 
@@ -81,9 +82,9 @@ fn judge(study: Study, name: Str, prices: [List<ShelfPrice>], totals: [WeekTotal
   prove judged.has_run(:without_promotion)
     and goods(usual_totals) == judged.goods(:without_promotion)
   prove judged.is_kept_by(books)
-  split = report.split_between(reach, totals, usual_totals)
+  split = split_between(reach, totals, usual_totals)
   proof figures.split_adds_up(judged, split)
-  SaleReport { name, split, money: report.money_between(books, totals, usual_totals) }
+  SaleReport { name, split, money: accounts.money_between(books, totals, usual_totals) }
 }
 
 // Runs each household through a calendar, with the luck that it has in every run.

@@ -1,4 +1,4 @@
-// Explains the difference between a household's two diaries.
+// Explains the difference between two runs, from a household's diaries or from weekly totals.
 
 part rules/split
 
@@ -6,7 +6,8 @@ import ./amounts { Price }
 import ./calendar { Offer }
 import ./diary { Diary, Entry }
 import ./product { Product }
-import ./rules/goods { Goods }
+import ./report { WeekTotals }
+import ./rules/goods { Goods, goods }
 
 // Where a promotion's extra units came from. Each is the run with the promotion less the run
 // without it, so any of them can be negative.
@@ -116,4 +117,44 @@ pub fn Reach.split(self, promoted: Diary, regular: Diary) -> Split {
     waste: promoted.ledger().wasted - regular.ledger().wasted,
     still_stored,
   }
+}
+
+// Returns where some offers' extra units came from, going by the weekly totals with and without
+// them. As in a household's split, each part is measured by itself.
+pub fn split_between(reach: Reach, promoted: [WeekTotals], regular: [WeekTotals]) -> Split {
+  claim is_split_of(result, goods(promoted), goods(regular), reach.standings)
+
+  still_stored = (promoted.last()?.stock else 0) - (regular.last()?.stock else 0)
+  Split {
+    extra_units: units_as(:promoted, reach, promoted) - units_as(:promoted, reach, regular),
+    switching: units_as(:rival, reach, regular) - units_as(:rival, reach, promoted),
+    stockpiling: units_as(:no_offer, reach, regular)
+      - units_as(:no_offer, reach, promoted)
+      + still_stored,
+    extra_use: promoted.sum(week => week.used) - regular.sum(week => week.used),
+    waste: promoted.sum(week => week.wasted) - regular.sum(week => week.wasted),
+    still_stored,
+  }
+}
+
+fn units_as(standing: Standing, reach: Reach, totals: [WeekTotals]) -> Int {
+  claim result == sold_as(standing, reach.standings, goods(totals))
+
+  var units = 0
+  for week, total in totals {
+    units += units_in_week(standing, reach.standings[week], total.sold)
+  }
+
+  units
+}
+
+fn units_in_week(standing: Standing, standings: [Standing], sold: [Int]) -> Int {
+  claim result == sold_in_week(standing, standings, sold)
+
+  var units = 0
+  for at, amount in sold {
+    if standings[at] == standing { units += amount }
+  }
+
+  units
 }

@@ -2,14 +2,13 @@
 
 import ../amounts { Price }
 import ../calendar
-import ../rules/comparison { Comparison, of_sale, whole }
 import ../money { Figure }
-import ../report { Report, Run, WeekTotals }
+import ../report { Report, Run }
+import ../rules/comparison { Comparison, of_sale, whole }
 import ../rules/goods { goods, goods_of }
 import ../rules/rates { value_of }
 import ../split { Split, is_split_of }
 import ../study { Study }
-import ../till { Books }
 import ./sums { is_in_packs }
 
 // What's known of a run's diaries, from the claims on `diary.live`.
@@ -83,30 +82,6 @@ pub proof fn records_give_goods(study: Study, recorded: Report) {
   } by {
     sums.sums_give_goods(recorded.weeks(run), whole(study).diaries(run), study.products.size)
   }
-}
-
-// What `Report.count_money` claims of its books then holds of the study.
-pub proof fn books_agree(
-  comparison: Comparison,
-  books: Books,
-  promoted: [WeekTotals],
-  regular: [WeekTotals],
-) {
-  require comparison.is_kept_by(books)
-  require goods(promoted) == comparison.goods(:with_promotion),
-    goods(regular) == comparison.goods(:without_promotion)
-  claim comparison.total_fits() == report.money_fits(books, goods(promoted), goods(regular))
-  claim comparison.weeks_fit()
-    == (report.weeks_fit(books.promoted, goods(promoted))
-      and report.weeks_fit(books.regular, goods(regular)))
-}
-
-pub proof fn weeks_agree(comparison: Comparison, books: Books, valued: Report) {
-  require comparison.is_kept_by(books)
-  require every run: Run { goods(valued.weeks(run)) == comparison.goods(run) }
-  require report.are_valued(valued.weeks_with_promotion, books.promoted)
-  require report.are_valued(valued.weeks_without_promotion, books.regular)
-  claim comparison.gives_weeks(valued)
 }
 
 // Before the first offer, the same goods earn the same in both runs.

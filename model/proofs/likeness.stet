@@ -2,10 +2,10 @@
 
 import ../amounts { Price }
 import ../calendar { Offer, have_same_prices, is_idle, with_offers }
-import ../rules/comparison { Comparison, whole }
 import ../money { Figure }
 import ../product { Product }
 import ../report { Report, Run }
+import ../rules/comparison { Comparison, whole }
 import ../rules/goods { goods }
 import ../split { standings }
 import ../study { Study }

@@ -3,12 +3,12 @@
 import ../calendar { Offer, ShelfPrice }
 import ../diary { Diary }
 import ../money { Figure, Money, fits }
-import ./rates { Rates, rates_for, value_of }
 import ../report { HouseholdReport, Report, Run, SaleReport, WeekTotals }
-import ./goods { Goods, goods, goods_from }
 import ../split { Split, Standing, is_split_of }
 import ../study { Study }
 import ../till { Books }
+import ./goods { Goods, goods, goods_from }
+import ./rates { Rates, rates_for, value_of }
 
 // Some offers are judged by the whole promotion, against a run that has only the others.
 pub spec data Comparison { study: Study, judged: List<Offer>, others: List<Offer> }

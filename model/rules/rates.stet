@@ -4,9 +4,9 @@ import ../amounts { PackUnits }
 import ../calendar { Offer, ShelfPrice }
 import ../diary { Entry }
 import ../money { Figure }
-import ./goods { Goods }
 import ../split { Standing }
 import ../study { Study }
+import ./goods { Goods }
 
 // The rule for what one pack counts toward a figure. A figure is what the packs of the run with the
 // offers count, less what those of the run without them do.

@@ -1,13 +1,14 @@
-// Shows that counting a report's money leaves its goods alone. None of it runs.
+// Shows that the money that's counted is a comparison's, and that counting it leaves a report's
+// goods alone. None of it runs.
 
-part of report
+part of accounts
 
 // Whether two reports have the same households, total split and weekly goods.
-pub spec fn Report.has_goods_of(self, other: Report) -> Bool {
-  @split == other.split
-    and @households == other.households
-    and goods(@weeks_with_promotion) == goods(other.weeks_with_promotion)
-    and goods(@weeks_without_promotion) == goods(other.weeks_without_promotion)
+pub spec fn have_same_goods(one: Report, other: Report) -> Bool {
+  one.split == other.split
+    and one.households == other.households
+    and goods(one.weeks_with_promotion) == goods(other.weeks_with_promotion)
+    and goods(one.weeks_without_promotion) == goods(other.weeks_without_promotion)
 }
 
 spec fn earned(books: Books, figure: Figure, promoted: [Goods], regular: [Goods]) -> Int {
@@ -40,7 +41,7 @@ pub spec fn are_valued(totals: [WeekTotals], till: Till) -> Bool {
 
 // Putting money in a report keeps all that's claimed of its goods.
 pub proof fn goods_stay_true(before: Report, after: Report) {
-  require after.has_goods_of(before)
+  require have_same_goods(before, after)
   claim every run: Run {
     if before.weeks_match_ledgers(run) { after.weeks_match_ledgers(run) }
   }
@@ -50,7 +51,7 @@ pub proof fn goods_stay_true(before: Report, after: Report) {
 }
 
 pub proof fn records_stay_true(before: Report, after: Report, run: Run, diaries: [Diary?]) {
-  require after.has_goods_of(before) and before.records(run, diaries)
+  require have_same_goods(before, after) and before.records(run, diaries)
   claim after.records(run, diaries)
 }
 
@@ -66,4 +67,27 @@ proof fn same_goods(one: [WeekTotals], other: [WeekTotals]) {
   claim one.sum(week => week.sold.sum()) == other.sum(week => week.sold.sum())
   claim one.sum(week => week.used) == other.sum(week => week.used)
   claim one.sum(week => week.wasted) == other.sum(week => week.wasted)
+}
+
+// What `count_money` claims of its books then holds of the study.
+pub proof fn books_agree(
+  comparison: Comparison,
+  books: Books,
+  promoted: [WeekTotals],
+  regular: [WeekTotals],
+) {
+  require comparison.is_kept_by(books)
+  require goods(promoted) == comparison.goods(:with_promotion),
+    goods(regular) == comparison.goods(:without_promotion)
+  claim comparison.total_fits() == money_fits(books, goods(promoted), goods(regular))
+  claim comparison.weeks_fit()
+    == (weeks_fit(books.promoted, goods(promoted)) and weeks_fit(books.regular, goods(regular)))
+}
+
+pub proof fn weeks_agree(comparison: Comparison, books: Books, valued: Report) {
+  require comparison.is_kept_by(books)
+  require every run: Run { goods(valued.weeks(run)) == comparison.goods(run) }
+  require are_valued(valued.weeks_with_promotion, books.promoted)
+  require are_valued(valued.weeks_without_promotion, books.regular)
+  claim comparison.gives_weeks(valued)
 }
