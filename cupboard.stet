@@ -6,7 +6,8 @@ import ./model/diary
 import ./model/luck
 import ./model/money { Figure }
 import ./model/proofs/figures
-import ./model/report { Report, Run, records_grow }
+import ./model/recording { records_grow }
+import ./model/report { Report, Run }
 import ./model/rules/comparison { is_countable, whole }
 import ./model/rules/goods { goods }
 import ./model/sale
@@ -73,7 +74,7 @@ export fn compare(study: Study) -> Report fails Problem {
 
   prove whole(study).is_kept_by(books)
 
-  var report = Report.empty(weeks, study.products.size)
+  var report = recording.empty_report(weeks, study.products.size)
   for done, household in study.households {
     invariant report.households.size == done and report.adds_up()
     invariant report.splits_match_ledgers() and report.sums_splits()
@@ -104,7 +105,7 @@ export fn compare(study: Study) -> Report fails Problem {
     }
 
     spec before = report
-    report.add(reach, promoted, regular, books.money(promoted, regular))
+    recording.add_household(edit report, reach, promoted, regular, books.money(promoted, regular))
     proof records_grow(before, :with_promotion, whole(study).diaries(:with_promotion), done, report)
     proof records_grow(
       before,

@@ -9,6 +9,7 @@ import ./luck
 import ./proofs/figures
 import ./proofs/likeness { are_alike }
 import ./proofs/sums
+import ./recording
 import ./report { SaleReport, WeekTotals }
 import ./rules/comparison { of_sale, sales_fit, whole }
 import ./rules/goods { goods, goods_from }
@@ -93,7 +94,7 @@ fn totals_under(study: Study, prices: [List<ShelfPrice>]) -> List<WeekTotals> {
   claim diaries.all(life => life is not none)
   claim goods(result) == goods_from(diaries, prices.size, study.products.size)
 
-  var totals = report.quiet_weeks(prices.size, study.products.size)
+  var totals = recording.quiet_weeks(prices.size, study.products.size)
   for done, household in study.households {
     invariant totals.size == prices.size and diaries[..done].all(life => life is not none)
     invariant every week, total in totals {
@@ -102,7 +103,7 @@ fn totals_under(study: Study, prices: [List<ShelfPrice>]) -> List<WeekTotals> {
 
     life = diary.live(household, study.products, prices, luck.draw(household, prices.size))
     prove identical(diaries[done], life)
-    totals = report.with_entries(totals, life.entries)
+    totals = recording.with_entries(totals, life.entries)
   }
 
   proof sums.sums_give_goods(totals, diaries, study.products.size)

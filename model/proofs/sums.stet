@@ -2,7 +2,8 @@
 
 import ../amounts { PackUnits }
 import ../diary { Diary, Entry }
-import ../report { WeekTotals, adds_purchase }
+import ../recording { adds_purchase }
+import ../report { WeekTotals }
 import ../rules/goods { Goods, bought_of, entry_in, goods, goods_from, goods_in, goods_of }
 import ../rules/rates { Rates, value_of }
 import ../split { Standing, sold_as, sold_in_week }

@@ -1,7 +1,7 @@
 // Shows that the weekly totals count the same units as the split and the ledgers do. None of it
 // runs.
 
-part of report
+part of recording
 
 // Whether `after` is a week's sales with one more purchase, if there was one.
 pub spec fn adds_purchase(before: [Int], entry: Entry, after: [Int]) -> Bool {
