@@ -4,11 +4,13 @@ part proofs/accounts
 
 import ./diary { Diary }
 import ./money { Figure, Money, Tally, fits, to_figure }
+import ./proofs/figures
+import ./recording { has_households }
 import ./report { Report, Run, WeekTotals }
-import ./rules/comparison { Comparison }
+import ./rules/comparison { Comparison, whole }
 import ./rules/goods { Goods, goods }
 import ./rules/rates { value_of }
-import ./study { Problem }
+import ./study { Problem, Study }
 import ./till { Books, Till }
 
 // Puts a value on the weekly sales, once all the households have been added.

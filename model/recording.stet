@@ -2,15 +2,72 @@
 
 part proofs/recording
 
+import ./calendar { ShelfPrice }
 import ./diary { Diary, Entry }
-import ./money { Money }
+import ./luck
+import ./money { Figure, Money }
+import ./proofs/figures
 import ./report { HouseholdReport, Outcome, Report, Run, WeekTotals }
+import ./rules/comparison { whole }
 import ./rules/goods { goods }
 import ./split {
   Reach, Split, Standing, bought_as, bought_in_week, is_split_of, sold_as, sold_in_week,
 }
+import ./study { Problem, Study }
+import ./till { Books }
 
-pub fn empty_report(weeks: Size, products: Size) -> Report {
+// Runs each household through both calendars, with the same luck. The report's total money, weekly
+// money and sales are left for later.
+pub fn run_households(
+  study: Study,
+  promoted_prices: [List<ShelfPrice>],
+  regular_prices: [List<ShelfPrice>],
+  reach: Reach,
+  books: Books,
+) -> Report fails Problem {
+  proved require promoted_prices == whole(study).prices(:with_promotion),
+    regular_prices == whole(study).prices(:without_promotion)
+  proved require reach.standings == whole(study).standings(), whole(study).is_kept_by(books)
+  claim if every at in 0..study.households.size { whole(study).household_fits(at) } {
+    succeeds
+      and has_households(study, result, study.households.size)
+      and whole(study).is_recorded_in(result)
+  } else {
+    fails :too_much_money
+  }
+
+  prove if study.promotion.is_empty() { promoted_prices == regular_prices }
+  weeks = study.prices.size
+  var report = empty_report(weeks, study.products.size)
+  for done, household in study.households {
+    invariant has_households(study, report, done)
+
+    shared_luck = luck.draw(household, weeks)
+    promoted = diary.live(household, study.products, promoted_prices, shared_luck)
+    regular = diary.live(household, study.products, regular_prices, shared_luck)
+    prove identical(whole(study).diaries(:with_promotion)[done], promoted)
+    prove identical(whole(study).diaries(:without_promotion)[done], regular)
+    prove every figure: Figure {
+      books.earned_from(figure, promoted, regular) == whole(study).earned_from(done, figure)
+    }
+
+    spec before = report
+    add_household(edit report, reach, promoted, regular, books.money(promoted, regular))
+    proof records_grow(before, :with_promotion, whole(study).diaries(:with_promotion), done, report)
+    proof records_grow(
+      before,
+      :without_promotion,
+      whole(study).diaries(:without_promotion),
+      done,
+      report,
+    )
+  }
+
+  proof figures.records_give_goods(study, report)
+  report
+}
+
+fn empty_report(weeks: Size, products: Size) -> Report {
   quiet = quiet_weeks(weeks, products)
   Report {
     split: Split {},
@@ -27,13 +84,7 @@ pub fn quiet_weeks(weeks: Size, products: Size) -> List<WeekTotals> {
 }
 
 // Adds one household's two runs, and the money that it made the shop.
-pub fn add_household(
-  edit report: Report,
-  reach: Reach,
-  promoted: Diary,
-  regular: Diary,
-  money: Money,
-) {
+fn add_household(edit report: Report, reach: Reach, promoted: Diary, regular: Diary, money: Money) {
   claim adds_diary(old report, :with_promotion, promoted, report)
   claim adds_diary(old report, :without_promotion, regular, report)
   claim report.households.last() is some(home)

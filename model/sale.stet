@@ -15,7 +15,7 @@ import ./rules/comparison { of_sale, sales_fit, whole }
 import ./rules/goods { goods, goods_from }
 import ./split { Reach, split_between }
 import ./study { Problem, Study }
-import ./till { Books, Till }
+import ./till { Books }
 
 fn names(promotion: [Offer]) -> List<Text> {
   claim result == names_in(promotion)
@@ -75,10 +75,7 @@ fn judge(study: Study, name: Str, prices: [List<ShelfPrice>], totals: [WeekTotal
   usual_totals = totals_under(study, usual_prices)
 
   reach = Reach(study.promotion.filter(offer => offer.sale == name), study.products, study.prices)
-  books = Books {
-    promoted: Till(study, reach, study.promotion, prices, usual_prices),
-    regular: Till(study, reach, others, usual_prices, usual_prices),
-  }
+  books = Books(study, reach, others, prices, usual_prices)
 
   prove judged.has_run(:without_promotion)
     and goods(usual_totals) == judged.goods(:without_promotion)

@@ -29,7 +29,7 @@ pub spec fn Till.rates(self, figure: Figure) -> Rates {
 
 // `offers` are those that happen in the run, and `prices` is the calendar with them in it.
 // `usual_prices` is the calendar of the run without the offers that are being judged.
-pub fn Till.new(
+fn Till.new(
   study: Study,
   reach: Reach,
   offers: [Offer],
@@ -128,6 +128,20 @@ fn Till.tally(self, entries: [Entry]) -> Tally {
 
 // The tills of two runs that are being compared.
 pub data Books { promoted: Till, regular: Till }
+
+// One run has the study's whole promotion, and the other has only `others`.
+pub fn Books.new(
+  study: Study,
+  reach: Reach,
+  others: [Offer],
+  prices: [List<ShelfPrice>],
+  usual_prices: [List<ShelfPrice>],
+) -> Books {
+  Books {
+    promoted: Till(study, reach, study.promotion, prices, usual_prices),
+    regular: Till(study, reach, others, usual_prices, usual_prices),
+  }
+}
 
 pub spec fn Books.earned_from(self, figure: Figure, promoted: Diary, regular: Diary) -> Int {
   @promoted.rates(figure).of_entries(promoted.entries)

@@ -4,7 +4,7 @@
 part of accounts
 
 // Whether two reports have the same households, total split and weekly goods.
-pub spec fn have_same_goods(one: Report, other: Report) -> Bool {
+spec fn have_same_goods(one: Report, other: Report) -> Bool {
   one.split == other.split
     and one.households == other.households
     and goods(one.weeks_with_promotion) == goods(other.weeks_with_promotion)
@@ -15,24 +15,24 @@ spec fn earned(books: Books, figure: Figure, promoted: [Goods], regular: [Goods]
   value_of(books.promoted.rates(figure), promoted) - value_of(books.regular.rates(figure), regular)
 }
 
-pub spec fn money_fits(books: Books, promoted: [Goods], regular: [Goods]) -> Bool {
+spec fn money_fits(books: Books, promoted: [Goods], regular: [Goods]) -> Bool {
   every figure: Figure { fits(earned(books, figure, promoted, regular)) }
 }
 
-pub spec fn is_money_of(books: Books, money: Money, promoted: [Goods], regular: [Goods]) -> Bool {
+spec fn is_money_of(books: Books, money: Money, promoted: [Goods], regular: [Goods]) -> Bool {
   money.adds_up() and every figure: Figure {
     money.get(figure) == earned(books, figure, promoted, regular)
   }
 }
 
-pub spec fn weeks_fit(till: Till, weeks: [Goods]) -> Bool {
+spec fn weeks_fit(till: Till, weeks: [Goods]) -> Bool {
   every at, week in weeks {
     fits(till.rates(:takings).of_sales(at, week.sold))
       and fits(till.rates(:margin).of_sales(at, week.sold))
   }
 }
 
-pub spec fn are_valued(totals: [WeekTotals], till: Till) -> Bool {
+spec fn are_valued(totals: [WeekTotals], till: Till) -> Bool {
   every at, week in totals {
     week.takings == till.rates(:takings).of_sales(at, week.sold)
       and week.margin == till.rates(:margin).of_sales(at, week.sold)
@@ -40,7 +40,7 @@ pub spec fn are_valued(totals: [WeekTotals], till: Till) -> Bool {
 }
 
 // Putting money in a report keeps all that's claimed of its goods.
-pub proof fn goods_stay_true(before: Report, after: Report) {
+proof fn goods_stay_true(before: Report, after: Report) {
   require have_same_goods(before, after)
   claim every run: Run {
     if before.weeks_match_ledgers(run) { after.weeks_match_ledgers(run) }
@@ -50,7 +50,7 @@ pub proof fn goods_stay_true(before: Report, after: Report) {
   same_goods(before.weeks_without_promotion, after.weeks_without_promotion)
 }
 
-pub proof fn records_stay_true(before: Report, after: Report, run: Run, diaries: [Diary?]) {
+proof fn records_stay_true(before: Report, after: Report, run: Run, diaries: [Diary?]) {
   require have_same_goods(before, after) and before.records(run, diaries)
   claim after.records(run, diaries)
 }
@@ -69,25 +69,45 @@ proof fn same_goods(one: [WeekTotals], other: [WeekTotals]) {
   claim one.sum(week => week.wasted) == other.sum(week => week.wasted)
 }
 
-// What `count_money` claims of its books then holds of the study.
-pub proof fn books_agree(
-  comparison: Comparison,
-  books: Books,
-  promoted: [WeekTotals],
-  regular: [WeekTotals],
-) {
-  require comparison.is_kept_by(books)
-  require goods(promoted) == comparison.goods(:with_promotion),
-    goods(regular) == comparison.goods(:without_promotion)
-  claim comparison.total_fits() == money_fits(books, goods(promoted), goods(regular))
-  claim comparison.weeks_fit()
-    == (weeks_fit(books.promoted, goods(promoted)) and weeks_fit(books.regular, goods(regular)))
-}
-
-pub proof fn weeks_agree(comparison: Comparison, books: Books, valued: Report) {
+proof fn weeks_agree(comparison: Comparison, books: Books, valued: Report) {
   require comparison.is_kept_by(books)
   require every run: Run { goods(valued.weeks(run)) == comparison.goods(run) }
   require are_valued(valued.weeks_with_promotion, books.promoted)
   require are_valued(valued.weeks_without_promotion, books.regular)
   claim comparison.gives_weeks(valued)
+}
+
+// What `count_money` claims of its books then holds of the study.
+pub proof fn books_agree(comparison: Comparison, books: Books, unvalued: Report) {
+  require comparison.is_kept_by(books), comparison.is_recorded_in(unvalued)
+
+  spec promoted = goods(unvalued.weeks_with_promotion)
+  spec regular = goods(unvalued.weeks_without_promotion)
+  claim comparison.total_fits() == money_fits(books, promoted, regular)
+  claim comparison.weeks_fit()
+    == (weeks_fit(books.promoted, promoted) and weeks_fit(books.regular, regular))
+}
+
+// Once its money is counted, a report has the right weeks, and all that held of it still does.
+pub proof fn valued_report_stays_true(
+  study: Study,
+  books: Books,
+  unvalued: Report,
+  valued: Report,
+) {
+  require has_households(study, unvalued, study.households.size)
+  require whole(study).is_kept_by(books), whole(study).is_recorded_in(unvalued)
+  require have_same_goods(unvalued, valued)
+  require are_valued(valued.weeks_with_promotion, books.promoted)
+  require are_valued(valued.weeks_without_promotion, books.regular)
+  claim has_households(study, valued, study.households.size)
+  claim whole(study).is_recorded_in(valued) and whole(study).gives_weeks(valued)
+
+  goods_stay_true(unvalued, valued)
+  records_stay_true(unvalued, valued, :with_promotion, whole(study).diaries(:with_promotion))
+  records_stay_true(unvalued, valued, :without_promotion, whole(study).diaries(:without_promotion))
+  weeks_agree(whole(study), books, valued)
+  if study.promotion.is_empty() {
+    figures.weeks_before_offers_match(study, valued, study.prices.size)
+  }
 }

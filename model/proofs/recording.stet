@@ -3,6 +3,28 @@
 
 part of recording
 
+// Whether a report has a study's first households, and all that `compare` claims of them holds.
+pub spec fn has_households(study: Study, report: Report, done: Int) -> Bool {
+  report.households.size == done <= study.households.size
+    and report.spans(study.prices.size, study.products.size)
+    and report.adds_up()
+    and report.splits_match_ledgers()
+    and report.sums_splits()
+    and is_split_of(
+      report.split,
+      goods(report.weeks_with_promotion),
+      goods(report.weeks_without_promotion),
+      whole(study).standings(),
+    )
+    and (every run: Run {
+      report.records(run, whole(study).diaries(run)[..done]) and report.weeks_match_ledgers(run)
+    })
+    and (every at, home in report.households {
+      whole(study).household_fits(at) and whole(study).gives_household(at, home)
+    })
+    and if study.promotion.is_empty() { report.runs_match() }
+}
+
 // Whether `after` is a week's sales with one more purchase, if there was one.
 pub spec fn adds_purchase(before: [Int], entry: Entry, after: [Int]) -> Bool {
   purchase = entry.purchase else return after == before
@@ -69,7 +91,7 @@ proof fn weeks_grow(before: [WeekTotals], entries: [Entry], after: [WeekTotals])
 }
 
 // Whether `after` is a report with one more household, which kept this diary in a run.
-pub spec fn adds_diary(before: Report, run: Run, diary: Diary, after: Report) -> Bool {
+spec fn adds_diary(before: Report, run: Run, diary: Diary, after: Report) -> Bool {
   home = after.households.last() else return false
   after.households == before.households + [home]
     and home.outcome(run).ends(diary)
@@ -83,7 +105,7 @@ proof fn ledgers_grow(before: Report, run: Run, diary: Diary, after: Report) {
   weeks_grow(before.weeks(run), diary.entries, after.weeks(run))
 }
 
-pub proof fn records_grow(before: Report, run: Run, diaries: [Diary?], done: Int, after: Report) {
+proof fn records_grow(before: Report, run: Run, diaries: [Diary?], done: Int, after: Report) {
   require 0 <= done < diaries.size and before.records(run, diaries[..done])
   require diaries[done] is some(diary) and adds_diary(before, run, diary, after)
   claim after.records(run, diaries[..done + 1])
