@@ -57,18 +57,18 @@ export fn compare(study: Study) -> Report fails Problem {
   claim if succeeds and study.promotion.is_empty() { result.runs_match() }
 
   study.check()
-  promoted_prices = calendar.promoted(study.prices, study.promotion)
-  regular_prices = calendar.promoted(study.prices, [])
+  prices_with = calendar.shelf_prices(study.prices, study.promotion)
+  prices_without = calendar.shelf_prices(study.prices, [])
   reach = Reach(study.promotion, study.products, study.prices)
-  books = Books(study, reach, [], promoted_prices, regular_prices)
+  books = Books(study, reach, [], prices_with, prices_without)
   prove whole(study).is_kept_by(books)
 
-  var report = recording.run_households(study, promoted_prices, regular_prices, reach, books)
+  var report = recording.run_households(study, prices_with, prices_without, reach, books)
   spec unvalued = report
   proof accounts.books_agree(whole(study), books, unvalued)
 
   accounts.count_money(edit report, books)
-  report.sales = sale.judge_all(study, promoted_prices, report.weeks_with_promotion)
+  report.sales = sale.judge_all(study, prices_with, report.weeks_with_promotion)
   proof accounts.valued_report_stays_true(study, books, unvalued, report)
   report
 }

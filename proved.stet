@@ -127,10 +127,10 @@ pub proof fn runs_match_until_the_first_offer(study: Study, weeks: Size) {
 
   // Until then the two calendars are the same.
   prove every week in 0..weeks {
-    whole(study).prices(:with_promotion)[week] == whole(study).prices(:without_promotion)[week]
+    whole(study).prices(:run_with)[week] == whole(study).prices(:run_without)[week]
   }
 
-  unseen_prices_change_no_week(study, :with_promotion, study, :without_promotion, weeks)
+  unseen_prices_change_no_week(study, :run_with, study, :run_without, weeks)
   if compare(study) returns report { figures.weeks_before_offers_match(study, report, weeks) }
 }
 
@@ -182,11 +182,12 @@ pub proof fn money_is_the_sum_of_the_households(study: Study, figure: Figure) {
 
 pub proof fn money_agrees_with_the_weeks(study: Study) {
   claim if compare(study) returns report {
-    promoted = report.weeks_with_promotion
-    regular = report.weeks_without_promotion
-    report.money.takings == promoted.sum(week => week.takings) - regular.sum(week => week.takings)
+    totals_with = report.weeks_with_promotion
+    totals_without = report.weeks_without_promotion
+    report.money.takings
+        == totals_with.sum(week => week.takings) - totals_without.sum(week => week.takings)
       and report.money.margin
-        == promoted.sum(week => week.margin) - regular.sum(week => week.margin)
+        == totals_with.sum(week => week.margin) - totals_without.sum(week => week.margin)
   }
 
   if compare(study) returns report { figures.weeks_add_up(whole(study), report) }
@@ -331,8 +332,8 @@ pub proof fn no_promotion_earns_nothing(study: Study) {
   }
 
   prove every figure: Figure {
-    whole(study).rates(figure, :with_promotion) == whole(study).rates(figure, :without_promotion)
+    whole(study).rates(figure, :run_with) == whole(study).rates(figure, :run_without)
   }
 
-  prove identical(whole(study).diaries(:with_promotion), whole(study).diaries(:without_promotion))
+  prove identical(whole(study).diaries(:run_with), whole(study).diaries(:run_without))
 }

@@ -21,8 +21,8 @@ pub fn count_money(edit report: Report, books: Books) fails Problem {
     goods(old report.weeks_with_promotion),
     goods(old report.weeks_without_promotion),
   )
-      and weeks_fit(books.promoted, goods(old report.weeks_with_promotion))
-      and weeks_fit(books.regular, goods(old report.weeks_without_promotion)) {
+      and weeks_fit(books.till_with, goods(old report.weeks_with_promotion))
+      and weeks_fit(books.till_without, goods(old report.weeks_without_promotion)) {
     succeeds
       and is_money_of(
         books,
@@ -30,15 +30,15 @@ pub fn count_money(edit report: Report, books: Books) fails Problem {
         goods(report.weeks_with_promotion),
         goods(report.weeks_without_promotion),
       )
-      and are_valued(report.weeks_with_promotion, books.promoted)
-      and are_valued(report.weeks_without_promotion, books.regular)
+      and are_valued(report.weeks_with_promotion, books.till_with)
+      and are_valued(report.weeks_without_promotion, books.till_without)
   } else {
     fails :too_much_money
   }
 
   report.money = money_between(books, report.weeks_with_promotion, report.weeks_without_promotion)
-  value_weeks(edit report.weeks_with_promotion, books.promoted)
-  value_weeks(edit report.weeks_without_promotion, books.regular)
+  value_weeks(edit report.weeks_with_promotion, books.till_with)
+  value_weeks(edit report.weeks_without_promotion, books.till_without)
 }
 
 fn value_weeks(edit totals: List<WeekTotals>, till: Till) fails Problem {
@@ -60,15 +60,15 @@ fn value_weeks(edit totals: List<WeekTotals>, till: Till) fails Problem {
 }
 
 // Returns what some offers earned, going by the weekly sales with and without them.
-pub fn money_between(books: Books, promoted: [WeekTotals], regular: [WeekTotals]) -> Money
+pub fn money_between(books: Books, totals_with: [WeekTotals], totals_without: [WeekTotals]) -> Money
     fails Problem {
-  claim if money_fits(books, goods(promoted), goods(regular)) {
-    succeeds and is_money_of(books, result, goods(promoted), goods(regular))
+  claim if money_fits(books, goods(totals_with), goods(totals_without)) {
+    succeeds and is_money_of(books, result, goods(totals_with), goods(totals_without))
   } else {
     fails :too_much_money
   }
 
-  tally_of(promoted, books.promoted).less(tally_of(regular, books.regular))
+  tally_of(totals_with, books.till_with).less(tally_of(totals_without, books.till_without))
 }
 
 fn tally_of(totals: [WeekTotals], till: Till) -> Tally {

@@ -37,9 +37,9 @@ fn ShelfPrice.beats(self, other: ShelfPrice) -> Bool {
   @per_pack < other.per_pack or (@per_pack == other.per_pack and @min_packs < other.min_packs)
 }
 
-// Returns the calendar with the offers in it. Where several prices apply, the lowest wins, and
-// brings its minimum.
-pub fn promoted(regular: [List<Price>], promotion: [Offer]) -> List<List<ShelfPrice>> {
+// Returns the regular calendar with any offers in it. Where several prices apply, the lowest wins,
+// and brings its minimum.
+pub fn shelf_prices(regular: [List<Price>], promotion: [Offer]) -> List<List<ShelfPrice>> {
   claim result.size == regular.size
   claim result == with_offers(regular, promotion)
 

@@ -5,7 +5,7 @@ fn with_no_minimum(prices: [Price]) -> List<ShelfPrice> {
 }
 
 test "an offer changes one product's price, in its first and last weeks and those between" {
-  calendar = promoted(regular, [Offer { product: 0, first_week: 1, last_week: 3, price: 70 }])
+  calendar = shelf_prices(regular, [Offer { product: 0, first_week: 1, last_week: 3, price: 70 }])
   expected: List<List<Price>> = [[100, 200], [70, 200], [70, 120], [70, 200], [100, 200]]
   expect calendar == expected.map(prices => with_no_minimum(prices))
 }
@@ -14,7 +14,7 @@ test "the lowest price wins, whatever the order of the offers" {
   long = Offer { product: 1, first_week: 0, last_week: 3, price: 150 }
   deep = Offer { product: 1, first_week: 3, last_week: 4, price: 90 }
   promotion = each([long, deep], [deep, long])
-  expect promoted(regular, promotion).map(prices => prices[1])
+  expect shelf_prices(regular, promotion).map(prices => prices[1])
     == with_no_minimum([150, 150, 120, 90, 90])
 }
 
@@ -24,7 +24,7 @@ test "a pack gets the largest funding among the offers at exactly its price, in 
   promotion = each(offers[..], offers.reversed()[..])
 
   // In week 2 the regular price is lower than the offers, so none of them applies.
-  expect promoted(regular, promotion)[2] == with_no_minimum([100, 120])
+  expect shelf_prices(regular, promotion)[2] == with_no_minimum([100, 120])
   expect funding_in(2, with_no_minimum([100, 120]), promotion) == [0, 0]
   expect funding_in(1, with_no_minimum([150, 150]), promotion) == [0, 30]
   expect funding_in(each(0, 3), with_no_minimum([150, 150]), promotion) == [0, 0]
@@ -36,7 +36,7 @@ fn price_under(terms: [(Int, Int)]) -> (Int, Int) {
     Offer { product: 1, first_week: 0, last_week: 0, price, min_packs }
   })
 
-  shelf = promoted(regular, each(offers[..], offers.reversed()[..]))[0][1]
+  shelf = shelf_prices(regular, each(offers[..], offers.reversed()[..]))[0][1]
   (shelf.per_pack, shelf.min_packs)
 }
 
@@ -56,6 +56,6 @@ test "an offer that's no lower than the regular price sets no minimum" {
 
 test "a minimum is only for its offer's product and weeks" {
   offer = Offer { product: 1, first_week: 1, last_week: 3, price: 150, min_packs: 3 }
-  minimums = promoted(regular, [offer]).map(prices => prices.map(price => price.min_packs))
+  minimums = shelf_prices(regular, [offer]).map(prices => prices.map(price => price.min_packs))
   expect minimums == [[1, 1], [1, 3], [1, 1], [1, 3], [1, 1]]
 }

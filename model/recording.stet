@@ -20,13 +20,13 @@ import ./till { Books }
 // money and sales are left for later.
 pub fn run_households(
   study: Study,
-  promoted_prices: [List<ShelfPrice>],
-  regular_prices: [List<ShelfPrice>],
+  prices_with: [List<ShelfPrice>],
+  prices_without: [List<ShelfPrice>],
   reach: Reach,
   books: Books,
 ) -> Report fails Problem {
-  proved require promoted_prices == whole(study).prices(:with_promotion),
-    regular_prices == whole(study).prices(:without_promotion)
+  proved require prices_with == whole(study).prices(:run_with),
+    prices_without == whole(study).prices(:run_without)
   proved require reach.standings == whole(study).standings(), whole(study).is_kept_by(books)
   claim if every at in 0..study.households.size { whole(study).household_fits(at) } {
     succeeds
@@ -36,31 +36,31 @@ pub fn run_households(
     fails :too_much_money
   }
 
-  prove if study.promotion.is_empty() { promoted_prices == regular_prices }
+  prove if study.promotion.is_empty() { prices_with == prices_without }
   weeks = study.prices.size
   var report = empty_report(weeks, study.products.size)
   for done, household in study.households {
     invariant has_households(study, report, done)
 
     shared_luck = luck.draw(household, weeks)
-    promoted = diary.live(household, study.products, promoted_prices, shared_luck)
-    regular = diary.live(household, study.products, regular_prices, shared_luck)
-    prove identical(whole(study).diaries(:with_promotion)[done], promoted)
-    prove identical(whole(study).diaries(:without_promotion)[done], regular)
+    diary_with = diary.live(household, study.products, prices_with, shared_luck)
+    diary_without = diary.live(household, study.products, prices_without, shared_luck)
+    prove identical(whole(study).diaries(:run_with)[done], diary_with)
+    prove identical(whole(study).diaries(:run_without)[done], diary_without)
     prove every figure: Figure {
-      books.earned_from(figure, promoted, regular) == whole(study).earned_from(done, figure)
+      books.earned_from(figure, diary_with, diary_without) == whole(study).earned_from(done, figure)
     }
 
     spec before = report
-    add_household(edit report, reach, promoted, regular, books.money(promoted, regular))
-    proof records_grow(before, :with_promotion, whole(study).diaries(:with_promotion), done, report)
-    proof records_grow(
-      before,
-      :without_promotion,
-      whole(study).diaries(:without_promotion),
-      done,
-      report,
+    add_household(
+      edit report,
+      reach,
+      diary_with,
+      diary_without,
+      books.money(diary_with, diary_without),
     )
+    proof records_grow(before, :run_with, whole(study).diaries(:run_with), done, report)
+    proof records_grow(before, :run_without, whole(study).diaries(:run_without), done, report)
   }
 
   proof figures.records_give_goods(study, report)
@@ -84,11 +84,17 @@ pub fn quiet_weeks(weeks: Size, products: Size) -> List<WeekTotals> {
 }
 
 // Adds one household's two runs, and the money that it made the shop.
-fn add_household(edit report: Report, reach: Reach, promoted: Diary, regular: Diary, money: Money) {
-  claim adds_diary(old report, :with_promotion, promoted, report)
-  claim adds_diary(old report, :without_promotion, regular, report)
+fn add_household(
+  edit report: Report,
+  reach: Reach,
+  diary_with: Diary,
+  diary_without: Diary,
+  money: Money,
+) {
+  claim adds_diary(old report, :run_with, diary_with, report)
+  claim adds_diary(old report, :run_without, diary_without, report)
   claim report.households.last() is some(home)
-    and home.split.explains(promoted, regular, reach.standings)
+    and home.split.explains(diary_with, diary_without, reach.standings)
   claim report.households.last() is some(home) and home.money == money
   claim report.money == old report.money and report.sales == old report.sales
   claim if (old report).adds_up() { report.adds_up() }
@@ -112,29 +118,30 @@ fn add_household(edit report: Report, reach: Reach, promoted: Diary, regular: Di
     )
   }
 
-  claim if (old report).runs_match() and promoted == regular { report.runs_match() }
+  claim if (old report).runs_match() and diary_with == diary_without { report.runs_match() }
 
   spec before = report
-  split = reach.split(promoted, regular)
+  split = reach.split(diary_with, diary_without)
   report.split = report.split.plus(split)
   report.households.push(HouseholdReport {
     split,
     money,
-    with_promotion: outcome(promoted),
-    without_promotion: outcome(regular),
+    with_promotion: outcome(diary_with),
+    without_promotion: outcome(diary_without),
   })
 
-  report.weeks_with_promotion = with_entries(report.weeks_with_promotion, promoted.entries)
-  report.weeks_without_promotion = with_entries(report.weeks_without_promotion, regular.entries)
+  report.weeks_with_promotion = with_entries(report.weeks_with_promotion, diary_with.entries)
+  report.weeks_without_promotion =
+    with_entries(report.weeks_without_promotion, diary_without.entries)
   proof totals_grow(
-    reach.standings, before.weeks_with_promotion, promoted.entries, report.weeks_with_promotion,
+    reach.standings, before.weeks_with_promotion, diary_with.entries, report.weeks_with_promotion,
   )
   proof totals_grow(
-    reach.standings, before.weeks_without_promotion, regular.entries,
+    reach.standings, before.weeks_without_promotion, diary_without.entries,
     report.weeks_without_promotion,
   )
-  proof ledgers_grow(before, :with_promotion, promoted, report)
-  proof ledgers_grow(before, :without_promotion, regular, report)
+  proof ledgers_grow(before, :run_with, diary_with, report)
+  proof ledgers_grow(before, :run_without, diary_without, report)
 }
 
 fn outcome(diary: Diary) -> Outcome { Outcome { ledger: diary.ledger(), outlooks: diary.outlooks } }

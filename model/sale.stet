@@ -30,10 +30,13 @@ fn names(promotion: [Offer]) -> List<Text> {
   found.into_list()
 }
 
-// `prices` and `totals` are those of the run with the whole promotion.
-pub fn judge_all(study: Study, prices: [List<ShelfPrice>], totals: [WeekTotals]) -> List<SaleReport>
-    fails Problem {
-  proved require study.is_valid() and whole(study).is_run_as(prices, totals)
+// `prices_with` and `totals_with` are those of the run with the whole promotion.
+pub fn judge_all(
+  study: Study,
+  prices_with: [List<ShelfPrice>],
+  totals_with: [WeekTotals],
+) -> List<SaleReport> fails Problem {
+  proved require study.is_valid() and whole(study).is_run_as(prices_with, totals_with)
   claim if sales_fit(study) {
     succeeds and are_sales_of(study, result)
   } else {
@@ -51,7 +54,7 @@ pub fn judge_all(study: Study, prices: [List<ShelfPrice>], totals: [WeekTotals])
 
     invariant every done in 0..at { of_sale(study, names_in(study.promotion)[done]).total_fits() }
 
-    sales.push(judge(study, name, prices, totals))
+    sales.push(judge(study, name, prices_with, totals_with))
   }
 
   sales
@@ -59,30 +62,33 @@ pub fn judge_all(study: Study, prices: [List<ShelfPrice>], totals: [WeekTotals])
 
 // The weekly totals say all that a sale's figures need, so only the run without it is new, and no
 // diary is kept.
-fn judge(study: Study, name: Str, prices: [List<ShelfPrice>], totals: [WeekTotals]) -> SaleReport
-    fails Problem {
+fn judge(
+  study: Study,
+  name: Str,
+  prices_with: [List<ShelfPrice>],
+  totals_with: [WeekTotals],
+) -> SaleReport fails Problem {
   spec judged = of_sale(study, name)
-  proved require prices.size > 0 and whole(study).is_run_as(prices, totals)
+  proved require prices_with.size > 0 and whole(study).is_run_as(prices_with, totals_with)
   claim if judged.total_fits() {
     succeeds and result.name == name and judged.gives_sale(result)
   } else {
     fails :too_much_money
   }
 
-  prove judged.is_run_as(prices, totals)
+  prove judged.is_run_as(prices_with, totals_with)
   others = study.promotion.filter(offer => offer.sale != name)
-  usual_prices = calendar.promoted(study.prices, others)
-  usual_totals = totals_under(study, usual_prices)
+  prices_without = calendar.shelf_prices(study.prices, others)
+  totals_without = totals_under(study, prices_without)
 
   reach = Reach(study.promotion.filter(offer => offer.sale == name), study.products, study.prices)
-  books = Books(study, reach, others, prices, usual_prices)
+  books = Books(study, reach, others, prices_with, prices_without)
 
-  prove judged.has_run(:without_promotion)
-    and goods(usual_totals) == judged.goods(:without_promotion)
+  prove judged.has_run(:run_without) and goods(totals_without) == judged.goods(:run_without)
   prove judged.is_kept_by(books)
-  split = split_between(reach, totals, usual_totals)
+  split = split_between(reach, totals_with, totals_without)
   proof figures.split_adds_up(judged, split)
-  SaleReport { name, split, money: accounts.money_between(books, totals, usual_totals) }
+  SaleReport { name, split, money: accounts.money_between(books, totals_with, totals_without) }
 }
 
 // Runs each household through a calendar, with the luck that it has in every run.

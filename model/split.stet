@@ -100,39 +100,44 @@ fn Reach.sales(self, entries: [Entry]) -> Sales {
 }
 
 // Each part is measured by itself. None is a remainder that could hide a lost unit.
-pub fn Reach.split(self, promoted: Diary, regular: Diary) -> Split {
-  require promoted.opening_stock == regular.opening_stock
+pub fn Reach.split(self, diary_with: Diary, diary_without: Diary) -> Split {
+  require diary_with.opening_stock == diary_without.opening_stock
   claim result.adds_up()
-  claim if promoted == regular { result == Split {} }
-  claim result.explains(promoted, regular, @standings)
+  claim if diary_with == diary_without { result == Split {} }
+  claim result.explains(diary_with, diary_without, @standings)
 
-  sales = @sales(promoted.entries)
-  regular_sales = @sales(regular.entries)
-  still_stored = promoted.closing_stock - regular.closing_stock
+  sales = @sales(diary_with.entries)
+  regular_sales = @sales(diary_without.entries)
+  still_stored = diary_with.closing_stock - diary_without.closing_stock
   Split {
     extra_units: sales.promoted - regular_sales.promoted,
     switching: regular_sales.rival - sales.rival,
     stockpiling: regular_sales.other_weeks - sales.other_weeks + still_stored,
-    extra_use: promoted.ledger().used - regular.ledger().used,
-    waste: promoted.ledger().wasted - regular.ledger().wasted,
+    extra_use: diary_with.ledger().used - diary_without.ledger().used,
+    waste: diary_with.ledger().wasted - diary_without.ledger().wasted,
     still_stored,
   }
 }
 
 // Returns where some offers' extra units came from, going by the weekly totals with and without
 // them. As in a household's split, each part is measured by itself.
-pub fn split_between(reach: Reach, promoted: [WeekTotals], regular: [WeekTotals]) -> Split {
-  claim is_split_of(result, goods(promoted), goods(regular), reach.standings)
+pub fn split_between(
+  reach: Reach,
+  totals_with: [WeekTotals],
+  totals_without: [WeekTotals],
+) -> Split {
+  claim is_split_of(result, goods(totals_with), goods(totals_without), reach.standings)
 
-  still_stored = (promoted.last()?.stock else 0) - (regular.last()?.stock else 0)
+  still_stored = (totals_with.last()?.stock else 0) - (totals_without.last()?.stock else 0)
   Split {
-    extra_units: units_as(:promoted, reach, promoted) - units_as(:promoted, reach, regular),
-    switching: units_as(:rival, reach, regular) - units_as(:rival, reach, promoted),
-    stockpiling: units_as(:no_offer, reach, regular)
-      - units_as(:no_offer, reach, promoted)
+    extra_units: units_as(:promoted, reach, totals_with)
+      - units_as(:promoted, reach, totals_without),
+    switching: units_as(:rival, reach, totals_without) - units_as(:rival, reach, totals_with),
+    stockpiling: units_as(:no_offer, reach, totals_without)
+      - units_as(:no_offer, reach, totals_with)
       + still_stored,
-    extra_use: promoted.sum(week => week.used) - regular.sum(week => week.used),
-    waste: promoted.sum(week => week.wasted) - regular.sum(week => week.wasted),
+    extra_use: totals_with.sum(week => week.used) - totals_without.sum(week => week.used),
+    waste: totals_with.sum(week => week.wasted) - totals_without.sum(week => week.wasted),
     still_stored,
   }
 }

@@ -8,9 +8,9 @@ fn split_of(products: [Product], offer: Offer, weeks: Size, worth: Int = 300) ->
   prices: List<Price> = [200, 250]
   regular = List.filled(weeks, prices)
   luck = List.filled(weeks, Luck { goes_shopping: true, need: 10, rounding: 0 })
-  promoted = diary.live(household, products, calendar.promoted(regular, [offer]), luck)
-  usual = diary.live(household, products, calendar.promoted(regular, []), luck)
-  Reach([offer], products, regular).split(promoted, usual)
+  diary_with = diary.live(household, products, calendar.shelf_prices(regular, [offer]), luck)
+  diary_without = diary.live(household, products, calendar.shelf_prices(regular, []), luck)
+  Reach([offer], products, regular).split(diary_with, diary_without)
 }
 
 const second_week = Offer { product: 1, first_week: 1, last_week: 1, price: 150 }

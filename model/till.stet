@@ -28,16 +28,17 @@ pub spec fn Till.rates(self, figure: Figure) -> Rates {
 }
 
 // `offers` are those that happen in the run, and `prices` is the calendar with them in it.
-// `usual_prices` is the calendar of the run without the offers that are being judged.
+// `prices_without` is the calendar of the run without the offers that are being judged.
 fn Till.new(
   study: Study,
   reach: Reach,
   offers: [Offer],
   prices: [List<ShelfPrice>],
-  usual_prices: [List<ShelfPrice>],
+  prices_without: [List<ShelfPrice>],
 ) -> Till {
   claim every figure: Figure {
-    result.rates(figure) == rates_for(figure, study, reach.standings, offers, prices, usual_prices)
+    result.rates(figure)
+      == rates_for(figure, study, reach.standings, offers, prices, prices_without)
   }
 
   weeks = if study.costs.is_empty() { 0 } else { prices.size }
@@ -50,7 +51,7 @@ fn Till.new(
         at => one_pack(
           reach.standings[week][at],
           prices[week][at].per_pack,
-          usual_prices[week][at].per_pack,
+          prices_without[week][at].per_pack,
           study.costs[at],
           funding[at],
         ),
@@ -64,23 +65,23 @@ fn Till.new(
 fn one_pack(
   standing: Standing,
   price: Price,
-  usual_price: Price,
+  price_without: Price,
   cost: Price,
   funding: Price,
 ) -> Money {
   claim result.adds_up()
   claim every figure: Figure {
-    result.get(figure) == rate(figure, standing, price, usual_price, cost, funding)
+    result.get(figure) == rate(figure, standing, price, price_without, cost, funding)
   }
 
   var money = Money {
     takings: price,
     margin: price - cost + funding,
-    discount: usual_price - price,
+    discount: price_without - price,
     funding,
   }
 
-  usual_margin = usual_price - cost
+  usual_margin = price_without - cost
   match standing {
     :promoted => money.gained = usual_margin
     :rival => money.switched = -usual_margin
@@ -127,37 +128,42 @@ fn Till.tally(self, entries: [Entry]) -> Tally {
 }
 
 // The tills of two runs that are being compared.
-pub data Books { promoted: Till, regular: Till }
+pub data Books { till_with: Till, till_without: Till }
 
-// One run has the study's whole promotion, and the other has only `others`.
+// The run with has the study's whole promotion, and the run without has only `others`.
 pub fn Books.new(
   study: Study,
   reach: Reach,
   others: [Offer],
-  prices: [List<ShelfPrice>],
-  usual_prices: [List<ShelfPrice>],
+  prices_with: [List<ShelfPrice>],
+  prices_without: [List<ShelfPrice>],
 ) -> Books {
   Books {
-    promoted: Till(study, reach, study.promotion, prices, usual_prices),
-    regular: Till(study, reach, others, usual_prices, usual_prices),
+    till_with: Till(study, reach, study.promotion, prices_with, prices_without),
+    till_without: Till(study, reach, others, prices_without, prices_without),
   }
 }
 
-pub spec fn Books.earned_from(self, figure: Figure, promoted: Diary, regular: Diary) -> Int {
-  @promoted.rates(figure).of_entries(promoted.entries)
-    - @regular.rates(figure).of_entries(regular.entries)
+pub spec fn Books.earned_from(
+  self,
+  figure: Figure,
+  diary_with: Diary,
+  diary_without: Diary,
+) -> Int {
+  @till_with.rates(figure).of_entries(diary_with.entries)
+    - @till_without.rates(figure).of_entries(diary_without.entries)
 }
 
 // Returns what the offers earned from one household.
-pub fn Books.money(self, promoted: Diary, regular: Diary) -> Money fails Problem {
+pub fn Books.money(self, diary_with: Diary, diary_without: Diary) -> Money fails Problem {
   claim if succeeds { result.adds_up() }
-  claim if every figure: Figure { fits(@earned_from(figure, promoted, regular)) } {
+  claim if every figure: Figure { fits(@earned_from(figure, diary_with, diary_without)) } {
     succeeds and every figure: Figure {
-      result.get(figure) == @earned_from(figure, promoted, regular)
+      result.get(figure) == @earned_from(figure, diary_with, diary_without)
     }
   } else {
     fails :too_much_money
   }
 
-  @promoted.tally(promoted.entries).less(@regular.tally(regular.entries))
+  @till_with.tally(diary_with.entries).less(@till_without.tally(diary_without.entries))
 }

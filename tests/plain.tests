@@ -227,10 +227,10 @@ fn count_life(edit split: Split, study: Study, life: PlainLife, sign: Int) {
   split.stockpiling += sign * life.outcome.ledger.closing_stock
 }
 
-fn plain_split(study: Study, promoted: [PlainLife], regular: [PlainLife]) -> Split {
+fn plain_split(study: Study, lives_with: [PlainLife], lives_without: [PlainLife]) -> Split {
   var split = Split {}
-  for life in promoted { count_life(edit split, study, life, 1) }
-  for life in regular { count_life(edit split, study, life, -1) }
+  for life in lives_with { count_life(edit split, study, life, 1) }
+  for life in lives_without { count_life(edit split, study, life, -1) }
   split
 }
 
@@ -294,21 +294,24 @@ fn plain_money(
   study: Study,
   judged: [Offer],
   others: [Offer],
-  promoted: [PlainLife],
-  regular: [PlainLife],
+  lives_with: [PlainLife],
+  lives_without: [PlainLife],
 ) -> Money {
   var money = Money {}
   for week in 0..study.prices.size {
-    packs = packs_bought(study, study.promotion, promoted, week)
-    usual_packs = packs_bought(study, others, regular, week)
-    money.takings += packs.sum(pack => pack.price) - usual_packs.sum(pack => pack.price)
-    money.margin += packs.sum(pack => pack.margin()) - usual_packs.sum(pack => pack.margin())
-    money.funding += packs.sum(pack => pack.funding) - usual_packs.sum(pack => pack.funding)
-    money.discount += packs.sum(pack => price_under(study, others, week, pack.product) - pack.price)
+    packs_with = packs_bought(study, study.promotion, lives_with, week)
+    packs_without = packs_bought(study, others, lives_without, week)
+    money.takings += packs_with.sum(pack => pack.price) - packs_without.sum(pack => pack.price)
+    money.margin += packs_with.sum(pack => pack.margin()) - packs_without.sum(pack => pack.margin())
+    money.funding += packs_with.sum(pack => pack.funding) - packs_without.sum(pack => pack.funding)
+    money.discount += packs_with.sum(
+      pack => price_under(study, others, week, pack.product) - pack.price
+    )
 
     brands = promoted_brands(study, judged, week)
     for at, cost in study.costs {
-      gain = packs.count(pack => pack.product == at) - usual_packs.count(pack => pack.product == at)
+      gain = packs_with.count(pack => pack.product == at)
+        - packs_without.count(pack => pack.product == at)
       value = gain * (price_under(study, others, week, at) - cost)
       if brands.is_empty() {
         money.borrowed -= value
@@ -323,7 +326,7 @@ fn plain_money(
   money
 }
 
-fn plain_sales(study: Study, promoted: [PlainLife]) -> List<SaleReport> {
+fn plain_sales(study: Study, lives_with: [PlainLife]) -> List<SaleReport> {
   var sales = List<SaleReport>()
   for first in study.promotion {
     name = first.sale
@@ -334,8 +337,8 @@ fn plain_sales(study: Study, promoted: [PlainLife]) -> List<SaleReport> {
     dropped = study.households.map(home => plain_life(home, study, others))
     sales.push(SaleReport {
       name,
-      split: plain_split(Study { ..study, promotion: own }, promoted, dropped),
-      money: plain_money(study, own, others, promoted, dropped),
+      split: plain_split(Study { ..study, promotion: own }, lives_with, dropped),
+      money: plain_money(study, own, others, lives_with, dropped),
     })
   }
 
@@ -343,23 +346,26 @@ fn plain_sales(study: Study, promoted: [PlainLife]) -> List<SaleReport> {
 }
 
 pub fn plain_report(study: Study) -> Report {
-  promoted = study.households.map(home => plain_life(home, study, study.promotion))
-  regular = study.households.map(home => plain_life(home, study, []))
+  lives_with = study.households.map(home => plain_life(home, study, study.promotion))
+  lives_without = study.households.map(home => plain_life(home, study, []))
   weeks = study.prices.size
   Report {
-    split: plain_split(study, promoted, regular),
-    money: plain_money(study, study.promotion, [], promoted, regular),
+    split: plain_split(study, lives_with, lives_without),
+    money: plain_money(study, study.promotion, [], lives_with, lives_without),
     households: List.filled_by(study.households.size, at => HouseholdReport {
-      split: plain_split(study, promoted[at..=at], regular[at..=at]),
-      money: plain_money(study, study.promotion, [], promoted[at..=at], regular[at..=at]),
-      with_promotion: promoted[at].outcome,
-      without_promotion: regular[at].outcome,
+      split: plain_split(study, lives_with[at..=at], lives_without[at..=at]),
+      money: plain_money(study, study.promotion, [], lives_with[at..=at], lives_without[at..=at]),
+      with_promotion: lives_with[at].outcome,
+      without_promotion: lives_without[at].outcome,
     }),
     weeks_with_promotion: List.filled_by(
       weeks,
-      week => week_totals(study, study.promotion, promoted, week),
+      week => week_totals(study, study.promotion, lives_with, week),
     ),
-    weeks_without_promotion: List.filled_by(weeks, week => week_totals(study, [], regular, week)),
-    sales: plain_sales(study, promoted),
+    weeks_without_promotion: List.filled_by(
+      weeks,
+      week => week_totals(study, [], lives_without, week),
+    ),
+    sales: plain_sales(study, lives_with),
   }
 }

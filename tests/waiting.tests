@@ -35,7 +35,7 @@ fn is_topped_up(
 
 test "once a household has gone short for all its patience, it buys a week's need" (seed: Int) {
   study = with_minimums(each(invented_study(seed), varied_study(seed)), seed)
-  prices = calendar.promoted(study.prices, study.promotion)
+  prices = calendar.shelf_prices(study.prices, study.promotion)
   for home in study.households {
     weeks = compare(Study { ..study, households: [home] }).weeks_with_promotion
     var short_weeks = 0
@@ -71,7 +71,7 @@ fn study_of_clear_sales(seed: Int) -> Study {
 
 test "a household keeps its cover while no sale, as it last saw it, could ever fit" (seed: Int) {
   study = study_of_clear_sales(seed)
-  prices = calendar.promoted(study.prices, study.promotion)
+  prices = calendar.shelf_prices(study.prices, study.promotion)
   for home in study.households {
     weeks = compare(Study { ..study, households: [home] }).weeks_with_promotion
     var could_take = study.products.map(_ => false)

@@ -11,17 +11,23 @@ spec fn have_same_goods(one: Report, other: Report) -> Bool {
     and goods(one.weeks_without_promotion) == goods(other.weeks_without_promotion)
 }
 
-spec fn earned(books: Books, figure: Figure, promoted: [Goods], regular: [Goods]) -> Int {
-  value_of(books.promoted.rates(figure), promoted) - value_of(books.regular.rates(figure), regular)
+spec fn earned(books: Books, figure: Figure, goods_with: [Goods], goods_without: [Goods]) -> Int {
+  value_of(books.till_with.rates(figure), goods_with)
+    - value_of(books.till_without.rates(figure), goods_without)
 }
 
-spec fn money_fits(books: Books, promoted: [Goods], regular: [Goods]) -> Bool {
-  every figure: Figure { fits(earned(books, figure, promoted, regular)) }
+spec fn money_fits(books: Books, goods_with: [Goods], goods_without: [Goods]) -> Bool {
+  every figure: Figure { fits(earned(books, figure, goods_with, goods_without)) }
 }
 
-spec fn is_money_of(books: Books, money: Money, promoted: [Goods], regular: [Goods]) -> Bool {
+spec fn is_money_of(
+  books: Books,
+  money: Money,
+  goods_with: [Goods],
+  goods_without: [Goods],
+) -> Bool {
   money.adds_up() and every figure: Figure {
-    money.get(figure) == earned(books, figure, promoted, regular)
+    money.get(figure) == earned(books, figure, goods_with, goods_without)
   }
 }
 
@@ -72,8 +78,8 @@ proof fn same_goods(one: [WeekTotals], other: [WeekTotals]) {
 proof fn weeks_agree(comparison: Comparison, books: Books, valued: Report) {
   require comparison.is_kept_by(books)
   require every run: Run { goods(valued.weeks(run)) == comparison.goods(run) }
-  require are_valued(valued.weeks_with_promotion, books.promoted)
-  require are_valued(valued.weeks_without_promotion, books.regular)
+  require are_valued(valued.weeks_with_promotion, books.till_with)
+  require are_valued(valued.weeks_without_promotion, books.till_without)
   claim comparison.gives_weeks(valued)
 }
 
@@ -81,11 +87,11 @@ proof fn weeks_agree(comparison: Comparison, books: Books, valued: Report) {
 pub proof fn books_agree(comparison: Comparison, books: Books, unvalued: Report) {
   require comparison.is_kept_by(books), comparison.is_recorded_in(unvalued)
 
-  spec promoted = goods(unvalued.weeks_with_promotion)
-  spec regular = goods(unvalued.weeks_without_promotion)
-  claim comparison.total_fits() == money_fits(books, promoted, regular)
+  spec goods_with = goods(unvalued.weeks_with_promotion)
+  spec goods_without = goods(unvalued.weeks_without_promotion)
+  claim comparison.total_fits() == money_fits(books, goods_with, goods_without)
   claim comparison.weeks_fit()
-    == (weeks_fit(books.promoted, promoted) and weeks_fit(books.regular, regular))
+    == (weeks_fit(books.till_with, goods_with) and weeks_fit(books.till_without, goods_without))
 }
 
 // Once its money is counted, a report has the right weeks, and all that held of it still does.
@@ -98,14 +104,14 @@ pub proof fn valued_report_stays_true(
   require has_households(study, unvalued, study.households.size)
   require whole(study).is_kept_by(books), whole(study).is_recorded_in(unvalued)
   require have_same_goods(unvalued, valued)
-  require are_valued(valued.weeks_with_promotion, books.promoted)
-  require are_valued(valued.weeks_without_promotion, books.regular)
+  require are_valued(valued.weeks_with_promotion, books.till_with)
+  require are_valued(valued.weeks_without_promotion, books.till_without)
   claim has_households(study, valued, study.households.size)
   claim whole(study).is_recorded_in(valued) and whole(study).gives_weeks(valued)
 
   goods_stay_true(unvalued, valued)
-  records_stay_true(unvalued, valued, :with_promotion, whole(study).diaries(:with_promotion))
-  records_stay_true(unvalued, valued, :without_promotion, whole(study).diaries(:without_promotion))
+  records_stay_true(unvalued, valued, :run_with, whole(study).diaries(:run_with))
+  records_stay_true(unvalued, valued, :run_without, whole(study).diaries(:run_without))
   weeks_agree(whole(study), books, valued)
   if study.promotion.is_empty() {
     figures.weeks_before_offers_match(study, valued, study.prices.size)

@@ -26,7 +26,7 @@ pub proof fn diaries_are_sound(comparison: Comparison, run: Run) {
 
 // The figures for all the households are the sums of their own.
 pub proof fn households_add_up(comparison: Comparison, figure: Figure) {
-  require comparison.has_run(:with_promotion), comparison.has_run(:without_promotion)
+  require comparison.has_run(:run_with), comparison.has_run(:run_without)
   claim comparison.earned(figure)
     == range_list(0, comparison.study.households.size).sum(at => comparison.earned_from(at, figure))
 
@@ -46,12 +46,12 @@ pub proof fn households_add_up(comparison: Comparison, figure: Figure) {
 
 // Both runs start from the same stock, so a split between them adds up.
 pub proof fn split_adds_up(comparison: Comparison, parts: Split) {
-  require comparison.has_run(:with_promotion), comparison.has_run(:without_promotion)
+  require comparison.has_run(:run_with), comparison.has_run(:run_without)
   require comparison.study.prices.size > 0
   require is_split_of(
     parts,
-    comparison.goods(:with_promotion),
-    comparison.goods(:without_promotion),
+    comparison.goods(:run_with),
+    comparison.goods(:run_without),
     comparison.standings(),
   )
   claim parts.adds_up()
@@ -69,8 +69,8 @@ pub proof fn split_adds_up(comparison: Comparison, parts: Split) {
     )
   }
 
-  sums.standings_cover(comparison.standings(), comparison.goods(:with_promotion))
-  sums.standings_cover(comparison.standings(), comparison.goods(:without_promotion))
+  sums.standings_cover(comparison.standings(), comparison.goods(:run_with))
+  sums.standings_cover(comparison.standings(), comparison.goods(:run_without))
 }
 
 // A report that has recorded both runs of the whole promotion has their goods.
@@ -97,8 +97,8 @@ pub proof fn weeks_before_offers_match(study: Study, valued: Report, weeks: Size
 
   prove every week in 0..weeks {
     every figure: Figure {
-      whole(study).earned_in(week, figure, :with_promotion)
-        == whole(study).earned_in(week, figure, :without_promotion)
+      whole(study).earned_in(week, figure, :run_with)
+        == whole(study).earned_in(week, figure, :run_without)
     }
   } by {
     quiet_week_matches(study, week, valued.weeks_with_promotion[week].sold)
@@ -108,11 +108,11 @@ pub proof fn weeks_before_offers_match(study: Study, valued: Report, weeks: Size
 proof fn quiet_week_matches(study: Study, week: Int, sold: [Int]) {
   require 0 <= week < study.prices.size, every offer in study.promotion { offer.first_week > week }
   claim every figure: Figure {
-    whole(study).rates(figure, :with_promotion).of_sales(week, sold)
-      == whole(study).rates(figure, :without_promotion).of_sales(week, sold)
+    whole(study).rates(figure, :run_with).of_sales(week, sold)
+      == whole(study).rates(figure, :run_without).of_sales(week, sold)
   }
 
-  prove whole(study).prices(:with_promotion)[week] == whole(study).prices(:without_promotion)[week]
+  prove whole(study).prices(:run_with)[week] == whole(study).prices(:run_without)[week]
   prove every price: Price {
     every at in 0..sold.size {
       calendar.funding_of(price, week, at, study.promotion)
@@ -122,8 +122,8 @@ proof fn quiet_week_matches(study: Study, week: Int, sold: [Int]) {
 
   prove every figure: Figure {
     every at in 0..sold.size {
-      whole(study).rates(figure, :with_promotion).at(week, at)
-        == whole(study).rates(figure, :without_promotion).at(week, at)
+      whole(study).rates(figure, :run_with).at(week, at)
+        == whole(study).rates(figure, :run_without).at(week, at)
     }
   }
 }
@@ -148,9 +148,9 @@ pub proof fn margins_chain(study: Study, name: Str, dropped: Study) {
   claim of_sale(study, name).earned(:margin)
     == whole(study).earned(:margin) - whole(dropped).earned(:margin)
 
-  same_margin(of_sale(study, name), :with_promotion, whole(study), :with_promotion)
-  same_margin(of_sale(study, name), :without_promotion, whole(dropped), :with_promotion)
-  same_margin(whole(study), :without_promotion, whole(dropped), :without_promotion)
+  same_margin(of_sale(study, name), :run_with, whole(study), :run_with)
+  same_margin(of_sale(study, name), :run_without, whole(dropped), :run_with)
+  same_margin(whole(study), :run_without, whole(dropped), :run_without)
 }
 
 proof fn same_margin(one: Comparison, run: Run, other: Comparison, other_run: Run) {

@@ -26,7 +26,7 @@ pub spec fn of_sale(study: Study, name: Str) -> Comparison {
 }
 
 pub spec fn Comparison.offers(self, run: Run) -> List<Offer> {
-  if run is :with_promotion { @study.promotion } else { @others }
+  if run is :run_with { @study.promotion } else { @others }
 }
 
 pub spec fn Comparison.prices(self, run: Run) -> List<List<ShelfPrice>> {
@@ -52,26 +52,26 @@ pub spec fn Comparison.goods(self, run: Run) -> List<Goods> {
 }
 
 pub spec fn Comparison.rates(self, figure: Figure, run: Run) -> Rates {
-  rates_for(figure, @study, @standings(), @offers(run), @prices(run), @prices(:without_promotion))
+  rates_for(figure, @study, @standings(), @offers(run), @prices(run), @prices(:run_without))
 }
 
 // Whether these books have the rates of both runs.
 pub spec fn Comparison.is_kept_by(self, books: Books) -> Bool {
   every figure: Figure {
-    books.promoted.rates(figure) == @rates(figure, :with_promotion)
-      and books.regular.rates(figure) == @rates(figure, :without_promotion)
+    books.till_with.rates(figure) == @rates(figure, :run_with)
+      and books.till_without.rates(figure) == @rates(figure, :run_without)
   }
 }
 
 // A figure for all the households.
 pub spec fn Comparison.earned(self, figure: Figure) -> Int {
-  value_of(@rates(figure, :with_promotion), @goods(:with_promotion))
-    - value_of(@rates(figure, :without_promotion), @goods(:without_promotion))
+  value_of(@rates(figure, :run_with), @goods(:run_with))
+    - value_of(@rates(figure, :run_without), @goods(:run_without))
 }
 
 // A figure for the household at this position.
 pub spec fn Comparison.earned_from(self, at: Int, figure: Figure) -> Int {
-  @bought_by(at, figure, :with_promotion) - @bought_by(at, figure, :without_promotion)
+  @bought_by(at, figure, :run_with) - @bought_by(at, figure, :run_without)
 }
 
 pub spec fn Comparison.bought_by(self, at: Int, figure: Figure, run: Run) -> Int {
@@ -85,8 +85,7 @@ pub spec fn Comparison.earned_in(self, week: Int, figure: Figure, run: Run) -> I
 }
 
 pub spec fn Comparison.gives_split(self, parts: Split) -> Bool {
-  parts.adds_up()
-    and is_split_of(parts, @goods(:with_promotion), @goods(:without_promotion), @standings())
+  parts.adds_up() and is_split_of(parts, @goods(:run_with), @goods(:run_without), @standings())
 }
 
 pub spec fn Comparison.gives_money(self, money: Money) -> Bool {
@@ -95,9 +94,9 @@ pub spec fn Comparison.gives_money(self, money: Money) -> Bool {
 
 // Whether a household's split and money are the differences between its own two diaries.
 pub spec fn Comparison.gives_household(self, at: Int, home: HouseholdReport) -> Bool {
-  some(some(promoted)) = @diaries(:with_promotion).get(at) else return false
-  some(some(regular)) = @diaries(:without_promotion).get(at) else return false
-  home.split.explains(promoted, regular, @standings())
+  some(some(diary_with)) = @diaries(:run_with).get(at) else return false
+  some(some(diary_without)) = @diaries(:run_without).get(at) else return false
+  home.split.explains(diary_with, diary_without, @standings())
     and home.money.adds_up()
     and every figure: Figure { home.money.get(figure) == @earned_from(at, figure) }
 }
@@ -152,9 +151,7 @@ pub spec fn Comparison.has_run(self, run: Run) -> Bool {
 
 // Whether these are the prices and the goods of the run with the whole promotion.
 pub spec fn Comparison.is_run_as(self, prices: [List<ShelfPrice>], totals: [WeekTotals]) -> Bool {
-  prices == @prices(:with_promotion)
-    and @has_run(:with_promotion)
-    and goods(totals) == @goods(:with_promotion)
+  prices == @prices(:run_with) and @has_run(:run_with) and goods(totals) == @goods(:run_with)
 }
 
 // Whether a report has the goods of both runs.

@@ -14,17 +14,17 @@ pub spec fn rate(
   figure: Figure,
   standing: Standing,
   price: Int,
-  usual_price: Int,
+  price_without: Int,
   cost: Int,
   funding: Int,
 ) -> Int {
   match figure {
     :takings => price
     :margin => price - cost + funding
-    :gained => if standing is :promoted { usual_price - cost } else { 0 }
-    :switched => if standing is :rival { cost - usual_price } else { 0 }
-    :borrowed => if standing is :no_offer { cost - usual_price } else { 0 }
-    :discount => usual_price - price
+    :gained => if standing is :promoted { price_without - cost } else { 0 }
+    :switched => if standing is :rival { cost - price_without } else { 0 }
+    :borrowed => if standing is :no_offer { cost - price_without } else { 0 }
+    :discount => price_without - price
     :funding => funding
   }
 }
@@ -39,7 +39,7 @@ pub spec fn rates_for(
   standings: [List<Standing>],
   offers: [Offer],
   prices: [List<ShelfPrice>],
-  usual_prices: [List<ShelfPrice>],
+  prices_without: [List<ShelfPrice>],
 ) -> Rates {
   weeks = if study.costs.is_empty() { 0 } else { prices.size }
   Rates {
@@ -50,7 +50,7 @@ pub spec fn rates_for(
         figure,
         standings.get(week)?.get(at) else :no_offer,
         price,
-        usual_prices.get(week)?.get(at)?.per_pack else 0,
+        prices_without.get(week)?.get(at)?.per_pack else 0,
         study.costs.get(at) else 0,
         calendar.funding_of(price, week, at, offers),
       )

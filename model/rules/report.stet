@@ -2,15 +2,16 @@
 
 part of report
 
-// Lets a claim be about either run.
-pub type Run = with_promotion | without_promotion
+// Lets a claim be about either run of a comparison. The run with has the whole promotion, and the
+// run without lacks the offers that are being judged. In a report's own runs, that's all of them.
+pub type Run = run_with | run_without
 
 pub spec fn HouseholdReport.outcome(self, run: Run) -> Outcome {
-  if run is :with_promotion { @with_promotion } else { @without_promotion }
+  if run is :run_with { @with_promotion } else { @without_promotion }
 }
 
 pub spec fn Report.weeks(self, run: Run) -> List<WeekTotals> {
-  if run is :with_promotion { @weeks_with_promotion } else { @weeks_without_promotion }
+  if run is :run_with { @weeks_with_promotion } else { @weeks_without_promotion }
 }
 
 // Whether both runs have totals for this many weeks and products.
@@ -81,11 +82,11 @@ pub spec fn Report.splits_match_ledgers(self) -> Bool {
 
 // Whether its extra use, waste and stock left over are the differences between its two ledgers.
 spec fn HouseholdReport.split_matches_ledgers(self) -> Bool {
-  promoted = @with_promotion.ledger
-  regular = @without_promotion.ledger
-  @split.extra_use == promoted.used - regular.used
-    and @split.waste == promoted.wasted - regular.wasted
-    and @split.still_stored == promoted.closing_stock - regular.closing_stock
+  ledger_with = @with_promotion.ledger
+  ledger_without = @without_promotion.ledger
+  @split.extra_use == ledger_with.used - ledger_without.used
+    and @split.waste == ledger_with.wasted - ledger_without.wasted
+    and @split.still_stored == ledger_with.closing_stock - ledger_without.closing_stock
 }
 
 // Whether each figure of the total split is the sum of the households' own.

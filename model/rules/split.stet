@@ -45,27 +45,30 @@ spec fn is_cut(offer: Offer, week: Int, regular: [Price]) -> Bool {
 // Whether each part is the difference between two diaries that README.md says it is.
 pub spec fn Split.explains(
   self,
-  promoted: Diary,
-  regular: Diary,
+  diary_with: Diary,
+  diary_without: Diary,
   standings: [List<Standing>],
 ) -> Bool {
-  @extra_units == gain(:promoted, standings, promoted, regular)
-    and @switching == -gain(:rival, standings, promoted, regular)
-    and @stockpiling == @still_stored - gain(:no_offer, standings, promoted, regular)
+  @extra_units == gain(:promoted, standings, diary_with, diary_without)
+    and @switching == -gain(:rival, standings, diary_with, diary_without)
+    and @stockpiling == @still_stored - gain(:no_offer, standings, diary_with, diary_without)
     and @extra_use
-      == promoted.entries.sum(entry => entry.used) - regular.entries.sum(entry => entry.used)
+      == diary_with.entries.sum(entry => entry.used)
+        - diary_without.entries.sum(entry => entry.used)
     and @waste
-      == promoted.entries.sum(entry => entry.wasted) - regular.entries.sum(entry => entry.wasted)
-    and @still_stored == promoted.closing_stock - regular.closing_stock
+      == diary_with.entries.sum(entry => entry.wasted)
+        - diary_without.entries.sum(entry => entry.wasted)
+    and @still_stored == diary_with.closing_stock - diary_without.closing_stock
 }
 
 spec fn gain(
   standing: Standing,
   standings: [List<Standing>],
-  promoted: Diary,
-  regular: Diary,
+  diary_with: Diary,
+  diary_without: Diary,
 ) -> Int {
-  bought_as(standing, standings, promoted.entries) - bought_as(standing, standings, regular.entries)
+  bought_as(standing, standings, diary_with.entries)
+    - bought_as(standing, standings, diary_without.entries)
 }
 
 // Adds up a household's purchases of products that had this standing when it bought them.
@@ -84,19 +87,20 @@ pub spec fn bought_in_week(standing: Standing, standings: [Standing], entry: Ent
 // plus what's still stored. The rest are the differences in use, waste and the last week's stock.
 pub spec fn is_split_of(
   split: Split,
-  promoted: [Goods],
-  regular: [Goods],
+  goods_with: [Goods],
+  goods_without: [Goods],
   standings: [List<Standing>],
 ) -> Bool {
   split.extra_units
-      == sold_as(:promoted, standings, promoted) - sold_as(:promoted, standings, regular)
+      == sold_as(:promoted, standings, goods_with) - sold_as(:promoted, standings, goods_without)
     and split.switching
-      == sold_as(:rival, standings, regular) - sold_as(:rival, standings, promoted)
+      == sold_as(:rival, standings, goods_without) - sold_as(:rival, standings, goods_with)
     and split.stockpiling - split.still_stored
-      == sold_as(:no_offer, standings, regular) - sold_as(:no_offer, standings, promoted)
-    and split.extra_use == promoted.sum(week => week.used) - regular.sum(week => week.used)
-    and split.waste == promoted.sum(week => week.wasted) - regular.sum(week => week.wasted)
-    and split.still_stored == (promoted.last()?.stock else 0) - (regular.last()?.stock else 0)
+      == sold_as(:no_offer, standings, goods_without) - sold_as(:no_offer, standings, goods_with)
+    and split.extra_use == goods_with.sum(week => week.used) - goods_without.sum(week => week.used)
+    and split.waste == goods_with.sum(week => week.wasted) - goods_without.sum(week => week.wasted)
+    and split.still_stored
+      == (goods_with.last()?.stock else 0) - (goods_without.last()?.stock else 0)
 }
 
 // Adds up each product's sales in the weeks when it has this standing.
