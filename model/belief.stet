@@ -7,7 +7,7 @@ import ./household { Household }
 type Gap = Size where it >= 1
 
 // The latest sale that it knows of.
-data Sale {
+data RememberedSale {
   start_week: Size,
 
   // The price that it saw last, with its minimum.
@@ -19,7 +19,7 @@ data Sale {
 
 pub type Belief {
   pub readonly normal_price: Price,
-  last_sale: Sale? = none,
+  last_sale: RememberedSale? = none,
   last_trip: Int = -1,
   was_on_sale: Bool = false,
 }
@@ -97,7 +97,7 @@ pub fn Belief.watch_for_sale(edit self, household: Household, week: Int, price: 
     // A sale that was due within the last half gap is taken to be this one, come late.
     @assume_sales_before(week - (@last_sale?.gap else 0) / 2)
     gap = @last_sale.map(sale => sale.gap_after(week, household.learning_percent))
-    @last_sale = Sale { start_week: week, price, gap }
+    @last_sale = RememberedSale { start_week: week, price, gap }
   }
 
   @last_trip = week
@@ -105,7 +105,7 @@ pub fn Belief.watch_for_sale(edit self, household: Household, week: Int, price: 
 }
 
 // Returns the gap that it believes in, once it has seen the next sale start in this week.
-fn Sale.gap_after(self, week: Int, learning_percent: Percent) -> Gap {
+fn RememberedSale.gap_after(self, week: Int, learning_percent: Percent) -> Gap {
   seen = week - @start_week
   move_toward(@gap else seen, seen, learning_percent)
 }

@@ -67,32 +67,34 @@ pub spec fn provides_a_week(
 
 // A price as a share of what the pack is worth, which makes brands and pack sizes comparable. It's
 // kept as a fraction, since rounding could turn a cut of exactly 10% into a little less.
-data Cost { price: Price, worth: Price }
+data PriceShare { price: Price, worth: Price }
 
 // Going without is as good as paying all that a pack is worth.
-const going_without = Cost { price: 1, worth: 1 }
+const going_without = PriceShare { price: 1, worth: 1 }
 
 // Returns none if the household wouldn't pay the price.
-fn cost(taste: Taste, price: Price) -> Cost? {
+fn price_share(taste: Taste, price: Price) -> PriceShare? {
   if taste.worth == 0 or price > taste.worth { return none }
-  Cost { price, worth: taste.worth }
+  PriceShare { price, worth: taste.worth }
 }
 
-fn Cost.is_below(self, other: Cost) -> Bool { @price * other.worth < other.price * @worth }
+fn PriceShare.is_below(self, other: PriceShare) -> Bool {
+  @price * other.worth < other.price * @worth
+}
 
 // Returns the whole percent that's saved by paying this and not `other`, or none if nothing is.
-fn Cost.saving_on(self, other: Cost) -> Int? {
+fn PriceShare.saving_on(self, other: PriceShare) -> Int? {
   if not @is_below(other) { return none }
   higher = i128(other.price * @worth)
   Int((higher - @price * other.worth) * 100 / higher)
 }
 
 // A product that the household would buy at some price.
-data Deal { product: Size, cost: Cost }
+data Deal { product: Size, share: PriceShare }
 
 spec fn Deal.is_chosen_over(self, product: Int, price: Int, worth: Int) -> Bool {
-  own = @cost.price * worth
-  other = price * @cost.worth
+  own = @share.price * worth
+  other = price * @share.worth
   own < other or (own == other and @product <= product)
 }
 
@@ -115,8 +117,8 @@ fn best_deal(
 
   claim if result is some(deal) {
     is_buyable(deal.product, tastes, products, prices, room, fit)
-      and deal.cost
-        == Cost { price: prices[deal.product].per_pack, worth: tastes[deal.product].worth }
+      and deal.share
+        == PriceShare { price: prices[deal.product].per_pack, worth: tastes[deal.product].worth }
       and every at in 0..products.size {
         if is_buyable(at, tastes, products, prices, room, fit) {
           deal.is_chosen_over(at, prices[at].per_pack, tastes[at].worth)
@@ -127,20 +129,20 @@ fn best_deal(
   var best: Deal? = none
   for at, product in products {
     if units_to_fit(fit, product, prices[at]) > room { continue }
-    offered = cost(tastes[at], prices[at].per_pack) else continue
-    if best is some(deal) and not offered.is_below(deal.cost) { continue }
-    best = Deal { product: at, cost: offered }
+    offered = price_share(tastes[at], prices[at].per_pack) else continue
+    if best is some(deal) and not offered.is_below(deal.share) { continue }
+    best = Deal { product: at, share: offered }
   }
 
   best
 }
 
-// Returns the cost of what it would choose at normal prices.
-fn usual_cost(household: Household, products: [Product], beliefs: [Belief]) -> Cost {
+// Returns the share that it would pay for its choice at normal prices.
+fn usual_share(household: Household, products: [Product], beliefs: [Belief]) -> PriceShare {
   var lowest = going_without
   for at, product in products {
     if product.pack_units > household.cupboard_units { continue }
-    normal = cost(household.tastes[at], beliefs[at].normal_price) else continue
+    normal = price_share(household.tastes[at], beliefs[at].normal_price) else continue
     if normal.is_below(lowest) { lowest = normal }
   }
 
@@ -149,8 +151,8 @@ fn usual_cost(household: Household, products: [Product], beliefs: [Belief]) -> C
 
 // Returns the extra weeks' supply that a deal is worth. It has to beat the household's usual
 // choice, and not just its own normal price.
-fn stock_up_weeks(household: Household, usual: Cost, deal: Deal) -> Int {
-  saving_percent = deal.cost.saving_on(usual) else return 0
+fn stock_up_weeks(household: Household, usual: PriceShare, deal: Deal) -> Int {
+  saving_percent = deal.share.saving_on(usual) else return 0
   saving_percent * household.stock_up_weeks / 10
 }
 
@@ -178,8 +180,8 @@ fn awaited_week(household: Household, products: [Product], beliefs: [Belief], de
   for at, product in products {
     sale = beliefs[at].next_sale() else continue
     if units_to_fit(:minimum, product, sale.price) > household.cupboard_units { continue }
-    offered = cost(household.tastes[at], sale.price.per_pack) else continue
-    saving_percent = offered.saving_on(deal.cost) else continue
+    offered = price_share(household.tastes[at], sale.price.per_pack) else continue
+    saving_percent = offered.saving_on(deal.share) else continue
     if saving_percent >= household.sale_percent { first = min(first else sale.week, sale.week) }
   }
 
@@ -198,7 +200,7 @@ fn weeks_to_cover(
   // It only holds back for a sale that could fit, and only as far as its patience allows.
   spec unhurried = min(
     household.cover_weeks
-      + stock_up_weeks(household, usual_cost(household, products, beliefs), deal),
+      + stock_up_weeks(household, usual_share(household, products, beliefs), deal),
     products[deal.product].shelf_life_weeks,
   )
   claim result == unhurried or any at in 0..products.size {
@@ -206,7 +208,7 @@ fn weeks_to_cover(
       and result == max(sale_week - week - patience, 0)
   }
 
-  usual = usual_cost(household, products, beliefs)
+  usual = usual_share(household, products, beliefs)
   wanted = household.cover_weeks + stock_up_weeks(household, usual, deal)
   usable = min(wanted, products[deal.product].shelf_life_weeks)
 

@@ -74,29 +74,29 @@ fn standings_in(
 }
 
 // A household's purchases, by how they stand to the promotion.
-data Sales { promoted: Int = 0, rival: Int = 0, other_weeks: Int = 0 }
+data UnitsBought { promoted: Int = 0, rival: Int = 0, no_offer: Int = 0 }
 
-fn Reach.sales(self, entries: [Entry]) -> Sales {
-  claim result.promoted + result.rival + result.other_weeks == entries.sum(entry => entry.bought())
+fn Reach.units_bought(self, entries: [Entry]) -> UnitsBought {
+  claim result.promoted + result.rival + result.no_offer == entries.sum(entry => entry.bought())
   claim result.promoted == bought_as(:promoted, @standings, entries)
   claim result.rival == bought_as(:rival, @standings, entries)
-  claim result.other_weeks == bought_as(:no_offer, @standings, entries)
+  claim result.no_offer == bought_as(:no_offer, @standings, entries)
 
-  var sales = Sales {}
+  var bought = UnitsBought {}
   for week, entry in entries {
-    invariant sales.promoted == bought_as(:promoted, @standings, entries[..week])
-    invariant sales.rival == bought_as(:rival, @standings, entries[..week])
-    invariant sales.other_weeks == bought_as(:no_offer, @standings, entries[..week])
+    invariant bought.promoted == bought_as(:promoted, @standings, entries[..week])
+    invariant bought.rival == bought_as(:rival, @standings, entries[..week])
+    invariant bought.no_offer == bought_as(:no_offer, @standings, entries[..week])
 
     purchase = entry.purchase else continue
     match @standings[week][purchase.product] {
-      :promoted => sales.promoted += purchase.units
-      :rival => sales.rival += purchase.units
-      :no_offer => sales.other_weeks += purchase.units
+      :promoted => bought.promoted += purchase.units
+      :rival => bought.rival += purchase.units
+      :no_offer => bought.no_offer += purchase.units
     }
   }
 
-  sales
+  bought
 }
 
 // Each part is measured by itself. None is a remainder that could hide a lost unit.
@@ -106,13 +106,13 @@ pub fn Reach.split(self, diary_with: Diary, diary_without: Diary) -> Split {
   claim if diary_with == diary_without { result == Split {} }
   claim result.explains(diary_with, diary_without, @standings)
 
-  sales = @sales(diary_with.entries)
-  regular_sales = @sales(diary_without.entries)
+  bought_with = @units_bought(diary_with.entries)
+  bought_without = @units_bought(diary_without.entries)
   still_stored = diary_with.closing_stock - diary_without.closing_stock
   Split {
-    extra_units: sales.promoted - regular_sales.promoted,
-    switching: regular_sales.rival - sales.rival,
-    stockpiling: regular_sales.other_weeks - sales.other_weeks + still_stored,
+    extra_units: bought_with.promoted - bought_without.promoted,
+    switching: bought_without.rival - bought_with.rival,
+    stockpiling: bought_without.no_offer - bought_with.no_offer + still_stored,
     extra_use: diary_with.ledger().used - diary_without.ledger().used,
     waste: diary_with.ledger().wasted - diary_without.ledger().wasted,
     still_stored,

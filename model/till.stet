@@ -95,14 +95,14 @@ fn one_pack(
 pub fn Till.ring_up(self, week: Int, sold: [Int], edit tally: Tally) {
   claim if (old tally).adds_up() { tally.adds_up() }
   claim every figure: Figure {
-    tally.get(figure) == (old tally).get(figure) + @rates(figure).of_sales(week, sold)
+    tally.get(figure) == (old tally).get(figure) + @rates(figure).of_sold(week, sold)
   }
 
   row = @per_pack.get(week) else return
   for at, units in sold {
     invariant if (old tally).adds_up() { tally.adds_up() }
     invariant every figure: Figure {
-      tally.get(figure) == (old tally).get(figure) + @rates(figure).of_sales(week, sold[..at])
+      tally.get(figure) == (old tally).get(figure) + @rates(figure).of_sold(week, sold[..at])
     }
 
     tally.add(units / @pack_units[at], row[at])

@@ -33,15 +33,15 @@ spec fn is_money_of(
 
 spec fn weeks_fit(till: Till, weeks: [Goods]) -> Bool {
   every at, week in weeks {
-    fits(till.rates(:takings).of_sales(at, week.sold))
-      and fits(till.rates(:margin).of_sales(at, week.sold))
+    fits(till.rates(:takings).of_sold(at, week.sold))
+      and fits(till.rates(:margin).of_sold(at, week.sold))
   }
 }
 
 spec fn are_valued(totals: [WeekTotals], till: Till) -> Bool {
   every at, week in totals {
-    week.takings == till.rates(:takings).of_sales(at, week.sold)
-      and week.margin == till.rates(:margin).of_sales(at, week.sold)
+    week.takings == till.rates(:takings).of_sold(at, week.sold)
+      and week.margin == till.rates(:margin).of_sold(at, week.sold)
   }
 }
 

@@ -108,8 +108,8 @@ pub proof fn weeks_before_offers_match(study: Study, valued: Report, weeks: Size
 proof fn quiet_week_matches(study: Study, week: Int, sold: [Int]) {
   require 0 <= week < study.prices.size, every offer in study.promotion { offer.first_week > week }
   claim every figure: Figure {
-    whole(study).rates(figure, :run_with).of_sales(week, sold)
-      == whole(study).rates(figure, :run_without).of_sales(week, sold)
+    whole(study).rates(figure, :run_with).of_sold(week, sold)
+      == whole(study).rates(figure, :run_without).of_sold(week, sold)
   }
 
   prove whole(study).prices(:run_with)[week] == whole(study).prices(:run_without)[week]

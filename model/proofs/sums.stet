@@ -37,8 +37,8 @@ pub proof fn values_agree(rates: Rates, diaries: [Diary?], weeks: Size) {
     spec before = goods_from(earlier, weeks, products)
     spec after = goods_from(diaries, weeks, products)
     prove every week in 0..weeks {
-      rates.of_sales(week, after[week].sold)
-        == rates.of_sales(week, before[week].sold) + rates.of_entry(week, last.entries[week])
+      rates.of_sold(week, after[week].sold)
+        == rates.of_sold(week, before[week].sold) + rates.of_entry(week, last.entries[week])
     } by {
       prove diaries.map(diary => entry_in(week, diary))
         == earlier.map(diary => entry_in(week, diary)) + [last.entries[week]]
@@ -50,7 +50,7 @@ pub proof fn values_agree(rates: Rates, diaries: [Diary?], weeks: Size) {
 proof fn value_grows(rates: Rates, week: Int, before: [Int], entry: Entry, after: [Int]) {
   require is_in_packs(entry, rates.pack_units), before.size == after.size == rates.pack_units.size
   require every at, sold in before { sold >= 0 and after[at] == sold + bought_of(at, entry) }
-  claim rates.of_sales(week, after) == rates.of_sales(week, before) + rates.of_entry(week, entry)
+  claim rates.of_sold(week, after) == rates.of_sold(week, before) + rates.of_entry(week, entry)
 
   if entry.purchase is some(purchase) {
     at = purchase.product
@@ -94,7 +94,7 @@ pub proof fn goods_balance(diaries: [Diary?], weeks: Size, pack_units: [PackUnit
     } by {
       prove diaries.map(diary => entry_in(week, diary))
         == earlier.map(diary => entry_in(week, diary)) + [entry]
-      sales_grow(earlier.map(diary => entry_in(week, diary)), entry, pack_units)
+      sold_grows(earlier.map(diary => entry_in(week, diary)), entry, pack_units)
     }
 
     prove after.sum(week => week.sold.sum())
@@ -110,7 +110,7 @@ pub proof fn goods_balance(diaries: [Diary?], weeks: Size, pack_units: [PackUnit
   }
 }
 
-proof fn sales_grow(entries: [Entry], entry: Entry, pack_units: [PackUnits]) {
+proof fn sold_grows(entries: [Entry], entry: Entry, pack_units: [PackUnits]) {
   require is_in_packs(entry, pack_units)
 
   spec before = goods_in(entries, pack_units.size).sold

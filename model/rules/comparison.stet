@@ -81,7 +81,7 @@ pub spec fn Comparison.bought_by(self, at: Int, figure: Figure, run: Run) -> Int
 
 // A figure for one week of one run.
 pub spec fn Comparison.earned_in(self, week: Int, figure: Figure, run: Run) -> Int {
-  @rates(figure, run).of_sales(week, @goods(run).get(week)?.sold else [])
+  @rates(figure, run).of_sold(week, @goods(run).get(week)?.sold else [])
 }
 
 pub spec fn Comparison.gives_split(self, parts: Split) -> Bool {

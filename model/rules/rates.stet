@@ -66,7 +66,7 @@ pub spec fn Rates.of_units(self, week: Int, product: Int, units: Int) -> Int {
   units / (@pack_units.get(product) else 1) * @at(week, product)
 }
 
-pub spec fn Rates.of_sales(self, week: Int, sold: [Int]) -> Int {
+pub spec fn Rates.of_sold(self, week: Int, sold: [Int]) -> Int {
   range_list(0, sold.size).sum(at => @of_units(week, at, sold[at]))
 }
 
@@ -80,5 +80,5 @@ pub spec fn Rates.of_entries(self, entries: [Entry]) -> Int {
 }
 
 pub spec fn value_of(rates: Rates, weeks: [Goods]) -> Int {
-  range_list(0, weeks.size).sum(week => rates.of_sales(week, weeks[week].sold))
+  range_list(0, weeks.size).sum(week => rates.of_sold(week, weeks[week].sold))
 }
