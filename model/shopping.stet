@@ -225,6 +225,32 @@ fn whole_packs(units: Int, pack_units: PackUnits, room: Units) -> Units {
   min(units.ceil_div(pack_units), room / pack_units) * pack_units
 }
 
+// What a household would like to take home. It only overfills the cupboard if its minimum does.
+data Basket { product: Size, units: Int }
+
+// Picks a product, and takes the packs that it wants and has room for, or the minimum if that's
+// more. Returns none if there's nothing to pick, or it wants none of its pick.
+fn fill_basket(
+  household: Household,
+  products: [Product],
+  week: Int,
+  prices: [ShelfPrice],
+  beliefs: [Belief],
+  stock: Stock,
+  patience: Weeks,
+  fit: Fit,
+) -> Basket? {
+  room = stock.room()
+  deal = try best_deal(household.tastes, products, prices, room, fit)
+  wanted = household.supply_for(weeks_to_cover(household, products, beliefs, week, patience, deal))
+  if wanted <= stock.units { return none }
+
+  product = products[deal.product]
+  units = whole_packs(wanted - stock.units, product.pack_units, room)
+  minimum = units_to_fit(:minimum, product, prices[deal.product])
+  Basket { product: deal.product, units: max(units, minimum) }
+}
+
 // Returns what the household buys at today's prices, or none if it leaves with nothing. `patience`
 // is how many more weeks it will go without.
 pub fn decide(
@@ -263,24 +289,15 @@ pub fn decide(
     provides_a_week(result, household, products, prices, stock.units)
   }
 
-  room = stock.room()
-  var deal = try best_deal(household.tastes, products, prices, room, :one_pack)
-  var wanted =
-    household.supply_for(weeks_to_cover(household, products, beliefs, week, patience, deal))
-  if wanted <= stock.units { return none }
+  var basket =
+    try fill_basket(household, products, week, prices, beliefs, stock, patience, :one_pack)
 
-  // It can't have fewer packs than the minimum, or more than fit, so it may have to pick again.
-  if units_to_fit(:minimum, products[deal.product], prices[deal.product]) > room {
-    deal = try best_deal(household.tastes, products, prices, room, :minimum)
-    wanted =
-      household.supply_for(weeks_to_cover(household, products, beliefs, week, patience, deal))
-    if wanted <= stock.units { return none }
+  // With no room for its pick's minimum, it picks again among the products whose minimum fits.
+  if basket.units > stock.room() {
+    basket = try fill_basket(household, products, week, prices, beliefs, stock, patience, :minimum)
   }
 
-  product = products[deal.product]
-  minimum = units_to_fit(:minimum, product, prices[deal.product])
-  units = whole_packs(max(wanted - stock.units, minimum), product.pack_units, room)
-  Purchase { product: deal.product, units }
+  Purchase { product: basket.product, units: basket.units }
 }
 
 // A multi-buy is judged as a plain price cut is. If that would sell nothing, so does the multi-buy.
