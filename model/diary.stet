@@ -176,7 +176,14 @@ fn Shopper.live_week(
   claim if (old self).suits(household) {
     @suits(household)
       and if luck.goes_shopping and household.cover_weeks > 0 and old @patience == 0 {
-        shopping.provides_a_week(result.purchase, household, products, prices, old @stock.units)
+        shopping.provides_a_week(
+          result.purchase,
+          household,
+          products,
+          prices,
+          old @stock.units,
+          household.cupboard_units,
+        )
       }
   }
 
@@ -224,7 +231,14 @@ pub fn live(
         and household.cover_weeks > 0
         and has_gone_short(household.patience_weeks, week, result.entries, luck) {
       held = stock_before(week, result.opening_stock, result.entries)
-      shopping.provides_a_week(entry.purchase, household, products, calendar[week], held)
+      shopping.provides_a_week(
+        entry.purchase,
+        household,
+        products,
+        calendar[week],
+        held,
+        household.cupboard_units,
+      )
     }
   }
 

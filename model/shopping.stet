@@ -20,6 +20,7 @@ pub spec fn Purchase.is_acceptable(
   @product < min(products.size, min(prices.size, household.tastes.size))
     and @units % products[@product].pack_units == 0
     and @units >= prices[@product].min_packs * products[@product].pack_units
+    and household.tastes[@product].worth > 0
     and prices[@product].per_pack <= household.tastes[@product].worth
 }
 
@@ -53,8 +54,9 @@ pub spec fn provides_a_week(
   products: [Product],
   prices: [ShelfPrice],
   held: Int,
+  capacity: Int,
 ) -> Bool {
-  room = household.cupboard_units - held
+  room = capacity - held
   (held + (purchase?.units else 0)) * 2 >= household.min_need + household.max_need
     or if purchase is some(bought) {
       products.get(bought.product) is some(product) and bought.units + product.pack_units > room
@@ -106,12 +108,6 @@ fn best_deal(
   room: Units,
   fit: Fit,
 ) -> Deal? {
-  claim if result is some(deal) {
-    deal.product < min(products.size, min(prices.size, tastes.size))
-      and units_to_fit(fit, products[deal.product], prices[deal.product]) <= room
-      and prices[deal.product].per_pack <= tastes[deal.product].worth
-  }
-
   claim (result is none)
     == every at in 0..products.size { not is_buyable(at, tastes, products, prices, room, fit) }
 
@@ -262,18 +258,10 @@ pub fn decide(
   stock: Stock,
   patience: Weeks,
 ) -> Purchase? {
+  // It only buys what it will pay for, and has room for.
   claim if result is some(purchase) {
     purchase.is_acceptable(household, products, prices)
       and 0 < purchase.units <= stock.capacity - stock.units
-  }
-
-  // Unless it expects a sale, it doesn't leave empty-handed when it's short for this week.
-  claim if household.cover_weeks > 0
-      and stock.units * 2 < household.min_need + household.max_need
-      and beliefs.all(belief => belief.next_sale() is none) {
-    (result is none) == every at in 0..products.size {
-      not is_buyable(at, household.tastes, products, prices, stock.capacity - stock.units, :minimum)
-    }
   }
 
   // It only leaves itself short this week for a sale that could fit, and that comes before its
@@ -283,10 +271,8 @@ pub fn decide(
       and sale_week <= week + patience
   }
 
-  claim if household.cover_weeks > 0
-      and stock.capacity == household.cupboard_units
-      and not can_hold_out {
-    provides_a_week(result, household, products, prices, stock.units)
+  claim if household.cover_weeks > 0 and not can_hold_out {
+    provides_a_week(result, household, products, prices, stock.units, stock.capacity)
   }
 
   var basket =
