@@ -91,6 +91,7 @@ fn add_household(
   diary_without: Diary,
   money: Money,
 ) {
+  proved require diary_with.entries.size == diary_without.entries.size
   claim adds_diary(old report, :run_with, diary_with, report)
   claim adds_diary(old report, :run_without, diary_without, report)
   claim report.households.last() is some(home)

@@ -60,6 +60,10 @@ proof fn totals_grow(
   after: [WeekTotals],
 ) {
   require adds_entries(before, entries, after)
+  claim goods(after).sum(week => week.used)
+    == goods(before).sum(week => week.used) + entries.sum(entry => entry.used)
+  claim goods(after).sum(week => week.wasted)
+    == goods(before).sum(week => week.wasted) + entries.sum(entry => entry.wasted)
   claim every standing: Standing {
     sold_as(standing, standings, goods(after))
       == sold_as(standing, standings, goods(before)) + bought_as(standing, standings, entries)
