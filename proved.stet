@@ -174,9 +174,6 @@ pub proof fn money_is_the_sum_of_the_households(study: Study, figure: Figure) {
     prove every at, home in report.households {
       home.money.get(figure) == whole(study).earned_from(at, figure)
     }
-
-    prove report.households.map(home => home.money.get(figure))
-      == range_list(0, study.households.size).map(at => whole(study).earned_from(at, figure))
   }
 }
 

@@ -118,15 +118,10 @@ pub proof fn same_households(study: Study, other: Study, first: Report, second: 
   claim first.households == second.households
 
   prove first.households.size == second.households.size
-  prove every at, home in first.households { home.split == second.households[at].split }
   prove every at, home in first.households { home.money == second.households[at].money } by {
     prove every figure: Figure {
       home.money.get(figure) == second.households[at].money.get(figure)
     }
-  }
-
-  prove every at, home in first.households {
-    every run: Run { home.outcome(run) == second.households[at].outcome(run) }
   }
 }
 
