@@ -9,64 +9,6 @@ import (
 	"testing"
 )
 
-// oneProduct has a household that needs 10 units a week, and sales of 30% in weeks 0 and 4.
-func oneProduct() Study {
-	return Study{
-		Products:  []Product{{Brand: "Plain", PackUnits: 10, ShelfLifeWeeks: 50}},
-		Prices:    slices.Repeat([][]int64{{100}}, 8),
-		Promotion: []Offer{{Price: 70}, {FirstWeek: 4, LastWeek: 4, Price: 70}},
-		Households: []Household{{
-			CupboardUnits: 200, MinNeed: 10, MaxNeed: 10, TripPercent: 100, CoverWeeks: 1,
-			Tastes: []Taste{{Worth: 300, NormalPrice: 100}},
-		}},
-	}
-}
-
-// threeHouseholds has three such households, and one sale of 30% from week 2 to week 4. None of its
-// lists share memory, so a test can change any number by itself.
-func threeHouseholds() Study {
-	study := Study{
-		Products:  oneProduct().Products,
-		Promotion: []Offer{{FirstWeek: 2, LastWeek: 4, Price: 70}},
-	}
-	for range 8 {
-		study.Prices = append(study.Prices, []int64{100})
-	}
-	for range 3 {
-		study.Households = append(study.Households, oneProduct().Households[0])
-	}
-	return study
-}
-
-func mustCompare(t *testing.T, study Study) Report {
-	t.Helper()
-	report, err := Compare(study)
-	if err != nil {
-		t.Fatal(err)
-	}
-	return report
-}
-
-// libraryError returns what the library says of a study, with no explanation from Go.
-func libraryError(study Study) error {
-	_, err := compare(study, func(Study) error { return nil })
-	return err
-}
-
-func expectEqual[T any](t *testing.T, got, want T) {
-	t.Helper()
-	if !reflect.DeepEqual(got, want) {
-		t.Errorf("got  %+v\nwant %+v", got, want)
-	}
-}
-
-func expectError(t *testing.T, study Study, want string) {
-	t.Helper()
-	if _, err := Compare(study); err == nil || err.Error() != want {
-		t.Errorf("got  %v\nwant %s", err, want)
-	}
-}
-
 func TestWholeReport(t *testing.T) {
 	// The household takes the pack of 47 that is on offer. It uses 15 in each of the next
 	// two weeks, and the other 17 spoil. Then it goes back to its usual pack.
@@ -163,7 +105,6 @@ func TestOfferRunsFromFirstWeekToLast(t *testing.T) {
 }
 
 func TestLargeAmountsAreExact(t *testing.T) {
-	const billion = 1_000_000_000
 	study := onlyOnSale()
 	study.Products[0].PackUnits = billion
 	for at := range study.Households {

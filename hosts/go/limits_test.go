@@ -4,13 +4,6 @@ package cupboard
 
 import "testing"
 
-// steady is twoBrands, with a household that doesn't stock up of its own accord.
-func steady(promotion ...Offer) Study {
-	study := twoBrands(promotion...)
-	study.Households[0].StockUpWeeks = 0
-	return study
-}
-
 func TestAnOfferThatNobodyHasRoomForStillPromotesItsBrand(t *testing.T) {
 	study := steady(Offer{Product: alder, FirstWeek: 1, LastWeek: 3, Price: 160, MinPacks: 3})
 	study.Households[0].CupboardUnits = 20

@@ -5,28 +5,6 @@ import (
 	"testing"
 )
 
-const alder, birch = 0, 1
-
-// twoBrands has five weeks of one household, which buys a pack of Alder each week if there's no
-// promotion.
-func twoBrands(promotion ...Offer) Study {
-	return Study{
-		Products:  []Product{{"Alder", 10, 50}, {"Birch", 10, 50}},
-		Prices:    slices.Repeat([][]int64{{200, 220}}, 5),
-		Promotion: promotion,
-		Households: []Household{{
-			CupboardUnits: 100, MinNeed: 10, MaxNeed: 10, TripPercent: 100,
-			CoverWeeks: 1, StockUpWeeks: 1, SalePercent: 10,
-			Tastes: []Taste{{300, 200}, {300, 220}},
-		}},
-		Costs: []int64{120, 150},
-	}
-}
-
-func offer(product, week int, price, funding int64) Offer {
-	return Offer{Product: product, FirstWeek: week, LastWeek: week, Price: price, Funding: funding}
-}
-
 func TestBadCostsAndFunding(t *testing.T) {
 	study := twoBrands(offer(birch, 1, 160, 40))
 	study.Costs = []int64{120}
@@ -51,20 +29,9 @@ func TestCostsAreTheLastPartThatHasToFit(t *testing.T) {
 	expectError(t, study, "cupboard: household 0 has more opening stock than its cupboard holds")
 }
 
-// expectWeeks compares one run's takings and margins.
-func expectWeeks(t *testing.T, weeks []WeekTotals, wantTakings, wantMargins []int64) {
-	t.Helper()
-	var takings, margins []int64
-	for _, week := range weeks {
-		takings, margins = append(takings, week.Takings), append(margins, week.Margin)
-	}
-	expectEqual(t, takings, wantTakings)
-	expectEqual(t, margins, wantMargins)
-}
-
 func TestOneFundedOffer(t *testing.T) {
 	report := mustCompare(t, twoBrands(offer(birch, 1, 160, 40)))
-	expectEqual(t, report.Split, Split{ExtraUnits: 30, Switching: 10, Stockpiling: 20})
+	expectEqual(t, report.Split, threePackSplit)
 	expectEqual(t, report.Money, Money{-120, -90, 210, 80, 160, 180, 120})
 	expectEqual(t, report.Households[0].Money, report.Money)
 	expectEqual(t, len(report.Sales), 0)
@@ -80,26 +47,8 @@ func TestOnlyOffersAtThePricePaidAreFunded(t *testing.T) {
 		offer(alder, 0, 200, 5),
 		offer(alder, 4, 210, 30),
 	))
-	expectEqual(t, report.Split, Split{ExtraUnits: 30, Switching: 10, Stockpiling: 20})
+	expectEqual(t, report.Split, threePackSplit)
 	expectEqual(t, report.Money, Money{-120, -55, 210, 80, 160, 180, 155})
-}
-
-const (
-	billion  = 1_000_000_000
-	tooLarge = "cupboard: the money is too large to count"
-)
-
-// bigSpenders has households that each buy a billion packs a week, at a billion coins a pack.
-func bigSpenders(households, weeks int) Study {
-	home := twoBrands().Households[0]
-	home.CupboardUnits, home.MinNeed, home.MaxNeed = billion, billion, billion
-	home.Tastes = []Taste{{billion, billion}}
-	return Study{
-		Products:   []Product{{"Gold", 1, 50}},
-		Prices:     slices.Repeat([][]int64{{billion}}, weeks),
-		Households: slices.Repeat([]Household{home}, households),
-		Costs:      []int64{0},
-	}
 }
 
 func TestAWeekThatTakesTooMuch(t *testing.T) {

@@ -2,16 +2,9 @@ package cupboard
 
 import "testing"
 
-func atLeast(packs int64, offer Offer) Offer {
-	offer.MinPacks = packs
-	return offer
-}
-
 // multiBuy has Birch at 160 in week 1, and a household that doesn't stock up of its own accord.
 func multiBuy(minPacks int64) Study {
-	study := twoBrands(atLeast(minPacks, offer(birch, 1, 160, 40)))
-	study.Households[0].StockUpWeeks = 0
-	return study
+	return steady(atLeast(minPacks, offer(birch, 1, 160, 40)))
 }
 
 func TestBadMinPacksComesAfterBadFunding(t *testing.T) {
@@ -23,19 +16,10 @@ func TestBadMinPacksComesAfterBadFunding(t *testing.T) {
 }
 
 var (
-	onePackSplit, onePackMoney     = Split{ExtraUnits: 10, Switching: 10}, Money{-40, -30, 70, 80, 0, 60, 40}
-	threePackSplit, threePackMoney = Split{ExtraUnits: 30, Switching: 10, Stockpiling: 20}, Money{-120, -90, 210, 80, 160, 180, 120}
+	onePackSplit   = Split{ExtraUnits: 10, Switching: 10}
+	onePackMoney   = Money{-40, -30, 70, 80, 0, 60, 40}
+	threePackMoney = Money{-120, -90, 210, 80, 160, 180, 120}
 )
-
-// expectPacks compares the packs of a product that are sold in each week with the promotion.
-func expectPacks(t *testing.T, study Study, product int, want ...int64) {
-	t.Helper()
-	var packs []int64
-	for _, week := range mustCompare(t, study).WeeksWithPromotion {
-		packs = append(packs, week.Sold[product]/study.Products[product].PackUnits)
-	}
-	expectEqual(t, packs, want)
-}
 
 func TestAHouseholdThatWantsOnePackTakesTheMinimum(t *testing.T) {
 	expectPacks(t, multiBuy(3), birch, 0, 3, 0, 0, 0)

@@ -7,47 +7,28 @@ import (
 	"testing"
 )
 
-func named(sale string, offer Offer) Offer {
-	offer.Sale = sale
-	return offer
-}
-
-// twoSales has Alder on offer in the week after Birch, while the household is still stocked up.
-func twoSales(alderSale, birchSale string) Study {
-	return twoBrands(named(alderSale, offer(alder, 2, 150, 10)), named(birchSale, offer(birch, 1, 160, 40)))
-}
-
 var (
-	wholeSplit = Split{ExtraUnits: 30, Switching: 10, Stockpiling: 20}
 	wholeMoney = Money{-170, -130, 210, 80, 160, 230, 130}
 
 	spring = SaleReport{"Spring", Split{ExtraUnits: 10, Stockpiling: 10}, Money{-50, -40, 80, 0, 80, 50, 10}}
-	easter = SaleReport{"Easter", wholeSplit, Money{-20, -10, 210, 80, 60, 180, 100}}
+	easter = SaleReport{"Easter", threePackSplit, Money{-20, -10, 210, 80, 60, 180, 100}}
 )
 
-func expectSales(t *testing.T, study Study, split Split, money Money, sales ...SaleReport) {
-	t.Helper()
-	report := mustCompare(t, study)
-	expectEqual(t, report.Split, split)
-	expectEqual(t, report.Money, money)
-	expectEqual(t, report.Sales, sales)
-}
-
 func TestEachSaleIsJudgedWithTheOtherInBothRuns(t *testing.T) {
-	expectSales(t, twoSales("Spring", "Easter"), wholeSplit, wholeMoney, spring, easter)
+	expectSales(t, twoSales("Spring", "Easter"), threePackSplit, wholeMoney, spring, easter)
 }
 
 func TestAnOfferWithNoNameIsInBothRuns(t *testing.T) {
-	expectSales(t, twoSales("", "Easter"), wholeSplit, wholeMoney, easter)
+	expectSales(t, twoSales("", "Easter"), threePackSplit, wholeMoney, easter)
 }
 
 func TestOffersWithOneNameAreOneSale(t *testing.T) {
-	expectSales(t, twoSales("Easter", "Easter"), wholeSplit, wholeMoney, SaleReport{"Easter", wholeSplit, wholeMoney})
+	expectSales(t, twoSales("Easter", "Easter"), threePackSplit, wholeMoney, SaleReport{"Easter", threePackSplit, wholeMoney})
 }
 
 func TestTwoSalesAtTheSamePrice(t *testing.T) {
 	study := twoBrands(named("Leaflet", offer(birch, 1, 160, 40)), named("Shelf", offer(birch, 1, 160, 25)))
-	expectSales(t, study, wholeSplit, Money{-120, -90, 210, 80, 160, 180, 120},
+	expectSales(t, study, threePackSplit, Money{-120, -90, 210, 80, 160, 180, 120},
 		SaleReport{Name: "Leaflet", Money: Money{Margin: 45, Funding: 45}},
 		SaleReport{Name: "Shelf"},
 	)
@@ -56,7 +37,7 @@ func TestTwoSalesAtTheSamePrice(t *testing.T) {
 func TestSalesWithNoCosts(t *testing.T) {
 	study := twoSales("Spring", "Easter")
 	study.Costs = nil
-	expectSales(t, study, wholeSplit, Money{},
+	expectSales(t, study, threePackSplit, Money{},
 		SaleReport{Name: "Spring", Split: spring.Split},
 		SaleReport{Name: "Easter", Split: easter.Split},
 	)
@@ -76,7 +57,7 @@ func TestSalesWithNoHouseholds(t *testing.T) {
 func TestANameComesBackAsItWasGiven(t *testing.T) {
 	for _, name := range []string{"easter", "Easter ", " ", "Pâques 🐣", "Easter\x00", strings.Repeat("x", 100_000)} {
 		want := SaleReport{name, spring.Split, spring.Money}
-		expectSales(t, twoSales(name, "Easter"), wholeSplit, wholeMoney, want, easter)
+		expectSales(t, twoSales(name, "Easter"), threePackSplit, wholeMoney, want, easter)
 	}
 }
 
@@ -87,16 +68,6 @@ func TestBadSaleNameComesJustAfterBadBrands(t *testing.T) {
 
 	study.Products[1].Brand = "caf\xe9"
 	expectError(t, study, "cupboard: product 1 has a brand that isn't valid UTF-8")
-}
-
-// oneSaleTooLarge has a funded offer that only applies once a cheaper sale is dropped.
-func oneSaleTooLarge() Study {
-	study := bigSpenders(1, 10)
-	study.Promotion = []Offer{
-		{LastWeek: 9, Price: billion - 2, Sale: "Cheaper"},
-		{LastWeek: 9, Price: billion - 1, Funding: billion},
-	}
-	return study
 }
 
 func TestASalesMoneyMayBeTooLargeByItself(t *testing.T) {

@@ -5,27 +5,6 @@ import (
 	"testing"
 )
 
-// patient has a household that learns when sales come, and will go without for two weeks.
-func patient(weeks int, promotion ...Offer) Study {
-	study := twoBrands(promotion...)
-	study.Prices = slices.Repeat(study.Prices[:1], weeks)
-	home := &study.Households[0]
-	home.StockUpWeeks, home.LearningPercent, home.PatienceWeeks = 0, 20, 2
-	return study
-}
-
-// expectShortWeeks compares the weeks of one run in which the household uses less than its 10 units.
-func expectShortWeeks(t *testing.T, weeks []WeekTotals, want ...int) {
-	t.Helper()
-	var short []int
-	for week, totals := range weeks {
-		if totals.Used < 10 {
-			short = append(short, week)
-		}
-	}
-	expectEqual(t, short, want)
-}
-
 func TestPatienceRunsOutBetweenStaggeredSales(t *testing.T) {
 	study := patient(24)
 	birchPacks := make([]int64, 24)
