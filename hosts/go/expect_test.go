@@ -38,12 +38,18 @@ func expectError(t *testing.T, study Study, want string) {
 	}
 }
 
-func expectSales(t *testing.T, study Study, split Split, money Money, sales ...SaleReport) {
+// figures is what a report says of the whole promotion, and of each sale.
+type figures struct {
+	Split Split
+	Money Money
+	Sales []SaleReport
+}
+
+// expectFigures compares all of a study's figures, so any that want leaves out have to be zero.
+func expectFigures(t *testing.T, study Study, want figures) {
 	t.Helper()
 	report := mustCompare(t, study)
-	expectEqual(t, report.Split, split)
-	expectEqual(t, report.Money, money)
-	expectEqual(t, report.Sales, sales)
+	expectEqual(t, figures{report.Split, report.Money, report.Sales}, want)
 }
 
 // expectWeeks compares one run's takings and margins.

@@ -32,7 +32,7 @@ func TestCostsAreTheLastPartThatHasToFit(t *testing.T) {
 func TestOneFundedOffer(t *testing.T) {
 	report := mustCompare(t, twoBrands(offer(birch, 1, 160, 40)))
 	expectEqual(t, report.Split, threePackSplit)
-	expectEqual(t, report.Money, Money{-120, -90, 210, 80, 160, 180, 120})
+	expectEqual(t, report.Money, Money{Takings: -120, Margin: -90, Gained: 210, Switched: 80, Borrowed: 160, Discount: 180, Funding: 120})
 	expectEqual(t, report.Households[0].Money, report.Money)
 	expectEqual(t, len(report.Sales), 0)
 	expectWeeks(t, report.WeeksWithPromotion, []int64{200, 480, 0, 0, 200}, []int64{80, 150, 0, 0, 80})
@@ -48,7 +48,7 @@ func TestOnlyOffersAtThePricePaidAreFunded(t *testing.T) {
 		offer(alder, 4, 210, 30),
 	))
 	expectEqual(t, report.Split, threePackSplit)
-	expectEqual(t, report.Money, Money{-120, -55, 210, 80, 160, 180, 155})
+	expectEqual(t, report.Money, Money{Takings: -120, Margin: -55, Gained: 210, Switched: 80, Borrowed: 160, Discount: 180, Funding: 155})
 }
 
 func TestAWeekThatTakesTooMuch(t *testing.T) {

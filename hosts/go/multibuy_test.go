@@ -17,20 +17,20 @@ func TestBadMinPacksComesAfterBadFunding(t *testing.T) {
 
 var (
 	onePackSplit   = Split{ExtraUnits: 10, Switching: 10}
-	onePackMoney   = Money{-40, -30, 70, 80, 0, 60, 40}
-	threePackMoney = Money{-120, -90, 210, 80, 160, 180, 120}
+	onePackMoney   = Money{Takings: -40, Margin: -30, Gained: 70, Switched: 80, Discount: 60, Funding: 40}
+	threePackMoney = Money{Takings: -120, Margin: -90, Gained: 210, Switched: 80, Borrowed: 160, Discount: 180, Funding: 120}
 )
 
 func TestAHouseholdThatWantsOnePackTakesTheMinimum(t *testing.T) {
 	expectPacks(t, multiBuy(3), birch, 0, 3, 0, 0, 0)
 	expectPacks(t, multiBuy(3), alder, 1, 0, 0, 0, 1)
-	expectSales(t, multiBuy(3), threePackSplit, threePackMoney)
+	expectFigures(t, multiBuy(3), figures{Split: threePackSplit, Money: threePackMoney})
 }
 
 func TestZeroAndOneMeanNoMinimum(t *testing.T) {
 	for minPacks := range int64(2) {
 		expectPacks(t, multiBuy(minPacks), birch, 0, 1, 0, 0, 0)
-		expectSales(t, multiBuy(minPacks), onePackSplit, onePackMoney)
+		expectFigures(t, multiBuy(minPacks), figures{Split: onePackSplit, Money: onePackMoney})
 	}
 }
 
@@ -38,18 +38,24 @@ func TestAHouseholdThatWantsThreePacks(t *testing.T) {
 	study := multiBuy(2)
 	study.Households[0].StockUpWeeks = 1
 	expectPacks(t, study, birch, 0, 3, 0, 0, 0)
-	expectSales(t, study, threePackSplit, threePackMoney)
+	expectFigures(t, study, figures{Split: threePackSplit, Money: threePackMoney})
 
 	study.Promotion[0].MinPacks = 4
 	expectPacks(t, study, birch, 0, 4, 0, 0, 0)
-	expectSales(t, study, Split{ExtraUnits: 40, Switching: 10, Stockpiling: 30}, Money{-160, -120, 280, 80, 240, 240, 160})
+	expectFigures(t, study, figures{
+		Split: Split{ExtraUnits: 40, Switching: 10, Stockpiling: 30},
+		Money: Money{Takings: -160, Margin: -120, Gained: 280, Switched: 80, Borrowed: 240, Discount: 240, Funding: 160},
+	})
 }
 
 func TestSomeOfAMultiBuyMaySpoil(t *testing.T) {
 	study := multiBuy(3)
 	study.Products[birch].ShelfLifeWeeks = 2
 	expectPacks(t, study, birch, 0, 3, 0, 0, 0)
-	expectSales(t, study, Split{ExtraUnits: 30, Switching: 10, Stockpiling: 10, Waste: 10}, Money{80, -10, 210, 80, 80, 180, 120})
+	expectFigures(t, study, figures{
+		Split: Split{ExtraUnits: 30, Switching: 10, Stockpiling: 10, Waste: 10},
+		Money: Money{Takings: 80, Margin: -10, Gained: 210, Switched: 80, Borrowed: 80, Discount: 180, Funding: 120},
+	})
 }
 
 func TestAHouseholdThatWantsNoneBuysNone(t *testing.T) {
@@ -57,39 +63,50 @@ func TestAHouseholdThatWantsNoneBuysNone(t *testing.T) {
 	study.Promotion[0].LastWeek = 3
 	expectPacks(t, study, birch, 0, 3, 0, 0, 0)
 	expectPacks(t, study, alder, 1, 0, 0, 0, 1)
-	expectSales(t, study, Split{ExtraUnits: 30, Switching: 30}, Money{-120, -90, 210, 240, 0, 180, 120})
+	expectFigures(t, study, figures{
+		Split: Split{ExtraUnits: 30, Switching: 30},
+		Money: Money{Takings: -120, Margin: -90, Gained: 210, Switched: 240, Discount: 180, Funding: 120},
+	})
 }
 
 func TestTheLowestPriceBringsTheSmallestOfItsMinimums(t *testing.T) {
 	study := multiBuy(3)
 	study.Promotion = append(study.Promotion, offer(birch, 1, 170, 0))
-	expectSales(t, study, threePackSplit, threePackMoney)
+	expectFigures(t, study, figures{Split: threePackSplit, Money: threePackMoney})
 
 	study.Promotion[1].Price = 160
-	expectSales(t, study, onePackSplit, onePackMoney)
+	expectFigures(t, study, figures{Split: onePackSplit, Money: onePackMoney})
 }
 
 func TestAnOfferAtTheRegularPriceSetsNoMinimum(t *testing.T) {
 	study := multiBuy(3)
 	study.Promotion = []Offer{atLeast(3, offer(alder, 1, 200, 0))}
 	expectPacks(t, study, alder, 1, 1, 1, 1, 1)
-	expectSales(t, study, Split{}, Money{})
+	expectFigures(t, study, figures{})
 }
 
 func TestDroppingASaleDropsOnlyItsOwnMinimums(t *testing.T) {
 	study := multiBuy(3)
 	study.Promotion = []Offer{named("Trio", study.Promotion[0]), named("Pair", atLeast(2, offer(birch, 1, 160, 0)))}
-	expectSales(t, study, Split{ExtraUnits: 20, Switching: 10, Stockpiling: 10}, Money{-80, -60, 140, 80, 80, 120, 80},
-		SaleReport{"Trio", Split{}, Money{0, 80, 0, 0, 0, 0, 80}},
-		SaleReport{"Pair", Split{ExtraUnits: -10, Stockpiling: -10}, Money{40, 30, -10, 0, -80, 0, -40}},
-	)
+	expectFigures(t, study, figures{
+		Split: Split{ExtraUnits: 20, Switching: 10, Stockpiling: 10},
+		Money: Money{Takings: -80, Margin: -60, Gained: 140, Switched: 80, Borrowed: 80, Discount: 120, Funding: 80},
+		Sales: []SaleReport{
+			{Name: "Trio", Money: Money{Margin: 80, Funding: 80}},
+			{
+				Name:  "Pair",
+				Split: Split{ExtraUnits: -10, Stockpiling: -10},
+				Money: Money{Takings: 40, Margin: 30, Gained: -10, Borrowed: -80, Funding: -40},
+			},
+		},
+	})
 }
 
 func TestAMinimumThatDoesNotFitIsPassedOver(t *testing.T) {
 	expectPacks(t, multiBuy(10), birch, 0, 10, 0, 0, 0)
 	for _, minPacks := range []int64{11, billion} {
 		expectPacks(t, multiBuy(minPacks), alder, 1, 1, 1, 1, 1)
-		expectSales(t, multiBuy(minPacks), Split{}, Money{})
+		expectFigures(t, multiBuy(minPacks), figures{})
 	}
 
 	// That goes for its usual brand too, which has no other price that week.

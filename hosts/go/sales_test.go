@@ -8,39 +8,66 @@ import (
 )
 
 var (
-	wholeMoney = Money{-170, -130, 210, 80, 160, 230, 130}
+	wholeMoney = Money{Takings: -170, Margin: -130, Gained: 210, Switched: 80, Borrowed: 160, Discount: 230, Funding: 130}
 
-	spring = SaleReport{"Spring", Split{ExtraUnits: 10, Stockpiling: 10}, Money{-50, -40, 80, 0, 80, 50, 10}}
-	easter = SaleReport{"Easter", threePackSplit, Money{-20, -10, 210, 80, 60, 180, 100}}
+	spring = SaleReport{
+		Name:  "Spring",
+		Split: Split{ExtraUnits: 10, Stockpiling: 10},
+		Money: Money{Takings: -50, Margin: -40, Gained: 80, Borrowed: 80, Discount: 50, Funding: 10},
+	}
+	easter = SaleReport{
+		Name:  "Easter",
+		Split: threePackSplit,
+		Money: Money{Takings: -20, Margin: -10, Gained: 210, Switched: 80, Borrowed: 60, Discount: 180, Funding: 100},
+	}
 )
 
 func TestEachSaleIsJudgedWithTheOtherInBothRuns(t *testing.T) {
-	expectSales(t, twoSales("Spring", "Easter"), threePackSplit, wholeMoney, spring, easter)
+	expectFigures(t, twoSales("Spring", "Easter"), figures{
+		Split: threePackSplit,
+		Money: wholeMoney,
+		Sales: []SaleReport{spring, easter},
+	})
 }
 
 func TestAnOfferWithNoNameIsInBothRuns(t *testing.T) {
-	expectSales(t, twoSales("", "Easter"), threePackSplit, wholeMoney, easter)
+	expectFigures(t, twoSales("", "Easter"), figures{
+		Split: threePackSplit,
+		Money: wholeMoney,
+		Sales: []SaleReport{easter},
+	})
 }
 
 func TestOffersWithOneNameAreOneSale(t *testing.T) {
-	expectSales(t, twoSales("Easter", "Easter"), threePackSplit, wholeMoney, SaleReport{"Easter", threePackSplit, wholeMoney})
+	expectFigures(t, twoSales("Easter", "Easter"), figures{
+		Split: threePackSplit,
+		Money: wholeMoney,
+		Sales: []SaleReport{{Name: "Easter", Split: threePackSplit, Money: wholeMoney}},
+	})
 }
 
 func TestTwoSalesAtTheSamePrice(t *testing.T) {
 	study := twoBrands(named("Leaflet", offer(birch, 1, 160, 40)), named("Shelf", offer(birch, 1, 160, 25)))
-	expectSales(t, study, threePackSplit, Money{-120, -90, 210, 80, 160, 180, 120},
-		SaleReport{Name: "Leaflet", Money: Money{Margin: 45, Funding: 45}},
-		SaleReport{Name: "Shelf"},
-	)
+	expectFigures(t, study, figures{
+		Split: threePackSplit,
+		Money: Money{Takings: -120, Margin: -90, Gained: 210, Switched: 80, Borrowed: 160, Discount: 180, Funding: 120},
+		Sales: []SaleReport{
+			{Name: "Leaflet", Money: Money{Margin: 45, Funding: 45}},
+			{Name: "Shelf"},
+		},
+	})
 }
 
 func TestSalesWithNoCosts(t *testing.T) {
 	study := twoSales("Spring", "Easter")
 	study.Costs = nil
-	expectSales(t, study, threePackSplit, Money{},
-		SaleReport{Name: "Spring", Split: spring.Split},
-		SaleReport{Name: "Easter", Split: easter.Split},
-	)
+	expectFigures(t, study, figures{
+		Split: threePackSplit,
+		Sales: []SaleReport{
+			{Name: "Spring", Split: spring.Split},
+			{Name: "Easter", Split: easter.Split},
+		},
+	})
 
 	report, zeros := mustCompare(t, study), make([]int64, 5)
 	expectEqual(t, report.Households[0].Money, Money{})
@@ -51,13 +78,17 @@ func TestSalesWithNoCosts(t *testing.T) {
 func TestSalesWithNoHouseholds(t *testing.T) {
 	study := twoSales("Spring", "Easter")
 	study.Households = nil
-	expectSales(t, study, Split{}, Money{}, SaleReport{Name: "Spring"}, SaleReport{Name: "Easter"})
+	expectFigures(t, study, figures{Sales: []SaleReport{{Name: "Spring"}, {Name: "Easter"}}})
 }
 
 func TestANameComesBackAsItWasGiven(t *testing.T) {
 	for _, name := range []string{"easter", "Easter ", " ", "Pâques 🐣", "Easter\x00", strings.Repeat("x", 100_000)} {
-		want := SaleReport{name, spring.Split, spring.Money}
-		expectSales(t, twoSales(name, "Easter"), threePackSplit, wholeMoney, want, easter)
+		want := SaleReport{Name: name, Split: spring.Split, Money: spring.Money}
+		expectFigures(t, twoSales(name, "Easter"), figures{
+			Split: threePackSplit,
+			Money: wholeMoney,
+			Sales: []SaleReport{want, easter},
+		})
 	}
 }
 

@@ -14,7 +14,10 @@ func TestPatienceRunsOutBetweenStaggeredSales(t *testing.T) {
 	}
 	expectPacks(t, study, birch, birchPacks...)
 	expectShortWeeks(t, mustCompare(t, study).WeeksWithPromotion, 11, 12, 14, 17, 18, 20, 23)
-	expectSales(t, study, Split{ExtraUnits: 40, Switching: 40, Stockpiling: 70, ExtraUse: -70}, Money{-1880, -1160, 280, 320, 560, 560, 0})
+	expectFigures(t, study, figures{
+		Split: Split{ExtraUnits: 40, Switching: 40, Stockpiling: 70, ExtraUse: -70},
+		Money: Money{Takings: -1880, Margin: -1160, Gained: 280, Switched: 320, Borrowed: 560, Discount: 560},
+	})
 }
 
 // trios has Birch at 160 for three packs or more, every fourth week.
@@ -29,7 +32,7 @@ func trios(cupboardUnits int64) Study {
 
 func TestNobodyWaitsForAMinimumThatCanNeverFit(t *testing.T) {
 	expectPacks(t, trios(20), alder, slices.Repeat([]int64{1}, 16)...)
-	expectSales(t, trios(20), Split{}, Money{})
+	expectFigures(t, trios(20), figures{})
 
 	// It still learns the price and the gap.
 	outlooks := func(study Study) []Outlook { return mustCompare(t, study).Households[0].WithPromotion.Outlooks }
@@ -39,7 +42,10 @@ func TestNobodyWaitsForAMinimumThatCanNeverFit(t *testing.T) {
 
 func TestItWaitsForAMinimumThatJustFits(t *testing.T) {
 	expectShortWeeks(t, mustCompare(t, trios(30)).WeeksWithPromotion, 8, 12)
-	expectSales(t, trios(30), Split{ExtraUnits: 120, Switching: 40, Stockpiling: 100, ExtraUse: -20}, Money{-880, -1000, 840, 320, 800, 720, 0})
+	expectFigures(t, trios(30), figures{
+		Split: Split{ExtraUnits: 120, Switching: 40, Stockpiling: 100, ExtraUse: -20},
+		Money: Money{Takings: -880, Margin: -1000, Gained: 840, Switched: 320, Borrowed: 800, Discount: 720},
+	})
 }
 
 func TestItGoesByTheMinimumThatItSawLast(t *testing.T) {
@@ -47,5 +53,8 @@ func TestItGoesByTheMinimumThatItSawLast(t *testing.T) {
 	study.Promotion[1].MinPacks = 0
 	expectPacks(t, study, birch, 0, 0, 0, 0, 0, 1, 0, 0, 0, 0, 0, 0, 0, 0, 0, 0)
 	expectShortWeeks(t, mustCompare(t, study).WeeksWithPromotion, 7, 8)
-	expectSales(t, study, Split{ExtraUnits: 10, Switching: 10, Stockpiling: 20, ExtraUse: -20}, Money{-440, -230, 70, 80, 160, 60, 0})
+	expectFigures(t, study, figures{
+		Split: Split{ExtraUnits: 10, Switching: 10, Stockpiling: 20, ExtraUse: -20},
+		Money: Money{Takings: -440, Margin: -230, Gained: 70, Switched: 80, Borrowed: 160, Discount: 60},
+	})
 }
