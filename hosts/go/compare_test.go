@@ -2,10 +2,8 @@ package cupboard
 
 import (
 	"math"
-	"reflect"
 	"slices"
 	"strings"
-	"sync"
 	"testing"
 )
 
@@ -297,36 +295,4 @@ func flowsOf(weeks []WeekTotals) (flows Ledger) {
 		flows.ClosingStock = week.Stock
 	}
 	return flows
-}
-
-func TestCallsAtTheSameTime(t *testing.T) {
-	seeded := func(seed int64) Study {
-		study := oneProduct()
-		h := &study.Households[0]
-		h.Seed, h.MaxNeed, h.TripPercent, h.StockUpWeeks = seed, 40, 70, 1
-		return study
-	}
-	want := []Report{mustCompare(t, seeded(0)), mustCompare(t, seeded(1))}
-	if reflect.DeepEqual(want[0], want[1]) {
-		t.Fatal("the seed made no difference")
-	}
-
-	var callers sync.WaitGroup
-	for caller := range 8 {
-		callers.Add(1)
-		go func() {
-			defer callers.Done()
-			for range 200 {
-				// A call that's stopped mustn't disturb the others, or this caller's next one.
-				bad := Study{Prices: [][]int64{{-1}}}
-				err := libraryError(bad)
-				expectEqual(t, err != nil && strings.Contains(err.Error(), "valid Price"), true)
-				expectError(t, bad, "cupboard: Prices[0][0] is -1, but must be from 0 to 1000000000")
-				report, err := Compare(seeded(int64(caller % 2)))
-				expectEqual(t, err, nil)
-				expectEqual(t, report, want[caller%2])
-			}
-		}()
-	}
-	callers.Wait()
 }

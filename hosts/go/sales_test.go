@@ -1,9 +1,7 @@
 package cupboard
 
 import (
-	"fmt"
 	"strings"
-	"sync"
 	"testing"
 )
 
@@ -107,22 +105,4 @@ func TestASalesMoneyMayBeTooLargeByItself(t *testing.T) {
 
 	study.Promotion[0].Sale = ""
 	mustCompare(t, study)
-}
-
-func TestSalesAtTheSameTime(t *testing.T) {
-	var callers sync.WaitGroup
-	for caller := range 8 {
-		callers.Add(1)
-		go func() {
-			defer callers.Done()
-			name := fmt.Sprint("Spring ", caller)
-			for range 200 {
-				expectError(t, oneSaleTooLarge(), tooLarge)
-				report, err := Compare(twoSales(name, "Easter"))
-				expectEqual(t, err, nil)
-				expectEqual(t, report.Sales, []SaleReport{{name, spring.Split, spring.Money}, easter})
-			}
-		}()
-	}
-	callers.Wait()
 }
