@@ -16,24 +16,40 @@ That charts four coffee sales. Sales jump and then sag, and by the third sale th
 To use the package from your own module, run `go mod edit -require cupboard@v0.0.0 -replace cupboard=PATH/hosts/go`, and import `"cupboard"`. If you vendor your dependencies, run `go mod vendor` after each build of the library.
 
 ```go
-report, err := cupboard.Compare(cupboard.Study{
-	Products: []cupboard.Product{
-		{Brand: "Store", PackUnits: 10, ShelfLifeWeeks: 3},
-		{Brand: "Harbor", PackUnits: 20, ShelfLifeWeeks: 3},
-	},
-	Prices:    [][]int64{{200, 500}, {200, 500}, {200, 500}, {200, 500}, {200, 500}},
-	Promotion: []cupboard.Offer{{Product: 1, FirstWeek: 1, LastWeek: 1, Price: 300}},
-	Households: []cupboard.Household{{
-		Seed: 1, CupboardUnits: 60, MinNeed: 10, MaxNeed: 10, ExtraUsePercent: 20,
-		TripPercent: 100, CoverWeeks: 1, StockUpWeeks: 1, SalePercent: 10, LearningPercent: 20,
-		Tastes: []cupboard.Taste{{Worth: 300, NormalPrice: 200}, {Worth: 650, NormalPrice: 500}},
-	}},
-})
-if err != nil {
-	log.Fatal(err)
+package main
+
+import (
+	"fmt"
+	"log"
+
+	"cupboard"
+)
+
+func main() {
+	report, err := cupboard.Compare(cupboard.Study{
+		Products: []cupboard.Product{
+			{Brand: "Store", PackUnits: 10, ShelfLifeWeeks: 3},
+			{Brand: "Harbor", PackUnits: 20, ShelfLifeWeeks: 3},
+		},
+		Prices:    [][]int64{{200, 500}, {200, 500}, {200, 500}, {200, 500}, {200, 500}},
+		Promotion: []cupboard.Offer{{Product: 1, FirstWeek: 1, LastWeek: 1, Price: 300}},
+		Households: []cupboard.Household{{
+			Seed: 1, CupboardUnits: 60, MinNeed: 10, MaxNeed: 10, ExtraUsePercent: 20,
+			TripPercent: 100, CoverWeeks: 1, StockUpWeeks: 1, SalePercent: 10, LearningPercent: 20,
+			Tastes: []cupboard.Taste{{Worth: 300, NormalPrice: 200}, {Worth: 650, NormalPrice: 500}},
+		}},
+	})
+	if err != nil {
+		log.Fatal(err)
+	}
+	fmt.Printf("%+v\n", report.Split)
 }
-fmt.Printf("%+v\n", report.Split)
-// {ExtraUnits:40 Switching:10 Stockpiling:20 ExtraUse:6 Waste:4 StillStored:0}
+```
+
+It prints:
+
+```text
+{ExtraUnits:40 Switching:10 Stockpiling:20 ExtraUse:6 Waste:4 StillStored:0}
 ```
 
 Of the 40 units that the sale sold, 10 were taken from the other brand that week and 20 were borrowed from later weeks. Only 10 were new sales for the shop, and 4 of those were thrown away.

@@ -1,32 +1,39 @@
 #!/bin/sh
-# Builds the library, and runs the Go package's tests. It runs in the project's folder.
+# Builds the library, and checks it from Go. It runs in the project's folder, and has three parts:
+# 1. The Go tests.
+# 2. The built coffee command: what it prints, and how it fails.
+# 3. A module that vendors the package, and runs README.md's program and then coffee.
+# They're one script because they share hosts/go/lib, and scripts run side by side.
 set -eu
 
 stet build --lib c cupboard.stet -o hosts/go/lib
-cd hosts/go
-go vet ./...
+mkdir -p tmp
+
+echo "1. The Go tests"
+go -C hosts/go vet ./...
 
 # This makes Go check every pointer that's passed to the library.
-GOEXPERIMENT=cgocheck2 go test -count=1 ./...
-mkdir -p ../../tmp
-go build -o ../../tmp/coffee ./cmd/coffee
-../../tmp/coffee >../../tmp/coffee.out
+GOEXPERIMENT=cgocheck2 go -C hosts/go test -count=1 ./...
+
+echo "2. The coffee command"
+go -C hosts/go build -o ../../tmp/coffee ./cmd/coffee
+tmp/coffee >tmp/coffee.out
 for line in "^  32 " "^Extra cups in sale weeks" "^Cups still stored  *96$" "^Margin  *-1747903$" \
   "^week 17 .* -581493  *1277$" "^week 24 .* -507415  *-39$"; do
-  grep "$line" ../../tmp/coffee.out
+  grep "$line" tmp/coffee.out
 done
 
-if grep "^  33 " ../../tmp/coffee.out; then
+if grep "^  33 " tmp/coffee.out; then
   echo "the chart should stop eight weeks after the last sale" >&2
   exit 1
 fi
 
-# Runs the small caller with some flags, and expects this exit code and these words in its error.
+# Runs coffee with some flags, and expects this exit code and these words in its error.
 expect_failure() {
   want=$1 words=$2 status=0
   shift 2
-  ../../tmp/coffee -households 1 "$@" 2>../../tmp/coffee.log || status=$?
-  if [ "$status" != "$want" ] || ! grep -q "$words" ../../tmp/coffee.log; then
+  tmp/coffee -households 1 "$@" 2>tmp/coffee.log || status=$?
+  if [ "$status" != "$want" ] || ! grep -q "$words" tmp/coffee.log; then
     echo "coffee $* exited with $status, and should exit with $want and say '$words'" >&2
     exit 1
   fi
@@ -40,15 +47,23 @@ done
 # Its output is open only for reading here, so each write fails, as on a full disk.
 expect_failure 1 "write" 1</dev/null
 
-# A tool that vendors the package can build README.md's first example.
-cd ../..
+echo "3. A module that vendors the package"
+
+# Prints what's between the fences of README.md's first code block in this language.
+readme_block() {
+  awk -v opening='```'"$1" '
+    inside && $0 == "```" { exit }
+    inside { print }
+    $0 == opening { inside = 1 }
+  ' README.md
+}
+
+# The first `go` block is a whole program, and the first `text` block is what it prints.
 rm -rf tmp/pricing
 mkdir tmp/pricing
-{
-  printf 'package main\nimport ("cupboard"; "fmt"; "log")\nfunc main() {\n'
-  sed -n '/^```go$/,/^```$/p' README.md | sed '1d; /^```$/,$d'
-  echo '}'
-} >tmp/pricing/main.go
+readme_block go >tmp/pricing/main.go
+readme_block text >tmp/pricing/expected.out
+
 cd tmp/pricing
 go mod init pricing
 go mod edit -require cupboard@v0.0.0 -replace cupboard=../../hosts/go
@@ -56,10 +71,10 @@ go mod vendor
 
 # It gets every file that Stet built, whether or not this machine's compiler reads it.
 diff -r ../../hosts/go/lib vendor/cupboard/lib
-go build
-./pricing | grep -Fx '{ExtraUnits:40 Switching:10 Stockpiling:20 ExtraUse:6 Waste:4 StillStored:0}'
+go run . >printed.out
+diff expected.out printed.out
 
 # It gets the same reports too.
 cp ../../hosts/go/cmd/coffee/main.go .
-go build
-./pricing | cmp - ../coffee.out
+go run . >printed.out
+diff ../coffee.out printed.out
