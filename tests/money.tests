@@ -11,11 +11,7 @@ import /model/report { Report }
 import /model/samples
 import /model/study { Study }
 import ./plain { plain_report }
-import ./studies { invented_study, varied_study, with_money, with_names }
-
-fn any_study(seed: Int) -> Study {
-  with_names(with_money(each(invented_study(seed), varied_study(seed)), seed), seed)
-}
+import ./studies { any_shape_study, costed_study, with_money }
 
 fn without_money(take report: Report) -> Report {
   report.money = Money {}
@@ -35,13 +31,13 @@ fn without_money(take report: Report) -> Report {
 }
 
 test "the money and the sales are what the plain version makes them" (seed: Int) {
-  study = any_study(seed)
+  study = costed_study(seed)
   expect compare(study) == plain_report(study)
 }
 
 // If the studies were all quiet, the test above would pass without trying much.
 test "the studies reach every money figure, with gains and losses" {
-  figures = List.filled_by(200, seed => compare(with_money(varied_study(seed), seed)).money)
+  figures = List.filled_by(200, seed => compare(with_money(any_shape_study(seed), seed)).money)
   expect figures.count(money => money.margin > 0) >= 20
   expect figures.count(money => money.margin < 0) >= 20
   expect figures.count(money => money.gained != 0) >= 20
@@ -52,24 +48,24 @@ test "the studies reach every money figure, with gains and losses" {
 }
 
 test "costs and funding change nothing but the money" (seed: Int) {
-  study = any_study(seed)
+  study = costed_study(seed)
   promotion = study.promotion.map(offer => Offer { ..offer, funding: 0 })
   expect without_money(compare(study)) == compare(Study { ..study, promotion, costs: [] })
 }
 
 test "with no costs, there's no money, whatever the funding" (seed: Int) {
-  report = compare(Study { ..any_study(seed), costs: [] })
+  report = compare(Study { ..costed_study(seed), costs: [] })
   expect report == without_money(report)
 }
 
 test "names change nothing but the list of sales" (seed: Int) {
-  study = any_study(seed)
+  study = costed_study(seed)
   promotion = study.promotion.map(offer => Offer { ..offer, sale: "" })
   expect Report { ..compare(study), sales: [] } == compare(Study { ..study, promotion })
 }
 
 test "an unnamed, unfunded offer that's never below the regular price changes nothing" (seed: Int) {
-  var study = any_study(seed), rng = random.new(seed)
+  var study = costed_study(seed), rng = random.new(seed)
   if study.prices.is_empty() or study.products.is_empty() { return }
   report = compare(study)
 
@@ -84,7 +80,7 @@ test "an unnamed, unfunded offer that's never below the regular price changes no
 }
 
 test "a sale's margin is what the whole promotion's would lose with the sale dropped" (seed: Int) {
-  study = any_study(seed)
+  study = costed_study(seed)
   report = compare(study)
   for sale in report.sales {
     promotion = study.promotion.filter(offer => offer.sale != sale.name)
@@ -94,7 +90,7 @@ test "a sale's margin is what the whole promotion's would lose with the sale dro
 }
 
 test "a sale that's the whole promotion has the whole's figures" (seed: Int) {
-  var study = any_study(seed)
+  var study = costed_study(seed)
   for edit offer in study.promotion { offer.sale = "all" }
   report = compare(study)
   expect report.sales.size == min(study.promotion.size, 1)

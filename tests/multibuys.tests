@@ -4,12 +4,7 @@ import /cupboard { compare }
 import /model/calendar { Offer }
 import /model/study { Study }
 import ./plain { plain_report }
-import ./studies { invented_study, varied_study, with_minimums, with_money, with_names }
-
-fn any_study(seed: Int) -> Study {
-  study = with_minimums(each(invented_study(seed), varied_study(seed)), seed)
-  with_names(with_money(study, seed), seed)
-}
+import ./studies { any_shape_study, multi_buy_study, with_minimums }
 
 fn with_each_minimum(study: Study, change: fn(Int) -> Int) -> Study {
   promotion = study.promotion.map(offer => Offer { ..offer, min_packs: change(offer.min_packs) })
@@ -17,14 +12,14 @@ fn with_each_minimum(study: Study, change: fn(Int) -> Int) -> Study {
 }
 
 test "with multi-buys, the whole report is the one that the plain version makes" (seed: Int) {
-  study = any_study(seed)
+  study = multi_buy_study(seed)
   expect compare(study) == plain_report(study)
 }
 
 // If the minimums changed little, the test above would pass without trying much.
 test "the studies have minimums that add sales and waste, and that turn shoppers away" {
   splits = List.filled_by(200, seed => {
-    study = varied_study(seed)
+    study = any_shape_study(seed)
     (compare(study).split, compare(with_minimums(study, seed)).split)
   })
 
@@ -34,14 +29,14 @@ test "the studies have minimums that add sales and waste, and that turn shoppers
 }
 
 test "minimums of 0 and 1 change nothing" (seed: Int) {
-  study = any_study(seed)
+  study = multi_buy_study(seed)
   expect compare(with_each_minimum(study, packs => packs % 2))
     == compare(with_each_minimum(study, _ => 0))
 }
 
 // This goes by what the report says was paid, and not by the rule for the lowest price.
 test "whoever pays less than the regular price has met the terms of an offer" (seed: Int) {
-  var study = any_study(seed)
+  var study = multi_buy_study(seed)
   for household in copy study.households {
     study.households = [household]
     for week, totals in compare(study).weeks_with_promotion {

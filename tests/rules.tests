@@ -10,7 +10,7 @@ import /model/samples
 import /model/split { Split }
 import /model/study { Study }
 import ./plain { plain_report, prices_with_offers }
-import ./studies { invented_study, product_count, varied_study, weeks }
+import ./studies { any_shape_study, busy_study, price_cut_study, product_count, weeks }
 
 type Week = Int where 0 <= it <= weeks
 
@@ -18,7 +18,7 @@ test "the weeks so far are the same whatever comes later, or if nothing does" (
   seed: Int,
   now: Week,
 ) {
-  study = invented_study(seed)
+  study = busy_study(seed)
   past = study.promotion
     .filter(offer => offer.first_week < now)
     .map(offer => { Offer { ..offer, last_week: min(offer.last_week, now - 1) } })
@@ -33,7 +33,7 @@ test "the weeks so far are the same whatever comes later, or if nothing does" (
 }
 
 test "the prices in a week at home change nothing in the report" (seed: Int, missed_price: Price) {
-  var study = each(invented_study(seed), varied_study(seed))
+  var study = price_cut_study(seed)
   study.households.truncate(1)
   report = compare(study)
   for household in study.households {
@@ -48,19 +48,19 @@ test "the prices in a week at home change nothing in the report" (seed: Int, mis
 }
 
 test "the run without the promotion is the one that a study with none gets" (seed: Int) {
-  study = each(invented_study(seed), varied_study(seed))
+  study = price_cut_study(seed)
   plain = compare(Study { ..study, promotion: [] })
   expect compare(study).weeks_without_promotion == plain.weeks_with_promotion
 }
 
 test "the whole report is the one that the plain version makes" (seed: Int) {
-  study = each(invented_study(seed), varied_study(seed))
+  study = price_cut_study(seed)
   expect compare(study) == plain_report(study)
 }
 
 // If the studies were all quiet, the test above would pass without trying much.
 test "the varied studies reach every part of a report" {
-  studies = List.filled_by(200, seed => varied_study(seed))
+  studies = List.filled_by(200, seed => any_shape_study(seed))
   homes = studies.flat_map(study => compare(study).households)
   expect homes.count(home => home.split.switching != 0) >= 38
   expect homes.count(home => home.split.stockpiling != 0) >= 40
@@ -109,7 +109,7 @@ test "an offer that changes nobody's shopping changes no other week's split" (
   seed: Int,
   product: ProductIndex,
 ) {
-  var study = invented_study(seed)
+  var study = busy_study(seed)
   study.promotion.retain(offer => offer.product != product)
   report = compare(study)
 
@@ -122,7 +122,7 @@ test "brands that are always on offer together are split as one group" (
   seed: Int,
   chosen: [ProductIndex; 2],
 ) {
-  var study = invented_study(seed)
+  var study = busy_study(seed)
   study.promotion =
     study.promotion.flat_map(offer => chosen.map(product => Offer { ..offer, product }))
 
@@ -146,13 +146,13 @@ test "brands that are always on offer together are split as one group" (
 }
 
 test "the run with the promotion is the one that those prices would get anyway" (seed: Int) {
-  study = each(invented_study(seed), varied_study(seed))
+  study = price_cut_study(seed)
   plain = Study { ..study, prices: prices_with_offers(study), promotion: [] }
   expect compare(study).weeks_with_promotion == compare(plain).weeks_without_promotion
 }
 
 test "a household does the same alone as in company" (seed: Int) {
-  study = each(invented_study(seed), varied_study(seed))
+  study = price_cut_study(seed)
   report = compare(study)
   var total = Split {}
   for at, household in study.households {

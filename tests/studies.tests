@@ -1,4 +1,5 @@
-// Makes studies from seeds, for the tests that try whole studies.
+// Makes studies from seeds, for the tests that try whole studies. Most tests want one of the first
+// four functions. Those call `each`, so a test runs once for every kind of study that they make.
 
 import random
 import /model/amounts { Price, max_amount }
@@ -9,10 +10,29 @@ import /model/samples
 import /model/stock { Lot }
 import /model/study { Study }
 
+// A study of any of the next three kinds.
+pub fn any_study(seed: Int) -> Study {
+  each(price_cut_study(seed), costed_study(seed), multi_buy_study(seed))
+}
+
+// A study whose offers are plain price cuts. It has no costs, funding, names or minimums.
+pub fn price_cut_study(seed: Int) -> Study { each(busy_study(seed), any_shape_study(seed)) }
+
+// The same, with costs, funding and named sales.
+pub fn costed_study(seed: Int) -> Study {
+  with_names(with_money(price_cut_study(seed), seed), seed)
+}
+
+// The same again, with minimums too.
+pub fn multi_buy_study(seed: Int) -> Study {
+  with_names(with_money(with_minimums(price_cut_study(seed), seed), seed), seed)
+}
+
+// The shape of every busy study.
 pub const weeks = 30
 pub const product_count = 4
 
-fn invented_household(edit rng: random.Rng) -> Household {
+fn busy_household(edit rng: random.Rng) -> Household {
   min_need = rng.between(0, 8)
   var tastes = List<Taste>()
   for _ in 0..product_count {
@@ -36,9 +56,9 @@ fn invented_household(edit rng: random.Rng) -> Household {
   }
 }
 
-// A study that's busy enough for households to switch, stock up, wait and waste. Its brands take
+// A study of one fixed shape, whose households switch, stock up, wait and waste. Its brands take
 // turns on offer. Some offers overlap, and some lower no price.
-pub fn invented_study(seed: Int) -> Study {
+pub fn busy_study(seed: Int) -> Study {
   var rng = random.new(seed)
   var study = Study {
     products: [
@@ -63,7 +83,7 @@ pub fn invented_study(seed: Int) -> Study {
     }
   }
 
-  for _ in 0..4 { study.households.push(invented_household(edit rng)) }
+  for _ in 0..4 { study.households.push(busy_household(edit rng)) }
   study
 }
 
@@ -81,7 +101,7 @@ fn price_near(edit rng: random.Rng, price: Int, low: Int, high: Int) -> Price {
   price * edgy(edit rng, low, high) / 100
 }
 
-fn varied_household(edit rng: random.Rng, list_prices: [Price]) -> Household {
+fn any_household(edit rng: random.Rng, list_prices: [Price]) -> Household {
   var tastes = List<Taste>(), opening_stock = List<Lot>()
   for price in list_prices {
     worth = if rng.below(10) == 0 { 0 } else { price_near(edit rng, price, 80, 200) }
@@ -111,7 +131,7 @@ fn varied_household(edit rng: random.Rng, list_prices: [Price]) -> Household {
 }
 
 // Returns a run of offers for one product, which come at a steady pace and may overlap.
-fn varied_offers(edit rng: random.Rng, list_prices: [Price], week_count: Int) -> List<Offer> {
+fn recurring_offers(edit rng: random.Rng, list_prices: [Price], week_count: Int) -> List<Offer> {
   product = rng.below(list_prices.size)
   gap = rng.between(1, 9)
   var offers = List<Offer>(), first_week = rng.below(week_count)
@@ -127,7 +147,7 @@ fn varied_offers(edit rng: random.Rng, list_prices: [Price], week_count: Int) ->
 
 // A study of any shape. It may have no weeks, products, offers or households. Its offers and its
 // opening lots are in no order, and some of its prices are so low that they often tie.
-pub fn varied_study(seed: Int) -> Study {
+pub fn any_shape_study(seed: Int) -> Study {
   var rng = random.new(seed), list_prices = List<Price>()
   var study = Study { products: [], prices: [], promotion: [], households: [] }
   top_price = [8, 100, 600][rng.below(3)]
@@ -151,14 +171,12 @@ pub fn varied_study(seed: Int) -> Study {
 
   if list_prices.size > 0 and study.prices.size > 0 {
     for _ in 0..edgy(edit rng, 0, 6) {
-      study.promotion.append(varied_offers(edit rng, list_prices, study.prices.size))
+      study.promotion.append(recurring_offers(edit rng, list_prices, study.prices.size))
     }
   }
 
   rng.shuffle(edit study.promotion)
-  for _ in 0..edgy(edit rng, 0, 4) {
-    study.households.push(varied_household(edit rng, list_prices))
-  }
+  for _ in 0..edgy(edit rng, 0, 4) { study.households.push(any_household(edit rng, list_prices)) }
 
   study
 }
@@ -185,7 +203,7 @@ pub fn with_money(take study: Study, seed: Int) -> Study {
 }
 
 // Puts most of a study's offers in one of three sales.
-pub fn with_names(take study: Study, seed: Int) -> Study {
+fn with_names(take study: Study, seed: Int) -> Study {
   var rng = random.new(seed)
   for edit offer in study.promotion { offer.sale = ["", "spring", "Spring", "fall"][rng.below(4)] }
   study

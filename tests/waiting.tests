@@ -7,7 +7,7 @@ import /model/household { Household }
 import /model/luck
 import /model/report { WeekTotals }
 import /model/study { Study }
-import ./studies { invented_study, varied_study, with_minimums }
+import ./studies { busy_study, price_cut_study, with_minimums }
 
 // Whether a household went home with some weeks' supply, or else with all that it could get.
 fn is_topped_up(
@@ -34,7 +34,7 @@ fn is_topped_up(
 }
 
 test "once a household has gone short for all its patience, it buys a week's need" (seed: Int) {
-  study = with_minimums(each(invented_study(seed), varied_study(seed)), seed)
+  study = with_minimums(price_cut_study(seed), seed)
   prices = calendar.shelf_prices(study.prices, study.promotion)
   for home in study.households {
     weeks = compare(Study { ..study, households: [home] }).weeks_with_promotion
@@ -53,7 +53,7 @@ test "once a household has gone short for all its patience, it buys a week's nee
 // or less, and its households learn too slowly to take that for normal. Two products have all the
 // offers, so that they recur. Nothing spoils, and the cupboards are small.
 fn study_of_clear_sales(seed: Int) -> Study {
-  var study = with_minimums(invented_study(seed), seed)
+  var study = with_minimums(busy_study(seed), seed)
   for edit prices in study.prices { prices = [100, 100, 100, 100] }
   for edit offer in study.promotion {
     offer.price /= 2
