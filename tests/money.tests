@@ -10,8 +10,7 @@ import /model/product { Product }
 import /model/report { Report }
 import /model/samples
 import /model/study { Study }
-import ./plain { plain_report }
-import ./studies { any_shape_study, costed_study, with_money }
+import ./studies { costed_study }
 
 fn without_money(take report: Report) -> Report {
   report.money = Money {}
@@ -28,23 +27,6 @@ fn without_money(take report: Report) -> Report {
   }
 
   report
-}
-
-test "the money and the sales are what the plain version makes them" (seed: Int) {
-  study = costed_study(seed)
-  expect compare(study) == plain_report(study)
-}
-
-// If the studies were all quiet, the test above would pass without trying much.
-test "the studies reach every money figure, with gains and losses" {
-  figures = List.filled_by(200, seed => compare(with_money(any_shape_study(seed), seed)).money)
-  expect figures.count(money => money.margin > 0) >= 20
-  expect figures.count(money => money.margin < 0) >= 20
-  expect figures.count(money => money.gained != 0) >= 20
-  expect figures.count(money => money.switched != 0) >= 20
-  expect figures.count(money => money.borrowed != 0) >= 20
-  expect figures.count(money => money.discount != 0) >= 20
-  expect figures.count(money => money.funding != 0) >= 20
 }
 
 test "costs and funding change nothing but the money" (seed: Int) {

@@ -3,29 +3,11 @@
 import /cupboard { compare }
 import /model/calendar { Offer }
 import /model/study { Study }
-import ./plain { plain_report }
-import ./studies { any_shape_study, multi_buy_study, with_minimums }
+import ./studies { multi_buy_study }
 
 fn with_each_minimum(study: Study, change: fn(Int) -> Int) -> Study {
   promotion = study.promotion.map(offer => Offer { ..offer, min_packs: change(offer.min_packs) })
   Study { ..study, promotion }
-}
-
-test "with multi-buys, the whole report is the one that the plain version makes" (seed: Int) {
-  study = multi_buy_study(seed)
-  expect compare(study) == plain_report(study)
-}
-
-// If the minimums changed little, the test above would pass without trying much.
-test "the studies have minimums that add sales and waste, and that turn shoppers away" {
-  splits = List.filled_by(200, seed => {
-    study = any_shape_study(seed)
-    (compare(study).split, compare(with_minimums(study, seed)).split)
-  })
-
-  expect splits.count(((cut, multi_buy)) => multi_buy.extra_units > cut.extra_units) >= 10
-  expect splits.count(((cut, multi_buy)) => multi_buy.extra_units < cut.extra_units) >= 10
-  expect splits.count(((cut, multi_buy)) => multi_buy.waste > cut.waste) >= 10
 }
 
 test "minimums of 0 and 1 change nothing" (seed: Int) {

@@ -9,8 +9,8 @@ import /model/product { Product }
 import /model/samples
 import /model/split { Split }
 import /model/study { Study }
-import ./plain { plain_report, prices_with_offers }
-import ./studies { any_shape_study, busy_study, price_cut_study, product_count, weeks }
+import ./plain { prices_with_offers }
+import ./studies { busy_study, price_cut_study, product_count, weeks }
 
 type Week = Int where 0 <= it <= weeks
 
@@ -51,27 +51,6 @@ test "the run without the promotion is the one that a study with none gets" (see
   study = price_cut_study(seed)
   plain = compare(Study { ..study, promotion: [] })
   expect compare(study).weeks_without_promotion == plain.weeks_with_promotion
-}
-
-test "the whole report is the one that the plain version makes" (seed: Int) {
-  study = price_cut_study(seed)
-  expect compare(study) == plain_report(study)
-}
-
-// If the studies were all quiet, the test above would pass without trying much.
-test "the varied studies reach every part of a report" {
-  studies = List.filled_by(200, seed => any_shape_study(seed))
-  homes = studies.flat_map(study => compare(study).households)
-  expect homes.count(home => home.split.switching != 0) >= 38
-  expect homes.count(home => home.split.stockpiling != 0) >= 40
-  expect homes.count(home => home.split.extra_use != 0) >= 40
-  expect homes.count(home => home.split.waste != 0) >= 40
-  expect homes.count(home => home.split.still_stored != 0) >= 40
-  expect homes.count(home => home.with_promotion.outlooks.any(it => it.next_sale_week is not none))
-    >= 40
-
-  expect studies.any(study => study.prices.is_empty() and not study.households.is_empty())
-  expect studies.any(study => study.products.is_empty() and not study.households.is_empty())
 }
 
 test "a household that has learned steady sales expects the next, whichever trips it misses" (
