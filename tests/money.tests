@@ -10,7 +10,7 @@ import /model/product { Product }
 import /model/report { Report }
 import /model/samples
 import /model/study { Study }
-import ./studies { costed_study }
+import ./studies { any_study, costed_study }
 
 fn without_money(take report: Report) -> Report {
   report.money = Money {}
@@ -47,7 +47,7 @@ test "names change nothing but the list of sales" (seed: Int) {
 }
 
 test "an unnamed, unfunded offer that's never below the regular price changes nothing" (seed: Int) {
-  var study = costed_study(seed), rng = random.new(seed)
+  var study = any_study(seed), rng = random.new(seed)
   if study.prices.is_empty() or study.products.is_empty() { return }
   report = compare(study)
 
@@ -55,7 +55,8 @@ test "an unnamed, unfunded offer that's never below the regular price changes no
   first_week = rng.below(study.prices.size)
   last_week = rng.between(first_week, study.prices.size - 1)
   regular = study.prices[first_week..=last_week].map(prices => prices[product])
-  price = (regular.max() else panic("it has a week")) + each(0, 1)
+  highest = regular.max() else panic("it has a week")
+  price = each(highest, highest + 1, max_amount)
   hold = Offer { product, first_week, last_week, price, min_packs: rng.below(4) }
   study.promotion.insert(rng.between(0, study.promotion.size), hold)
   expect compare(study) == report

@@ -84,19 +84,6 @@ test "a household that has learned steady sales expects the next, whichever trip
 
 type ProductIndex = Int where 0 <= it < product_count
 
-test "an offer that changes nobody's shopping changes no other week's split" (
-  seed: Int,
-  product: ProductIndex,
-) {
-  var study = busy_study(seed)
-  study.promotion.retain(offer => offer.product != product)
-  report = compare(study)
-
-  // The other offers start later, so both runs buy the same in this week.
-  study.promotion.push(Offer { product, first_week: 0, last_week: 0, price: max_amount })
-  expect compare(study) == report
-}
-
 test "brands that are always on offer together are split as one group" (
   seed: Int,
   chosen: [ProductIndex; 2],
