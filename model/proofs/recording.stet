@@ -1,5 +1,4 @@
-// Shows that the weekly totals count the same units as the split and the ledgers do. None of it
-// runs.
+// Shows that a report stays true as each household is added to it. None of it runs.
 
 part of recording
 

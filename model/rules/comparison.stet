@@ -1,4 +1,5 @@
-// Says what a report's money and sales should be, from the study alone. None of this runs.
+// Says what a report should be, from the study alone. The claims describe every run in these terms,
+// as in `whole(study).diaries(:run_with)`. None of this runs.
 
 import ../calendar { Offer, ShelfPrice }
 import ../diary { Diary }
